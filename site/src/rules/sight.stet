@@ -1,7 +1,7 @@
 // Who can see the cone. Lengths are whole centimeters, so every answer is exact.
 
-// Nothing on the promenade is a kilometer away, and so no product below can overflow.
-pub type Length = Int where -100_000 <= it <= 100_000
+// Nothing on the promenade is 100 meters away, and so no product below can overflow.
+pub type Length = Int where -10_000 <= it <= 10_000
 
 // A place on the ground. Tricks happen above (0, 0), x runs along the shore and y runs inland.
 pub data Spot { x: Length, y: Length }
