@@ -1,0 +1,28 @@
+// The player's orders: how long to tease a customer, given how many others are waiting.
+
+pub const most_tricks = 6
+
+pub type TrickCount = Int where 0 <= it <= most_tricks
+
+pub table LineLength | title: Str {
+  empty              | "Nobody waiting"
+  short              | "1–2 waiting"
+  medium             | "3–4 waiting"
+  long               | "5–7 waiting"
+  huge               | "8 or more waiting"
+}
+
+pub table line_length(waiting: Size) -> LineLength {
+  0     => :empty
+  1..=2 => :short
+  3..=4 => :medium
+  5..=7 => :long
+  else  => :huge
+}
+
+pub data Plan { counts: List<TrickCount> = [2, 2, 2, 2, 2] }
+  where counts.size == LineLength.all.size
+
+pub fn Plan.tricks_for(self, length: LineLength) -> TrickCount { @counts[Int(length)] }
+
+pub fn Plan.set(edit self, length: LineLength, count: TrickCount) { @counts[Int(length)] = count }
