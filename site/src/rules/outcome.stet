@@ -1,0 +1,32 @@
+// How a visit can end, and what can happen along the way.
+import ./tricks { Trick }
+
+// Those who walked away are the watchers who went for a cone and didn't get one.
+pub type Fate = bought | watched | walked_away | passed
+
+pub table Outcome | fate: Fate   | reason: Str {
+  delighted       | :bought      | "Got their cone in good time"
+  kept_waiting    | :bought      | "Waited too long to tip"
+  drifted_off     | :watched     | "Drifted off between tricks"
+  bored           | :watched     | "Tired of the repeats"
+  crowded_out     | :watched     | "Lost their view"
+  balked          | :walked_away | "Found the line full"
+  gave_up         | :walked_away | "Lost patience in line"
+  shut_out        | :walked_away | "Too late, the stall closed"
+  missed          | :passed      | "No trick within sight"
+  hidden          | :passed      | "Couldn't see past the crowd"
+  stale           | :passed      | "Had seen it before"
+  unimpressed     | :passed      | "Wanted a better trick"
+}
+
+pub type Happening =
+  | saw(trick: Trick, impression: Int)
+  | was_blocked(Trick)
+  | stopped
+  | was_tempted
+  | joined_line(ahead: Int)
+  | paid
+  | got_cone(tip: Int)
+  | left(Outcome)
+
+pub data Event { tick: Int, what: Happening }

@@ -1,0 +1,236 @@
+// One person's visit, from the edge of the promenade until they're gone. Only this file can take a
+// payment or hand over a cone.
+import ./kit { Kit }
+import ./outcome { Event, Happening, Outcome }
+import ./person { Person }
+import ./plan { TrickCount }
+import ./service { Beat, Service, longest_turn }
+import ./sight { Body, Sight, Spot }
+import ./tricks { Memory, Trick }
+import ./walking
+
+pub const cone_price = 10
+pub const wow_per_tip = 50
+
+// A spectator goes for a cone once their delight times their hunger reaches this.
+const temptation = 900
+const longest_attention = 70
+const edging_ticks = 12
+
+pub type Doing =
+  | expected
+  | strolling
+  | watching(since: Int)
+  | heading_for_line
+  | queuing(since: Int)
+  | at_counter(Service)
+  | leaving
+  | gone
+
+// What a visitor can tell about the world. `place` is how many are ahead of them in the line.
+pub data Surroundings { tick: Int, is_open: Bool, kit: read Kit, crowd: [Body], place: Int }
+
+pub type Visitor {
+  pub readonly person: Person,
+  pub readonly at: Spot,
+  pub readonly memory: Memory,
+  pub readonly doing: Doing = :expected,
+  // How the visit would be counted if it ended now.
+  pub readonly outcome: Outcome = :missed,
+  pub readonly payments: Int = 0,
+  pub readonly cones: Int = 0,
+  pub readonly tip: Int = 0,
+  // The sum of all the impressions that they've had today.
+  pub readonly delight: Int = 0,
+  pub readonly waited: Int = 0,
+  pub readonly story: List<Event> = [],
+  // How many more ticks a spectator will stay without being impressed.
+  attention: Int = 0,
+}
+  // Nobody pays twice, gets a cone for nothing, or leaves without one that they've paid for.
+  claim 0 <= @cones <= @payments <= 1
+  claim match @doing {
+    :queuing(_) => @cones == 0
+    :at_counter(_) => @payments == 1 and @cones == 0
+    :leaving | :gone => @cones == @payments
+    else => @payments == 0
+  }
+  // The buyers are just those who got a cone, and nobody who stands still is counted as passing.
+  claim (@outcome.fate == :bought) == (@cones == 1)
+  claim if @doing is :watching(_) | :queuing(_) | :at_counter(_) { @outcome.fate != :passed }
+  claim if @doing is :expected | :strolling { @outcome.fate == :passed }
+  claim if @doing == :heading_for_line { @person.is_regular or @outcome.fate != :passed }
+
+pub fn Visitor.new(person: Person) -> Visitor {
+  Visitor { person, at: person.entrance, memory: person.memory }
+}
+
+pub fn Visitor.is_present(self) -> Bool { @doing is not :expected | :gone }
+pub fn Visitor.is_owed_a_cone(self) -> Bool { @payments > @cones }
+pub fn Visitor.spent(self) -> Int { @payments * cone_price + @tip }
+pub fn Visitor.is_passing_by(self) -> Bool { not @person.is_regular and @outcome.fate == :passed }
+
+// The most ticks that the vendor could still have to spend on this visitor.
+pub spec fn Visitor.work_left(self) -> Int {
+  claim result >= 0
+
+  match @doing {
+    :at_counter(service) => service.work_left()
+    :leaving | :gone => 0
+    else => longest_turn + 1
+  }
+}
+
+// Reacts to a trick. This is the only way that a passerby ever stops.
+pub fn Visitor.react(edit self, trick: Trick, sight: Sight, tick: Int) {
+  claim if old @doing == :strolling {
+    (@doing is :watching(_))
+      == (sight == :clear and (old self).memory.impression(trick) >= @person.fussiness)
+  }
+
+  claim if sight != :clear {
+    @memory == old @memory and @is_passing_by() == old @is_passing_by()
+  }
+
+  claim if sight == :clear and @is_present() and @doing != :leaving {
+    @delight == old @delight + (old self).memory.impression(trick)
+      and @memory.times_seen(trick) == (old self).memory.times_seen(trick) + 1
+  }
+
+  claim @work_left() == (old self).work_left() and @payments == old @payments
+
+  if sight == :too_far or not @is_present() or @doing == :leaving { return }
+  if sight == :blocked {
+    @note(tick, :was_blocked(trick))
+    if @doing is :watching(_) { @outcome = :crowded_out }
+    if @outcome == :missed { @outcome = :hidden }
+    return
+  }
+
+  impression = @memory.witness(trick)
+  @delight += impression
+  @note(tick, :saw(trick, impression))
+  if @doing is :watching(_) {
+    @attention = min(@attention + impression / 2, longest_attention)
+    @outcome = if impression * 2 < trick.wow { :bored } else { :drifted_off }
+  } else if @doing == :strolling and impression >= @person.fussiness {
+    @outcome = :drifted_off
+    @doing = :watching(tick)
+    @attention = longest_attention
+    @note(tick, :stopped)
+  } else if @doing == :strolling and @outcome != :stale {
+    @outcome = if trick.wow >= @person.fussiness { :stale } else { :unimpressed }
+  }
+}
+
+// Someone in the line pays, unless they already have.
+pub fn Visitor.pay(edit self, tick: Int) {
+  if @doing is :queuing(_) and @payments == 0 {
+    @payments += 1
+    @note(tick, :paid)
+  }
+}
+
+// The vendor spends a tick on this visitor, who's at the counter or at the head of the line.
+pub fn Visitor.be_served(edit self, kit: Kit, wanted: TrickCount, trick: Trick, tick: Int) -> Beat {
+  proved require @doing is :queuing(_) | :at_counter(_)
+  claim @work_left() < (old self).work_left() and @payments >= old @payments
+
+  if @doing is not :at_counter(_) {
+    has_prepaid = @payments == 1
+    @pay(tick)
+    @doing = :at_counter(Service(has_prepaid, kit))
+    return :busy
+  }
+
+  var beat = Beat.busy
+  if edit @doing is :at_counter(service) { beat = service.advance(kit, wanted, trick) }
+  if beat == :handed_over {
+    is_happy = @waited <= @person.patience(kit)
+    @cones += 1
+    @tip = if is_happy { @delight / wow_per_tip } else { 0 }
+    @outcome = if is_happy { :delighted } else { :kept_waiting }
+    @doing = :leaving
+    @note(tick, :got_cone(@tip))
+  }
+
+  beat
+}
+
+// Takes a step, and decides whether to go on with what they're doing.
+pub fn Visitor.live(edit self, around: Surroundings) {
+  claim @is_passing_by() == old @is_passing_by()
+  claim @work_left() <= (old self).work_left() and @payments == old @payments
+
+  match @doing {
+    :expected if around.tick >= @person.arrives => @doing = if @person.is_regular {
+      :heading_for_line
+    } else {
+      :strolling
+    }
+    :expected | :gone => return
+    :strolling | :leaving => {
+      @at = walking.stroll(@at, @person, around.crowd)
+      if @at.x * @person.direction() > walking.edge { @doing = :gone }
+    }
+    :watching(since) => @watch(around.tick - since < edging_ticks, around)
+    :heading_for_line => @head_for_line(around)
+    :queuing(_) => @wait_in_line(around)
+    :at_counter(_) => {
+      @at = walking.step_toward(@at, walking.counter, 2 * @person.pace)
+      @waited += 1
+    }
+  }
+}
+
+fn Visitor.watch(edit self, is_edging_closer: Bool, around: Surroundings) {
+  proved require @doing is :watching(_)
+
+  @at = walking.shuffle(@at, around.crowd, is_edging_closer)
+  @attention -= 1
+  if around.is_open and not is_edging_closer and @delight * @person.hunger >= temptation {
+    @doing = :heading_for_line
+    @note(around.tick, :was_tempted)
+  } else if @attention <= 0 {
+    @leave(@outcome, around.tick)
+  }
+}
+
+fn Visitor.head_for_line(edit self, around: Surroundings) {
+  proved require @doing == :heading_for_line
+
+  @at = walking.step_to_line(@at, @person, around.place)
+  if not @at.is_within(30, walking.place_in_line(around.place)) { return }
+  if not around.is_open {
+    @leave(:shut_out, around.tick)
+  } else if around.place >= walking.longest_line {
+    @leave(:balked, around.tick)
+  } else {
+    @outcome = :shut_out
+    @doing = :queuing(around.tick)
+    @note(around.tick, :joined_line(around.place))
+  }
+}
+
+fn Visitor.wait_in_line(edit self, around: Surroundings) {
+  proved require @doing is :queuing(_)
+
+  @at = walking.step_toward(@at, walking.place_in_line(around.place), @person.pace)
+  @waited += 1
+  if @is_owed_a_cone() { return }
+  if not around.is_open {
+    @leave(:shut_out, around.tick)
+  } else if @waited > @person.patience(around.kit) {
+    @leave(:gave_up, around.tick)
+  }
+}
+
+fn Visitor.leave(edit self, outcome: Outcome, tick: Int) {
+  proved require @payments == 0 and outcome.fate != :bought
+
+  @doing = :leaving
+  @outcome = outcome
+  @note(tick, :left(outcome))
+}
+
+fn Visitor.note(edit self, tick: Int, what: Happening) { @story.push(Event { tick, what }) }
