@@ -22,7 +22,7 @@ pub type Doing =
   | strolling
   | watching(since: Int)
   | heading_for_line
-  | queuing(since: Int)
+  | queuing
   | at_counter(Service)
   | leaving
   | gone
@@ -50,14 +50,14 @@ pub type Visitor {
   // Nobody pays twice, gets a cone for nothing, or leaves without one that they've paid for.
   claim 0 <= @cones <= @payments <= 1
   claim match @doing {
-    :queuing(_) => @cones == 0
+    :queuing => @cones == 0
     :at_counter(_) => @payments == 1 and @cones == 0
     :leaving | :gone => @cones == @payments
     else => @payments == 0
   }
   // The buyers are just those who got a cone, and nobody who stands still is counted as passing.
   claim (@outcome.fate == :bought) == (@cones == 1)
-  claim if @doing is :watching(_) | :queuing(_) | :at_counter(_) { @outcome.fate != :passed }
+  claim if @doing is :watching(_) | :queuing | :at_counter(_) { @outcome.fate != :passed }
   claim if @doing is :expected | :strolling { @outcome.fate == :passed }
   claim if @doing == :heading_for_line { @person.is_regular or @outcome.fate != :passed }
 
@@ -125,7 +125,7 @@ pub fn Visitor.react(edit self, trick: Trick, sight: Sight, tick: Int) {
 
 // Someone in the line pays, unless they already have.
 pub fn Visitor.pay(edit self, tick: Int) {
-  if @doing is :queuing(_) and @payments == 0 {
+  if @doing is :queuing and @payments == 0 {
     @payments += 1
     @note(tick, :paid)
   }
@@ -133,7 +133,7 @@ pub fn Visitor.pay(edit self, tick: Int) {
 
 // The vendor spends a tick on this visitor, who's at the counter or at the head of the line.
 pub fn Visitor.be_served(edit self, kit: Kit, wanted: TrickCount, trick: Trick, tick: Int) -> Beat {
-  proved require @doing is :queuing(_) | :at_counter(_)
+  proved require @doing is :queuing | :at_counter(_)
   claim @work_left() < (old self).work_left() and @payments >= old @payments
 
   if @doing is not :at_counter(_) {
@@ -175,7 +175,7 @@ pub fn Visitor.live(edit self, around: Surroundings) {
     }
     :watching(since) => @watch(around.tick - since < edging_ticks, around)
     :heading_for_line => @head_for_line(around)
-    :queuing(_) => @wait_in_line(around)
+    :queuing => @wait_in_line(around)
     :at_counter(_) => {
       @at = walking.step_toward(@at, walking.counter, 2 * @person.pace)
       @waited += 1
@@ -207,13 +207,13 @@ fn Visitor.head_for_line(edit self, around: Surroundings) {
     @leave(:balked, around.tick)
   } else {
     @outcome = :shut_out
-    @doing = :queuing(around.tick)
+    @doing = :queuing
     @note(around.tick, :joined_line(around.place))
   }
 }
 
 fn Visitor.wait_in_line(edit self, around: Surroundings) {
-  proved require @doing is :queuing(_)
+  proved require @doing is :queuing
 
   @at = walking.step_toward(@at, walking.place_in_line(around.place), @person.pace)
   @waited += 1

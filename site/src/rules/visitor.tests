@@ -14,7 +14,7 @@ fn arrived(person: Person) -> Visitor {
 
 fn in_line(hunger: Int) -> Visitor {
   var visitor = Visitor(Person { ..ada, is_regular: true, hunger })
-  while visitor.doing is not :queuing(_) { visitor.live_for(1) }
+  while visitor.doing is not :queuing { visitor.live_for(1) }
   visitor
 }
 
@@ -59,14 +59,14 @@ test "a hungry spectator is tempted into the line" {
   var visitor = arrived(Person { ..ada, hunger: 9 })
   visitor.react(:stretch, :clear, 0)
   visitor.live_for(70)
-  expect visitor.doing is :queuing(_)
+  expect visitor.doing is :queuing
 }
 
 test "the hungrier someone is, the sooner they give up" {
   (hunger, patience) = each((10, 130), (3, 270))
   var visitor = in_line(hunger)
   visitor.live_for(patience)
-  expect visitor.doing is :queuing(_)
+  expect visitor.doing is :queuing
   visitor.live_for(1)
   expect visitor.outcome == :gave_up and visitor.spent() == 0
 }

@@ -1,0 +1,176 @@
+// A day on the promenade, a tick at a time. It's all decided by the people, the kit and the plan.
+import ./kit { Kit }
+import ./person { Person }
+import ./plan { Plan, line_length }
+import ./sight { Body, sight_of, stage }
+import ./tricks { Trick }
+import ./visitor { Surroundings, Visitor }
+
+pub const opening_hour = 10
+pub const ticks_per_hour = 120
+pub const closing_tick = 10 * ticks_per_hour
+
+// The usher has cushions for spectators this near, and the cashier gets this far down the line.
+const usher_range = 520
+const seated_height = 105
+pub const cashier_range = 4
+
+pub type Day {
+  pub readonly kit: Kit,
+  pub readonly visitors: List<Visitor>,
+  pub readonly tick: Int = 0,
+  pub readonly tricks_performed: Size = 0,
+}
+
+pub fn Day.new(kit: Kit, people: [Person]) -> Day {
+  claim result.visitors.size == people.size
+
+  Day { kit, visitors: people.map(person => Visitor(person)) }
+}
+
+pub fn Day.is_open(self) -> Bool { @tick < closing_tick }
+
+pub fn Day.is_over(self) -> Bool {
+  claim if result {
+    every visitor in @visitors { visitor.cones == visitor.payments }
+  }
+
+  not @is_open() and @visitors.all(visitor => visitor.doing == :gone)
+}
+
+pub fn is_seated(visitor: Visitor, kit: Kit) -> Bool {
+  visitor.doing is :watching(_) and kit.employs(:usher) and visitor.at.is_within(usher_range, stage)
+}
+
+fn body_of(visitor: Visitor, kit: Kit) -> Body {
+  height = if is_seated(visitor, kit) { seated_height } else { visitor.person.height() }
+  Body { at: visitor.at, height }
+}
+
+// Only spectators block the view. Anyone who's walking is out of the way in a moment.
+pub fn Day.crowd(self) -> List<Body> {
+  var bodies = List<Body>()
+  for visitor in @visitors {
+    if visitor.doing is :watching(_) { bodies.push(body_of(visitor, @kit)) }
+  }
+
+  bodies
+}
+
+// The numbers of the visitors who are waiting, in the order that they joined the line.
+pub fn Day.line(self) -> List<Int> {
+  claim every id in result { 0 <= id < @visitors.size and @visitors[id].doing is :queuing }
+  claim if result.is_empty() {
+    every visitor in @visitors { visitor.doing is not :queuing }
+  }
+
+  var line = List<Int>()
+  for id, visitor in @visitors {
+    if visitor.doing is :queuing { line.push(id) }
+  }
+
+  line.sort_by(id => -@visitors[id].waited)
+  line
+}
+
+spec fn work_for(visitors: [Visitor]) -> Int {
+  claim result >= 0
+
+  visitors.sum(visitor => visitor.work_left())
+}
+
+// Runs one tick, and returns the trick that came off in it, if one did.
+pub fn Day.advance(edit self, plan: Plan) -> ignorable Trick? {
+  claim @visitors.size == old @visitors.size
+
+  // A passerby stops only for a trick within sight.
+  claim every id, earlier in old @visitors {
+    if earlier.is_passing_by() and not @visitors[id].is_passing_by() {
+      result is not none and sight_of(body_of(earlier, @kit), @kit.paddle, old @crowd()) == :clear
+    }
+  }
+
+  // Everyone who pays is served in the end. No payment is forgotten, and while a cone is owed, each
+  // tick uses up some of a store of work that never grows and can't go below zero.
+  claim every id, earlier in old @visitors { @visitors[id].payments >= earlier.payments }
+  claim work_for(@visitors) <= work_for(old @visitors)
+  claim if (any visitor in old @visitors { visitor.is_owed_a_cone() }) {
+    work_for(@visitors) < work_for(old @visitors)
+  }
+
+  crowd = @crowd()
+  line = @line()
+  if @kit.employs(:cashier) { @collect_from(line[..min(line.size, cashier_range)]) }
+  trick = @serve(line, plan)
+  if trick is some(shown) { @perform(shown, crowd) }
+  @move_everyone(crowd)
+  @tick += 1
+  trick
+}
+
+// Nobody has been added or lost, no payment has been forgotten, and no work has been undone.
+spec fn follows(now: [Visitor], earlier: [Visitor]) -> Bool {
+  now.size == earlier.size and work_for(now) <= work_for(earlier) and every id in 0..now.size {
+    now[id].payments >= earlier[id].payments and now[id].work_left() <= earlier[id].work_left()
+  }
+}
+
+spec fn leaves_passersby_alone(now: [Visitor], earlier: [Visitor]) -> Bool {
+  every id, visitor in earlier {
+    if visitor.is_passing_by() { identical(now[id], visitor) }
+  }
+}
+
+fn Day.collect_from(edit self, ids: [Int]) {
+  claim follows(@visitors, old @visitors) and leaves_passersby_alone(@visitors, old @visitors)
+  claim every id, earlier in old @visitors { @visitors[id].doing == earlier.doing }
+
+  for id in ids { @visitors[id].pay(@tick) }
+}
+
+fn Day.serve(edit self, line: [Int], plan: Plan) -> Trick? {
+  proved require every id in line { 0 <= id < @visitors.size and @visitors[id].doing == :queuing }
+  proved require if line.is_empty() {
+    every visitor in @visitors { visitor.doing != :queuing }
+  }
+
+  claim follows(@visitors, old @visitors) and leaves_passersby_alone(@visitors, old @visitors)
+  claim if (any visitor in old @visitors { visitor.doing is :queuing | :at_counter(_) }) {
+    work_for(@visitors) < work_for(old @visitors)
+  }
+
+  id = @visitors.find_where(visitor => visitor.doing is :at_counter(_)) else try line.first()
+  wanted = plan.tricks_for(line_length(line.size))
+  beat = @visitors[id].be_served(@kit, wanted, @kit.trick_after(@tricks_performed), @tick)
+  :snatched(trick) = beat else return none
+  @tricks_performed += 1
+  trick
+}
+
+fn Day.perform(edit self, trick: Trick, crowd: [Body]) {
+  claim follows(@visitors, old @visitors)
+  claim every id, earlier in old @visitors {
+    if earlier.is_passing_by() and not @visitors[id].is_passing_by() {
+      sight_of(body_of(earlier, @kit), @kit.paddle, crowd) == :clear
+    }
+  }
+
+  for edit visitor in @visitors {
+    if not visitor.is_present() { continue }
+    visitor.react(trick, sight_of(body_of(visitor, @kit), @kit.paddle, crowd), @tick)
+  }
+}
+
+fn Day.move_everyone(edit self, crowd: [Body]) {
+  claim follows(@visitors, old @visitors)
+  claim every id, earlier in old @visitors {
+    @visitors[id].is_passing_by() == earlier.is_passing_by()
+  }
+
+  line = @line()
+  is_open = @is_open()
+  for id in 0..@visitors.size {
+    place = line.find(id) else line.size
+    @visitors[id].live(Surroundings { tick: @tick, is_open, kit: @kit, crowd, place })
+  }
+}

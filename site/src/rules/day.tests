@@ -1,0 +1,56 @@
+import ./helpers { flat_plan, played, regular, stroller }
+import ./outcome { Outcome }
+import ./tally { Tally }
+
+fn outcomes(kit: Kit, people: [Person], tricks: Int) -> List<Outcome> {
+  played(Day(kit, people), flat_plan(tricks)).visitors.map(visitor => visitor.outcome)
+}
+
+// The regular steps up at tick 2. The snatch comes off at tick 29, and the empty cone at tick 44.
+test "a spectator hides the trick from someone behind, but not from someone beside" {
+  people = [regular(0), stroller(28, -1, 280), stroller(43, -1, 500), stroller(43, -200, 500)]
+  expect outcomes(Kit {}, people, 2) == [:delighted, :drifted_off, :hidden, :drifted_off]
+  expect outcomes(Kit { helpers: [:usher] }, people, 2)[2] == :drifted_off
+  expect outcomes(Kit { paddle: :grand }, people, 2)[2] == :drifted_off
+  expect outcomes(Kit {}, people, 0) == [:delighted, :missed, :missed, :missed]
+}
+
+// With six tricks a turn takes 116 ticks, and these customers will wait for 130.
+test "long teasing loses the back of the line, unless a helper keeps them there" {
+  people = [regular(0, hunger: 10), regular(4, hunger: 10), regular(50, hunger: 10)]
+  expect outcomes(Kit {}, people, 1) == [:delighted, :delighted, :delighted]
+  expect outcomes(Kit {}, people, 6) == [:delighted, :kept_waiting, :gave_up]
+  expect outcomes(Kit { helpers: [:tea_seller] }, people, 6)[2] == :kept_waiting
+  expect outcomes(Kit { helpers: [:cashier] }, people, 6)[2] == :kept_waiting
+}
+
+test "the line is served in the order that it formed" {
+  var day = Day(Kit {}, [regular(20), regular(0), regular(30), regular(10)])
+  for _ in 0..50 { day.advance(flat_plan(6)) }
+  expect day.line() == [3, 0, 2]
+}
+
+test "the teasing follows the length of the line" {
+  day = played(Day(Kit {}, [regular(0), regular(4)]), Plan { counts: [5, 1, 0, 0, 0] })
+  expect day.tricks_performed == 1 + 5
+}
+
+test "at closing time, those who have paid are served and the rest are sent home" {
+  people = List.filled_by(7, i => regular(closing_tick - 60 + 4 * i))
+  day = played(Day(Kit { helpers: [:cashier] }, people), flat_plan(6))
+  expect day.visitors.map(visitor => visitor.cones) == [1, 1, 1, 1, 1, 0, 0]
+  expect day.visitors.map(visitor => visitor.payments) == [1, 1, 1, 1, 1, 0, 0]
+}
+
+// The first buyer sees 48 + 56 + 24 + 28 + 12 + 14 = 182, and tips 3. The second waits too long.
+test "the tally counts each visitor once" {
+  hungry = List.filled_by(3, i => regular(4 * i, hunger: 10))
+  people = hungry + [stroller(28, -1, 280), stroller(28, -1, 800)]
+  tally = Tally.of(played(Day(Kit {}, people), flat_plan(6)).visitors)
+  expect (tally.visitors, tally.buyers, tally.watchers, tally.passed) == (5, 2, 2, 1)
+  expect tally.walked_away == 1 and tally.takings == 23 and tally.tips() == 3
+}
+
+test "a day with nobody in it ends at closing time" {
+  expect played(Day(Kit {}, []), Plan {}).tick == closing_tick
+}

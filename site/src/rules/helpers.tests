@@ -1,0 +1,22 @@
+// A small cast, for days whose course can be worked out by hand.
+import ./day { Day }
+import ./person { Person }
+import ./plan { Plan, TrickCount }
+import ./sight { Spot }
+
+// They appear at the head of the line, and join it a tick later.
+pub fn regular(arrives: Int, hunger: Int = 5) -> Person {
+  Person { name: "Regular", arrives, entrance: Spot { x: 230, y: 0 }, hunger, is_regular: true }
+}
+
+// They appear at a spot and walk right. They aren't hungry, so they never buy.
+pub fn stroller(arrives: Int, x: Int, y: Int) -> Person {
+  Person { name: "Stroller", arrives, entrance: Spot { x, y }, hunger: 0 }
+}
+
+pub fn flat_plan(count: TrickCount) -> Plan { Plan { counts: List.filled(5, count) } }
+
+pub fn played(take day: Day, plan: Plan) -> Day {
+  while not day.is_over() { day.advance(plan) }
+  day
+}

@@ -1,0 +1,39 @@
+// The day's books.
+import ./visitor { Visitor, cone_price }
+
+// `walked_away` is a part of `watchers`, and not a fourth kind of visitor.
+pub type Tally {
+  pub readonly visitors: Size,
+  pub readonly buyers: Size,
+  pub readonly watchers: Size,
+  pub readonly passed: Size,
+  pub readonly walked_away: Size,
+  pub readonly takings: Int,
+}
+  claim @visitors == @buyers + @watchers + @passed
+  claim @walked_away <= @watchers
+
+pub fn Tally.of(visitors: [Visitor]) -> Tally {
+  claim result.visitors == visitors.size
+  claim result.watchers
+    == visitors.count(visitor => visitor.outcome.fate is :watched | :walked_away)
+  claim result.buyers == visitors.sum(visitor => visitor.cones)
+  claim result.passed == visitors.count(visitor => visitor.outcome.fate == :passed)
+  claim result.takings == visitors.sum(visitor => visitor.payments * cone_price + visitor.tip)
+
+  var buyers = 0, watchers = 0, passed = 0, walked_away = 0, takings = 0
+  for visitor in visitors {
+    match visitor.outcome.fate {
+      :bought => buyers += 1
+      :watched | :walked_away => watchers += 1
+      :passed => passed += 1
+    }
+
+    if visitor.outcome.fate == :walked_away { walked_away += 1 }
+    takings += visitor.spent()
+  }
+
+  Tally { visitors: visitors.size, buyers, watchers, passed, walked_away, takings }
+}
+
+pub fn Tally.tips(self) -> Int { @takings - @buyers * cone_price }
