@@ -167,10 +167,13 @@ fn Day.move_everyone(edit self, crowd: [Body]) {
     @visitors[id].is_passing_by() == earlier.is_passing_by()
   }
 
-  line = @line()
+  var line = @line()
   is_open = @is_open()
   for id in 0..@visitors.size {
     place = line.find(id) else line.size
     @visitors[id].live(Surroundings { tick: @tick, is_open, kit: @kit, crowd, place })
+
+    // Two people can reach the line in one tick, and the second has to see the first.
+    if place == line.size and @visitors[id].doing == :queuing { line.push(id) }
   }
 }

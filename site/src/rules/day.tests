@@ -1,6 +1,7 @@
 import ./helpers { flat_plan, played, regular, stroller }
 import ./outcome { Outcome }
 import ./tally { Tally }
+import ./walking
 
 fn outcomes(kit: Kit, people: [Person], tricks: Int) -> List<Outcome> {
   played(Day(kit, people), flat_plan(tricks)).visitors.map(visitor => visitor.outcome)
@@ -28,6 +29,12 @@ test "the line is served in the order that it formed" {
   var day = Day(Kit {}, [regular(20), regular(0), regular(30), regular(10)])
   for _ in 0..50 { day.advance(flat_plan(6)) }
   expect day.line() == [3, 0, 2]
+}
+
+test "of two who reach the last place together, only one gets it" {
+  latecomer = Person { ..regular(60), entrance: walking.place_in_line(9) }
+  people = List.filled_by(10, i => regular(2 * i, hunger: 0)) + [latecomer, latecomer]
+  expect outcomes(Kit {}, people, 6).count(ending => ending == :balked) == 1
 }
 
 test "the teasing follows the length of the line" {

@@ -1,0 +1,79 @@
+// Makes up the people who come on a given day. The same seed always gives the same people.
+import random { Rng }
+import ./calendar { Occasion }
+import ./day { closing_tick, ticks_per_hour }
+import ./person { Person }
+import ./sight { Spot }
+import ./tricks { Memory }
+import ./walking
+
+pub const local_count = 120
+
+// How busy each hour is. There's a rush at lunch, and a larger one toward evening.
+const bustle = [3.0, 3.0, 5.0, 4.0, 2.0, 2.0, 4.0, 6.0, 6.0, 2.0]
+
+const local_names = "Ayşe Mehmet Elif Emre Zeynep Can Defne Murat Selin Kerem Leyla Baran Ece Ozan Nur Deniz Yusuf Melek Arda Sevgi"
+const tourist_names = "Anna Ben Chloé Diego Emma Femi Greta Hiro Ines Jonas Kofi Lena Mateo Nadia Oscar Priya Quinn Rosa Sven Tara Umar Vera Wei Yara Zofia"
+const initials = "ABDEGKMOST"
+
+// No two numbers give the same name, until every name has had every initial.
+fn name_from(names: Str, number: Int) -> Text {
+  words = names.words().list()
+  "{words[number % words.size]} {Char(initials[number / words.size % initials.size])}."
+}
+
+// Everyone who'll come, in the order that they arrive. `memories` has one for each local.
+pub fn people_for(seed: Int, occasion: Occasion, memories: [Memory]) -> List<Person> {
+  var rng = random.stream(seed, Int(occasion))
+  var people = List<Person>()
+  for local in rng.sample(List.filled_by(local_count, number => number), occasion.locals) {
+    people.push(Person {
+      ..passerby(edit rng, occasion, local % 7 == 0),
+      name: name_from(local_names, local),
+      local: some(local),
+      memory: memories[local],
+      looks: local * 7919,
+    })
+  }
+
+  for turn in 0..occasion.regulars { people.push(regular(edit rng, occasion, turn)) }
+  while people.size < occasion.visitors {
+    is_child = rng.below(100) < occasion.children
+    people.push(passerby(edit rng, occasion, is_child))
+  }
+
+  people.sort_by(person => person.arrives)
+  people
+}
+
+fn passerby(edit rng: Rng, occasion: Occasion, is_child: Bool) -> Person {
+  // A few are already out walking when the stall opens.
+  is_early = rng.chance(0.07)
+  hour = rng.weighted(bustle) else panic("some hour is busy")
+  side = if rng.chance(0.5) { -1 } else { 1 }
+  Person {
+    name: name_from(tourist_names, rng.below(1000)),
+    arrives: if is_early { 0 } else { hour * ticks_per_hour + rng.below(ticks_per_hour) },
+    entrance: Spot {
+      x: side * if is_early { rng.between(100, walking.edge) } else { walking.edge },
+      y: rng.between(walking.nearest_lane + 60, walking.farthest_lane),
+    },
+    pace: rng.between(10, 16),
+    is_child,
+    hunger: min(rng.between(0, occasion.hunger), 10),
+    fussiness: if is_child { rng.between(15, 60) } else { rng.between(25, 105) },
+    looks: rng.below(1_000_000),
+  }
+}
+
+// The regulars are spread evenly over the day, so a stall that has gone quiet can start up again.
+fn regular(edit rng: Rng, occasion: Occasion, turn: Int) -> Person {
+  person = passerby(edit rng, occasion, false)
+  Person {
+    ..person,
+    is_regular: true,
+    hunger: max(person.hunger, 6),
+    arrives: turn * closing_tick / occasion.regulars,
+    entrance: if turn == 0 { Spot { x: 380, y: 160 } } else { person.entrance },
+  }
+}

@@ -1,0 +1,53 @@
+import ./day { Day }
+import ./kit { Helper, Kit }
+import ./plan { Plan, TrickCount }
+import ./sight { Paddle }
+import ./tally { Tally }
+import ./tricks { Trick }
+
+fn people(seed: Int, occasion: Occasion) -> List<Person> {
+  people_for(seed, occasion, List.filled(local_count, Memory()))
+}
+
+test "each day brings the crowd that was forecast, and no local comes twice" {
+  occasion = Occasion.all[each(0..10)]
+  everyone = people(1, occasion)
+  expect everyone.size == occasion.visitors
+  expect everyone.count(person => person.is_regular) == occasion.regulars
+  locals = everyone.filter(person => person.local is not none)
+  expect Set.of(locals.map(person => person.name)).size == occasion.locals
+  expect everyone.all(person => 0 <= person.arrives < closing_tick)
+}
+
+test "the seed decides who comes" {
+  expect people(1, :market) == people(1, :market)
+  expect people(1, :market) != people(2, :market)
+}
+
+test "any day ends with its books straight, however the plan is changed" {
+  set_time_limit(120s)
+  seed = each(0..10)
+  var rng = random.new(seed)
+  outfit = Kit {
+    tricks: rng.sample(Trick.all, rng.between(1, 7)),
+    paddle: Paddle.all[rng.below(4)],
+    helpers: rng.sample(Helper.all, rng.below(5)),
+  }
+
+  var today = Day(outfit, people(seed, Occasion.all[seed]))
+  while not today.is_over() {
+    today.advance(Plan { counts: List.filled_by(5, _ => TrickCount(rng.below(7))) })
+    expect today.tick < 2 * closing_tick
+    expect today.line().size <= walking.longest_line
+    expect today.visitors.count(visitor => visitor.doing is :at_counter(_)) <= 1
+  }
+
+  for visitor in today.visitors {
+    paid = visitor.story.count(event => event.what == :paid)
+    expect paid <= 1 and paid == visitor.story.count(event => event.what is :got_cone(_))
+    has_stopped = visitor.person.is_regular or visitor.story.any(event => event.what == :stopped)
+    expect has_stopped == (visitor.outcome.fate != :passed)
+  }
+
+  expect Tally.of(today.visitors).buyers > 0
+}
