@@ -6,16 +6,16 @@ pub type Weather = sunny | hot | gray | festive
 // `children` is a percentage.
 pub table Occasion | title: Str | visitors: Int | locals: Int | regulars: Int | hunger: Int
     | children: Int | weather: Weather {
-  opening   | "Opening day"       | 170 | 40  | 7  | 9  | 15 | :sunny
-  market    | "Market day"        | 200 | 70  | 7  | 9  | 10 | :sunny
-  school    | "School trip"       | 230 | 40  | 7  | 9  | 55 | :sunny
-  neighbors | "Neighbors' Sunday" | 170 | 120 | 8  | 10 | 15 | :sunny
-  cruise    | "Cruise ship"       | 340 | 20  | 6  | 9  | 10 | :sunny
-  breeze    | "Cold breeze"       | 210 | 80  | 5  | 6  | 10 | :gray
-  heat      | "Heat wave"         | 270 | 60  | 12 | 14 | 20 | :hot
-  derby     | "Derby day"         | 320 | 120 | 6  | 7  | 10 | :sunny
-  holiday   | "Public holiday"    | 360 | 100 | 8  | 9  | 35 | :hot
-  festival  | "Lantern festival"  | 460 | 120 | 8  | 9  | 20 | :festive
+  opening   | "Opening day"       | 220 | 40  | 7  | 9  | 15 | :sunny
+  market    | "Market day"        | 260 | 70  | 7  | 9  | 10 | :sunny
+  school    | "School trip"       | 300 | 40  | 7  | 9  | 55 | :sunny
+  neighbors | "Neighbors' Sunday" | 220 | 120 | 8  | 10 | 15 | :sunny
+  cruise    | "Cruise ship"       | 440 | 20  | 6  | 9  | 10 | :sunny
+  breeze    | "Cold breeze"       | 270 | 80  | 5  | 6  | 10 | :gray
+  heat      | "Heat wave"         | 350 | 60  | 12 | 14 | 20 | :hot
+  derby     | "Derby day"         | 420 | 120 | 6  | 7  | 10 | :sunny
+  holiday   | "Public holiday"    | 470 | 100 | 8  | 9  | 35 | :hot
+  festival  | "Lantern festival"  | 600 | 120 | 8  | 9  | 20 | :festive
 }
 
 pub table Occasion.forecast(self) -> Str {

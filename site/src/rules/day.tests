@@ -16,11 +16,12 @@ test "a spectator hides the trick from someone behind, but not from someone besi
   expect outcomes(Kit {}, people, 0) == [:delighted, :missed, :missed, :missed]
 }
 
-// With six tricks a turn takes 116 ticks, and these customers will wait for 130.
+// With six tricks a turn takes 116 ticks, and these customers will wait for 160, with teasing
+// counted twice.
 test "long teasing loses the back of the line, unless a helper keeps them there" {
   people = [regular(0, hunger: 10), regular(4, hunger: 10), regular(50, hunger: 10)]
   expect outcomes(Kit {}, people, 1) == [:delighted, :delighted, :delighted]
-  expect outcomes(Kit {}, people, 6) == [:delighted, :kept_waiting, :gave_up]
+  expect outcomes(Kit {}, people, 6) == [:kept_waiting, :kept_waiting, :gave_up]
   expect outcomes(Kit { helpers: [:tea_seller] }, people, 6)[2] == :kept_waiting
   expect outcomes(Kit { helpers: [:cashier] }, people, 6)[2] == :kept_waiting
 }
@@ -49,13 +50,13 @@ test "at closing time, those who have paid are served and the rest are sent home
   expect day.visitors.map(visitor => visitor.payments) == [1, 1, 1, 1, 1, 0, 0]
 }
 
-// The first buyer sees 48 + 56 + 24 + 28 + 12 + 14 = 182, and tips 3. The second waits too long.
+// The first buyer sees 48 + 56 + 24 + 28 + 12 + 14 = 182, and tips 4. The second waits too long.
 test "the tally counts each visitor once" {
-  hungry = List.filled_by(3, i => regular(4 * i, hunger: 10))
-  people = hungry + [stroller(28, -1, 280), stroller(28, -1, 800)]
+  customers: List<Person> = [regular(0), regular(4, hunger: 10), regular(8, hunger: 10)]
+  people = customers + [stroller(28, -1, 280), stroller(28, -1, 800)]
   tally = Tally.of(played(Day(Kit {}, people), flat_plan(6)).visitors)
   expect (tally.visitors, tally.buyers, tally.watchers, tally.passed) == (5, 2, 2, 1)
-  expect tally.walked_away == 1 and tally.takings == 23 and tally.tips() == 3
+  expect tally.walked_away == 1 and tally.takings == 24 and tally.tips() == 4
 }
 
 test "a day with nobody in it ends at closing time" {

@@ -38,6 +38,6 @@ pub fn Person.direction(self) -> Int {
 
 // How many ticks they'll wait for a cone. The hungrier they are, the fewer.
 pub fn Person.patience(self, kit: Kit) -> Int {
-  ticks = 330 - 20 * @hunger
+  ticks = 360 - 20 * @hunger
   if kit.employs(:tea_seller) { ticks * 3 / 2 } else { ticks }
 }

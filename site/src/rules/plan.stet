@@ -20,7 +20,7 @@ pub table line_length(waiting: Size) -> LineLength {
   else  => :huge
 }
 
-pub data Plan { counts: List<TrickCount> = [2, 2, 2, 2, 2] }
+pub data Plan { counts: List<TrickCount> = [4, 3, 3, 2, 2] }
   where counts.size == LineLength.all.size
 
 pub fn Plan.tricks_for(self, length: LineLength) -> TrickCount { @counts[Int(length)] }

@@ -10,7 +10,7 @@ import ./walking
 pub const local_count = 120
 
 // How busy each hour is. There's a rush at lunch, and a larger one toward evening.
-const bustle = [3.0, 3.0, 5.0, 4.0, 2.0, 2.0, 4.0, 6.0, 6.0, 2.0]
+const bustle = [4.0, 4.0, 6.0, 4.0, 2.0, 2.0, 5.0, 7.0, 4.0, 1.0]
 
 const local_names = "Ayşe Mehmet Elif Emre Zeynep Can Defne Murat Selin Kerem Leyla Baran Ece Ozan Nur Deniz Yusuf Melek Arda Sevgi"
 const tourist_names = "Anna Ben Chloé Diego Emma Femi Greta Hiro Ines Jonas Kofi Lena Mateo Nadia Oscar Priya Quinn Rosa Sven Tara Umar Vera Wei Yara Zofia"
@@ -61,7 +61,7 @@ fn passerby(edit rng: Rng, occasion: Occasion, is_child: Bool) -> Person {
     pace: rng.between(10, 16),
     is_child,
     hunger: min(rng.between(0, occasion.hunger), 10),
-    fussiness: if is_child { rng.between(15, 60) } else { rng.between(25, 105) },
+    fussiness: if is_child { rng.between(15, 60) } else { rng.between(20, 95) },
     looks: rng.below(1_000_000),
   }
 }

@@ -10,12 +10,18 @@ import ./tricks { Memory, Trick }
 import ./walking
 
 pub const cone_price = 10
-pub const wow_per_tip = 50
+
+// A buyer who was teased, and is still in a good mood, tips a lira for each of these.
+const wow_per_tip = 40
+const spectators_per_tip = 5
 
 // A spectator goes for a cone once their delight times their hunger reaches this.
-const temptation = 900
-const longest_attention = 70
+const temptation = 1000
+const longest_attention = 100
 const edging_ticks = 12
+
+// Being teased tries a customer's patience this many times as fast as waiting does.
+const teasing_strain = 2
 
 pub type Doing =
   | expected
@@ -42,6 +48,8 @@ pub type Visitor {
   pub readonly tip: Int = 0,
   // The sum of all the impressions that they've had today.
   pub readonly delight: Int = 0,
+  // How many were watching when they were last teased, if they have been.
+  audience: Size? = none,
   pub readonly waited: Int = 0,
   pub readonly story: List<Event> = [],
   // How many more ticks a spectator will stay without being impressed.
@@ -148,7 +156,10 @@ pub fn Visitor.be_served(edit self, kit: Kit, wanted: TrickCount, trick: Trick, 
   if beat == :handed_over {
     is_happy = @waited <= @person.patience(kit)
     @cones += 1
-    @tip = if is_happy { @delight / wow_per_tip } else { 0 }
+    if is_happy and @audience is some(spectators) {
+      @tip = @delight / wow_per_tip + spectators / spectators_per_tip
+    }
+
     @outcome = if is_happy { :delighted } else { :kept_waiting }
     @doing = :leaving
     @note(tick, :got_cone(@tip))
@@ -176,9 +187,10 @@ pub fn Visitor.live(edit self, around: Surroundings) {
     :watching(since) => @watch(around.tick - since < edging_ticks, around)
     :heading_for_line => @head_for_line(around)
     :queuing => @wait_in_line(around)
-    :at_counter(_) => {
+    :at_counter(service) => {
       @at = walking.step_toward(@at, walking.counter, 2 * @person.pace)
-      @waited += 1
+      @waited += if service.act is :teasing(_) { teasing_strain } else { 1 }
+      if service.act is :teasing(_) { @audience = around.crowd.size }
     }
   }
 }

@@ -18,8 +18,12 @@ fn in_line(hunger: Int) -> Visitor {
   visitor
 }
 
-fn Visitor.be_served_in_full(edit self) {
-  while @doing != :leaving { _ = @be_served(Kit {}, 1, :snatch, 0) }
+fn Visitor.be_served_in_full(edit self, tricks: TrickCount, spectators: Int) {
+  crowd = List.filled(spectators, Body { at: Spot { x: 0, y: 500 }, height: 175 })
+  while @doing != :leaving {
+    _ = @be_served(Kit {}, tricks, :snatch, 0)
+    @live(Surroundings { tick: 0, is_open: true, kit: Kit {}, crowd, place: 0 })
+  }
 }
 
 test "a passerby stops only for a trick that they can see" {
@@ -51,19 +55,19 @@ test "a spectator who leaves says why" {
   )
   var visitor = arrived(ada)
   for sight in sights { visitor.react(:snatch, sight, 0) }
-  visitor.live_for(70)
+  visitor.live_for(100)
   expect visitor.doing == :leaving and visitor.outcome == outcome
 }
 
 test "a hungry spectator is tempted into the line" {
-  var visitor = arrived(Person { ..ada, hunger: 9 })
+  var visitor = arrived(Person { ..ada, hunger: 10 })
   visitor.react(:stretch, :clear, 0)
   visitor.live_for(70)
   expect visitor.doing is :queuing
 }
 
 test "the hungrier someone is, the sooner they give up" {
-  (hunger, patience) = each((10, 130), (3, 270))
+  (hunger, patience) = each((10, 160), (3, 300))
   var visitor = in_line(hunger)
   visitor.live_for(patience)
   expect visitor.doing is :queuing
@@ -84,14 +88,16 @@ test "someone who has paid outwaits their patience and closing time, but doesn't
   visitor.pay(0)
   visitor.pay(0)
   visitor.live_for(1000, is_open: false)
-  visitor.be_served_in_full()
+  visitor.be_served_in_full(1, 0)
   expect visitor.cones == 1 and visitor.spent() == 10 and visitor.outcome == :kept_waiting
 }
 
-test "a happy buyer tips for what they saw" {
+// Their delight is 120 + 60, which is worth 4.
+test "a buyer who was teased tips for what they saw, and more in front of a crowd" {
+  (tricks, spectators, tip) = each((1, 0, 4), (1, 14, 6), (0, 14, 0))
   var visitor = in_line(5)
   visitor.react(:toss, :clear, 0)
   visitor.react(:toss, :clear, 0)
-  visitor.be_served_in_full()
-  expect visitor.cones == 1 and visitor.spent() == 13 and visitor.outcome == :delighted
+  visitor.be_served_in_full(tricks, spectators)
+  expect visitor.cones == 1 and visitor.spent() == 10 + tip and visitor.outcome == :delighted
 }
