@@ -8,7 +8,7 @@ pub type Tally {
   pub readonly watchers: Size,
   pub readonly passed: Size,
   pub readonly walked_away: Size,
-  pub readonly takings: Int,
+  pub readonly takings: Size,
 }
   claim @visitors == @buyers + @watchers + @passed
   claim @walked_away <= @watchers

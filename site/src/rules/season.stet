@@ -1,0 +1,84 @@
+// All that lasts from one day to the next.
+import ./calendar { Occasion }
+import ./day { Day }
+import ./kit { Kit }
+import ./shop { Item }
+import ./tally { Tally }
+import ./town
+import ./tricks { Memory }
+
+pub table Rank | title: Str                | takings: Int {
+  apprentice   | "Apprentice"              | 0
+  joker        | "Seafront Joker"          | 2500
+  showman      | "Showman"                 | 4500
+  master       | "Master of the Paddle"    | 7000
+  legend       | "Legend of the Promenade" | 9000
+}
+
+pub type Season {
+  pub readonly seed: Int,
+  pub readonly kit: Kit = Kit {},
+  pub readonly spent: Int = 0,
+  // There's a tally for each day that has been played.
+  pub readonly ledger: List<Tally> = [],
+  memories: List<Memory>,
+}
+  claim 0 <= @spent <= @ledger.sum(tally => tally.takings)
+  claim @memories.size == town.local_count and @ledger.size <= Occasion.all.size
+
+pub fn Season.new(seed: Int) -> Season {
+  Season { seed, memories: List.filled(town.local_count, Memory()) }
+}
+
+pub fn Season.takings(self) -> Int { @ledger.sum(tally => tally.takings) }
+
+pub fn Season.purse(self) -> Int { @takings() - @spent }
+
+// This is none once the season is over.
+pub fn Season.next_occasion(self) -> Occasion? { Occasion.all.get(@ledger.size) }
+
+pub fn Season.rank(self) -> Rank {
+  Rank.all.last_where(rank => rank.takings <= @takings()) else panic("takings aren't negative")
+}
+
+pub fn Season.next_rank(self) -> Rank? { Rank.all.get(Int(@rank()) + 1) }
+
+pub fn Season.can_buy(self, item: Item) -> Bool {
+  not item.is_in(@kit) and item.price() <= @purse()
+}
+
+pub fn Season.buy(edit self, item: Item) {
+  claim if (old self).can_buy(item) {
+    item.is_in(@kit) and @spent == old @spent + item.price()
+  } else {
+    identical(self, old self)
+  }
+
+  // Nothing is paid for twice, and buying one thing never takes another away.
+  claim if item.is_in(old @kit) { @spent == old @spent }
+  claim every other: Item {
+    if other.is_in(old @kit) { other.is_in(@kit) }
+  }
+
+  if not @can_buy(item) { return }
+  item.add_to(edit @kit)
+  @spent += item.price()
+}
+
+pub fn Season.begin(self, occasion: Occasion) -> Day {
+  Day(@kit, town.people_for(@seed, occasion, @memories))
+}
+
+// Banks a finished day, and lets the locals remember it. Each day of the season counts only once.
+pub fn Season.bank(edit self, occasion: Occasion, day: Day) -> Bool {
+  claim result == (day.is_over() and Int(occasion) == old @ledger.size)
+  claim if result { @ledger.size == old @ledger.size + 1 } else { identical(self, old self) }
+
+  if not day.is_over() or Int(occasion) != @ledger.size { return false }
+  @ledger.push(Tally.of(day.visitors))
+  for visitor in day.visitors {
+    if visitor.person.local is some(local) { @memories[local] = visitor.memory }
+  }
+
+  true
+}

@@ -1,0 +1,69 @@
+import ./helpers { flat_plan, played, regular }
+import ./plan { Plan }
+
+// Nobody is teased, so each customer pays just 10.
+fn quiet_day(customers: Int) -> Day {
+  played(Day(Kit {}, List.filled_by(customers, i => regular(40 * i))), flat_plan(0))
+}
+
+test "an item is bought once, and only with money that's there" {
+  var season = Season(1)
+  season.buy(:trick(:flip))
+  expect season.kit == Kit {}
+  expect season.bank(:opening, quiet_day(27))
+  season.buy(:trick(:flip))
+  season.buy(:trick(:flip))
+  season.buy(:trick(:bell))
+  expect season.purse() == 150 and season.kit.tricks == [:snatch, :empty_cone, :flip]
+  season.buy(:paddle(:long))
+  expect season.purse() == 0 and season.kit.paddle == :long and season.takings() == 270
+}
+
+test "a day is banked once, in its turn, when it's over" {
+  var season = Season(1)
+  expect not season.bank(:opening, season.begin(:opening))
+  expect not season.bank(:market, quiet_day(1))
+  expect season.bank(:opening, quiet_day(1))
+  expect not season.bank(:opening, quiet_day(1))
+  expect season.takings() == 10 and season.next_occasion() == :market
+}
+
+test "locals come back remembering just what they saw" {
+  var season = Season(1)
+  yesterday = played(season.begin(:opening), Plan {})
+  expect season.bank(:opening, yesterday)
+  today = season.begin(:neighbors)
+  expect today.visitors.any(visitor => visitor.memory != Memory())
+  for visitor in today.visitors {
+    local = visitor.person.local
+    earlier =
+      yesterday.visitors.first_where(other => local is not none and other.person.local == local)
+    expect visitor.memory == (earlier?.memory else Memory())
+  }
+}
+
+const shopping_list: List<Item> = [
+  :trick(:flip), :paddle(:long), :trick(:bell), :helper(:tea_seller), :helper(:scooper),
+  :trick(:windmill), :paddle(:grand), :helper(:cashier), :trick(:stretch), :trick(:toss),
+  :paddle(:mast), :helper(:usher),
+]
+
+fn whole_season(orders: Plan, wishes: [Item]) -> Season {
+  var season = Season(3)
+  while season.next_occasion() is some(occasion) {
+    for item in wishes { season.buy(item) }
+    expect season.bank(occasion, played(season.begin(occasion), orders))
+  }
+
+  season
+}
+
+test "the game rewards shopping, and teasing less as the line grows" {
+  set_time_limit(120s)
+  tapered = Plan { counts: [5, 2, 1, 1, 1] }
+  best = whole_season(tapered, shopping_list)
+  expect best.rank() == :legend
+  expect 2 * whole_season(tapered, []).takings() < best.takings()
+  expect 2 * whole_season(flat_plan(0), shopping_list).takings() < best.takings()
+  expect 2 * whole_season(flat_plan(6), shopping_list).takings() < best.takings()
+}
