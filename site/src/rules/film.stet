@@ -1,0 +1,82 @@
+// A day, with a frame for each tick so far. The live view and the replay both draw these frames,
+// so the replay can't differ from what happened.
+import ./day { Day, is_seated }
+import ./outcome { Event }
+import ./plan { Plan }
+import ./service { Service }
+import ./sight { Body, Spot }
+import ./visitor { Doing }
+
+// One visitor during one tick, in which they go from `from` to `to`.
+pub data Figure {
+  id: Int,
+  looks: Size,
+  from: Spot,
+  to: Spot,
+  doing: Doing = :strolling,
+  is_child: Bool = false,
+  is_seated: Bool = false,
+  is_owed_a_cone: Bool = false,
+  has_cone: Bool = false,
+  // This falls from 1 to 0 as they wait.
+  patience: F64 = 1.0,
+  latest: Event? = none,
+}
+
+pub data Frame {
+  tick: Int = 0,
+  figures: List<Figure> = [],
+  crowd: List<Body> = [],
+  service: Service? = none,
+  waiting: Size = 0,
+  sold: Int = 0,
+  takings: Int = 0,
+}
+
+pub type Film { pub readonly day: Day, pub readonly frames: List<Frame> }
+  claim @frames.size > 0
+
+pub fn Film.new(take day: Day, plan: Plan) -> Film {
+  first = shoot(edit day, plan)
+  Film { day, frames: [first] }
+}
+
+// Plays the day on until it has a frame for `tick`, or is over.
+pub fn Film.roll_to(edit self, tick: Int, plan: Plan) {
+  while @frames.size <= tick and not @day.is_over() { @frames.push(shoot(edit @day, plan)) }
+}
+
+pub fn Film.last_tick(self) -> Int { @frames.size - 1 }
+
+fn shoot(edit day: Day, plan: Plan) -> Frame {
+  var frame = Frame { tick: day.tick }
+  starts = day.visitors.map(visitor => visitor.at)
+  day.advance(plan)
+  frame.crowd = day.crowd()
+  for id, visitor in day.visitors {
+    frame.sold += visitor.cones
+    frame.takings += visitor.spent()
+    if visitor.doing == :queuing { frame.waiting += 1 }
+    if visitor.doing is :at_counter(service) { frame.service = service }
+    if visitor.is_present() { frame.figures.push(figure_of(day, id, starts[id])) }
+  }
+
+  frame
+}
+
+fn figure_of(day: Day, id: Int, from: Spot) -> Figure {
+  visitor = day.visitors[id]
+  Figure {
+    id,
+    looks: visitor.person.looks,
+    from,
+    to: visitor.at,
+    doing: visitor.doing,
+    is_child: visitor.person.is_child,
+    is_seated: is_seated(visitor, day.kit),
+    is_owed_a_cone: visitor.is_owed_a_cone(),
+    has_cone: visitor.cones > 0,
+    patience: max(0.0, 1.0 - F64(visitor.waited) / F64(visitor.person.patience(day.kit))),
+    latest: visitor.story.last(),
+  }
+}

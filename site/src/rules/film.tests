@@ -1,0 +1,25 @@
+import ./helpers { flat_plan, played, regular, stroller }
+import ./kit { Kit }
+
+fn small_day() -> Day { Day(Kit {}, [regular(0), regular(4), stroller(28, -1, 280)]) }
+
+test "a frame shows its own tick, whatever happened later" {
+  var film = Film(small_day(), flat_plan(2))
+  film.roll_to(5000, flat_plan(2))
+  frame = film.frames[29]
+  expect frame.service?.act == :teasing(:snatch)
+  expect (frame.waiting, frame.crowd.size, frame.sold, frame.takings) == (1, 1, 0, 10)
+  expect frame.figures[2].latest == Event { tick: 29, what: :stopped }
+  expect film.frames[27].figures.size == 2
+
+  // The first buyer saw 104 and tips 2, and the second saw 156 and tips 3.
+  last = film.frames[film.last_tick()]
+  expect last.figures.is_empty() and last.sold == 2 and last.takings == 25
+}
+
+test "filming a day doesn't change it, however the filming is split up" {
+  stride = each(1, 7, 500)
+  var film = Film(small_day(), Plan {})
+  while not film.day.is_over() { film.roll_to(film.last_tick() + stride, Plan {}) }
+  expect film.day == played(small_day(), Plan {})
+}
