@@ -1,13 +1,18 @@
 // Puts the whole picture together.
 import browser
+import ../rules/kit { Kit }
+import ./paddle { Motion }
+import ./stall
 import ./backdrop { Ambience }
 import ./pen { Pen, height, width }
 
-pub data Scene { ambience: Ambience }
+pub data Scene { ambience: Ambience, kit: Kit, motion: Motion? }
 
 pub fn draw(canvas: HTMLCanvasElement, scene: Scene) {
   pen = fitted_pen(canvas) else return
   backdrop.draw(pen, scene.ambience)
+  stall.draw(pen, scene.kit, scene.motion, scene.ambience.seconds)
+  paddle.draw(pen, scene.motion, scene.kit.paddle)
 }
 
 // The picture fills the canvas from top to bottom, so a narrow canvas shows only its middle.
