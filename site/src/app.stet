@@ -1,22 +1,27 @@
 import browser
-import ./paint/backdrop { Ambience }
-import ./rules/kit { Kit }
-import ./rules/tricks { Trick }
-import ./paint/paddle { Motion }
-import ./paint/scene { Scene }
+import ./game
+import ./paint/scene
 
 fn animate(canvas: HTMLCanvasElement) {
+  var last_frame = await Window.next_frame()
   loop {
-    seconds = (await Window.next_frame()) / 1000.0
-    ambience = Ambience { weather: :sunny, progress: 0.0, seconds }
-    trick = Trick.all[(seconds / 2.0).floor().to_int_clamped(0) % Trick.all.size]
-    motion = Motion { act: :teasing(trick), progress: (seconds / 2.0).floor_mod(1.0) }
-    scene.draw(canvas, Scene { ambience, kit: Kit {}, motion })
+    now = await Window.next_frame()
+
+    // A hidden tab gets no frames, so a long gap counts as a short one.
+    game.pass_time(min(now - last_frame, 250.0) / 1000.0)
+    last_frame = now
+    match game.film {
+      some(film) => scene.draw_film(canvas, film, :sunny, game.time)
+      none => scene.draw_morning(canvas, game.season.kit, :sunny, now / 1000.0)
+    }
   }
 }
 
 view Page() {
   <main>
     <canvas role="img" aria-label="The promenade" on.mount={await animate(element)}></canvas>
+    if game.film is none {
+      <button on.click={game.open_stall()}>"Open the stall"</button>
+    }
   </main>
 }

@@ -48,6 +48,10 @@ pub fn Film.roll_to(edit self, tick: Int, plan: Plan) {
 
 pub fn Film.last_tick(self) -> Int { @frames.size - 1 }
 
+pub fn Film.frame_at(self, time: F64) -> read Frame {
+  @frames[time.floor().to_int_clamped(0, @last_tick())]
+}
+
 fn shoot(edit day: Day, plan: Plan) -> Frame {
   var frame = Frame { tick: day.tick }
   starts = day.visitors.map(visitor => visitor.at)
@@ -61,6 +65,8 @@ fn shoot(edit day: Day, plan: Plan) -> Frame {
     if visitor.is_present() { frame.figures.push(figure_of(day, id, starts[id])) }
   }
 
+  // They're drawn from the back to the front.
+  frame.figures.sort_by(figure => figure.to.y)
   frame
 }
 
