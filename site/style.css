@@ -2,4 +2,55 @@
 
 @palette { color: #c8372d; gray: warm }
 
-canvas { display: block; width: 100%; aspect-ratio: 12 / 7 }
+:root {
+  --radius: 10px;
+  --font-heading: Georgia, "DejaVu Serif", serif;
+  --lift: 0 1px 2px #5a382020, 0 6px 20px #5a382014;
+}
+
+/* The stripes and their scallops make an awning along the top of the page. */
+body {
+  background:
+    linear-gradient(90deg, #c8372d 50%, #fff 50%) 0 0 / 64px 8px repeat-x,
+    radial-gradient(16px 10px at 25% 0, #c8372d 96%, transparent) 0 8px / 64px 10px repeat-x,
+    radial-gradient(16px 10px at 75% 0, #fff 96%, transparent) 0 8px / 64px 10px repeat-x,
+    #f9edd8;
+}
+
+.page { max-width: 1400px; margin-inline: auto; padding: 1.7rem 1.25rem 2rem }
+
+.masthead { display: flex; flex-wrap: wrap; gap: 0.4rem 0.9rem; align-items: center; margin-bottom: 0.75rem }
+.masthead :is(h1, p) { display: flex; gap: 0.4rem; align-items: center; margin: 0 }
+.masthead h1 { margin-inline-end: auto; color: #a52a22; font-size: 1.7rem; font-weight: 700 }
+.purse { padding: 0.3rem 0.8rem; border-radius: 1rem; background: #f9d06a; font-weight: 700 }
+
+main {
+  display: grid;
+  grid-template: "show aside" auto "below aside" 1fr / minmax(0, 1fr) 20rem;
+  gap: 1rem;
+  align-items: start;
+}
+main > * { display: grid; grid-template-columns: minmax(0, 1fr); gap: 0.75rem }
+main > aside { grid-area: aside }
+
+.panel {
+  display: grid;
+  grid-template-columns: minmax(0, 1fr);
+  gap: 0.6rem;
+  align-content: start;
+  padding: 1rem 1.1rem;
+  border-radius: 18px;
+  background: #fffdf8;
+  box-shadow: var(--lift);
+}
+.panel :is(h2, h3, p, ul, ol, dl) { margin: 0 }
+h2 { font-size: 1.15rem; font-weight: 700 }
+
+@media (max-width: 1000px) {
+  main { grid-template: "show" "aside" "below" / minmax(0, 1fr) }
+}
+
+@media (max-width: 700px) {
+  .page { padding-inline: 0.6rem }
+  .masthead h1 { width: 100% }
+}

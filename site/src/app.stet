@@ -1,27 +1,28 @@
-import browser
+import icons { Icon }
 import ./game
-import ./paint/scene
-
-fn animate(canvas: HTMLCanvasElement) {
-  var last_frame = await Window.next_frame()
-  loop {
-    now = await Window.next_frame()
-
-    // A hidden tab gets no frames, so a long gap counts as a short one.
-    game.pass_time(min(now - last_frame, 250.0) / 1000.0)
-    last_frame = now
-    match game.film {
-      some(film) => scene.draw_film(canvas, film, :sunny, game.time)
-      none => scene.draw_morning(canvas, game.season.kit, :sunny, now / 1000.0)
-    }
-  }
-}
+import ./rules/calendar { Occasion }
+import ./views/orders { Orders }
+import ./views/stage { Stage }
+import ./views/transport { Transport }
+import ./wording { lira }
 
 view Page() {
-  <main>
-    <canvas role="img" aria-label="The promenade" on.mount={await animate(element)}></canvas>
-    if game.film is none {
-      <button on.click={game.open_stall()}>"Open the stall"</button>
-    }
-  </main>
+  <div class="page light">
+    <Masthead/>
+    <main>
+      <div class="show">
+        <Stage/>
+        if game.phase != :morning { <Transport/> }
+      </div>
+      <aside><Orders/></aside>
+    </main>
+  </div>
+}
+
+view Masthead() {
+  <header class="masthead">
+    <h1><Icon name={icons.ice_cream_cone}/>"The Empty Cone"</h1>
+    <p class="date">"Day {Int(game.occasion) + 1} of {Occasion.all.size}"</p>
+    <p class="purse"><Icon name={icons.coins}/>"{lira(game.season.purse())} to spend"</p>
+  </header>
 }

@@ -1,4 +1,5 @@
 // The player's orders: how long to tease a customer, given how many others are waiting.
+import json { Json }
 
 pub const most_tricks = 6
 
@@ -22,6 +23,8 @@ pub table line_length(waiting: Size) -> LineLength {
 
 pub data Plan { counts: List<TrickCount> = [4, 3, 3, 2, 2] }
   where counts.size == LineLength.all.size
+
+pub Plan is Json
 
 pub fn Plan.tricks_for(self, length: LineLength) -> TrickCount { @counts[Int(length)] }
 

@@ -1,0 +1,60 @@
+// The canvas, and the cards that lie over it.
+import browser
+import ../game
+import ../paint/scene
+import ../rules/day { closing_tick }
+import ../wording { clock, lira }
+
+fn animate(canvas: HTMLCanvasElement) {
+  var last_frame = await Window.next_frame()
+  loop {
+    now = await Window.next_frame()
+
+    // A hidden tab gets no frames, so a long gap counts as a short one.
+    game.pass_time(min(now - last_frame, 250.0) / 1000.0)
+    last_frame = now
+    weather = game.occasion.weather
+    match game.film {
+      some(film) => scene.draw_film(canvas, film, weather, game.time)
+      none => scene.draw_morning(canvas, game.season.kit, weather, now / 1000.0)
+    }
+  }
+}
+
+pub view Stage() {
+  <div class="stage">
+    <canvas role="img" aria-label="The promenade" on.mount={await animate(element)}></canvas>
+    if game.phase == :morning { <Forecast/> } else { <Gauges/> }
+  </div>
+}
+
+view Forecast() {
+  <div class="notice">
+    <div>
+      <h2>{game.occasion.title}</h2>
+      <p>{game.occasion.forecast()}</p>
+      <small>
+        "{game.occasion.visitors} people are coming, and {game.occasion.locals} are locals."
+      </small>
+    </div>
+    <button class="primary" on.click={game.open_stall()}>"Open the stall"</button>
+  </div>
+}
+
+view Gauges() {
+  live sign = if game.phase == :evening {
+    "Replay"
+  } else if game.tick < closing_tick {
+    "Open"
+  } else {
+    "Closed"
+  }
+
+  <dl class="gauges">
+    <div><dt>{@sign}</dt><dd>{clock(game.tick)}</dd></div>
+    <div><dt>"Watching"</dt><dd>{game.frame.crowd.size}</dd></div>
+    <div><dt>"In line"</dt><dd>{game.frame.waiting}</dd></div>
+    <div><dt>"Cones"</dt><dd>{game.frame.sold}</dd></div>
+    <div><dt>"Takings"</dt><dd>{lira(game.frame.takings)}</dd></div>
+  </dl>
+}

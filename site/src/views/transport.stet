@@ -1,0 +1,27 @@
+// The buttons that control the clock.
+import icons { Icon }
+import ../game
+
+pub view Transport() {
+  <div class="row">
+    <button style.min-width="6.2rem" on.click={game.toggle_pause()}>
+      if game.is_paused {
+        <Icon name={icons.play}/>"Play"
+      } else {
+        <Icon name={icons.pause}/>"Pause"
+      }
+    </button>
+    <div class="segmented" role="group" aria-label="Speed">
+      for speed in game.speeds {
+        <button aria-pressed={speed == game.speed} on.click={game.set_speed(speed)}>
+          "{speed}×"
+        </button>
+      }
+    </div>
+    if game.phase == :open {
+      <button class="end" on.click={game.skip_to_evening()}>
+        <Icon name={icons.sunset}/>"Skip to evening"
+      </button>
+    }
+  </div>
+}
