@@ -9,15 +9,15 @@
 }
 
 /* The stripes and their scallops make an awning along the top of the page. */
-body {
+.page {
+  min-height: 100dvh;
+  padding: 1.7rem max(1.25rem, (100vw - 1400px) / 2) 2rem;
   background:
     linear-gradient(90deg, #c8372d 50%, #fff 50%) 0 0 / 64px 8px repeat-x,
     radial-gradient(16px 10px at 25% 0, #c8372d 96%, transparent) 0 8px / 64px 10px repeat-x,
     radial-gradient(16px 10px at 75% 0, #fff 96%, transparent) 0 8px / 64px 10px repeat-x,
     #f9edd8;
 }
-
-.page { max-width: 1400px; margin-inline: auto; padding: 1.7rem 1.25rem 2rem }
 
 .masthead { display: flex; flex-wrap: wrap; gap: 0.4rem 0.9rem; align-items: center; margin-bottom: 0.75rem }
 .masthead :is(h1, p) { display: flex; gap: 0.4rem; align-items: center; margin: 0 }
@@ -44,7 +44,7 @@ main > aside { grid-area: aside }
   box-shadow: var(--lift);
 }
 .panel :is(h2, h3, p, ul, ol, dl) { margin: 0 }
-h2 { font-size: 1.15rem; font-weight: 700 }
+h2 { font-family: var(--font-heading); font-size: 1.15rem; font-weight: 700 }
 
 @media (max-width: 1000px) {
   main { grid-template: "show" "aside" "below" / minmax(0, 1fr) }

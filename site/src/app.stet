@@ -1,7 +1,9 @@
 import icons { Icon }
+import widgets/toasts
 import ./game
 import ./rules/calendar { Occasion }
 import ./views/orders { Orders }
+import ./views/report { Report }
 import ./views/stage { Stage }
 import ./views/transport { Transport }
 import ./wording { lira }
@@ -14,8 +16,15 @@ view Page() {
         <Stage/>
         if game.phase != :morning { <Transport/> }
       </div>
-      <aside><Orders/></aside>
+      <aside>
+        if game.phase == :evening and game.film is some(film) {
+          <Report day={film.day}/>
+        } else {
+          <Orders/>
+        }
+      </aside>
     </main>
+    <toasts.ToastList/>
   </div>
 }
 

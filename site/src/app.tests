@@ -1,5 +1,5 @@
-import test_tabs { TestColor, css, open_tab, wait }
-import ./driver { gauges, open_game, set_plan }
+import test_tabs { TestColor, becomes_true, css, open_tab, wait }
+import ./driver { gauges, open_game, play_a_day, set_plan }
 
 with test_tabs
 
@@ -33,4 +33,63 @@ test "the plan is kept, and the row that's in force lights up" {
   expect tab.count(css(".in-force")) == 0
   tab.click("Open the stall")
   expect tab.texts(css(".in-force span")) == ["Nobody waiting"]
+}
+
+test "with no teasing, only the seven regulars buy" {
+  tab = open_game()
+  set_plan(tab, [0, 0, 0, 0, 0])
+  play_a_day(tab)
+  expect tab.is_visible("You took ₺70") and tab.is_visible("7 cones, and ₺0 in tips")
+  expect tab.texts(css("aside h3")) == ["Buyers 7", "Watchers 0", "Passed by 213", "Visitors 220"]
+  expect tab.texts(css(".reasons li"))
+    == ["Got their cone in good time 7", "No trick within sight 213"]
+}
+
+test "the report's reasons add up to its totals, whether the day is watched or skipped" {
+  set_time_limit(120s)
+  tab = open_game()
+  tab.click("Open the stall")
+  tab.click(each("Skip to evening", "4×"))
+  expect becomes_true(40s, () => tab.count(css(".takings")) == 1)
+  expect tab.is_visible("You took ₺241") and tab.is_visible("19 cones, and ₺51 in tips")
+  expect tab.texts(css("aside h3 span")) == ["19", "37", "164", "220"]
+  expect tab.texts(css(".reasons span")) == ["10", "9", "1", "21", "2", "4", "9", "116", "3", "45"]
+  expect tab.count(css(".dots i")) == 220
+}
+
+test "a plan that's changed after opening is followed" {
+  tab = open_game()
+  tab.click("Open the stall")
+  tab.click("Pause")
+  set_plan(tab, [0, 0, 0, 0, 0])
+  tab.click("Skip to evening")
+  expect tab.is_visible("You took ₺70")
+}
+
+test "a reload keeps a finished day, and starts an unfinished one again" {
+  tab = open_game()
+  play_a_day(tab)
+  expect tab.is_visible("Day 1 of 10")
+  tab.reload()
+  tab.click("Open the stall")
+  wait(3s)
+  tab.reload()
+  expect tab.is_visible("Day 2 of 10") and tab.is_visible("₺241 to spend")
+}
+
+test "two tabs can't both bank the same day" {
+  (first, second) = (open_game(), open_game())
+  second.click("Open the stall")
+  play_a_day(first)
+  expect second.is_visible("The season has moved on in another tab.")
+  expect second.is_visible("Market day") and second.is_visible("₺241 to spend")
+}
+
+test "a save that has spent more than it took is refused" {
+  tab = open_game()
+  play_a_day(tab)
+  saved = tab.stored(:local, "season") else panic("the day was saved")
+  tab.store(:local, "season", saved.replace(`"spent":0`, `"spent":242`))
+  tab.reload()
+  expect tab.is_visible("Day 1 of 10") and tab.is_visible("₺0 to spend")
 }

@@ -1,6 +1,8 @@
 // The page's state: the season, the plan, and the day that's on the screen.
 import storage
+import widgets/toasts
 import ./rules/calendar { Occasion }
+import ./rules/day { Day }
 import ./rules/film { Film, Frame }
 import ./rules/plan { LineLength, Plan, TrickCount }
 import ./rules/season { Season }
@@ -10,13 +12,20 @@ pub const speeds = [1, 2, 4]
 
 pub type Phase = morning | open | evening
 
-pub var season = Season(3)
+// Everyone's first season has the same crowds, so friends can compare their takings.
+const first_seed = 3
+
+live saved_season = storage.slot("season", Season(first_seed), on.outside_change: catch_up())
+pub live season = @saved_season.value
 
 live saved_plan = storage.slot("plan", Plan {})
 pub live plan = @saved_plan.value
 
 pub var phase = Phase.morning
-pub live occasion = Occasion.opening
+
+// By the evening, the day that's on the screen is already in the ledger.
+live days_before = @season.ledger.size - if @phase == :evening { 1 } else { 0 }
+pub live occasion = Occasion.all[@days_before.clamp(0, Occasion.all.size - 1)]
 
 // There's no film in the morning. `time` is how many ticks into it the screen is.
 pub var film: Film? = none
@@ -36,7 +45,7 @@ pub fn set_speed(chosen: Int) { @speed = chosen }
 pub fn toggle_pause() { @is_paused = not @is_paused }
 
 pub fn open_stall() {
-  if @phase != :morning { return }
+  if @phase != :morning or @season.next_occasion() is none { return }
   @film = Film(@season.begin(@occasion), @plan)
   start(:open)
 }
@@ -59,5 +68,21 @@ fn play_until(last_tick: Int) {
   if @phase != :open { return }
   orders = @plan
   if edit @film is some(rolling) { rolling.roll_to(last_tick, orders) }
-  if @film is some(shot) and shot.day.is_over() { start(:evening) }
+  if @film is some(shot) and shot.day.is_over() { close_stall(copy shot.day) }
+}
+
+fn close_stall(day: Day) {
+  today = @occasion
+  if @saved_season.change(it => it.bank(today, day)) { start(:evening) } else { catch_up() }
+}
+
+pub fn go_to_morning() {
+  @film = none
+  start(:morning)
+}
+
+// The day on the screen belongs to a season that another tab has since changed.
+fn catch_up() {
+  if @phase != :morning { toasts.show("The season has moved on in another tab.") }
+  go_to_morning()
 }

@@ -1,5 +1,6 @@
 // A day on the promenade, a tick at a time. It's all decided by the people, the kit and the plan.
 import ./kit { Kit }
+import ./outcome { Outcome }
 import ./person { Person }
 import ./plan { Plan, line_length }
 import ./sight { Body, sight_of, stage }
@@ -36,6 +37,10 @@ pub fn Day.is_over(self) -> Bool {
   }
 
   not @is_open() and @visitors.all(visitor => visitor.doing == :gone)
+}
+
+pub fn Day.count_of(self, ending: Outcome) -> Size {
+  @visitors.count(visitor => visitor.outcome == ending)
 }
 
 pub fn is_seated(visitor: Visitor, kit: Kit) -> Bool {

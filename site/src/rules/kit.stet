@@ -1,4 +1,5 @@
 // What the stall owns and who works there.
+import json { Json }
 import ./sight { Paddle }
 import ./tricks { Trick }
 
@@ -9,11 +10,15 @@ pub table Helper | title: Str {
   cashier        | "Cashier"
 }
 
+pub Helper is Json
+
 pub data Kit {
   tricks: List<Trick> = [:snatch, :empty_cone],
   paddle: Paddle = :short,
   helpers: List<Helper> = [],
 } where tricks.size > 0
+
+pub Kit is Json
 
 pub fn Kit.employs(self, helper: Helper) -> Bool { @helpers.has(helper) }
 

@@ -1,4 +1,5 @@
 // All that lasts from one day to the next.
+import json { Json }
 import ./calendar { Occasion }
 import ./day { Day }
 import ./kit { Kit }
@@ -25,6 +26,8 @@ pub type Season {
 }
   claim 0 <= @spent <= @ledger.sum(tally => tally.takings)
   claim @memories.size == town.local_count and @ledger.size <= Occasion.all.size
+
+pub Season is Json
 
 pub fn Season.new(seed: Int) -> Season {
   Season { seed, memories: List.filled(town.local_count, Memory()) }

@@ -1,4 +1,5 @@
 // Who can see the cone. Lengths are whole centimeters, so every answer is exact.
+import json { Json }
 
 // Nothing on the promenade is 100 meters away, and so no product below can overflow.
 pub type Length = Int where -10_000 <= it <= 10_000
@@ -20,6 +21,8 @@ pub table Paddle | title: Str        | reach: Int | lift: Int {
   grand          | "Master's paddle" | 800        | 215
   mast           | "The Flagpole"    | 940        | 250
 }
+
+pub Paddle is Json
 
 pub const body_radius = 26
 pub const forehead = 15

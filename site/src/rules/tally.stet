@@ -1,4 +1,5 @@
 // The day's books.
+import json { Json }
 import ./visitor { Visitor, cone_price }
 
 // `walked_away` is a part of `watchers`, and not a fourth kind of visitor.
@@ -12,6 +13,8 @@ pub type Tally {
 }
   claim @visitors == @buyers + @watchers + @passed
   claim @walked_away <= @watchers
+
+pub Tally is Json
 
 pub fn Tally.of(visitors: [Visitor]) -> Tally {
   claim result.visitors == visitors.size

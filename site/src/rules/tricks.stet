@@ -1,4 +1,5 @@
 // The vendor's tricks, and how they wear thin on someone who has seen them before.
+import json { Json }
 
 // `wow` is how much a trick impresses the first time, and `ticks` is how long it takes.
 pub table Trick | title: Str         | wow: u8 | ticks: Int {
@@ -11,8 +12,12 @@ pub table Trick | title: Str         | wow: u8 | ticks: Int {
   toss          | "The Sky Toss"     | 120     | 18
 }
 
+pub Trick is Json
+
 // How many times one person has seen each trick.
 pub type Memory { seen: Map<Trick, Size> = Map() }
+
+pub Memory is Json
 
 pub fn Memory.new() -> Memory { Memory {} }
 

@@ -1,5 +1,7 @@
 .order {
-  grid-template-columns: 1fr auto;
+  display: flex;
+  flex-flow: row wrap;
+  justify-content: space-between;
   gap: 0.1rem;
   margin-inline: -0.6rem;
   padding: 0.55rem 0.6rem;
@@ -7,5 +9,5 @@
   transition: background 0.2s;
 }
 .order b { color: var(--primary-text) }
-.order input { grid-column: 1 / -1; width: 100% }
+.order input { width: 100% }
 .in-force { background: #ffe9b0 }

@@ -1,0 +1,15 @@
+import ./rules/helpers { flat_plan, played, regular, stroller }
+import ./rules/kit { Kit }
+import ./rules/person { Person }
+
+fn advice_after(people: [Person], tricks: Int) -> Advice {
+  advice_for(played(Day(Kit {}, people), flat_plan(tricks)))
+}
+
+test "the advice names the day's trouble" {
+  (near, far) = (stroller(28, -1, 280), stroller(28, -1, 800))
+  expect advice_after([regular(0), near, near, near], 0) == :tease_more
+  expect advice_after([regular(0, hunger: 10), near], 6) == :hurry
+  expect advice_after([regular(0), far], 2) == :be_seen
+  expect advice_after([regular(0), near], 6) == :learn_tricks
+}

@@ -1,0 +1,56 @@
+// The evening's account of the money, and of every visitor.
+import ../advice { advice_for }
+import ../game
+import ../paint/people { color_of }
+import ../rules/day { Day }
+import ../rules/outcome { Fate, Outcome }
+import ../rules/tally { Tally }
+import ../wording { lira }
+
+pub view Report(day: Day) {
+  live tally = Tally.of(day.visitors)
+
+  <section class="panel" aria-label="The day's report">
+    <div>
+      <h2 class="takings">"You took {lira(@tally.takings)}"</h2>
+      <p class="muted">
+        "{@tally.buyers.with_noun("cone", "cones")}, and {lira(@tally.tips())} in tips"
+      </p>
+    </div>
+    <Dots day={day}/>
+    <Group day={day} title="Buyers" total={@tally.buyers} fates={[:bought]}/>
+    <Group day={day} title="Watchers" total={@tally.watchers} fates={[:watched, :walked_away]}/>
+    <Group day={day} title="Passed by" total={@tally.passed} fates={[:passed]}/>
+    <h3 class="total">"Visitors " <span>{@tally.visitors}</span></h3>
+    <p class="advice">{advice_for(day).text}</p>
+    <button class="primary" on.click={game.go_to_morning()}>
+      if game.season.next_occasion() is none { "End the season" } else { "Next morning" }
+    </button>
+  </section>
+}
+
+// There's a dot for each visitor.
+view Dots(day: Day) {
+  <div class="dots" aria-hidden="true">
+    for ending in Outcome.all {
+      for _ in 0..day.count_of(ending) { <i style.background-color={color_of(ending.fate)}></i> }
+    }
+  </div>
+}
+
+view Group(day: Day, title: Str, total: Int, fates: List<Fate>) {
+  <div>
+    <h3>"{title} " <span>{total}</span></h3>
+    <ul class="reasons">
+      for ending in Outcome.all {
+        count = day.count_of(ending)
+        if count == 0 or not fates.has(ending.fate) { continue }
+        <li>
+          <i style.background-color={color_of(ending.fate)}></i>
+          "{ending.reason} "
+          <span>{count}</span>
+        </li>
+      }
+    </ul>
+  </div>
+}
