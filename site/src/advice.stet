@@ -1,11 +1,13 @@
 // One suggestion for tomorrow, about whatever cost the most today.
 import ./rules/day { Day }
+import ./rules/tricks { Trick }
 
 pub table Advice | text: Str {
   tease_more     | "Hardly anyone saw a trick. Tease for longer when nobody is waiting, since that's your only advertising."
   hurry          | "The line cost you sales and tips. Tease less when people are waiting, though a buyer needs one trick to tip."
   be_seen        | "Many people never got a good look at a trick. A longer paddle shows farther and over more heads."
   learn_tricks   | "Many people saw the act and weren't won over. The more tricks you know, the longer it stays fresh."
+  fine_tune      | "Your act is as good as it gets. See whether one trick more, or one fewer, brings in more."
 }
 
 pub fn advice_for(day: Day) -> Advice {
@@ -15,5 +17,7 @@ pub fn advice_for(day: Day) -> Advice {
 
   if 2 * annoyed > day.count_of(:delighted) { return :hurry }
   if 3 * day.count_of(:missed) > 2 * day.visitors.size { return :tease_more }
-  if unseen > unmoved { :be_seen } else { :learn_tricks }
+  knows_every_trick = day.kit.tricks.size == Trick.all.size
+  if day.kit.paddle != :mast and (unseen > unmoved or knows_every_trick) { return :be_seen }
+  if knows_every_trick { :fine_tune } else { :learn_tricks }
 }

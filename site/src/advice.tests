@@ -13,3 +13,8 @@ test "the advice names the day's trouble" {
   expect advice_after([regular(0), far], 2) == :be_seen
   expect advice_after([regular(0), near], 6) == :learn_tricks
 }
+
+test "the advice doesn't suggest buying what's already owned" {
+  everything = Kit { tricks: Trick.all.map(trick => trick), paddle: :mast }
+  expect advice_for(played(Day(everything, [regular(0)]), flat_plan(2))) == :fine_tune
+}

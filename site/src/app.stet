@@ -2,6 +2,7 @@ import icons { Icon }
 import widgets/toasts
 import ./game
 import ./rules/calendar { Occasion }
+import ./views/market { Market }
 import ./views/orders { Orders }
 import ./views/report { Report }
 import ./views/stage { Stage }
@@ -23,6 +24,9 @@ view Page() {
           <Orders/>
         }
       </aside>
+      <div>
+        if game.phase == :morning { <Market/> }
+      </div>
     </main>
     <toasts.ToastList/>
   </div>

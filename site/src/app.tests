@@ -1,5 +1,5 @@
 import test_tabs { TestColor, becomes_true, css, open_tab, wait }
-import ./driver { gauges, open_game, play_a_day, set_plan }
+import ./driver { color_on_ground, gauges, open_game, play_a_day, set_plan }
 
 with test_tabs
 
@@ -7,7 +7,7 @@ test "the promenade is drawn" {
   tab = open_tab("/")
   wait(100ms)
   box = tab.bounding_box(css("canvas"))
-  paving = tab.color_at(css("canvas"), 8.0, box.height * 0.64)
+  paving = tab.color_at(css("canvas"), 8.0, box.height - 10.0)
   expect paving == TestColor { r: 0xdc, g: 0xbd, b: 0x96, a: 255 }
 }
 
@@ -92,4 +92,27 @@ test "a save that has spent more than it took is refused" {
   tab.store(:local, "season", saved.replace(`"spent":0`, `"spent":242`))
   tab.reload()
   expect tab.is_visible("Day 1 of 10") and tab.is_visible("₺0 to spend")
+}
+
+test "the shop sells what the takings cover, and remembers the sale" {
+  tab = open_game()
+  expect tab.is_disabled("Buy Upside Down for ₺120")
+  play_a_day(tab)
+  tab.click("Next morning")
+  expect tab.is_enabled("Buy Long paddle for ₺150")
+  tab.double_click("Buy Upside Down for ₺120")
+  tab.reload()
+  expect tab.is_visible("₺121 to spend") and tab.is_disabled("Buy Long paddle for ₺150")
+  expect tab.texts(css(".market li:has(.owned) b"))
+    == ["The Snatch", "The Empty Cone", "Upside Down", "Short paddle"]
+}
+
+test "pointing at a paddle lights the ground that it would reach" {
+  tab = open_game()
+  unlit = color_on_ground(tab, -620, 30)
+  tab.hover(css(".market b", text: "Long paddle"))
+  expect color_on_ground(tab, -620, 30).b > unlit.b + 20
+  expect color_on_ground(tab, -720, 30) == unlit
+  tab.hover(css("h1"))
+  expect color_on_ground(tab, -620, 30) == unlit
 }

@@ -1,5 +1,5 @@
 // Steps that the page tests share.
-import test_tabs { BrowserTab, css, open_tab }
+import test_tabs { BrowserTab, TestColor, css, open_tab, wait }
 
 // A low frame rate makes long waits cheap.
 pub fn open_game() -> BrowserTab {
@@ -19,4 +19,17 @@ pub fn set_plan(tab: BrowserTab, counts: [Int]) {
 pub fn play_a_day(tab: BrowserTab) {
   tab.click("Open the stall")
   tab.click("Skip to evening")
+}
+
+// Where on the canvas a spot of ground is, or a point that's `rise` above it in the picture.
+pub fn on_canvas(tab: BrowserTab, x: Int, y: Int, rise: F64 = 0.0) -> (F64, F64) {
+  box = tab.bounding_box(css("canvas"))
+  scale = box.height / 700.0
+  (box.width / 2.0 + 0.65 * F64(x) * scale, (338.0 + 0.39 * F64(y) - rise) * scale)
+}
+
+pub fn color_on_ground(tab: BrowserTab, x: Int, y: Int, rise: F64 = 0.0) -> TestColor {
+  wait(400ms)
+  (across, down) = on_canvas(tab, x, y, rise: rise)
+  tab.color_at(css("canvas"), across, down)
 }

@@ -2,12 +2,12 @@
 import storage
 import widgets/toasts
 import ./rules/calendar { Occasion }
-import ./rules/day { Day }
+import ./rules/day { Day, ticks_per_second }
 import ./rules/film { Film, Frame }
 import ./rules/plan { LineLength, Plan, TrickCount }
 import ./rules/season { Season }
+import ./rules/shop { Item }
 
-pub const ticks_per_second = 10.0
 pub const speeds = [1, 2, 4]
 
 pub type Phase = morning | open | evening
@@ -33,12 +33,19 @@ pub var time = 0.0
 pub var speed = 1
 pub var is_paused = false
 
+// The thing in the shop that the pointer is over.
+pub var trial: Item? = none
+
 pub live tick = @time.floor().to_int_clamped()
 pub live frame = if @film is some(shown) { shown.frame_at(F64(@tick)) } else { Frame {} }
 
 pub fn set_tricks(length: LineLength, count: TrickCount) {
   @saved_plan.change(it => it.set(length, count))
 }
+
+pub fn try_out(item: Item?) { @trial = item }
+
+pub fn buy(item: Item) { @saved_season.change(it => it.buy(item)) }
 
 pub fn set_speed(chosen: Int) { @speed = chosen }
 
@@ -52,6 +59,7 @@ pub fn open_stall() {
 
 fn start(next: Phase) {
   @phase = next
+  @trial = none
   @time = 0.0
   @is_paused = false
 }

@@ -1,25 +1,44 @@
 // Puts the whole picture together.
 import browser
 import ../rules/calendar { Weather }
-import ../rules/day { closing_tick }
+import ../rules/day { closing_tick, ticks_per_second }
 import ../rules/film { Film, Frame }
 import ../rules/kit { Kit }
 import ./backdrop { Ambience }
+import ../rules/shop { Item }
+import ./morning
 import ./paddle { Motion }
 import ./pen { Pen, height, width }
 import ./people
 import ./spotlight
 import ./stall
 
-// Before opening, the vendor runs through his tricks.
-pub fn draw_morning(canvas: HTMLCanvasElement, kit: Kit, weather: Weather, seconds: F64) {
+// `trial` is something from the shop, which is shown as if it had been bought.
+pub fn draw_morning(
+  canvas: HTMLCanvasElement,
+  take kit: Kit,
+  trial: Item?,
+  weather: Weather,
+  seconds: F64,
+) {
   pen = fitted_pen(canvas) else return
-  trick = kit.trick_after((seconds / 2.0).floor().to_int_clamped(0, 1_000_000))
-  motion = Motion { act: :teasing(trick), progress: (seconds / 2.0).floor_mod(1.0) }
+  match trial {
+    some(:trick(trick)) => kit.tricks = [trick]
+    some(item) => item.add_to(edit kit)
+    none => {}
+  }
+
+  motion = morning.rehearsal(kit.tricks, seconds)
   backdrop.draw(pen, Ambience { weather, progress: 0.0, seconds })
   spotlight.draw(pen, kit.paddle, [])
   stall.draw(pen, kit, motion, seconds)
+  morning.draw_cat(pen, motion, seconds)
   paddle.draw(pen, motion, kit.paddle)
+
+  time = seconds * ticks_per_second
+  for figure in morning.walkers(time.floor().to_int_clamped(0)) {
+    people.draw(pen, figure, time, none)
+  }
 }
 
 // `time` is in ticks.
@@ -31,7 +50,7 @@ pub fn draw_film(canvas: HTMLCanvasElement, film: Film, weather: Weather, time: 
   ambience = Ambience {
     weather,
     progress: min(time / F64(closing_tick), 1.0),
-    seconds: time / 10.0,
+    seconds: time / ticks_per_second,
   }
 
   backdrop.draw(pen, ambience)

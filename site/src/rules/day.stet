@@ -7,6 +7,8 @@ import ./sight { Body, sight_of, stage }
 import ./tricks { Trick }
 import ./visitor { Surroundings, Visitor }
 
+// At normal speed, an hour on the promenade takes twelve seconds on the screen.
+pub const ticks_per_second = 10.0
 pub const opening_hour = 10
 pub const ticks_per_hour = 120
 pub const closing_tick = 10 * ticks_per_hour

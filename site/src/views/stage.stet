@@ -16,7 +16,7 @@ fn animate(canvas: HTMLCanvasElement) {
     weather = game.occasion.weather
     match game.film {
       some(film) => scene.draw_film(canvas, film, weather, game.time)
-      none => scene.draw_morning(canvas, game.season.kit, weather, now / 1000.0)
+      none => scene.draw_morning(canvas, game.season.kit, game.trial, weather, now / 1000.0)
     }
   }
 }
