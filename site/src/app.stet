@@ -6,6 +6,7 @@ import ./views/market { Market }
 import ./views/orders { Orders }
 import ./views/report { Report }
 import ./views/stage { Stage }
+import ./views/timeline { Timeline }
 import ./views/transport { Transport }
 import ./wording { lira }
 
@@ -16,6 +17,7 @@ view Page() {
       <div class="show">
         <Stage/>
         if game.phase != :morning { <Transport/> }
+        if game.phase == :evening and game.film is some(film) { <Timeline film={film}/> }
       </div>
       <aside>
         if game.phase == :evening and game.film is some(film) {

@@ -116,3 +116,23 @@ test "pointing at a paddle lights the ground that it would reach" {
   tab.hover(css("h1"))
   expect color_on_ground(tab, -620, 30) == unlit
 }
+
+test "the replay ends on the report's figures, stops there, and can be played again for nothing" {
+  tab = open_game()
+  play_a_day(tab)
+  expect tab.count(css(".mark-bought")) == 19 and tab.count(css(".mark-walked_away")) == 4 + 9
+  tab.type("Replay time", "1430")
+  tab.click("Play")
+  wait(2s)
+  expect gauges(tab) == ["21:58", "0", "0", "19", "₺241"]
+  tab.click("Play")
+  expect gauges(tab)[0].starts_with("10:0") and tab.is_visible("₺241 to spend")
+}
+
+test "the replay dresses the first customer as a buyer" {
+  tab = open_game()
+  play_a_day(tab)
+  tab.type("Replay time", "60")
+  expect color_on_ground(tab, 120, 20, rise: 26.0)
+    == TestColor { r: 0x1f, g: 0x9d, b: 0x63, a: 255 }
+}

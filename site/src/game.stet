@@ -37,6 +37,8 @@ pub var is_paused = false
 pub var trial: Item? = none
 
 pub live tick = @time.floor().to_int_clamped()
+live last_tick = @film?.last_tick() else 0
+live is_at_end = @phase == :evening and @tick >= @last_tick
 pub live frame = if @film is some(shown) { shown.frame_at(F64(@tick)) } else { Frame {} }
 
 pub fn set_tricks(length: LineLength, count: TrickCount) {
@@ -49,7 +51,10 @@ pub fn buy(item: Item) { @saved_season.change(it => it.buy(item)) }
 
 pub fn set_speed(chosen: Int) { @speed = chosen }
 
-pub fn toggle_pause() { @is_paused = not @is_paused }
+pub fn toggle_pause() {
+  if @is_at_end { @time = 0.0 }
+  @is_paused = not @is_paused
+}
 
 pub fn open_stall() {
   if @phase != :morning or @season.next_occasion() is none { return }
@@ -65,17 +70,25 @@ fn start(next: Phase) {
 }
 
 pub fn pass_time(seconds: F64) {
-  if @phase != :open or @is_paused { return }
+  if @phase == :morning or @is_paused { return }
   @time += seconds * ticks_per_second * F64(@speed)
   play_until(@tick)
+  if @is_at_end { seek(@last_tick) }
+}
+
+// Stops the replay at a tick.
+pub fn seek(chosen: Int) {
+  if @phase != :evening { return }
+  @time = F64(chosen.clamp(0, @last_tick))
+  @is_paused = true
 }
 
 pub fn skip_to_evening() { play_until(Int.max_value()) }
 
-fn play_until(last_tick: Int) {
+fn play_until(target: Int) {
   if @phase != :open { return }
   orders = @plan
-  if edit @film is some(rolling) { rolling.roll_to(last_tick, orders) }
+  if edit @film is some(rolling) { rolling.roll_to(target, orders) }
   if @film is some(shot) and shot.day.is_over() { close_stall(copy shot.day) }
 }
 

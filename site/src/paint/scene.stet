@@ -42,7 +42,13 @@ pub fn draw_morning(
 }
 
 // `time` is in ticks.
-pub fn draw_film(canvas: HTMLCanvasElement, film: Film, weather: Weather, time: F64) {
+pub fn draw_film(
+  canvas: HTMLCanvasElement,
+  film: Film,
+  weather: Weather,
+  time: F64,
+  is_replay: Bool,
+) {
   pen = fitted_pen(canvas) else return
   frame = film.frame_at(time)
   kit = film.day.kit
@@ -56,7 +62,11 @@ pub fn draw_film(canvas: HTMLCanvasElement, film: Film, weather: Weather, time: 
   backdrop.draw(pen, ambience)
   spotlight.draw(pen, kit.paddle, frame.crowd)
   stall.draw(pen, kit, motion, ambience.seconds)
-  for figure in frame.figures { people.draw(pen, figure, time, none) }
+  for figure in frame.figures {
+    fate = film.day.visitors[figure.id].outcome.fate
+    people.draw(pen, figure, time, if is_replay { fate } else { none })
+  }
+
   paddle.draw(pen, motion, kit.paddle)
   for figure in frame.figures { people.draw_signs(pen, figure, time) }
 }

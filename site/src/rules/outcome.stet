@@ -2,7 +2,12 @@
 import ./tricks { Trick }
 
 // Those who walked away are the watchers who went for a cone and didn't get one.
-pub type Fate = bought | watched | walked_away | passed
+pub table Fate | title: Str {
+  bought       | "Bought"
+  watched      | "Watched"
+  walked_away  | "Walked away"
+  passed       | "Passed by"
+}
 
 pub table Outcome | fate: Fate   | reason: Str {
   delighted       | :bought      | "Got their cone in good time"

@@ -15,7 +15,7 @@ fn animate(canvas: HTMLCanvasElement) {
     last_frame = now
     weather = game.occasion.weather
     match game.film {
-      some(film) => scene.draw_film(canvas, film, weather, game.time)
+      some(film) => scene.draw_film(canvas, film, weather, game.time, game.phase == :evening)
       none => scene.draw_morning(canvas, game.season.kit, game.trial, weather, now / 1000.0)
     }
   }

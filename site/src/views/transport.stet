@@ -1,6 +1,8 @@
 // The buttons that control the clock.
 import icons { Icon }
 import ../game
+import ../paint/people { color_of }
+import ../rules/outcome { Fate }
 
 pub view Transport() {
   <div class="row">
@@ -22,6 +24,12 @@ pub view Transport() {
       <button class="end" on.click={game.skip_to_evening()}>
         <Icon name={icons.sunset}/>"Skip to evening"
       </button>
+    } else {
+      <ul class="fates end" aria-label="What the colors mean">
+        for fate in Fate.all {
+          <li style.color={color_of(fate)}><Icon name={icons.shirt}/><span>{fate.title}</span></li>
+        }
+      </ul>
     }
   </div>
 }
