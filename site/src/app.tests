@@ -1,5 +1,5 @@
 import test_tabs { TestColor, becomes_true, css, open_tab, wait }
-import ./driver { color_on_ground, gauges, open_game, play_a_day, set_plan }
+import ./driver { click_person_at, color_on_ground, gauges, open_game, play_a_day, set_plan }
 
 with test_tabs
 
@@ -135,4 +135,35 @@ test "the replay dresses the first customer as a buyer" {
   tab.type("Replay time", "60")
   expect color_on_ground(tab, 120, 20, rise: 26.0)
     == TestColor { r: 0x1f, g: 0x9d, b: 0x63, a: 255 }
+}
+
+// The first customer has the stall to themselves, and so gets four tricks.
+test "a click on someone tells their story, on a wide screen or a phone" {
+  tab = open_game()
+  tab.resize(each(1280, 390), 800)
+  play_a_day(tab)
+  tab.type("Replay time", "60")
+  click_person_at(tab, 120, 20)
+  story = tab.texts(css(".portrait li")).map(line => Text(line[6..]))
+  expect story == [
+    "Walked right up",
+    "Paid ₺10",
+    "Wow from 4 tricks: 48, 56, 24, 28",
+    "Got a cone, and tipped ₺3",
+  ]
+  expect tab.count(css(".to-come")) == 1
+  expect not tab.overflows_horizontally(css("html"))
+  click_person_at(tab, 300, -400)
+  expect tab.count(css(".portrait")) == 0
+}
+
+test "nobody is still followed on the next day" {
+  tab = open_game()
+  play_a_day(tab)
+  tab.type("Replay time", "60")
+  click_person_at(tab, 120, 20)
+  expect tab.count(css(".portrait")) == 1
+  tab.click("Next morning")
+  tab.click("Open the stall")
+  expect tab.count(css(".portrait")) == 0 and tab.is_visible("Pause")
 }

@@ -25,11 +25,18 @@ pub fn play_a_day(tab: BrowserTab) {
 pub fn on_canvas(tab: BrowserTab, x: Int, y: Int, rise: F64 = 0.0) -> (F64, F64) {
   box = tab.bounding_box(css("canvas"))
   scale = box.height / 700.0
-  (box.width / 2.0 + 0.65 * F64(x) * scale, (338.0 + 0.39 * F64(y) - rise) * scale)
+  (box.width / 2.0 + 0.66 * F64(x) * scale, (338.0 + 0.39 * F64(y) - rise) * scale)
 }
 
 pub fn color_on_ground(tab: BrowserTab, x: Int, y: Int, rise: F64 = 0.0) -> TestColor {
   wait(400ms)
   (across, down) = on_canvas(tab, x, y, rise: rise)
   tab.color_at(css("canvas"), across, down)
+}
+
+pub fn click_person_at(tab: BrowserTab, x: Int, y: Int) {
+  (across, down) = on_canvas(tab, x, y, rise: 40.0)
+  tab.point_at(css("canvas"), across, down)
+  tab.pointer_down()
+  tab.pointer_up()
 }

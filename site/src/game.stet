@@ -2,13 +2,14 @@
 import storage
 import widgets/toasts
 import ./rules/calendar { Occasion }
-import ./rules/day { Day, ticks_per_second }
+import ./rules/day { Day, closing_tick, ticks_per_second }
 import ./rules/film { Film, Frame }
 import ./rules/plan { LineLength, Plan, TrickCount }
 import ./rules/season { Season }
 import ./rules/shop { Item }
 
 pub const speeds = [1, 2, 4]
+const winding_down_speed = 6
 
 pub type Phase = morning | open | evening
 
@@ -33,6 +34,9 @@ pub var time = 0.0
 pub var speed = 1
 pub var is_paused = false
 
+// The number of the visitor whose story is showing.
+pub var followed: Int? = none
+
 // The thing in the shop that the pointer is over.
 pub var trial: Item? = none
 
@@ -44,6 +48,8 @@ pub live frame = if @film is some(shown) { shown.frame_at(F64(@tick)) } else { F
 pub fn set_tricks(length: LineLength, count: TrickCount) {
   @saved_plan.change(it => it.set(length, count))
 }
+
+pub fn follow(id: Int?) { @followed = id }
 
 pub fn try_out(item: Item?) { @trial = item }
 
@@ -65,13 +71,18 @@ pub fn open_stall() {
 fn start(next: Phase) {
   @phase = next
   @trial = none
+  @followed = none
   @time = 0.0
   @is_paused = false
 }
 
 pub fn pass_time(seconds: F64) {
   if @phase == :morning or @is_paused { return }
-  @time += seconds * ticks_per_second * F64(@speed)
+
+  // There's nothing to see once the last customer has gone, so the stragglers are hurried off.
+  is_winding_down = @tick >= closing_tick and @frame.service is none and @frame.waiting == 0
+  @time += seconds * ticks_per_second
+    * F64(if is_winding_down { winding_down_speed } else { @speed })
   play_until(@tick)
   if @is_at_end { seek(@last_tick) }
 }

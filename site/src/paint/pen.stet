@@ -15,7 +15,7 @@ pub Point is vector
 pub fn at(x: F64, y: F64) -> Point { Point { x, y } }
 
 // Pixels to a centimeter. The ground is seen at a slant, so it's squashed from front to back.
-pub const ground_scale = at(0.65, 0.39)
+pub const ground_scale = at(0.66, 0.39)
 pub const stage_point = at(600.0, 338.0)
 
 pub fn project(spot: Spot) -> Point {

@@ -4,7 +4,7 @@ import ../rules/film { Figure }
 import ../rules/outcome { Fate, Happening }
 import ../rules/visitor { cone_price }
 import ./doll { Outfit, Pose }
-import ./pen { Pen, Point, at, disc, ink, placed, polygon, project, slab, words }
+import ./pen { Pen, Point, at, disc, ink, oval, placed, polygon, project, slab, words }
 
 pub table color_of(fate: Fate) -> Literal {
   :bought      => "#1f9d63"
@@ -17,16 +17,22 @@ pub table color_of(fate: Fate) -> Literal {
 const reaction_ticks = 11.0
 
 // `time` is in ticks, and its fraction is how far through this frame's step they are.
-pub fn feet_of(figure: Figure, time: F64) -> Point {
+fn feet_of(figure: Figure, time: F64) -> Point {
   project(figure.from) + (project(figure.to) - project(figure.from)) * time.floor_mod(1.0)
 }
 
-pub fn scale_of(figure: Figure) -> F64 {
+fn scale_of(figure: Figure) -> F64 {
   if figure.is_child { 0.74 } else { 1.06 }
 }
 
-pub fn crown_of(figure: Figure, time: F64) -> Point {
+fn crown_of(figure: Figure, time: F64) -> Point {
   feet_of(figure, time) - at(0.0, scale_of(figure) * if figure.is_seated { 60.0 } else { 77.0 })
+}
+
+// How many pixels a point is from the middle of their body.
+pub fn distance_to(figure: Figure, time: F64, point: Point) -> Int {
+  gap = (feet_of(figure, time) + crown_of(figure, time)) / 2.0 - point
+  gap.x.hypot(gap.y).to_int_clamped()
 }
 
 // What they're reacting to, and how far that has faded, from 0 to 1.
@@ -88,6 +94,19 @@ fn pose_of(figure: Figure, time: F64) -> Pose {
   }
 }
 
+pub fn draw_halo(pen: Pen, figure: Figure, time: F64) {
+  feet = feet_of(figure, time)
+  oval(pen, ink, feet.x, feet.y, 30.0, 12.0)
+  oval(pen, "#ffe066", feet.x, feet.y, 27.0, 10.0)
+}
+
+pub fn draw_name(pen: Pen, figure: Figure, time: F64, name: Str) {
+  placed(pen, crown_of(figure, time) - at(0.0, 44.0), () => {
+    polygon(pen, ink, [at(-7.0, 10.0), at(7.0, 10.0), at(0.0, 20.0)])
+    draw_tag(pen, ink, name)
+  })
+}
+
 pub fn draw_signs(pen: Pen, figure: Figure, time: F64) {
   crown = crown_of(figure, time)
   is_waiting = figure.doing is :queuing | :at_counter(_)
@@ -134,7 +153,7 @@ fn draw_badge(pen: Pen, color: Str, text_color: Str, sign: Str, center: Point, r
   words(pen, text_color, (1.5 * radius).to_int_clamped(), sign, center.x, center.y + 1.0)
 }
 
-pub fn draw_tag(pen: Pen, color: Str, text: Str) {
+fn draw_tag(pen: Pen, color: Str, text: Str) {
   across = 9.0 * F64(text.char_count()) + 18.0
   slab(pen, color, -across / 2.0, -11.0, across, 22.0, corner: 11.0)
   words(pen, "#ffffff", 15, text, 0.0, 1.0)

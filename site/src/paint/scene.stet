@@ -8,7 +8,7 @@ import ./backdrop { Ambience }
 import ../rules/shop { Item }
 import ./morning
 import ./paddle { Motion }
-import ./pen { Pen, height, width }
+import ./pen { Pen, at, height, width }
 import ./people
 import ./spotlight
 import ./stall
@@ -48,6 +48,7 @@ pub fn draw_film(
   weather: Weather,
   time: F64,
   is_replay: Bool,
+  followed: Int?,
 ) {
   pen = fitted_pen(canvas) else return
   frame = film.frame_at(time)
@@ -64,11 +65,15 @@ pub fn draw_film(
   stall.draw(pen, kit, motion, ambience.seconds)
   for figure in frame.figures {
     fate = film.day.visitors[figure.id].outcome.fate
+    if figure.id == followed { people.draw_halo(pen, figure, time) }
     people.draw(pen, figure, time, if is_replay { fate } else { none })
   }
 
   paddle.draw(pen, motion, kit.paddle)
   for figure in frame.figures { people.draw_signs(pen, figure, time) }
+  if frame.figures.first_where(figure => figure.id == followed) is some(figure) {
+    people.draw_name(pen, figure, time, film.day.visitors[figure.id].person.name)
+  }
 }
 
 fn motion_in(frame: Frame, time: F64) -> Motion? {
@@ -79,7 +84,17 @@ fn motion_in(frame: Frame, time: F64) -> Motion? {
   }
 }
 
+// Who's nearest to a press on the canvas, if anyone is near it.
+pub fn visitor_under(event: PointerEvent, frame: Frame, time: F64) -> Int? {
+  scale = scale_for(event.width, event.height)
+  pressed = at((event.x - event.width / 2.0) / scale + width / 2.0, event.y / scale)
+  nearest = try frame.figures.min_by(figure => people.distance_to(figure, time, pressed))
+  if people.distance_to(nearest, time, pressed) <= 48 { nearest.id } else { none }
+}
+
 // The picture fills the canvas from top to bottom, so a narrow canvas shows only its middle.
+fn scale_for(across: F64, down: F64) -> F64 { max(down / height, across / width) }
+
 fn fitted_pen(canvas: HTMLCanvasElement) -> Pen? {
   sharpness = min(window.device_pixel_ratio, 2.0)
   across = (F64(canvas.client_width) * sharpness).to_int_clamped(1, 4096)
@@ -88,7 +103,7 @@ fn fitted_pen(canvas: HTMLCanvasElement) -> Pen? {
   if canvas.height != down { canvas.height = down }
 
   pen = try canvas.get_context("2d")
-  scale = max(F64(down) / height, F64(across) / width)
+  scale = scale_for(F64(across), F64(down))
   pen.set_transform(scale, 0, 0, scale, (F64(across) - width * scale) / 2.0, 0)
   pen.line_cap = :round
   pen.text_align = :center

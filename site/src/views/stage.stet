@@ -4,6 +4,7 @@ import ../game
 import ../paint/scene
 import ../rules/day { closing_tick }
 import ../wording { clock, lira }
+import ./portrait { Portrait }
 
 fn animate(canvas: HTMLCanvasElement) {
   var last_frame = await Window.next_frame()
@@ -15,7 +16,8 @@ fn animate(canvas: HTMLCanvasElement) {
     last_frame = now
     weather = game.occasion.weather
     match game.film {
-      some(film) => scene.draw_film(canvas, film, weather, game.time, game.phase == :evening)
+      some(film) =>
+        scene.draw_film(canvas, film, weather, game.time, game.phase == :evening, game.followed)
       none => scene.draw_morning(canvas, game.season.kit, game.trial, weather, now / 1000.0)
     }
   }
@@ -23,8 +25,16 @@ fn animate(canvas: HTMLCanvasElement) {
 
 pub view Stage() {
   <div class="stage">
-    <canvas role="img" aria-label="The promenade" on.mount={await animate(element)}></canvas>
+    <canvas
+      role="img"
+      aria-label="The promenade"
+      on.mount={await animate(element)}
+      on.click={game.follow(scene.visitor_under(event, game.frame, game.time))}
+    ></canvas>
     if game.phase == :morning { <Forecast/> } else { <Gauges/> }
+    if game.film is some(film) and game.followed is some(id) {
+      <Portrait visitor={film.day.visitors[id]}/>
+    }
   </div>
 }
 

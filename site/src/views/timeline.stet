@@ -74,5 +74,7 @@ pub view Timeline(film: Film) {
       on.input={game.seek(value)}
     />
   </div>
-  <small class="muted">"Drag along the day. Blue is the crowd and orange is the line."</small>
+  <small class="muted">
+    "Drag along the day. Blue is the crowd and orange is the line. Click on anyone to follow them."
+  </small>
 }

@@ -1,0 +1,63 @@
+// Tells one visitor's story in words.
+import ./rules/outcome { Event, Happening }
+import ./rules/person { Hunger, Person }
+import ./rules/visitor { cone_price }
+import ./wording { lira }
+
+pub data Entry { tick: Int, text: Text }
+
+pub table appetite(hunger: Hunger) -> Str {
+  0..=2 => "not hungry"
+  3..=5 => "peckish"
+  6..=8 => "hungry"
+  else  => "starving"
+}
+
+pub fn kind_of(person: Person) -> Text {
+  if person.is_regular { return "Regular" }
+  origin = if person.local is none { "Tourist" } else { "Local" }
+  if person.is_child { "{origin} child" } else { origin }
+}
+
+// A run of tricks shares one entry, which shows at a glance how the repeats wore thin.
+pub fn entries(story: [Event]) -> List<Entry> {
+  var told = List<Entry>(), start = 0
+  while start < story.size {
+    rest = story[start..]
+    run = rest[
+      ..max(
+        1,
+        rest.find_where(event => event.what is not :saw(_, _) | :was_blocked(_)) else rest.size,
+      )
+    ]
+    told.push(Entry {
+      tick: run[0].tick,
+      text: if run.size == 1 { tell(run[0].what) } else { tell_run(run) },
+    })
+
+    start += run.size
+  }
+
+  told
+}
+
+fn tell_run(run: [Event]) -> Text {
+  wows =
+    run.map(event => if event.what is :saw(_, impression) { "{impression}" } else { "blocked" })
+  "Wow from {run.size} tricks: {wows.join(", ")}"
+}
+
+fn tell(what: Happening) -> Text {
+  match what {
+    :saw(trick, impression) => "Saw {trick.title}, for {impression} wow"
+    :was_blocked(trick) => "Couldn't see {trick.title}"
+    :stopped => "Stopped to watch"
+    :was_tempted => "Decided on a cone"
+    :joined_line(0) => "Walked right up"
+    :joined_line(ahead) => "Joined the line, with {ahead} ahead"
+    :paid => "Paid {lira(cone_price)}"
+    :got_cone(0) => "Got a cone, and left no tip"
+    :got_cone(tip) => "Got a cone, and tipped {lira(tip)}"
+    :left(outcome) => outcome.reason
+  }
+}
