@@ -2,6 +2,7 @@ import icons { Icon }
 import widgets/toasts
 import ./game
 import ./rules/calendar { Occasion }
+import ./views/guests { Guests }
 import ./views/market { Market }
 import ./views/orders { Orders }
 import ./views/report { Report }
@@ -28,6 +29,7 @@ view Page() {
       </aside>
       <div>
         if game.phase == :morning { <Market/> }
+        if game.phase == :evening and game.film is some(film) { <Guests day={film.day}/> }
       </div>
     </main>
     <toasts.ToastList/>

@@ -167,3 +167,18 @@ test "nobody is still followed on the next day" {
   tab.click("Open the stall")
   expect tab.count(css(".portrait")) == 0 and tab.is_visible("Pause")
 }
+
+test "the list of visitors agrees with the report, and replays a visit" {
+  tab = open_game()
+  play_a_day(tab)
+  tab.type(css(".guests input[type=search]"), "Bought")
+  wait(1s)
+  spent = tab.texts(css(".guests tbody td:last-child"))
+  expect spent.size == 19
+  expect spent.sum(text => text.replace("₺", "").to_int() else panic("not a sum")) == 241
+  name = css(".guests tbody tr:first-child .link")
+  tab.type("Replay time", "900")
+  tab.click(name)
+  expect tab.texts(css(".portrait h2")) == tab.texts(name)
+  expect gauges(tab)[0].starts_with("10:0")
+}

@@ -94,6 +94,13 @@ pub fn seek(chosen: Int) {
   @is_paused = true
 }
 
+// Follows someone from the moment that they arrived.
+pub fn replay_visit(id: Int) {
+  if @film is some(shown) { seek(shown.day.visitors[id].person.arrives) }
+  @followed = id
+  @is_paused = false
+}
+
 pub fn skip_to_evening() { play_until(Int.max_value()) }
 
 fn play_until(target: Int) {

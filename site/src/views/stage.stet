@@ -24,7 +24,7 @@ fn animate(canvas: HTMLCanvasElement) {
 }
 
 pub view Stage() {
-  <div class="stage">
+  <div class="stage" id="stage">
     <canvas
       role="img"
       aria-label="The promenade"
