@@ -1,4 +1,5 @@
 import icons { Icon }
+import widgets/dialog
 import widgets/toasts
 import ./game
 import ./rules/calendar { Occasion }
@@ -7,6 +8,7 @@ import ./views/market { Market }
 import ./views/orders { Orders }
 import ./views/report { Report }
 import ./views/stage { Stage }
+import ./views/standing { Ledger, Standing }
 import ./views/timeline { Timeline }
 import ./views/transport { Transport }
 import ./wording { lira }
@@ -15,24 +17,33 @@ view Page() {
   <div class="page light">
     <Masthead/>
     <main>
-      <div class="show">
+      <div>
         <Stage/>
         if game.phase != :morning { <Transport/> }
         if game.phase == :evening and game.film is some(film) { <Timeline film={film}/> }
       </div>
-      <aside>
-        if game.phase == :evening and game.film is some(film) {
-          <Report day={film.day}/>
-        } else {
-          <Orders/>
+      match game.film {
+        none => <Morning/>
+        some(film) if game.phase == :evening => {
+          <aside><Report day={film.day}/></aside>
+          <Guests day={film.day}/>
         }
-      </aside>
-      <div>
-        if game.phase == :morning { <Market/> }
-        if game.phase == :evening and game.film is some(film) { <Guests day={film.day}/> }
-      </div>
+        some(_) => <aside><Orders/></aside>
+      }
     </main>
     <toasts.ToastList/>
+    <dialog.ConfirmDialog/>
+  </div>
+}
+
+view Morning() {
+  <aside>
+    if not game.is_finished { <Orders/> }
+    <Standing/>
+  </aside>
+  <div>
+    if not game.is_finished { <Market/> }
+    if not game.season.ledger.is_empty() { <Ledger/> }
   </div>
 }
 

@@ -1,10 +1,18 @@
 // Steps that the page tests share.
+import json
 import test_tabs { BrowserTab, TestColor, css, open_tab, wait }
+import ./rules/season { Season }
 
 // A low frame rate makes long waits cheap.
 pub fn open_game() -> BrowserTab {
   tab = open_tab("/")
   tab.set_frame_rate(5)
+  tab
+}
+
+pub fn resume(saved: Season) -> BrowserTab {
+  tab = open_game()
+  tab.store(:local, "season", json.encode(saved))
   tab
 }
 

@@ -24,6 +24,8 @@ pub live plan = @saved_plan.value
 
 pub var phase = Phase.morning
 
+pub live is_finished = @phase == :morning and @season.next_occasion() is none
+
 // By the evening, the day that's on the screen is already in the ledger.
 live days_before = @season.ledger.size - if @phase == :evening { 1 } else { 0 }
 pub live occasion = Occasion.all[@days_before.clamp(0, Occasion.all.size - 1)]
@@ -63,7 +65,7 @@ pub fn toggle_pause() {
 }
 
 pub fn open_stall() {
-  if @phase != :morning or @season.next_occasion() is none { return }
+  if @phase != :morning or @is_finished { return }
   @film = Film(@season.begin(@occasion), @plan)
   start(:open)
 }
@@ -118,6 +120,11 @@ fn close_stall(day: Day) {
 pub fn go_to_morning() {
   @film = none
   start(:morning)
+}
+
+pub fn start_season() {
+  @saved_season.set(Season(Random.below(1_000_000)))
+  go_to_morning()
 }
 
 // The day on the screen belongs to a season that another tab has since changed.

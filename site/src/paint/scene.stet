@@ -14,13 +14,7 @@ import ./spotlight
 import ./stall
 
 // `trial` is something from the shop, which is shown as if it had been bought.
-pub fn draw_morning(
-  canvas: HTMLCanvasElement,
-  take kit: Kit,
-  trial: Item?,
-  weather: Weather,
-  seconds: F64,
-) {
+pub fn draw_morning(canvas: HTMLCanvasElement, take kit: Kit, trial: Item?, ambience: Ambience) {
   pen = fitted_pen(canvas) else return
   match trial {
     some(:trick(trick)) => kit.tricks = [trick]
@@ -28,8 +22,9 @@ pub fn draw_morning(
     none => {}
   }
 
+  seconds = ambience.seconds
   motion = morning.rehearsal(kit.tricks, seconds)
-  backdrop.draw(pen, Ambience { weather, progress: 0.0, seconds })
+  backdrop.draw(pen, ambience)
   spotlight.draw(pen, kit.paddle, [])
   stall.draw(pen, kit, motion, seconds)
   morning.draw_cat(pen, motion, seconds)

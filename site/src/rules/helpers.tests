@@ -2,6 +2,8 @@
 import ./day { Day }
 import ./person { Person }
 import ./plan { Plan, TrickCount }
+import ./season { Season }
+import ./shop { Item }
 import ./sight { Spot }
 
 // They appear at the head of the line, and join it a tick later.
@@ -19,4 +21,21 @@ pub fn flat_plan(count: TrickCount) -> Plan { Plan { counts: List.filled(5, coun
 pub fn played(take day: Day, plan: Plan) -> Day {
   while not day.is_over() { day.advance(plan) }
   day
+}
+
+pub const shopping_list: List<Item> = [
+  :trick(:flip), :paddle(:long), :trick(:bell), :helper(:tea_seller), :helper(:scooper),
+  :trick(:windmill), :paddle(:grand), :helper(:cashier), :trick(:stretch), :trick(:toss),
+  :paddle(:mast), :helper(:usher),
+]
+
+// Plays the first season for some days, buying what it can each morning.
+pub fn season_after(days: Int, orders: Plan, wishes: [Item]) -> Season {
+  var season = Season(3)
+  while season.ledger.size < days and season.next_occasion() is some(occasion) {
+    for item in wishes { season.buy(item) }
+    expect season.bank(occasion, played(season.begin(occasion), orders))
+  }
+
+  season
 }

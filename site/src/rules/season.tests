@@ -1,4 +1,4 @@
-import ./helpers { flat_plan, played, regular }
+import ./helpers { flat_plan, played, regular, season_after, shopping_list }
 import ./plan { Plan }
 
 // Nobody is teased, so each customer pays just 10.
@@ -42,28 +42,12 @@ test "locals come back remembering just what they saw" {
   }
 }
 
-const shopping_list: List<Item> = [
-  :trick(:flip), :paddle(:long), :trick(:bell), :helper(:tea_seller), :helper(:scooper),
-  :trick(:windmill), :paddle(:grand), :helper(:cashier), :trick(:stretch), :trick(:toss),
-  :paddle(:mast), :helper(:usher),
-]
-
-fn whole_season(orders: Plan, wishes: [Item]) -> Season {
-  var season = Season(3)
-  while season.next_occasion() is some(occasion) {
-    for item in wishes { season.buy(item) }
-    expect season.bank(occasion, played(season.begin(occasion), orders))
-  }
-
-  season
-}
-
 test "the game rewards shopping, and teasing less as the line grows" {
   set_time_limit(120s)
   tapered = Plan { counts: [5, 2, 1, 1, 1] }
-  best = whole_season(tapered, shopping_list)
+  best = season_after(10, tapered, shopping_list)
   expect best.rank() == :legend
-  expect 2 * whole_season(tapered, []).takings() < best.takings()
-  expect 2 * whole_season(flat_plan(0), shopping_list).takings() < best.takings()
-  expect 2 * whole_season(flat_plan(6), shopping_list).takings() < best.takings()
+  expect 2 * season_after(10, tapered, []).takings() < best.takings()
+  expect 2 * season_after(10, flat_plan(0), shopping_list).takings() < best.takings()
+  expect 2 * season_after(10, flat_plan(6), shopping_list).takings() < best.takings()
 }

@@ -1,6 +1,7 @@
 // The canvas, and the cards that lie over it.
 import browser
 import ../game
+import ../paint/backdrop { Ambience }
 import ../paint/scene
 import ../rules/day { closing_tick }
 import ../wording { clock, lira }
@@ -18,7 +19,12 @@ fn animate(canvas: HTMLCanvasElement) {
     match game.film {
       some(film) =>
         scene.draw_film(canvas, film, weather, game.time, game.phase == :evening, game.followed)
-      none => scene.draw_morning(canvas, game.season.kit, game.trial, weather, now / 1000.0)
+      none => {
+        // Once the season is over, the sun stays down.
+        progress = if game.is_finished { 1.0 } else { 0.0 }
+        ambience = Ambience { weather, progress, seconds: now / 1000.0 }
+        scene.draw_morning(canvas, game.season.kit, game.trial, ambience)
+      }
     }
   }
 }
@@ -31,7 +37,13 @@ pub view Stage() {
       on.mount={await animate(element)}
       on.click={game.follow(scene.visitor_under(event, game.frame, game.time))}
     ></canvas>
-    if game.phase == :morning { <Forecast/> } else { <Gauges/> }
+    if game.is_finished {
+      <Farewell/>
+    } else if game.phase == :morning {
+      <Forecast/>
+    } else {
+      <Gauges/>
+    }
     if game.film is some(film) and game.followed is some(id) {
       <Portrait visitor={film.day.visitors[id]}/>
     }
@@ -48,6 +60,20 @@ view Forecast() {
       </small>
     </div>
     <button class="primary" on.click={game.open_stall()}>"Open the stall"</button>
+  </div>
+}
+
+view Farewell() {
+  live sold = game.season.ledger.sum(books => Int(books.buyers))
+
+  <div class="notice">
+    <div>
+      <h2>"Summer is over, {game.season.rank().title}"</h2>
+      <p>
+        "You took {lira(game.season.takings())}, and all {@sold} buyers got their cone in the end."
+      </p>
+    </div>
+    <button class="primary" on.click={game.start_season()}>"Play another season"</button>
   </div>
 }
 

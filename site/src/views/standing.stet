@@ -1,0 +1,87 @@
+// How the season is going, and how it ended.
+import fields
+import extra/data_table { column }
+import widgets/dialog
+import ../game
+import ../rules/calendar { Occasion }
+import ../rules/season { Rank }
+import ../rules/tally { Tally }
+import ../wording { lira }
+
+fn ask_to_start_over() {
+  detail = "You'll lose this season's takings, tricks, paddles and helpers."
+  if await dialog.confirm(
+    "Start a new season?",
+    detail: detail,
+    accept: "Start over",
+    is_destructive: true,
+  ) {
+    game.start_season()
+  }
+}
+
+pub view Standing() {
+  <section class="panel standing" aria-label="Your season">
+    <h2>{game.season.rank().title}</h2>
+    <progress
+      aria-label="The season's takings"
+      max={Rank.legend.takings}
+      value={game.season.takings()}
+    ></progress>
+    <p class="muted">
+      "You've taken {lira(game.season.takings())} this season."
+      if game.season.next_rank() is some(next) {
+        " It takes {lira(next.takings)} to be a {next.title}."
+      }
+    </p>
+    if not game.is_finished {
+      <button class="ghost small" on.click={await ask_to_start_over()}>"New season"</button>
+    }
+  </section>
+}
+
+pub data Line {
+  day: Int,
+  title: Text,
+  buyers: Int,
+  watchers: Int,
+  passed: Int,
+  visitors: Int,
+  takings: Int,
+}
+
+pub Line is fields.Fields
+
+fn line_for(occasion: Occasion, books: Tally) -> Line {
+  Line {
+    day: Int(occasion) + 1,
+    title: occasion.title,
+    buyers: books.buyers,
+    watchers: books.watchers,
+    passed: books.passed,
+    visitors: books.visitors,
+    takings: books.takings,
+  }
+}
+
+pub view Ledger() {
+  live lines = List.filled_by(
+    game.season.ledger.size,
+    day => line_for(Occasion.all[day], game.season.ledger[day]),
+  )
+  live columns = [
+    column("day", "Day"), column("title", "Occasion"), column("buyers", "Buyers"),
+    column("watchers", "Watchers"), column("passed", "Passed by"), column("visitors", "Visitors"),
+    column("takings", "Takings"),
+  ]
+  live table = data_table.table(@lines, line => line.title, @columns)
+
+  <section class="panel ledger">
+    <h2>"The season's books"</h2>
+    <data_table.Table table={@table} label="Days">
+      view cell(line, field) {
+        if field == "takings" { "{lira(line.takings)}" } else { "{@table.cell_text(line, field)}" }
+      }
+    </data_table.Table>
+  </section>
+}
