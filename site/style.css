@@ -21,7 +21,8 @@
 
 .masthead { display: flex; flex-wrap: wrap; gap: 0.4rem 0.9rem; align-items: center; margin-bottom: 0.75rem }
 .masthead :is(h1, p) { display: flex; gap: 0.4rem; align-items: center; margin: 0 }
-.masthead h1 { margin-inline-end: auto; color: #a52a22; font-size: 1.7rem; font-weight: 700 }
+.masthead h1 { color: #a52a22; font-size: 1.7rem; font-weight: 700 }
+.masthead .motto { margin-inline-end: auto; color: var(--muted-foreground); font-style: italic }
 .purse { padding: 0.3rem 0.8rem; border-radius: 1rem; background: #f9d06a; font-weight: 700 }
 
 main {
@@ -52,5 +53,5 @@ h2 { font-family: var(--font-heading); font-size: 1.15rem; font-weight: 700 }
 
 @media (max-width: 700px) {
   .page { padding-inline: 0.6rem }
-  .masthead h1 { width: 100% }
+  .masthead .motto { width: 100% }
 }

@@ -1,9 +1,12 @@
 import icons { Icon }
 import widgets/dialog
 import widgets/toasts
+import widgets/tooltips
 import ./game
+import ./keys
 import ./rules/calendar { Occasion }
 import ./views/guests { Guests }
+import ./views/guide { Guide }
 import ./views/market { Market }
 import ./views/orders { Orders }
 import ./views/report { Report }
@@ -14,7 +17,7 @@ import ./views/transport { Transport }
 import ./wording { lira }
 
 view Page() {
-  <div class="page light">
+  <div class="page light" on.keydown={keys.press(event)}>
     <Masthead/>
     <main>
       <div>
@@ -28,10 +31,14 @@ view Page() {
           <aside><Report day={film.day}/></aside>
           <Guests day={film.day}/>
         }
-        some(_) => <aside><Orders/></aside>
+        some(_) => {
+          <aside><Orders/></aside>
+          <Guide/>
+        }
       }
     </main>
     <toasts.ToastList/>
+    <tooltips.Tooltips/>
     <dialog.ConfirmDialog/>
   </div>
 }
@@ -50,7 +57,8 @@ view Morning() {
 view Masthead() {
   <header class="masthead">
     <h1><Icon name={icons.ice_cream_cone}/>"The Empty Cone"</h1>
-    <p class="date">"Day {Int(game.occasion) + 1} of {Occasion.all.size}"</p>
+    <p class="motto">"Sell ice cream by snatching it back."</p>
+    <p>"Day {Int(game.occasion) + 1} of {Occasion.all.size}"</p>
     <p class="purse"><Icon name={icons.coins}/>"{lira(game.season.purse())} to spend"</p>
   </header>
 }

@@ -212,3 +212,11 @@ test "starting over asks first" {
   tab.click("Start over")
   expect tab.is_visible("₺0 to spend")
 }
+
+test "keys pause the day and set its speed" {
+  tab = open_game()
+  tab.press_in("Open the stall", "enter")
+  tab.press("4")
+  tab.press("p")
+  expect tab.is_visible("Play") and tab.attribute("4×", "aria-pressed") == "true"
+}

@@ -6,7 +6,12 @@ import ../rules/outcome { Fate }
 
 pub view Transport() {
   <div class="row">
-    <button style.min-width="6.2rem" on.click={game.toggle_pause()}>
+    <button
+      style.min-width="6.2rem"
+      data-tip="Pause or play"
+      data-tip-keys="P"
+      on.click={game.toggle_pause()}
+    >
       if game.is_paused {
         <Icon name={icons.play}/>"Play"
       } else {
@@ -15,7 +20,12 @@ pub view Transport() {
     </button>
     <div class="segmented" role="group" aria-label="Speed">
       for speed in game.speeds {
-        <button aria-pressed={speed == game.speed} on.click={game.set_speed(speed)}>
+        <button
+          data-tip="Speed"
+          data-tip-keys={speed}
+          aria-pressed={speed == game.speed}
+          on.click={game.set_speed(speed)}
+        >
           "{speed}×"
         </button>
       }
