@@ -1,10 +1,12 @@
 // One suggestion for tomorrow, about whatever cost the most today.
 import ./rules/day { Day }
+import ./rules/kit { Helper }
 import ./rules/tricks { Trick }
 
 pub table Advice | text: Str {
   tease_more     | "Hardly anyone saw a trick. Tease for longer when nobody is waiting, since that's your only advertising."
   hurry          | "The line cost you sales and tips. Tease less when people are waiting, though a buyer needs one trick to tip."
+  hire           | "You're serving quickly, and the line still outgrew you. A scooper, a cashier or a tea seller would help."
   be_seen        | "Many people never got a good look at a trick. A longer paddle shows farther and over more heads."
   learn_tricks   | "Many people saw the act and weren't won over. The more tricks you know, the longer it stays fresh."
   fine_tune      | "Your act is as good as it gets. See whether one trick more, or one fewer, brings in more."
@@ -15,7 +17,14 @@ pub fn advice_for(day: Day) -> Advice {
   unmoved = day.count_of(:stale) + day.count_of(:unimpressed) + day.count_of(:bored)
   annoyed = day.count_of(:gave_up) + day.count_of(:balked) + day.count_of(:kept_waiting)
 
-  if 2 * annoyed > day.count_of(:delighted) { return :hurry }
+  if 2 * annoyed > day.count_of(:delighted) {
+    sold = day.count_of(:delighted) + day.count_of(:kept_waiting)
+    if 2 * day.tricks_performed > 3 * sold { return :hurry }
+    if not [Helper.scooper, :cashier, :tea_seller].all(helper => day.kit.employs(helper)) {
+      return :hire
+    }
+  }
+
   if 3 * day.count_of(:missed) > 2 * day.visitors.size { return :tease_more }
   knows_every_trick = day.kit.tricks.size == Trick.all.size
   if day.kit.paddle != :mast and (unseen > unmoved or knows_every_trick) { return :be_seen }

@@ -10,6 +10,7 @@ test "the advice names the day's trouble" {
   (near, far) = (stroller(28, -1, 280), stroller(28, -1, 800))
   expect advice_after([regular(0), near, near, near], 0) == :tease_more
   expect advice_after([regular(0, hunger: 10), near], 6) == :hurry
+  expect advice_after(List.filled(10, regular(0, hunger: 10)), 1) == :hire
   expect advice_after([regular(0), far], 2) == :be_seen
   expect advice_after([regular(0), near], 6) == :learn_tricks
 }

@@ -2,7 +2,8 @@ import test_tabs { TestColor, becomes_true, css, open_tab, wait }
 import ./driver {
   click_person_at, color_on_ground, gauges, open_game, play_a_day, resume, set_plan,
 }
-import ./rules/helpers { flat_plan, season_after }
+import ./rules/helpers { flat_plan, season_after, shopping_list }
+import ./rules/plan { Plan }
 
 with test_tabs
 
@@ -56,7 +57,7 @@ test "the report's reasons add up to its totals, whether the day is watched or s
   expect becomes_true(40s, () => tab.count(css(".takings")) == 1)
   expect tab.is_visible("You took ₺241") and tab.is_visible("19 cones, and ₺51 in tips")
   expect tab.texts(css("aside h3 span")) == ["19", "37", "164", "220"]
-  expect tab.texts(css(".reasons span")) == ["10", "9", "1", "21", "2", "4", "9", "116", "3", "45"]
+  expect tab.texts(css(".reasons span")) == ["10", "9", "1", "21", "3", "4", "8", "116", "3", "45"]
   expect tab.count(css(".dots i")) == 220
 }
 
@@ -123,7 +124,7 @@ test "pointing at a paddle lights the ground that it would reach" {
 test "the replay ends on the report's figures, stops there, and can be played again for nothing" {
   tab = open_game()
   play_a_day(tab)
-  expect tab.count(css(".mark-bought")) == 19 and tab.count(css(".mark-walked_away")) == 4 + 9
+  expect tab.count(css(".mark-bought")) == 19 and tab.count(css(".mark-walked_away")) == 4 + 8
   tab.type("Replay time", "1430")
   tab.click("Play")
   wait(2s)
@@ -219,4 +220,14 @@ test "keys pause the day and set its speed" {
   tab.press("4")
   tab.press("p")
   expect tab.is_visible("Play") and tab.attribute("4×", "aria-pressed") == "true"
+}
+
+test "the busiest day plays with a full kit" {
+  set_time_limit(120s)
+  tab = resume(season_after(9, Plan { counts: [5, 2, 1, 1, 1] }, shopping_list))
+  tab.click("Open the stall")
+  tab.click("4×")
+  wait(8s)
+  tab.click("Skip to evening")
+  expect tab.texts(css(".total")) == ["Visitors 600"]
 }

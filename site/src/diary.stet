@@ -7,7 +7,7 @@ import ./wording { lira }
 pub data Entry { tick: Int, text: Text }
 
 pub table appetite(hunger: Hunger) -> Str {
-  0..=2 => "not hungry"
+  0..=2 => "hardly hungry"
   3..=5 => "peckish"
   6..=8 => "hungry"
   else  => "starving"

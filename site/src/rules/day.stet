@@ -14,7 +14,7 @@ pub const ticks_per_hour = 120
 pub const closing_tick = 10 * ticks_per_hour
 
 // The usher has cushions for spectators this near, and the cashier gets this far down the line.
-const usher_range = 520
+const usher_range = 640
 const seated_height = 105
 pub const cashier_range = 4
 

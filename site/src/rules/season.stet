@@ -13,7 +13,7 @@ pub table Rank | title: Str                | takings: Int {
   joker        | "Seafront Joker"          | 2500
   showman      | "Showman"                 | 4500
   master       | "Master of the Paddle"    | 7000
-  legend       | "Legend of the Promenade" | 9000
+  legend       | "Legend of the Promenade" | 10_000
 }
 
 pub type Season {

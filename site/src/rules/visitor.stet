@@ -15,8 +15,10 @@ pub const cone_price = 10
 const wow_per_tip = 40
 const spectators_per_tip = 5
 
-// A spectator goes for a cone once their delight times their hunger reaches this.
-const temptation = 1000
+// A spectator goes for a cone once their delight times their hunger reaches this. A long line puts
+// them off.
+fn temptation(waiting: Int) -> Int { 1000 + 700 * max(0, waiting - 5) }
+
 const longest_attention = 100
 const edging_ticks = 12
 
@@ -200,7 +202,8 @@ fn Visitor.watch(edit self, is_edging_closer: Bool, around: Surroundings) {
 
   @at = walking.shuffle(@at, around.crowd, is_edging_closer)
   @attention -= 1
-  if around.is_open and not is_edging_closer and @delight * @person.hunger >= temptation {
+  is_tempted = @delight * @person.hunger >= temptation(around.place)
+  if around.is_open and is_tempted and not is_edging_closer {
     @doing = :heading_for_line
     @note(around.tick, :was_tempted)
   } else if @attention <= 0 {

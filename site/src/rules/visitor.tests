@@ -66,6 +66,13 @@ test "a hungry spectator is tempted into the line" {
   expect visitor.doing is :queuing
 }
 
+test "a long line puts a spectator off" {
+  var visitor = arrived(Person { ..ada, hunger: 10 })
+  visitor.react(:stretch, :clear, 0)
+  visitor.live_for(70, place: 6)
+  expect visitor.doing is :watching(_)
+}
+
 test "the hungrier someone is, the sooner they give up" {
   (hunger, patience) = each((10, 160), (3, 300))
   var visitor = in_line(hunger)
