@@ -11,7 +11,9 @@
 /* The stripes and their scallops make an awning along the top of the page. */
 .page {
   min-height: 100dvh;
-  padding: 1.7rem max(1.25rem, (100vw - 1400px) / 2) 2rem;
+
+  /* In a short window the page is narrower, so that the whole promenade stays in view. */
+  padding: 1.7rem max(1.25rem, (100vw - clamp(1100px, 172dvh, 1600px)) / 2) 2rem;
   background:
     linear-gradient(90deg, #c8372d 50%, #fff 50%) 0 0 / 64px 8px repeat-x,
     radial-gradient(16px 10px at 25% 0, #c8372d 96%, transparent) 0 8px / 64px 10px repeat-x,

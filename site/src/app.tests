@@ -231,3 +231,18 @@ test "the busiest day plays with a full kit" {
   tab.click("Skip to evening")
   expect tab.texts(css(".total")) == ["Visitors 600"]
 }
+
+test "the way to start shows without scrolling, and nothing spills sideways" {
+  (across, down) = each((1366, 640), (820, 1100), (360, 740))
+  tab = open_game()
+  tab.resize(across, down)
+  button = tab.bounding_box("Open the stall")
+  expect button.y + button.height <= F64(down) and not tab.overflows_horizontally(css("html"))
+}
+
+test "random clicking breaks nothing" {
+  set_time_limit(180s)
+  tab = open_game()
+  if each(false, true) { play_a_day(tab) }
+  tab.run_random_steps(40)
+}

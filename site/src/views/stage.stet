@@ -31,11 +31,12 @@ fn animate(canvas: HTMLCanvasElement) {
 
 pub view Stage() {
   <div class="stage" id="stage">
+    // With a keyboard, people are followed from the evening's list of visitors.
     <canvas
       role="img"
       aria-label="The promenade"
       on.mount={await animate(element)}
-      on.click={game.follow(scene.visitor_under(event, game.frame, game.time))}
+      on.pointerup={game.follow(scene.visitor_under(event, game.frame, game.time))}
     ></canvas>
     if game.is_finished {
       <Farewell/>

@@ -34,7 +34,15 @@ pub view Standing() {
         " It takes {lira(next.takings)} to be a {next.title}."
       }
     </p>
-    if not game.is_finished {
+    if game.is_finished {
+      <ol class="list">
+        for rank in Rank.all {
+          <li class.muted={rank.takings > game.season.takings()}>
+            <div>{rank.title}</div>{lira(rank.takings)}
+          </li>
+        }
+      </ol>
+    } else {
       <button class="ghost small" on.click={await ask_to_start_over()}>"New season"</button>
     }
   </section>
