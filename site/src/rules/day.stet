@@ -56,6 +56,10 @@ fn body_of(visitor: Visitor, kit: Kit) -> Body {
 
 // Only spectators block the view. Anyone who's walking is out of the way in a moment.
 pub fn Day.crowd(self) -> List<Body> {
+  claim every visitor in @visitors {
+    if visitor.doing is :watching(_) { result.has(body_of(visitor, @kit)) }
+  }
+
   var bodies = List<Body>()
   for visitor in @visitors {
     if visitor.doing is :watching(_) { bodies.push(body_of(visitor, @kit)) }
@@ -88,7 +92,7 @@ spec fn work_for(visitors: [Visitor]) -> Int {
 
 // Runs one tick, and returns the trick that came off in it, if one did.
 pub fn Day.advance(edit self, plan: Plan) -> ignorable Trick? {
-  claim @visitors.size == old @visitors.size
+  claim @visitors.size == old @visitors.size and @kit == old @kit
 
   // A passerby stops only for a trick within sight.
   claim every id, earlier in old @visitors {

@@ -135,6 +135,8 @@ pub fn Visitor.react(edit self, trick: Trick, sight: Sight, tick: Int) {
 
 // Someone in the line pays, unless they already have.
 pub fn Visitor.pay(edit self, tick: Int) {
+  claim identical(@memory, old @memory)
+
   if @doing is :queuing and @payments == 0 {
     @payments += 1
     @note(tick, :paid)
@@ -145,6 +147,7 @@ pub fn Visitor.pay(edit self, tick: Int) {
 pub fn Visitor.be_served(edit self, kit: Kit, wanted: TrickCount, trick: Trick, tick: Int) -> Beat {
   proved require @doing is :queuing | :at_counter(_)
   claim @work_left() < (old self).work_left() and @payments >= old @payments
+  claim identical(@memory, old @memory)
 
   if @doing is not :at_counter(_) {
     has_prepaid = @payments == 1
@@ -172,7 +175,7 @@ pub fn Visitor.be_served(edit self, kit: Kit, wanted: TrickCount, trick: Trick, 
 
 // Takes a step, and decides whether to go on with what they're doing.
 pub fn Visitor.live(edit self, around: Surroundings) {
-  claim @is_passing_by() == old @is_passing_by()
+  claim @is_passing_by() == old @is_passing_by() and identical(@memory, old @memory)
   claim @work_left() <= (old self).work_left() and @payments == old @payments
 
   match @doing {
