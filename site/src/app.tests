@@ -246,3 +246,28 @@ test "random clicking breaks nothing" {
   if each(false, true) { play_a_day(tab) }
   tab.run_random_steps(40)
 }
+
+test "the replay's gauges show the day as it stood at that moment" {
+  var today = season_after(0, Plan {}, []).begin(:opening)
+  for _ in 0..=1060 { today.advance(Plan {}) }
+  counts = [
+    today.crowd().size,
+    today.line().size,
+    today.visitors.count(visitor => visitor.cones == 1),
+  ]
+  expect Set.of(counts).size == 3
+
+  tab = open_game()
+  play_a_day(tab)
+  tab.type("Replay time", "1060")
+  expect gauges(tab)[0] == "18:50" and gauges(tab)[1..4] == counts.map(count => "{count}")
+}
+
+test "the game goes on when it can't be saved" {
+  tab = open_game()
+  tab.set_storage_full(true)
+  play_a_day(tab)
+  tab.click("Next morning")
+  tab.click("Buy Upside Down for ₺120")
+  expect tab.is_visible("Day 2 of 10") and tab.is_visible("₺121 to spend")
+}

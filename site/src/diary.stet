@@ -23,22 +23,19 @@ pub fn kind_of(person: Person) -> Text {
 pub fn entries(story: [Event]) -> List<Entry> {
   var told = List<Entry>(), start = 0
   while start < story.size {
-    rest = story[start..]
-    run = rest[
-      ..max(
-        1,
-        rest.find_where(event => event.what is not :saw(_, _) | :was_blocked(_)) else rest.size,
-      )
-    ]
-    told.push(Entry {
-      tick: run[0].tick,
-      text: if run.size == 1 { tell(run[0].what) } else { tell_run(run) },
-    })
-
+    run = first_run(story[start..])
+    text = if run.size == 1 { tell(run[0].what) } else { tell_run(run) }
+    told.push(Entry { tick: run[0].tick, text })
     start += run.size
   }
 
   told
+}
+
+// The tricks that these events begin with, or else just the first event.
+fn first_run(events: [Event]) -> [Event] {
+  end = events.find_where(event => event.what is not :saw(_, _) | :was_blocked(_)) else events.size
+  events[..max(end, 1)]
 }
 
 fn tell_run(run: [Event]) -> Text {

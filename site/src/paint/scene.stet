@@ -4,8 +4,8 @@ import ../rules/calendar { Weather }
 import ../rules/day { closing_tick, ticks_per_second }
 import ../rules/film { Film, Frame }
 import ../rules/kit { Kit }
-import ./backdrop { Ambience }
 import ../rules/shop { Item }
+import ./backdrop { Ambience }
 import ./morning
 import ./paddle { Motion }
 import ./pen { Pen, at, height, width }
