@@ -1,4 +1,4 @@
-import test_tabs { TestColor, becomes_true, css, open_tab, wait }
+import test_tabs { BrowserTab, TestColor, becomes_true, css, open_tab, wait }
 import ./driver {
   click_person_at, color_on_ground, gauges, open_game, play_a_day, resume, set_plan,
 }
@@ -16,6 +16,7 @@ test "the promenade is drawn" {
 }
 
 test "an hour takes twelve seconds, or three at top speed, and stands still in a pause" {
+  set_time_limit(120s)
   tab = open_game()
   tab.click("Open the stall")
   wait(13s)
@@ -37,6 +38,17 @@ test "the plan is kept, and the row that's in force lights up" {
   expect tab.count(css(".in-force")) == 0
   tab.click("Open the stall")
   expect tab.texts(css(".in-force span")) == ["Nobody waiting"]
+}
+
+test "the row that's in force goes by the line, and not by the crowd" {
+  set_time_limit(120s)
+  tab = open_game()
+  tab.click("Open the stall")
+  tab.click("4×")
+  expect becomes_true(10s, () => gauges(tab)[1] != "0" and gauges(tab)[2] == "0")
+  expect tab.texts(css(".in-force span")) == ["Nobody waiting"]
+  expect becomes_true(10s, () => gauges(tab)[2] == "3")
+  expect tab.texts(css(".in-force span")) == ["3–4 waiting"]
 }
 
 test "with no teasing, only the seven regulars buy" {
@@ -103,6 +115,7 @@ test "the shop sells what the takings cover, and remembers the sale" {
   expect tab.is_disabled("Buy Upside Down for ₺120")
   play_a_day(tab)
   tab.click("Next morning")
+  expect tab.texts(css(".ledger tbody tr")) == ["1 Opening day 19 37 164 220 ₺241"]
   expect tab.is_enabled("Buy Long paddle for ₺150")
   tab.double_click("Buy Upside Down for ₺120")
   tab.reload()
@@ -143,6 +156,7 @@ test "the replay dresses the first customer as a buyer" {
 
 // The first customer has the stall to themselves, and so gets four tricks.
 test "a click on someone tells their story, on a wide screen or a phone" {
+  set_time_limit(120s)
   tab = open_game()
   tab.resize(each(1280, 390), 800)
   play_a_day(tab)
@@ -180,6 +194,8 @@ test "the list of visitors agrees with the report, and replays a visit" {
   spent = tab.texts(css(".guests tbody td:last-child"))
   expect spent.size == 19
   expect spent.sum(text => text.replace("₺", "").to_int() else panic("not a sum")) == 241
+  first_regular = tab.texts(css(".guests tbody tr", showing: "Regular"))[0]
+  expect first_regular.ends_with("Regular 10:00 Bought Got their cone in good time 156 ₺13")
   name = css(".guests tbody tr:first-child .link")
   tab.type("Replay time", "900")
   tab.click(name)
@@ -247,7 +263,7 @@ test "random clicking breaks nothing" {
   tab.run_random_steps(40)
 }
 
-test "the replay's gauges show the day as it stood at that moment" {
+test "the replay's gauges, chart and shadows show the day as it stood at that moment" {
   var today = season_after(0, Plan {}, []).begin(:opening)
   for _ in 0..=1060 { today.advance(Plan {}) }
   counts = [
@@ -261,6 +277,26 @@ test "the replay's gauges show the day as it stood at that moment" {
   play_a_day(tab)
   tab.type("Replay time", "1060")
   expect gauges(tab)[0] == "18:50" and gauges(tab)[1..4] == counts.map(count => "{count}")
+  ratio = charted(tab, "path.crowd", 1060) / charted(tab, "path.line", 1060)
+  expect ratio.is_near(F64(counts[0]) / F64(counts[1]), 0.02)
+
+  // The ground just behind the leftmost spectator is darker than the ground beside that.
+  spot = today.crowd().min_by(body => body.at.x)?.at else panic("there's a crowd")
+  behind = color_on_ground(tab, spot.x * 9 / 8, spot.y * 9 / 8)
+  expect behind.b + 20 < color_on_ground(tab, spot.x * 9 / 8, spot.y - 80).b
+}
+
+// How high one of the chart's outlines is at a tick of the first day, which has 1,437 of them.
+fn charted(tab: BrowserTab, outline: Str, tick: Int) -> F64 {
+  path = tab.attribute(css(outline), "d") else panic("there's no outline")
+  var rise = 0.0
+  for step in path.split('H') {
+    (across, some(down)) = step.cut('V') else continue
+    (some(x), some(y)) = (across.to_float(), down.to_float()) else continue
+    if x <= 900.0 * F64(tick) / 1437.0 { rise = 62.0 - y }
+  }
+
+  rise
 }
 
 test "the game goes on when it can't be saved" {
