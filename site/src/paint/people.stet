@@ -77,6 +77,7 @@ fn pose_of(figure: Figure, time: F64) -> Pose {
     :watching(_) => Pose {
       facing: if figure.to.x > 0 { -1.0 } else { 1.0 },
       stride: stride / 3.0,
+      is_seated: figure.is_seated,
       is_back_turned: 3 * figure.to.x.abs() < figure.to.y,
       is_cheering: reaction_of(figure, time) is some((:saw(_, impression), age))
         and impression >= 30

@@ -2,8 +2,8 @@
 
 pub type Weather = sunny | hot | gray | festive
 
-// `locals` and `regulars` are among the `visitors`. `hunger` is the most that anyone has, and
-// `children` is a percentage.
+// `locals` and `regulars` are among the `visitors`. Each person's hunger is drawn from 0 to
+// `hunger`, and then capped at 10. `children` is a percentage of the tourists.
 pub table Occasion | title: Str | visitors: Int | locals: Int | regulars: Int | hunger: Int
     | children: Int | weather: Weather {
   opening   | "Opening day"       | 220 | 40  | 7  | 9  | 15 | :sunny
@@ -25,7 +25,7 @@ pub table Occasion.forecast(self) -> Str {
   :neighbors => "It's mostly locals today. They'll need something that they haven't seen."
   :cruise    => "A shipload of fresh eyes. Drawing them is easy, and serving them is the hard part."
   :breeze    => "Few people are hungry. It'll take a long show to tempt them, but they'll wait."
-  :heat      => "Everyone is hungry, and hungry people won't wait. Keep the line moving."
+  :heat      => "Most people are hungry, and hungry people won't wait. Keep the line moving."
   :derby     => "The whole town walks past on its way to the match, and it has already eaten."
   :holiday   => "Families fill the promenade, and the front row hides you from the rest."
   :festival  => "The last day brings the biggest crowd of the summer. Hold nothing back."
