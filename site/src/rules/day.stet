@@ -50,6 +50,17 @@ pub fn is_seated(visitor: Visitor, kit: Kit) -> Bool {
 }
 
 fn body_of(visitor: Visitor, kit: Kit) -> Body {
+  // People see and block from where they are, at their full height unless the usher seated them.
+  spec has_cushion = visitor.doing is :watching(_)
+    and kit.helpers.has(:usher)
+    and visitor.at.x * visitor.at.x + visitor.at.y * visitor.at.y <= usher_range * usher_range
+  claim result.at == visitor.at
+  claim if has_cushion {
+    result.height < visitor.person.height()
+  } else {
+    result.height == visitor.person.height()
+  }
+
   height = if is_seated(visitor, kit) { seated_height } else { visitor.person.height() }
   Body { at: visitor.at, height }
 }
@@ -59,6 +70,14 @@ pub fn Day.crowd(self) -> List<Body> {
   claim every visitor in @visitors {
     if visitor.doing is :watching(_) { result.has(body_of(visitor, @kit)) }
   }
+
+  claim every body in result {
+    any visitor in @visitors {
+      visitor.doing is :watching(_) and body == body_of(visitor, @kit)
+    }
+  }
+
+  claim result.size == @visitors.count(visitor => visitor.doing is :watching(_))
 
   var bodies = List<Body>()
   for visitor in @visitors {

@@ -16,6 +16,24 @@ test "a spectator hides the trick from someone behind, but not from someone besi
   expect outcomes(Kit {}, people, 0) == [:delighted, :missed, :missed, :missed]
 }
 
+// The line runs straight out from the stage, so if it blocked, only its head would see anything.
+test "neither the line nor someone walking by hides a trick" {
+  walker = Person { ..stroller(28, -1, 280), fussiness: 99 }
+  people = [regular(0), regular(4), regular(8), regular(12), walker, stroller(28, -1, 400)]
+  var day = Day(Kit {}, people)
+  for _ in 0..=29 { day.advance(flat_plan(1)) }
+  expect day.line() == [1, 2, 3] and day.visitors[4].doing == :strolling
+  expect day.visitors.map(visitor => visitor.delight) == [48, 48, 48, 48, 48, 48]
+}
+
+test "a child hides nothing from a grown-up, and can't see past one" {
+  (front, back) = (stroller(28, -1, 280), stroller(43, -1, 500))
+  child_in_front = [regular(0), Person { ..front, is_child: true }, back]
+  child_behind = [regular(0), front, Person { ..back, is_child: true }]
+  expect outcomes(Kit {}, child_in_front, 2)[2] == :drifted_off
+  expect outcomes(Kit { paddle: :mast }, child_behind, 2)[2] == :hidden
+}
+
 // With six tricks a turn takes 116 ticks, and these customers will wait for 160, with teasing
 // counted twice.
 test "long teasing loses the back of the line, unless a helper keeps them there" {

@@ -65,6 +65,7 @@ pub proof fn nobody_blocks_themselves(body: Body, paddle: Paddle) {
 pub proof fn a_longer_paddle_hides_nothing(
   viewer: Body,
   other: Body,
+  crowd: [Body],
   shorter: Paddle,
   longer: Paddle,
 ) {
@@ -72,4 +73,5 @@ pub proof fn a_longer_paddle_hides_nothing(
 
   claim shorter.reach < longer.reach
   claim if other.blocks(viewer, longer) { other.blocks(viewer, shorter) }
+  claim if sight_of(viewer, shorter, crowd) == :clear { sight_of(viewer, longer, crowd) == :clear }
 }
