@@ -35,3 +35,11 @@ pub type Happening =
   | left(Outcome)
 
 pub data Event { tick: Int, what: Happening }
+
+pub spec fn Event.is_sighting_of(self, trick: Trick) -> Bool {
+  @what is :saw(seen, _) and seen == trick
+}
+
+pub spec fn Event.impression(self) -> Int {
+  if @what is :saw(_, impression) { impression } else { 0 }
+}

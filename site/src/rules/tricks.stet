@@ -37,6 +37,7 @@ pub fn Memory.witness(edit self, trick: Trick) -> Int {
   // A repeat impresses less, until it doesn't impress at all. Other tricks stay as fresh as they
   // were.
   claim @impression(trick) < result or @impression(trick) == result == 0
+  claim @impression(trick) == result / 2
   claim every other: Trick {
     other == trick or @impression(other) == (old self).impression(other)
   }

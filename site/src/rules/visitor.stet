@@ -70,6 +70,36 @@ pub type Visitor {
   claim if @doing is :watching(_) | :queuing | :at_counter(_) { @outcome.fate != :passed }
   claim if @doing is :expected | :strolling { @outcome.fate == :passed }
   claim if @doing == :heading_for_line { @person.is_regular or @outcome.fate != :passed }
+  // They remember what they arrived with and each sighting in their story, no more and no less.
+  claim every trick: Trick {
+    @memory.times_seen(trick)
+      == @person.memory.times_seen(trick) + @story.count(event => event.is_sighting_of(trick))
+  }
+  // Whatever happened in between, a trick that they see again impresses them less than it did.
+  claim every later in 0..@story.size {
+    every earlier in 0..later { wears_thin(@story[earlier].what, @story[later].what) }
+  }
+  claim every event in @story {
+    if event.what is :saw(trick, impression) { 0 <= 2 * @memory.impression(trick) <= impression }
+  }
+  // Nothing but those sightings delights them.
+  claim @delight == @story.sum(event => event.impression())
+  // They stay who they are, and their story is only ever added to.
+  claim every method {
+    identical(@person, old @person) and continues(@story, old @story)
+  }
+
+spec fn wears_thin(earlier: Happening, later: Happening) -> Bool {
+  if earlier is :saw(trick, first) and later is :saw(again, second) and again == trick {
+    second < first or second == first == 0
+  } else {
+    true
+  }
+}
+
+spec fn continues(story: [Event], earlier: [Event]) -> Bool {
+  story.size >= earlier.size and every at, event in earlier { story[at] == event }
+}
 
 pub fn Visitor.new(person: Person) -> Visitor {
   Visitor { person, at: person.entrance, memory: person.memory }
@@ -119,7 +149,7 @@ pub fn Visitor.react(edit self, trick: Trick, sight: Sight, tick: Int) {
 
   impression = @memory.witness(trick)
   @delight += impression
-  @note(tick, :saw(trick, impression))
+  @story.push(Event { tick, what: :saw(trick, impression) })
   if @doing is :watching(_) {
     @attention = min(@attention + impression / 2, longest_attention)
     @outcome = if impression * 2 < trick.wow { :bored } else { :drifted_off }
@@ -251,4 +281,9 @@ fn Visitor.leave(edit self, outcome: Outcome, tick: Int) {
   @note(tick, :left(outcome))
 }
 
-fn Visitor.note(edit self, tick: Int, what: Happening) { @story.push(Event { tick, what }) }
+fn Visitor.note(edit self, tick: Int, what: Happening) {
+  // A sighting goes into the story together with the memory of it, in `react`.
+  proved require what is not :saw(_, _)
+
+  @story.push(Event { tick, what })
+}

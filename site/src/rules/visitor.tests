@@ -47,6 +47,14 @@ test "a trick has to be new enough, and good enough" {
   expect jaded.doing == :watching(2)
 }
 
+test "no trick makes another one fresh again" {
+  (first, between) = (Trick.all[each(0..7)], Trick.all[each(0..7)])
+  var visitor = in_line(5)
+  for trick in [first, between, first] { visitor.react(trick, :clear, 0) }
+  worn = Int(first.wow) / if between == first { 4 } else { 2 }
+  expect visitor.story.last()?.what == :saw(first, worn)
+}
+
 test "a spectator who leaves says why" {
   (sights, outcome) = each(
     ([Sight.clear, :too_far, :too_far], Outcome.drifted_off),
