@@ -109,6 +109,16 @@ spec fn work_for(visitors: [Visitor]) -> Int {
   visitors.sum(visitor => visitor.work_left())
 }
 
+// The trick that this visitor sees, if `shown` comes off in front of this crowd.
+spec fn seen_by(visitor: Visitor, shown: Trick?, kit: Kit, crowd: [Body]) -> Trick? {
+  has_clear_view = sight_of(body_of(visitor, kit), kit.paddle, crowd) == :clear
+  if visitor.is_looking() and has_clear_view { shown } else { none }
+}
+
+spec fn is_worth_a_stop(seen: Trick?, visitor: Visitor) -> Bool {
+  seen is some(trick) and visitor.memory.impression(trick) >= visitor.person.fussiness
+}
+
 // Runs one tick, and returns the trick that came off in it, if one did.
 pub fn Day.advance(edit self, plan: Plan) -> ignorable Trick? {
   claim @visitors.size == old @visitors.size and @kit == old @kit
@@ -117,6 +127,20 @@ pub fn Day.advance(edit self, plan: Plan) -> ignorable Trick? {
   claim every id, earlier in old @visitors {
     if earlier.is_passing_by() and not @visitors[id].is_passing_by() {
       result is not none and sight_of(body_of(earlier, @kit), @kit.paddle, old @crowd()) == :clear
+    }
+  }
+
+  // Everyone with a clear view sees the trick, and sees it once. Nobody else sees anything, and
+  // nobody forgets anything.
+  claim every id, earlier in old @visitors {
+    @visitors[id].has_seen_only(seen_by(earlier, result, @kit, old @crowd()), earlier)
+  }
+
+  // A stroller stops just when what they see is new enough, and good enough, for them.
+  claim every id, earlier in old @visitors {
+    if earlier.doing == :strolling {
+      (@visitors[id].doing is :watching(_))
+        == is_worth_a_stop(seen_by(earlier, result, @kit, old @crowd()), earlier)
     }
   }
 
@@ -147,11 +171,23 @@ spec fn follows(now: [Visitor], earlier: [Visitor]) -> Bool {
 
 spec fn leaves_passersby_alone(now: [Visitor], earlier: [Visitor]) -> Bool {
   every id, visitor in earlier {
-    if visitor.is_passing_by() { identical(now[id], visitor) }
+    if visitor.is_passing_by() or visitor.doing == :strolling { identical(now[id], visitor) }
+  }
+}
+
+spec fn nobody_saw_anything(now: [Visitor], earlier: [Visitor]) -> Bool {
+  every id, visitor in earlier { now[id].has_seen_only(none, visitor) }
+}
+
+spec fn leaves_views_alone(now: [Visitor], earlier: [Visitor], kit: Kit) -> Bool {
+  every id, visitor in earlier {
+    now[id].is_looking() == visitor.is_looking() and body_of(now[id], kit) == body_of(visitor, kit)
   }
 }
 
 fn Day.collect_from(edit self, ids: [Int]) {
+  claim nobody_saw_anything(@visitors, old @visitors)
+  claim leaves_views_alone(@visitors, old @visitors, @kit)
   claim follows(@visitors, old @visitors) and leaves_passersby_alone(@visitors, old @visitors)
   claim every id, earlier in old @visitors { @visitors[id].doing == earlier.doing }
 
@@ -165,6 +201,8 @@ fn Day.serve(edit self, line: [Int], plan: Plan) -> Trick? {
   }
 
   claim follows(@visitors, old @visitors) and leaves_passersby_alone(@visitors, old @visitors)
+  claim nobody_saw_anything(@visitors, old @visitors)
+  claim if result is not none { leaves_views_alone(@visitors, old @visitors, @kit) }
   claim if (any visitor in old @visitors { visitor.doing is :queuing | :at_counter(_) }) {
     work_for(@visitors) < work_for(old @visitors)
   }
@@ -185,6 +223,23 @@ fn Day.perform(edit self, trick: Trick, crowd: [Body]) {
     }
   }
 
+  claim every id, earlier in old @visitors {
+    @visitors[id].has_seen_only(seen_by(earlier, trick, @kit, crowd), earlier)
+  }
+
+  claim every id, earlier in old @visitors {
+    if earlier.doing == :strolling {
+      (@visitors[id].doing is :watching(_))
+        == is_worth_a_stop(seen_by(earlier, trick, @kit, crowd), earlier)
+    }
+  }
+
+  claim every id, earlier in old @visitors {
+    if earlier.doing == :strolling {
+      @visitors[id].doing == :strolling or @visitors[id].has_just_stopped(@tick)
+    }
+  }
+
   for edit visitor in @visitors {
     if not visitor.is_present() { continue }
     visitor.react(trick, sight_of(body_of(visitor, @kit), @kit.paddle, crowd), @tick)
@@ -195,6 +250,15 @@ fn Day.move_everyone(edit self, crowd: [Body]) {
   claim follows(@visitors, old @visitors)
   claim every id, earlier in old @visitors {
     @visitors[id].is_passing_by() == earlier.is_passing_by()
+  }
+
+  claim nobody_saw_anything(@visitors, old @visitors)
+  claim every id, earlier in old @visitors {
+    if earlier.doing == :strolling { @visitors[id].doing is :strolling | :gone }
+  }
+
+  claim every id, earlier in old @visitors {
+    if earlier.has_just_stopped(@tick) { @visitors[id].doing is :watching(_) }
   }
 
   var line = @line()

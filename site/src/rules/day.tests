@@ -26,6 +26,19 @@ test "neither the line nor someone walking by hides a trick" {
   expect day.visitors.map(visitor => visitor.delight) == [48, 48, 48, 48, 48, 48]
 }
 
+// The first trick begins at tick 22, and comes off halfway through.
+test "everyone with a clear view sees each trick once, whatever they're doing" {
+  trick = Trick.all[each(0..7)]
+  on_the_way = Person { ..regular(25), entrance: sight.Spot { x: 400, y: 300 } }
+  walker = Person { ..stroller(25, -300, 300), fussiness: 200 }
+  (far_off, yet_to_come) = (stroller(25, -1, 800), stroller(100, -1, 300))
+  people = [regular(0), regular(4), on_the_way, walker, stroller(25, -1, 280), far_off, yet_to_come]
+  var day = Day(Kit { tricks: [trick] }, people)
+  for _ in 0..22 + trick.ticks { day.advance(flat_plan(1)) }
+  wow = Int(trick.wow)
+  expect day.visitors.map(visitor => visitor.delight) == [wow, wow, wow, wow, wow, 0, 0]
+}
+
 test "a child hides nothing from a grown-up, and can't see past one" {
   (front, back) = (stroller(28, -1, 280), stroller(43, -1, 500))
   child_in_front = [regular(0), Person { ..front, is_child: true }, back]

@@ -121,6 +121,24 @@ pub spec fn Visitor.work_left(self) -> Int {
   }
 }
 
+// Everyone on the promenade has an eye on the stall, until they turn to go.
+pub spec fn Visitor.is_looking(self) -> Bool {
+  @doing is :strolling | :watching(_) | :heading_for_line | :queuing | :at_counter(_)
+}
+
+pub spec fn Visitor.has_just_stopped(self, tick: Int) -> Bool {
+  @doing is :watching(since) and since == tick and @attention == longest_attention
+}
+
+// Since `earlier`, they've seen this trick once and no other. With none, they've seen nothing.
+pub spec fn Visitor.has_seen_only(self, seen: Trick?, earlier: Visitor) -> Bool {
+  trick = seen else return identical(@memory, earlier.memory) and @delight == earlier.delight
+  @delight == earlier.delight + earlier.memory.impression(trick) and every other: Trick {
+    @memory.times_seen(other)
+      == earlier.memory.times_seen(other) + if other == trick { 1 } else { 0 }
+  }
+}
+
 // Reacts to a trick. This is the only way that a passerby ever stops.
 pub fn Visitor.react(edit self, trick: Trick, sight: Sight, tick: Int) {
   claim if old @doing == :strolling {
@@ -128,6 +146,7 @@ pub fn Visitor.react(edit self, trick: Trick, sight: Sight, tick: Int) {
       == (sight == :clear and (old self).memory.impression(trick) >= @person.fussiness)
   }
 
+  claim if old @doing == :strolling { @doing == :strolling or @has_just_stopped(tick) }
   claim if sight != :clear {
     @memory == old @memory and @is_passing_by() == old @is_passing_by()
   }
@@ -137,6 +156,10 @@ pub fn Visitor.react(edit self, trick: Trick, sight: Sight, tick: Int) {
       and @memory.times_seen(trick) == (old self).memory.times_seen(trick) + 1
   }
 
+  claim @has_seen_only(
+    if sight == :clear and old @is_looking() { some(trick) } else { none },
+    old self,
+  )
   claim @work_left() == (old self).work_left() and @payments == old @payments
 
   if sight == :too_far or not @is_present() or @doing == :leaving { return }
