@@ -24,6 +24,17 @@ pub type Day {
   pub readonly tick: Int = 0,
   pub readonly tricks_performed: Size = 0,
 }
+  // The vendor serves one customer at a time, and plays only the tricks that he knows.
+  claim every id, visitor in @visitors {
+    every other_id, other in @visitors {
+      if visitor.doing is :at_counter(_) and other.doing is :at_counter(_) { id == other_id }
+    }
+  }
+  claim every visitor in @visitors {
+    if visitor.doing is :at_counter(service) and service.act is :teasing(trick) {
+      @kit.tricks.has(trick)
+    }
+  }
 
 pub fn Day.new(kit: Kit, people: [Person]) -> Day {
   claim result.visitors.size == people.size
@@ -123,6 +134,16 @@ spec fn is_worth_a_stop(seen: Trick?, visitor: Visitor) -> Bool {
 pub fn Day.advance(edit self, plan: Plan) -> ignorable Trick? {
   claim @visitors.size == old @visitors.size and @kit == old @kit
 
+  // A trick comes off only if it's being played on a customer who has paid and is at the counter,
+  // and it does come off when it's halfway through.
+  claim if result is some(trick) {
+    any visitor in old @visitors { visitor.is_teased_with(trick) and visitor.is_owed_a_cone() }
+  }
+
+  claim every visitor in old @visitors {
+    if visitor.doing is :at_counter(service) { result == service.trick_due() }
+  }
+
   // A passerby stops only for a trick within sight.
   claim every id, earlier in old @visitors {
     if earlier.is_passing_by() and not @visitors[id].is_passing_by() {
@@ -202,6 +223,14 @@ fn Day.serve(edit self, line: [Int], plan: Plan) -> Trick? {
 
   claim follows(@visitors, old @visitors) and leaves_passersby_alone(@visitors, old @visitors)
   claim nobody_saw_anything(@visitors, old @visitors)
+  claim if result is some(trick) {
+    any visitor in old @visitors { visitor.is_teased_with(trick) }
+  }
+
+  claim every visitor in old @visitors {
+    if visitor.doing is :at_counter(service) { result == service.trick_due() }
+  }
+
   claim if result is not none { leaves_views_alone(@visitors, old @visitors, @kit) }
   claim if (any visitor in old @visitors { visitor.doing is :queuing | :at_counter(_) }) {
     work_for(@visitors) < work_for(old @visitors)
@@ -264,6 +293,11 @@ fn Day.move_everyone(edit self, crowd: [Body]) {
   var line = @line()
   is_open = @is_open()
   for id in 0..@visitors.size {
+    // Walking takes nobody to the counter or away from it.
+    invariant every other, earlier in old @visitors {
+      (@visitors[other].doing is :at_counter(_)) == (earlier.doing is :at_counter(_))
+    }
+
     place = line.find(id) else line.size
     @visitors[id].live(Surroundings { tick: @tick, is_open, kit: @kit, crowd, place })
 

@@ -74,6 +74,17 @@ test "the teasing follows the length of the line" {
   expect day.tricks_performed == 1 + 5
 }
 
+test "the vendor plays his tricks in turn, and each comes off once, halfway through" {
+  var day = Day(Kit { tricks: [:snatch, :bell, :stretch] }, [regular(0), regular(4)])
+  var shown = List<(Int, Trick)>()
+  for tick in 0..closing_tick {
+    if day.advance(flat_plan(2)) is some(trick) { shown.push((tick, trick)) }
+  }
+
+  // The first customer gets their cone at tick 53, and the second is first teased at tick 74.
+  expect shown == [(22 + 7, :snatch), (36 + 6, :bell), (74 + 10, :stretch), (94 + 7, :snatch)]
+}
+
 test "at closing time, those who have paid are served and the rest are sent home" {
   people = List.filled_by(7, i => regular(closing_tick - 60 + 4 * i))
   day = played(Day(Kit { helpers: [:cashier] }, people), flat_plan(6))

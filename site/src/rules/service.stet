@@ -40,11 +40,22 @@ pub spec fn Service.work_left(self) -> Int {
   acts_left * longest_act + @ticks - @elapsed
 }
 
+// The trick that the next tick of work takes to its halfway point.
+pub spec fn Service.trick_due(self) -> Trick? {
+  if @act is :teasing(trick) and @elapsed + 1 == @ticks / 2 { trick } else { none }
+}
+
 // Works for one tick. The vendor looks at the line after each trick, so `wanted` can change midway.
 pub fn Service.advance(edit self, kit: Kit, wanted: TrickCount, next_trick: Trick) -> Beat {
   // However the plan and the line change, the teasing can't go on forever.
   claim result == :handed_over or @work_left() < (old self).work_left()
   claim @tricks_begun <= max(old @tricks_begun, wanted)
+
+  // An act runs its course a tick at a time, so a trick comes off just once.
+  claim every trick: Trick { (result == :snatched(trick)) == ((old self).trick_due() == trick) }
+  claim if old @elapsed + 1 < old @ticks {
+    @act == old @act and @ticks == old @ticks and @elapsed == old @elapsed + 1
+  }
 
   if @elapsed + 1 < @ticks {
     @elapsed += 1

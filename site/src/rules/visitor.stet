@@ -130,6 +130,10 @@ pub spec fn Visitor.has_just_stopped(self, tick: Int) -> Bool {
   @doing is :watching(since) and since == tick and @attention == longest_attention
 }
 
+pub spec fn Visitor.is_teased_with(self, trick: Trick) -> Bool {
+  @doing is :at_counter(service) and service.act == :teasing(trick)
+}
+
 // Since `earlier`, they've seen this trick once and no other. With none, they've seen nothing.
 pub spec fn Visitor.has_seen_only(self, seen: Trick?, earlier: Visitor) -> Bool {
   trick = seen else return identical(@memory, earlier.memory) and @delight == earlier.delight
@@ -230,6 +234,7 @@ pub fn Visitor.be_served(edit self, kit: Kit, wanted: TrickCount, trick: Trick, 
 pub fn Visitor.live(edit self, around: Surroundings) {
   claim @is_passing_by() == old @is_passing_by() and identical(@memory, old @memory)
   claim @work_left() <= (old self).work_left() and @payments == old @payments
+  claim (@doing is :at_counter(_)) == (old @doing is :at_counter(_))
 
   match @doing {
     :expected if around.tick >= @person.arrives => @doing = if @person.is_regular {
