@@ -246,6 +246,13 @@ test "the busiest day plays with a full kit" {
   wait(8s)
   tab.click("Skip to evening")
   expect tab.texts(css(".total")) == ["Visitors 600"]
+
+  // The season's books repeat the evening's report.
+  counts = tab.texts(css("aside h3 span")).join(" ")
+  took = tab.texts(css(".takings"))[0].replace("You took ", "")
+  tab.click("End the season")
+  tab.reload()
+  expect tab.texts(css(".ledger tbody tr"))[9] == "10 Lantern festival {counts} {took}"
 }
 
 test "the way to start shows without scrolling, and nothing spills sideways" {

@@ -37,7 +37,7 @@ pub type Day {
   }
 
 pub fn Day.new(kit: Kit, people: [Person]) -> Day {
-  claim result.visitors.size == people.size
+  claim result.visitors.size == people.size and result.kit == kit
 
   Day { kit, visitors: people.map(person => Visitor(person)) }
 }

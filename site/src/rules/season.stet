@@ -7,6 +7,7 @@ import ./shop { Item }
 import ./tally { Tally }
 import ./town
 import ./tricks { Memory }
+import ./visitor { cone_price }
 
 pub table Rank | title: Str                | takings: Int {
   apprentice   | "Apprentice"              | 0
@@ -63,12 +64,17 @@ pub fn Season.buy(edit self, item: Item) {
     if other.is_in(old @kit) { other.is_in(@kit) }
   }
 
+  // Shopping changes neither the books, which the rank goes by, nor the people who'll come.
+  claim identical(self, Season { ..old self, kit: @kit, spent: @spent })
+
   if not @can_buy(item) { return }
   item.add_to(edit @kit)
   @spent += item.price()
 }
 
 pub fn Season.begin(self, occasion: Occasion) -> Day {
+  claim result.visitors.size == occasion.visitors and result.kit == @kit
+
   Day(@kit, town.people_for(@seed, occasion, @memories))
 }
 
@@ -76,6 +82,18 @@ pub fn Season.begin(self, occasion: Occasion) -> Day {
 pub fn Season.bank(edit self, occasion: Occasion, day: Day) -> Bool {
   claim result == (day.is_over() and Int(occasion) == old @ledger.size)
   claim if result { @ledger.size == old @ledger.size + 1 } else { identical(self, old self) }
+
+  // The books gain this day's tally, and no earlier row or purchase changes.
+  claim if result { @ledger == old @ledger + [Tally.of(day.visitors)] }
+  claim @seed == old @seed and @kit == old @kit and @spent == old @spent
+
+  // Nobody who came is left out of the new row, and neither is a payment or a tip.
+  claim if result {
+    @ledger[Int(occasion)].visitors == day.visitors.size
+      and @ledger[Int(occasion)].buyers == day.visitors.sum(visitor => visitor.payments)
+      and @takings()
+        == old @takings() + day.visitors.sum(visitor => visitor.payments * cone_price + visitor.tip)
+  }
 
   if not day.is_over() or Int(occasion) != @ledger.size { return false }
   @ledger.push(Tally.of(day.visitors))

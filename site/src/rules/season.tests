@@ -28,6 +28,23 @@ test "a day is banked once, in its turn, when it's over" {
   expect season.takings() == 10 and season.next_occasion() == :market
 }
 
+test "each day's row has everyone who was forecast, and all the money in their stories" {
+  set_time_limit(120s)
+  var season = Season(1)
+  for occasion in Occasion.all {
+    today = played(season.begin(occasion), Plan {})
+    expect season.bank(occasion, today)
+    events = today.visitors.flat_map(guest => guest.story)
+    paid = events.count(event => event.what == :paid)
+    tips = events.sum(event => if event.what is :got_cone(tip) { tip } else { 0 })
+    row = season.ledger[Int(occasion)]
+    expect row.buyers == paid and row.takings == 10 * paid + tips
+  }
+
+  expect season.ledger.map(row => row.buyers + row.watchers + row.passed)
+    == [220, 260, 300, 220, 440, 270, 350, 420, 470, 600]
+}
+
 test "locals come back remembering just what they saw" {
   var season = Season(1)
   yesterday = played(season.begin(:opening), Plan {})

@@ -22,6 +22,7 @@ pub fn Tally.of(visitors: [Visitor]) -> Tally {
     == visitors.count(visitor => visitor.outcome.fate is :watched | :walked_away)
   claim result.buyers == visitors.sum(visitor => visitor.cones)
   claim result.passed == visitors.count(visitor => visitor.outcome.fate == :passed)
+  claim result.walked_away == visitors.count(visitor => visitor.outcome.fate == :walked_away)
   claim result.takings == visitors.sum(visitor => visitor.payments * cone_price + visitor.tip)
 
   var buyers = 0, watchers = 0, passed = 0, walked_away = 0, takings = 0

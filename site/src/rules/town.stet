@@ -24,6 +24,8 @@ fn name_from(names: Str, number: Int) -> Text {
 
 // Everyone who'll come, in the order that they arrive. `memories` has one for each local.
 pub fn people_for(seed: Int, occasion: Occasion, memories: [Memory]) -> List<Person> {
+  claim result.size == occasion.visitors
+
   var rng = random.stream(seed, Int(occasion))
   var people = List<Person>()
   for local in rng.sample(List.filled_by(local_count, number => number), occasion.locals) {
