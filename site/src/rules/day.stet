@@ -38,6 +38,9 @@ pub type Day {
 
 pub fn Day.new(kit: Kit, people: [Person]) -> Day {
   claim result.visitors.size == people.size and result.kit == kit
+  claim every id, person in people {
+    identical(result.visitors[id].person, person) and result.visitors[id].story.is_empty()
+  }
 
   Day { kit, visitors: people.map(person => Visitor(person)) }
 }
@@ -133,6 +136,7 @@ spec fn is_worth_a_stop(seen: Trick?, visitor: Visitor) -> Bool {
 // Runs one tick, and returns the trick that came off in it, if one did.
 pub fn Day.advance(edit self, plan: Plan) -> ignorable Trick? {
   claim @visitors.size == old @visitors.size and @kit == old @kit
+  claim every id, earlier in old @visitors { identical(@visitors[id].person, earlier.person) }
 
   // A trick comes off only if it's being played on a customer who has paid and is at the counter,
   // and it does come off when it's halfway through.
@@ -183,10 +187,12 @@ pub fn Day.advance(edit self, plan: Plan) -> ignorable Trick? {
   trick
 }
 
-// Nobody has been added or lost, no payment has been forgotten, and no work has been undone.
+// The same people are there, no payment has been forgotten, and no work has been undone.
 spec fn follows(now: [Visitor], earlier: [Visitor]) -> Bool {
   now.size == earlier.size and work_for(now) <= work_for(earlier) and every id in 0..now.size {
-    now[id].payments >= earlier[id].payments and now[id].work_left() <= earlier[id].work_left()
+    now[id].payments >= earlier[id].payments
+      and now[id].work_left() <= earlier[id].work_left()
+      and identical(now[id].person, earlier[id].person)
   }
 }
 

@@ -7,7 +7,7 @@ import ./shop { Item }
 import ./tally { Tally }
 import ./town
 import ./tricks { Memory }
-import ./visitor { cone_price }
+import ./visitor { Visitor, cone_price }
 
 pub table Rank | title: Str                | takings: Int {
   apprentice   | "Apprentice"              | 0
@@ -74,6 +74,11 @@ pub fn Season.buy(edit self, item: Item) {
 
 pub fn Season.begin(self, occasion: Occasion) -> Day {
   claim result.visitors.size == occasion.visitors and result.kit == @kit
+  claim every visitor in result.visitors {
+    town.arrives_remembering(visitor.person, @memories) and visitor.story.is_empty()
+  }
+
+  claim town.has_no_local_twice(result.visitors.map(visitor => visitor.person))
 
   Day(@kit, town.people_for(@seed, occasion, @memories))
 }
@@ -93,6 +98,20 @@ pub fn Season.bank(edit self, occasion: Occasion, day: Day) -> Bool {
       and @ledger[Int(occasion)].buyers == day.visitors.sum(visitor => visitor.payments)
       and @takings()
         == old @takings() + day.visitors.sum(visitor => visitor.payments * cone_price + visitor.tip)
+  }
+
+  // Each local goes home with what they've seen, and one who stayed at home forgets nothing.
+  claim if result and town.has_no_local_twice(day.visitors.map(visitor => visitor.person)) {
+    every visitor in day.visitors {
+      if visitor.person.local is some(local) {
+        identical(@memories.get(local), some(visitor.memory))
+      }
+    }
+  }
+
+  claim every local, memory in old @memories {
+    identical(@memories[local], memory)
+      or any visitor in day.visitors { visitor.person.local == local }
   }
 
   if not day.is_over() or Int(occasion) != @ledger.size { return false }

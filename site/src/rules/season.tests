@@ -59,6 +59,11 @@ test "locals come back remembering just what they saw" {
   }
 }
 
+test "a season comes back from its save just as it was" {
+  season = season_after(each(0, 3), Plan {}, shopping_list)
+  expect json.try_decode<Season>(json.encode(season)) == season
+}
+
 test "the game rewards shopping, and teasing less as the line grows" {
   set_time_limit(120s)
   tapered = Plan { counts: [5, 2, 1, 1, 1] }

@@ -52,7 +52,10 @@ pub fn Service.advance(edit self, kit: Kit, wanted: TrickCount, next_trick: Tric
   claim @tricks_begun <= max(old @tricks_begun, wanted)
 
   // An act runs its course a tick at a time, so a trick comes off just once.
-  claim every trick: Trick { (result == :snatched(trick)) == ((old self).trick_due() == trick) }
+  claim every trick: Trick {
+    (result == :snatched(trick)) == ((old self).trick_due() == trick)
+  }
+
   claim if old @elapsed + 1 < old @ticks {
     @act == old @act and @ticks == old @ticks and @elapsed == old @elapsed + 1
   }

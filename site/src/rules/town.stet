@@ -4,7 +4,7 @@ import ./calendar { Occasion }
 import ./day { closing_tick, ticks_per_hour }
 import ./person { Person }
 import ./sight { Spot }
-import ./tricks { Memory }
+import ./tricks { Memory, Trick }
 import ./walking
 
 pub const local_count = 120
@@ -22,13 +22,36 @@ fn name_from(names: Str, number: Int) -> Text {
   "{words[number % words.size]} {Char(initials[number / words.size % initials.size])}."
 }
 
+// A local brings their own memory, and anyone else has seen nothing.
+pub spec fn arrives_remembering(person: Person, memories: [Memory]) -> Bool {
+  match person.local {
+    some(local) => 0 <= local < memories.size and identical(person.memory, memories[local])
+    none => every trick: Trick { person.memory.times_seen(trick) == 0 }
+  }
+}
+
+pub spec fn has_no_local_twice(people: [Person]) -> Bool {
+  every later in 0..people.size {
+    local = people[later].local
+    every earlier in 0..later { local is none or local != people[earlier].local }
+  }
+}
+
 // Everyone who'll come, in the order that they arrive. `memories` has one for each local.
 pub fn people_for(seed: Int, occasion: Occasion, memories: [Memory]) -> List<Person> {
   claim result.size == occasion.visitors
+  claim every person in result { arrives_remembering(person, memories) }
+
+  // No local comes twice, or one of their two memories of the day would be lost.
+  claim has_no_local_twice(result)
 
   var rng = random.stream(seed, Int(occasion))
   var people = List<Person>()
-  for local in rng.sample(List.filled_by(local_count, number => number), occasion.locals) {
+  locals = rng.sample(List.filled_by(local_count, number => number), occasion.locals)
+  for at, local in locals {
+    invariant people.size == at and every i in 0..at { people[i].local == locals[i] }
+    invariant every person in people { arrives_remembering(person, memories) }
+
     people.push(Person {
       ..passerby(edit rng, occasion, local % 7 == 0),
       name: name_from(local_names, local),
@@ -38,8 +61,16 @@ pub fn people_for(seed: Int, occasion: Occasion, memories: [Memory]) -> List<Per
     })
   }
 
-  for turn in 0..occasion.regulars { people.push(regular(edit rng, occasion, turn)) }
+  prove has_no_local_twice(people)
+  for turn in 0..occasion.regulars {
+    invariant has_no_local_twice(people)
+
+    people.push(regular(edit rng, occasion, turn))
+  }
+
   while people.size < occasion.visitors {
+    invariant has_no_local_twice(people)
+
     is_child = rng.below(100) < occasion.children
     people.push(passerby(edit rng, occasion, is_child))
   }
