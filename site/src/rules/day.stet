@@ -101,6 +101,13 @@ pub fn Day.crowd(self) -> List<Body> {
   bodies
 }
 
+spec fn is_headed_by_longest_wait(line: [Int], visitors: [Visitor]) -> Bool {
+  head = line.first() else return true
+  0 <= head < visitors.size and every visitor in visitors {
+    if visitor.doing is :queuing { visitor.waited <= visitors[head].waited }
+  }
+}
+
 // The numbers of the visitors who are waiting, in the order that they joined the line.
 pub fn Day.line(self) -> List<Int> {
   claim every id in result { 0 <= id < @visitors.size and @visitors[id].doing is :queuing }
@@ -108,12 +115,23 @@ pub fn Day.line(self) -> List<Int> {
     every visitor in @visitors { visitor.doing is not :queuing }
   }
 
+  claim result.size == @visitors.count(visitor => visitor.doing is :queuing)
+  claim is_headed_by_longest_wait(result, @visitors)
+
   var line = List<Int>()
   for id, visitor in @visitors {
+    invariant every other in 0..id {
+      if @visitors[other].doing is :queuing { line.has(other) }
+    }
+
     if visitor.doing is :queuing { line.push(id) }
   }
 
   line.sort_by(id => -@visitors[id].waited)
+  prove every id, visitor in @visitors {
+    if visitor.doing is :queuing { line.has(id) }
+  }
+
   line
 }
 
@@ -131,6 +149,16 @@ spec fn seen_by(visitor: Visitor, shown: Trick?, kit: Kit, crowd: [Body]) -> Tri
 
 spec fn is_worth_a_stop(seen: Trick?, visitor: Visitor) -> Bool {
   seen is some(trick) and visitor.memory.impression(trick) >= visitor.person.fussiness
+}
+
+spec fn nobody_jumps_the_line(now: [Visitor], earlier: [Visitor]) -> Bool {
+  every id, visitor in earlier {
+    if visitor.doing is not :at_counter(_) and now[id].doing is :at_counter(_) {
+      visitor.doing == :queuing and every other in earlier {
+        if other.doing == :queuing { other.waited <= visitor.waited }
+      }
+    }
+  }
 }
 
 // Runs one tick, and returns the trick that came off in it, if one did.
@@ -177,6 +205,9 @@ pub fn Day.advance(edit self, plan: Plan) -> ignorable Trick? {
     work_for(@visitors) < work_for(old @visitors)
   }
 
+  // Nobody steps up ahead of someone who has waited longer.
+  claim nobody_jumps_the_line(@visitors, old @visitors)
+
   crowd = @crowd()
   line = @line()
   if @kit.employs(:cashier) { @collect_from(line[..min(line.size, cashier_range)]) }
@@ -212,11 +243,19 @@ spec fn leaves_views_alone(now: [Visitor], earlier: [Visitor], kit: Kit) -> Bool
   }
 }
 
+spec fn leaves_counter_alone(now: [Visitor], earlier: [Visitor]) -> Bool {
+  every id, visitor in earlier {
+    (now[id].doing is :at_counter(_)) == (visitor.doing is :at_counter(_))
+  }
+}
+
 fn Day.collect_from(edit self, ids: [Int]) {
   claim nobody_saw_anything(@visitors, old @visitors)
   claim leaves_views_alone(@visitors, old @visitors, @kit)
   claim follows(@visitors, old @visitors) and leaves_passersby_alone(@visitors, old @visitors)
-  claim every id, earlier in old @visitors { @visitors[id].doing == earlier.doing }
+  claim every id, earlier in old @visitors {
+    @visitors[id].doing == earlier.doing and @visitors[id].waited == earlier.waited
+  }
 
   for id in ids { @visitors[id].pay(@tick) }
 }
@@ -226,6 +265,8 @@ fn Day.serve(edit self, line: [Int], plan: Plan) -> Trick? {
   proved require if line.is_empty() {
     every visitor in @visitors { visitor.doing != :queuing }
   }
+
+  proved require is_headed_by_longest_wait(line, @visitors)
 
   claim follows(@visitors, old @visitors) and leaves_passersby_alone(@visitors, old @visitors)
   claim nobody_saw_anything(@visitors, old @visitors)
@@ -237,6 +278,7 @@ fn Day.serve(edit self, line: [Int], plan: Plan) -> Trick? {
     if visitor.doing is :at_counter(service) { result == service.trick_due() }
   }
 
+  claim nobody_jumps_the_line(@visitors, old @visitors)
   claim if result is not none { leaves_views_alone(@visitors, old @visitors, @kit) }
   claim if (any visitor in old @visitors { visitor.doing is :queuing | :at_counter(_) }) {
     work_for(@visitors) < work_for(old @visitors)
@@ -251,7 +293,7 @@ fn Day.serve(edit self, line: [Int], plan: Plan) -> Trick? {
 }
 
 fn Day.perform(edit self, trick: Trick, crowd: [Body]) {
-  claim follows(@visitors, old @visitors)
+  claim follows(@visitors, old @visitors) and leaves_counter_alone(@visitors, old @visitors)
   claim every id, earlier in old @visitors {
     if earlier.is_passing_by() and not @visitors[id].is_passing_by() {
       sight_of(body_of(earlier, @kit), @kit.paddle, crowd) == :clear
@@ -282,7 +324,7 @@ fn Day.perform(edit self, trick: Trick, crowd: [Body]) {
 }
 
 fn Day.move_everyone(edit self, crowd: [Body]) {
-  claim follows(@visitors, old @visitors)
+  claim follows(@visitors, old @visitors) and leaves_counter_alone(@visitors, old @visitors)
   claim every id, earlier in old @visitors {
     @visitors[id].is_passing_by() == earlier.is_passing_by()
   }
@@ -300,9 +342,7 @@ fn Day.move_everyone(edit self, crowd: [Body]) {
   is_open = @is_open()
   for id in 0..@visitors.size {
     // Walking takes nobody to the counter or away from it.
-    invariant every other, earlier in old @visitors {
-      (@visitors[other].doing is :at_counter(_)) == (earlier.doing is :at_counter(_))
-    }
+    invariant leaves_counter_alone(@visitors, old @visitors)
 
     place = line.find(id) else line.size
     @visitors[id].live(Surroundings { tick: @tick, is_open, kit: @kit, crowd, place })

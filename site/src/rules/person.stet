@@ -41,3 +41,9 @@ pub fn Person.patience(self, kit: Kit) -> Int {
   ticks = 360 - 20 * @hunger
   if kit.employs(:tea_seller) { ticks * 3 / 2 } else { ticks }
 }
+
+pub proof fn hunger_shortens_patience(hungrier: Person, other: Person, kit: Kit) {
+  require hungrier.hunger > other.hunger
+
+  claim 0 < hungrier.patience(kit) < other.patience(kit)
+}

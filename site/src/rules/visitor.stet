@@ -70,6 +70,8 @@ pub type Visitor {
   claim if @doing is :watching(_) | :queuing | :at_counter(_) { @outcome.fate != :passed }
   claim if @doing is :expected | :strolling { @outcome.fate == :passed }
   claim if @doing == :heading_for_line { @person.is_regular or @outcome.fate != :passed }
+  // Only a buyer who was teased and kept their patience tips, and a tip never costs the stall.
+  claim @tip >= 0 and if @tip > 0 { @outcome == :delighted and @audience is not none }
   // They remember what they arrived with and each sighting in their story, no more and no less.
   claim every trick: Trick {
     @memory.times_seen(trick)
@@ -235,6 +237,15 @@ pub fn Visitor.live(edit self, around: Surroundings) {
   claim @is_passing_by() == old @is_passing_by() and identical(@memory, old @memory)
   claim @work_left() <= (old self).work_left() and @payments == old @payments
   claim (@doing is :at_counter(_)) == (old @doing is :at_counter(_))
+
+  // Someone leaves the line just when they haven't paid, and their patience or the day has run out.
+  claim if old @doing == :queuing {
+    @waited == old @waited + 1
+      and (@doing == :queuing)
+        == (@payments == 1 or (around.is_open and @waited <= @person.patience(around.kit)))
+  }
+
+  claim if @doing == :queuing and old @doing != :queuing { around.is_open }
 
   match @doing {
     :expected if around.tick >= @person.arrives => @doing = if @person.is_regular {
