@@ -1,0 +1,132 @@
+// Plays whole days, and judges each visit from its story. The referee has its own copy of the
+// rules and their numbers, so that a slip in the game's isn't repeated here.
+import random
+import ./calendar { Occasion }
+import ./day { Day }
+import ./kit { Helper, Kit }
+import ./outcome { Happening, Outcome }
+import ./plan { Plan, TrickCount }
+import ./sight { Paddle, Spot }
+import ./town
+import ./tricks { Memory, Trick }
+import ./visitor { Visitor }
+
+const closing = 1200
+
+// What the referee saw of someone's turn at the counter.
+data Turn { ticks_teased: Int = 0, audience: Int = 0 }
+
+fn tick_of(guest: Visitor, is_wanted: fn(Happening) -> Bool) -> Int? {
+  guest.story.first_where(event => is_wanted(event.what))?.tick
+}
+
+fn reason_for_passing(guest: Visitor) -> Outcome {
+  seen =
+    guest.story.filter_map(event => if event.what is :saw(trick, _) { some(trick) } else { none })
+  if seen.any(trick => trick.wow >= guest.person.fussiness) { return :stale }
+  if not seen.is_empty() { return :unimpressed }
+  if guest.story.is_empty() { :missed } else { :hidden }
+}
+
+// It goes by the last thing that happened before they left.
+fn reason_for_moving_on(guest: Visitor) -> Outcome {
+  match guest.story[guest.story.size - 2].what {
+    :was_blocked(_) => :crowded_out
+    :saw(trick, impression) if impression < trick.wow / 2 => :bored
+    else => :drifted_off
+  }
+}
+
+fn reason_for(guest: Visitor, turn: Turn, outfit: Kit) -> Outcome {
+  if not guest.person.is_regular {
+    if tick_of(guest, what => what == :stopped) is none { return reason_for_passing(guest) }
+    if tick_of(guest, what => what == :was_tempted) is none { return reason_for_moving_on(guest) }
+  }
+
+  ended = guest.story[guest.story.size - 1].tick
+  joined = tick_of(guest, what => what is :joined_line(_)) else {
+    return if ended < closing { :balked } else { :shut_out }
+  }
+
+  patience = (18 - guest.person.hunger) * if outfit.helpers.has(:tea_seller) { 30 } else { 20 }
+  if tick_of(guest, what => what == :paid) is none {
+    expect ended == min(joined + patience + 1, closing)
+    return if ended < closing { :gave_up } else { :shut_out }
+  }
+
+  if ended - joined - 1 + turn.ticks_teased <= patience { :delighted } else { :kept_waiting }
+}
+
+fn judge_money(guest: Visitor, turn: Turn) {
+  is_tipping = guest.outcome == :delighted and turn.ticks_teased > 0
+  tip = if is_tipping { guest.delight / 40 + turn.audience / 5 } else { 0 }
+  dealings = guest.story.map(event => event.what).filter(what => what is :paid | :got_cone(_))
+  if guest.outcome.fate == :bought {
+    expect dealings == [:paid, :got_cone(tip)] and guest.spent() == 10 + tip
+  } else {
+    expect dealings.is_empty() and guest.spent() == 0
+  }
+}
+
+fn judge_order(guests: [Visitor]) {
+  served = guests.filter_map(guest => {
+    joined = try tick_of(guest, what => what is :joined_line(_))
+    some((joined, try tick_of(guest, what => what is :got_cone(_))))
+  })
+
+  expect served.sorted() == served.sorted_by(ticks => ticks.1)
+}
+
+// Plays the day under a new plan at every tick, and returns how each visit ended.
+fn judge(take today: Day, seed: Int) -> List<Outcome> {
+  var rng = random.new(seed), turns = List.filled(today.visitors.size, Turn {})
+  while not today.is_over() {
+    spectators = today.visitors.count(guest => guest.doing is :watching(_))
+    today.advance(Plan { counts: List.filled_by(5, _ => TrickCount(rng.below(7))) })
+    expect today.tick < 2 * closing
+    for id, guest in today.visitors {
+      if guest.doing is :at_counter(service) and service.act is :teasing(_) {
+        turns[id] = Turn { ticks_teased: turns[id].ticks_teased + 1, audience: spectators }
+      }
+    }
+  }
+
+  for id, guest in today.visitors {
+    expect guest.doing == :gone and guest.outcome == reason_for(guest, turns[id], today.kit)
+    judge_money(guest, turns[id])
+  }
+
+  judge_order(today.visitors)
+  today.visitors.map(guest => guest.outcome)
+}
+
+// Any kit, and locals who may have seen each trick a few times before.
+fn any_day(seed: Int, occasion: Occasion) -> Day {
+  var rng = random.new(seed)
+  outfit = Kit {
+    tricks: rng.sample(Trick.all, rng.between(1, 7)),
+    paddle: Paddle.all[rng.below(4)],
+    helpers: rng.sample(Helper.all, rng.below(5)),
+  }
+
+  var memories = List.filled(town.local_count, Memory())
+  for edit memory in memories {
+    for _ in 0..rng.below(20) { _ = memory.witness(Trick.all[rng.below(7)]) }
+  }
+
+  Day(outfit, town.people_for(seed, occasion, memories))
+}
+
+test "any day ends, and each visit's reason and bill are borne out by its story" (
+  seed: Int,
+  occasion: Occasion,
+) {
+  set_time_limit(120s)
+  expect judge(any_day(seed, occasion), seed).size == occasion.visitors
+}
+
+test "the referee meets every way that a visit can end" {
+  set_time_limit(120s)
+  endings = Occasion.all.flat_map(occasion => judge(any_day(Int(occasion), occasion), 0))
+  expect Outcome.all.all(ending => endings.has(ending))
+}
