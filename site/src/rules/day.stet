@@ -163,7 +163,7 @@ spec fn nobody_jumps_the_line(now: [Visitor], earlier: [Visitor]) -> Bool {
 
 // Runs one tick, and returns the trick that came off in it, if one did.
 pub fn Day.advance(edit self, plan: Plan) -> ignorable Trick? {
-  claim @visitors.size == old @visitors.size and @kit == old @kit
+  claim @visitors.size == old @visitors.size and @kit == old @kit and @tick == old @tick + 1
   claim every id, earlier in old @visitors { identical(@visitors[id].person, earlier.person) }
 
   // A trick comes off only if it's being played on a customer who has paid and is at the counter,

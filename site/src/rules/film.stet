@@ -5,7 +5,7 @@ import ./outcome { Event }
 import ./plan { Plan }
 import ./service { Service }
 import ./sight { Body, Spot }
-import ./visitor { Doing }
+import ./visitor { Doing, cone_price }
 
 // One visitor during one tick, in which they go from `from` to `to`.
 pub data Figure {
@@ -35,6 +35,17 @@ pub data Frame {
 
 pub type Film { pub readonly day: Day, pub readonly frames: List<Frame> }
   claim @frames.size > 0
+  // No tick is skipped or filmed twice, and the film ends on the day as it now stands.
+  claim every at, frame in @frames { frame.tick == @day.tick - @frames.size + at }
+  claim shows(@frames[@frames.size - 1], @day)
+
+spec fn shows(frame: Frame, day: Day) -> Bool {
+  frame.sold == day.visitors.sum(visitor => visitor.cones)
+    and frame.takings == day.visitors.sum(visitor => visitor.payments * cone_price + visitor.tip)
+    and frame.waiting == day.visitors.count(visitor => visitor.doing == :queuing)
+    and frame.crowd.size == day.visitors.count(visitor => visitor.doing is :watching(_))
+    and frame.figures.size == day.visitors.count(visitor => visitor.doing is not :expected | :gone)
+}
 
 pub fn Film.new(take day: Day, plan: Plan) -> Film {
   first = shoot(edit day, plan)
@@ -43,6 +54,9 @@ pub fn Film.new(take day: Day, plan: Plan) -> Film {
 
 // Plays the day on until it has a frame for `tick`, or is over.
 pub fn Film.roll_to(edit self, tick: Int, plan: Plan) {
+  claim tick < @frames.size or @day.is_over()
+  claim every at, frame in old @frames { identical(@frames[at], frame) }
+
   while @frames.size <= tick and not @day.is_over() { @frames.push(shoot(edit @day, plan)) }
 }
 
@@ -53,6 +67,8 @@ pub fn Film.frame_at(self, time: F64) -> read Frame {
 }
 
 fn shoot(edit day: Day, plan: Plan) -> Frame {
+  claim result.tick == old day.tick and day.tick == result.tick + 1 and shows(result, day)
+
   var frame = Frame { tick: day.tick }
   starts = day.visitors.map(visitor => visitor.at)
   day.advance(plan)

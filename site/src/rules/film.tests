@@ -23,3 +23,25 @@ test "filming a day doesn't change it, however the filming is split up" {
   while not film.day.is_over() { film.roll_to(film.last_tick() + stride, Plan {}) }
   expect film.day == played(small_day(), Plan {})
 }
+
+test "each frame draws everyone who's there once, where they are and as they are" {
+  outfit = Kit { helpers: [:cashier] }
+  var today = Day(outfit, [regular(0), regular(4, hunger: 8), stroller(28, -1, 280)])
+  var film = Film(today, Plan {})
+  film.roll_to(5000, Plan {})
+  for frame in film.frames {
+    starts = today.visitors.map(guest => guest.at)
+    today.advance(Plan {})
+    for id, guest in today.visitors {
+      drawn = frame.figures.filter(figure => figure.id == id)
+      expect drawn.size == if guest.doing is :expected | :gone { 0 } else { 1 }
+      shown = drawn.first() else continue
+      expect (shown.from, shown.to, shown.doing) == (starts[id], guest.at, guest.doing)
+      expect shown.has_cone == (guest.cones == 1)
+      expect shown.is_owed_a_cone == (guest.payments == 1 and guest.cones == 0)
+    }
+  }
+
+  // The second customer joined the line at tick 5, and will wait for 200.
+  expect film.frames[55].figures.first_where(figure => figure.id == 1)?.patience == 0.75
+}
