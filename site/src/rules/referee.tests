@@ -1,15 +1,16 @@
-// Plays whole days, and judges each visit from its story. The referee has its own copy of the
-// rules and their numbers, so that a slip in the game's isn't repeated here.
+// Plays whole days, and judges each tick as it passes and each visit from its story. The referee
+// has its own copy of the rules and their numbers, so that a slip in the game's isn't repeated
+// here. It shares only `sight_of`, which sight.tests compares with trigonometry.
 import random
 import ./calendar { Occasion }
 import ./day { Day }
 import ./kit { Helper, Kit }
 import ./outcome { Happening, Outcome }
 import ./plan { Plan, TrickCount }
-import ./sight { Paddle, Spot }
+import ./sight { Body, Paddle, Sight, sight_of }
 import ./town
 import ./tricks { Memory, Trick }
-import ./visitor { Visitor }
+import ./visitor { Doing, Visitor }
 
 const closing = 1200
 
@@ -77,15 +78,82 @@ fn judge_order(guests: [Visitor]) {
   expect served.sorted() == served.sorted_by(ticks => ticks.1)
 }
 
+// How someone stood when a tick began.
+data Stance { doing: Doing, body: Body }
+
+fn stance_of(guest: Visitor, outfit: Kit) -> Stance {
+  is_seated = guest.doing is :watching(_)
+    and outfit.helpers.has(:usher)
+    and guest.at.x * guest.at.x + guest.at.y * guest.at.y <= 640 * 640
+  height = if is_seated { 105 } else if guest.person.is_child { 120 } else { 175 }
+  Stance { doing: guest.doing, body: Body { at: guest.at, height } }
+}
+
+// A trick goes into the story of everyone within reach, as either seen or blocked.
+fn judge_sightings(stances: [Stance], today: Day, trick: Trick) {
+  spectators = stances.filter(stance => stance.doing is :watching(_)).map(stance => stance.body)
+  for id, stance in stances {
+    noted = today.visitors[id].story.filter(event => event.tick == today.tick - 1)
+    is_looking = stance.doing is not :expected | :leaving | :gone
+    sight = if is_looking {
+      sight_of(stance.body, today.kit.paddle, spectators)
+    } else {
+      Sight.too_far
+    }
+
+    expect noted.count(event => event.what is :saw(seen, _) and seen == trick)
+      == Int(sight == :clear)
+    expect noted.count(event => event.what == :was_blocked(trick)) == Int(sight == :blocked)
+  }
+}
+
+// The vendor leaves the change to any cashier, and teases as the plan says for this line.
+fn judge_counter(stances: [Stance], today: Day, orders: Plan) {
+  id = today.visitors.find_where(guest => guest.doing is :at_counter(_)) else return
+  :at_counter(service) = today.visitors[id].doing else panic("they're at the counter")
+  :at_counter(earlier) = stances[id].doing else {
+    expect service.act == if today.kit.helpers.has(:cashier) { :scooping } else { :counting_change }
+    return
+  }
+
+  if service.elapsed == 0 and earlier.act is :scooping | :teasing(_) {
+    row = [0, 1, 1, 2, 2, 3, 3, 3, 4, 4, 4][stances.count(stance => stance.doing == :queuing)]
+    expect (service.act is :teasing(_)) == (earlier.tricks_begun < orders.counts[row])
+  }
+}
+
+// With a cashier, four of the line have paid. Without one, people pay as they step up.
+fn judge_cashier(stances: [Stance], today: Day) {
+  var waiting = 0, paid = 0
+  for id, stance in stances {
+    if stance.doing != :queuing { continue }
+    waiting += 1
+    paid += today.visitors[id].payments
+  }
+
+  is_counter_free = not stances.any(stance => stance.doing is :at_counter(_))
+  expect paid
+    == min(waiting, if today.kit.helpers.has(:cashier) { 4 } else { Int(is_counter_free) })
+}
+
 // Plays the day under a new plan at every tick, and returns how each visit ended.
 fn judge(take today: Day, seed: Int) -> List<Outcome> {
-  var rng = random.new(seed), turns = List.filled(today.visitors.size, Turn {})
+  var rng = random.new(seed), turns = List.filled(today.visitors.size, Turn {}), tricks_shown = 0
   while not today.is_over() {
-    spectators = today.visitors.count(guest => guest.doing is :watching(_))
-    today.advance(Plan { counts: List.filled_by(5, _ => TrickCount(rng.below(7))) })
+    stances = today.visitors.map(guest => stance_of(guest, today.kit))
+    orders = Plan { counts: List.filled_by(5, _ => TrickCount(rng.below(7))) }
+    if today.advance(orders) is some(trick) {
+      expect trick == today.kit.tricks[tricks_shown % today.kit.tricks.size]
+      tricks_shown += 1
+      judge_sightings(stances, today, trick)
+    }
+
+    judge_counter(stances, today, orders)
+    judge_cashier(stances, today)
     expect today.tick < 2 * closing
     for id, guest in today.visitors {
       if guest.doing is :at_counter(service) and service.act is :teasing(_) {
+        spectators = stances.count(stance => stance.doing is :watching(_))
         turns[id] = Turn { ticks_teased: turns[id].ticks_teased + 1, audience: spectators }
       }
     }
@@ -117,7 +185,7 @@ fn any_day(seed: Int, occasion: Occasion) -> Day {
   Day(outfit, town.people_for(seed, occasion, memories))
 }
 
-test "any day ends, and each visit's reason and bill are borne out by its story" (
+test "any day keeps the rules at every tick, and ends with each visit accounted for" (
   seed: Int,
   occasion: Occasion,
 ) {
