@@ -197,6 +197,11 @@ pub fn Day.advance(edit self, plan: Plan) -> ignorable Trick? {
     }
   }
 
+  // A stroller who isn't stopped by a trick really does walk on.
+  claim every id, earlier in old @visitors {
+    if earlier.doing == :strolling { @visitors[id].doing is :watching(_) or @visitors[id].has_walked_on(earlier) }
+  }
+
   // Everyone who pays is served in the end. No payment is forgotten, and while a cone is owed, each
   // tick uses up some of a store of work that never grows and can't go below zero.
   claim every id, earlier in old @visitors { @visitors[id].payments >= earlier.payments }
@@ -317,6 +322,8 @@ fn Day.perform(edit self, trick: Trick, crowd: [Body]) {
     }
   }
 
+  claim every id, earlier in old @visitors { @visitors[id].at == earlier.at }
+
   for edit visitor in @visitors {
     if not visitor.is_present() { continue }
     visitor.react(trick, sight_of(body_of(visitor, @kit), @kit.paddle, crowd), @tick)
@@ -331,7 +338,7 @@ fn Day.move_everyone(edit self, crowd: [Body]) {
 
   claim nobody_saw_anything(@visitors, old @visitors)
   claim every id, earlier in old @visitors {
-    if earlier.doing == :strolling { @visitors[id].doing is :strolling | :gone }
+    if earlier.doing == :strolling { @visitors[id].doing is :strolling | :gone and @visitors[id].has_walked_on(earlier) }
   }
 
   claim every id, earlier in old @visitors {

@@ -61,6 +61,31 @@ pub proof fn nobody_blocks_themselves(body: Body, paddle: Paddle) {
   claim not body.blocks(body, paddle)
 }
 
+// Two people stand on one straight line from the stage, `near` and `far` steps along it. The nearer
+// hides the cone just if their head is above the ray from it to the other's eyes.
+pub proof fn a_head_in_the_way_blocks(
+  viewer: Body,
+  other: Body,
+  paddle: Paddle,
+  step: Spot,
+  near: Int,
+  far: Int,
+) {
+  require step != stage and 0 < near < far
+  require other.at.x == near * step.x and other.at.y == near * step.y
+  require viewer.at.x == far * step.x and viewer.at.y == far * step.y
+
+  claim other.blocks(viewer, paddle)
+    == (other.height * far > paddle.lift * (far - near) + (viewer.height - forehead) * near)
+  claim not viewer.blocks(other, paddle)
+}
+
+pub proof fn anyone_sees_over_a_lower_head(viewer: Body, other: Body, paddle: Paddle) {
+  require other.height <= viewer.height - forehead and other.height <= paddle.lift
+
+  claim not other.blocks(viewer, paddle)
+}
+
 // Money spent on a paddle never costs anyone their view.
 pub proof fn a_longer_paddle_hides_nothing(
   viewer: Body,

@@ -21,8 +21,8 @@ test "adults see over children, and a high cone shows over adults" {
   expect sight_of(child(0, 400), :mast, [adult(0, 300)]) == :blocked
 }
 
-type Across = Int where -600 <= it <= 600
-type Inland = Int where 100 <= it <= 600
+type Across = Int where -940 <= it <= 940
+type Inland = Int where 1 <= it <= 940
 type Nudge = Int where -40 <= it <= 40
 type Percent = Int where 0 <= it <= 120
 type Height = Int where 90 <= it <= 200

@@ -136,6 +136,12 @@ pub spec fn Visitor.is_teased_with(self, trick: Trick) -> Bool {
   @doing is :at_counter(service) and service.act == :teasing(trick)
 }
 
+// They've gone at least half a pace on their way.
+pub spec fn Visitor.has_walked_on(self, earlier: Visitor) -> Bool {
+  progress = if earlier.person.entrance.x < 0 { @at.x - earlier.at.x } else { earlier.at.x - @at.x }
+  earlier.person.pace <= 0 or progress >= earlier.person.pace / 2
+}
+
 // Since `earlier`, they've seen this trick once and no other. With none, they've seen nothing.
 pub spec fn Visitor.has_seen_only(self, seen: Trick?, earlier: Visitor) -> Bool {
   trick = seen else return identical(@memory, earlier.memory) and @delight == earlier.delight
