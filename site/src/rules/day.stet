@@ -52,6 +52,8 @@ pub fn Day.is_over(self) -> Bool {
     every visitor in @visitors { visitor.cones == visitor.payments }
   }
 
+  claim result == (@tick >= closing_tick and every visitor in @visitors { visitor.doing == :gone })
+
   not @is_open() and @visitors.all(visitor => visitor.doing == :gone)
 }
 

@@ -42,12 +42,17 @@ pub fn Season.purse(self) -> Int { @takings() - @spent }
 pub fn Season.next_occasion(self) -> Occasion? { Occasion.all.get(@ledger.size) }
 
 pub fn Season.rank(self) -> Rank {
+  claim every rank: Rank { (Int(rank) <= Int(result)) == (rank.takings <= @takings()) }
+
   Rank.all.last_where(rank => rank.takings <= @takings()) else panic("takings aren't negative")
 }
 
 pub fn Season.next_rank(self) -> Rank? { Rank.all.get(Int(@rank()) + 1) }
 
 pub fn Season.can_buy(self, item: Item) -> Bool {
+  claim result
+    == (not item.is_in(@kit) and @spent + item.price() <= @ledger.sum(tally => tally.takings))
+
   not item.is_in(@kit) and item.price() <= @purse()
 }
 
@@ -62,6 +67,14 @@ pub fn Season.buy(edit self, item: Item) {
   claim if item.is_in(old @kit) { @spent == old @spent }
   claim every other: Item {
     if other.is_in(old @kit) { other.is_in(@kit) }
+  }
+
+  // Nothing else comes with it, except that a paddle stands in for the shorter ones.
+  claim every other: Item {
+    if other.is_in(@kit) and not other.is_in(old @kit) {
+      other == item
+        or (other is :paddle(shorter) and item is :paddle(bought) and shorter.reach < bought.reach)
+    }
   }
 
   // Shopping changes neither the books, which the rank goes by, nor the people who'll come.

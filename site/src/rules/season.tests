@@ -19,6 +19,29 @@ test "an item is bought once, and only with money that's there" {
   expect season.purse() == 0 and season.kit.paddle == :long and season.takings() == 270
 }
 
+test "whatever the order of shopping, the kit has just what was paid for" (wishes: List<Item>) {
+  var season = Season(1)
+  steady_day = quiet_day(30)
+  for occasion in Occasion.all { expect season.bank(occasion, steady_day) }
+  var purse = 3000, owned = Kit {}
+  for item in wishes {
+    season.buy(item)
+    var wanted = owned
+    match item {
+      :trick(trick) => if not owned.tricks.has(trick) { wanted.tricks.push(trick) }
+      :helper(helper) => if not owned.helpers.has(helper) { wanted.helpers.push(helper) }
+      :paddle(paddle) => if paddle.reach > owned.paddle.reach { wanted.paddle = paddle }
+    }
+
+    if wanted != owned and item.price() <= purse {
+      owned = wanted
+      purse -= item.price()
+    }
+
+    expect season.kit == owned and season.purse() == purse
+  }
+}
+
 test "a day is banked once, in its turn, when it's over" {
   var season = Season(1)
   expect not season.bank(:opening, season.begin(:opening))

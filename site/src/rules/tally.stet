@@ -41,3 +41,10 @@ pub fn Tally.of(visitors: [Visitor]) -> Tally {
 }
 
 pub fn Tally.tips(self) -> Int { @takings - @buyers * cone_price }
+
+// Once nobody is owed a cone, what's left of the takings after the cones is just the tips.
+pub proof fn tips_add_up(visitors: [Visitor]) {
+  require every visitor in visitors { visitor.cones == visitor.payments }
+
+  claim if Tally.of(visitors) returns tally { tally.tips() == visitors.sum(visitor => visitor.tip) }
+}
