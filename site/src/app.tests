@@ -1,9 +1,11 @@
+import json
 import test_tabs { BrowserTab, TestColor, becomes_true, css, open_tab, wait }
 import ./driver {
   click_person_at, color_on_ground, gauges, open_game, play_a_day, resume, set_plan,
 }
 import ./rules/helpers { flat_plan, season_after, shopping_list }
 import ./rules/plan { Plan }
+import ./rules/season { Season }
 
 with test_tabs
 
@@ -99,6 +101,64 @@ test "two tabs can't both bank the same day" {
   play_a_day(first)
   expect second.is_visible("The season has moved on in another tab.")
   expect second.is_visible("Market day") and second.is_visible("₺241 to spend")
+}
+
+test "two tabs that play the same day side by side bank it once" {
+  set_time_limit(120s)
+  tabs = [open_game(), open_game()]
+  for tab in tabs {
+    tab.click("Open the stall")
+    tab.click("4×")
+  }
+
+  expect becomes_true(40s, () => tabs.any(tab => tab.count(css(".takings")) == 1))
+  wait(2s)
+  for tab in tabs {
+    tab.reload()
+    expect tab.texts(css(".ledger tbody tr")) == ["1 Opening day 19 37 164 220 ₺241"]
+  }
+}
+
+test "two tabs share one purse, and a purchase in one calls off the other's day" {
+  first = open_game()
+  play_a_day(first)
+  first.click("Next morning")
+  second = open_game()
+  second.click("Open the stall")
+  first.click("Buy Upside Down for ₺120")
+  expect second.is_visible("Open the stall") and second.is_visible("₺121 to spend")
+  expect second.is_disabled("Buy Long paddle for ₺150")
+}
+
+// Both seasons are on their first day, so the ledger alone wouldn't refuse it.
+test "a day from an abandoned season isn't banked in the new one" {
+  (first, second) = (open_game(), open_game())
+  second.click("Open the stall")
+  first.click("New season")
+  first.click("Start over")
+  expect second.is_visible("Open the stall") and not second.is_visible("Skip to evening")
+  expect second.is_visible("Day 1 of 10") and second.is_visible("₺0 to spend")
+}
+
+test "the page plays and saves the very season that the rules do, across reloads" {
+  set_time_limit(120s)
+  tab = open_game()
+  play_a_day(tab)
+  tab.reload()
+  tab.click("Buy Upside Down for ₺120")
+  tab.reload()
+  play_a_day(tab)
+  saved = tab.stored(:local, "season") else panic("the day was saved")
+  expect json.try_decode<Season>(saved) == season_after(2, Plan {}, [:trick(:flip)])
+}
+
+test "a save whose visitors don't add up is refused" {
+  tab = open_game()
+  play_a_day(tab)
+  saved = tab.stored(:local, "season") else panic("the day was saved")
+  tab.store(:local, "season", saved.replace(`"passed":164`, `"passed":163`))
+  tab.reload()
+  expect tab.is_visible("Day 1 of 10") and tab.is_visible("₺0 to spend")
 }
 
 test "a save that has spent more than it took is refused" {
@@ -245,7 +305,10 @@ test "the busiest day plays with a full kit" {
   tab.click("4×")
   wait(8s)
   tab.click("Skip to evening")
-  expect tab.texts(css(".total")) == ["Visitors 600"]
+  expect tab.texts(css(".total")) == ["Visitors 600"] and tab.count(css(".dots i")) == 600
+  reasons = tab.texts(css(".reasons span"))
+  expect reasons.sum(text => text.to_int() else panic("not a count")) == 600
+  expect tab.is_visible("1–25 of 600")
 
   // The season's books repeat the evening's report.
   counts = tab.texts(css("aside h3 span")).join(" ")

@@ -201,7 +201,9 @@ pub fn Day.advance(edit self, plan: Plan) -> ignorable Trick? {
 
   // A stroller who isn't stopped by a trick really does walk on.
   claim every id, earlier in old @visitors {
-    if earlier.doing == :strolling { @visitors[id].doing is :watching(_) or @visitors[id].has_walked_on(earlier) }
+    if earlier.doing == :strolling {
+      @visitors[id].doing is :watching(_) or @visitors[id].has_walked_on(earlier)
+    }
   }
 
   // Everyone who pays is served in the end. No payment is forgotten, and while a cone is owed, each
@@ -340,7 +342,9 @@ fn Day.move_everyone(edit self, crowd: [Body]) {
 
   claim nobody_saw_anything(@visitors, old @visitors)
   claim every id, earlier in old @visitors {
-    if earlier.doing == :strolling { @visitors[id].doing is :strolling | :gone and @visitors[id].has_walked_on(earlier) }
+    if earlier.doing == :strolling {
+      @visitors[id].doing is :strolling | :gone and @visitors[id].has_walked_on(earlier)
+    }
   }
 
   claim every id, earlier in old @visitors {
