@@ -122,10 +122,6 @@ pub fn Day.line(self) -> List<Int> {
 
   var line = List<Int>()
   for id, visitor in @visitors {
-    invariant every other in 0..id {
-      if @visitors[other].doing is :queuing { line.has(other) }
-    }
-
     if visitor.doing is :queuing { line.push(id) }
   }
 

@@ -7,7 +7,7 @@ import ./shop { Item }
 import ./tally { Tally }
 import ./town
 import ./tricks { Memory }
-import ./visitor { Visitor, cone_price }
+import ./visitor { cone_price }
 
 pub table Rank | title: Str                | takings: Int {
   apprentice   | "Apprentice"              | 0

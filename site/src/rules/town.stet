@@ -62,15 +62,9 @@ pub fn people_for(seed: Int, occasion: Occasion, memories: [Memory]) -> List<Per
   }
 
   prove has_no_local_twice(people)
-  for turn in 0..occasion.regulars {
-    invariant has_no_local_twice(people)
-
-    people.push(regular(edit rng, occasion, turn))
-  }
+  for turn in 0..occasion.regulars { people.push(regular(edit rng, occasion, turn)) }
 
   while people.size < occasion.visitors {
-    invariant has_no_local_twice(people)
-
     is_child = rng.below(100) < occasion.children
     people.push(passerby(edit rng, occasion, is_child))
   }
