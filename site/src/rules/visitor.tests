@@ -81,6 +81,13 @@ test "a long line puts a spectator off" {
   expect visitor.doing is :watching(_)
 }
 
+test "nobody is tempted once the stall has closed" {
+  var visitor = arrived(Person { ..ada, hunger: 10 })
+  visitor.react(:stretch, :clear, 0)
+  visitor.live_for(100, is_open: false)
+  expect visitor.doing == :leaving and visitor.outcome == :drifted_off
+}
+
 test "the hungrier someone is, the sooner they give up" {
   (hunger, patience) = each((10, 160), (3, 300))
   var visitor = in_line(hunger)
