@@ -92,6 +92,16 @@ test "at closing time, those who have paid are served and the rest are sent home
   expect day.visitors.map(visitor => visitor.payments) == [1, 1, 1, 1, 1, 0, 0]
 }
 
+// The latecomer joins the line in the last tick before closing, and so hasn't paid yet.
+test "neither the vendor nor the cashier takes money once the stall has closed" {
+  latecomer = regular(closing_tick - 2)
+  (outfit, people) = each(
+    (Kit {}, [regular(0), latecomer]),
+    (Kit { helpers: [:cashier] }, [regular(closing_tick - 20), latecomer]),
+  )
+  expect outcomes(outfit, people, 1) == [:delighted, :shut_out]
+}
+
 // The first buyer sees 48 + 56 + 24 + 28 + 12 + 14 = 182, and tips 4. The second waits too long.
 test "the tally counts each visitor once" {
   customers: List<Person> = [regular(0), regular(4, hunger: 10), regular(8, hunger: 10)]
