@@ -159,6 +159,10 @@ spec fn nobody_jumps_the_line(now: [Visitor], earlier: [Visitor]) -> Bool {
   }
 }
 
+spec fn nobody_paid(now: [Visitor], earlier: [Visitor]) -> Bool {
+  every id, visitor in earlier { now[id].payments == visitor.payments }
+}
+
 // Runs one tick, and returns the trick that came off in it, if one did.
 pub fn Day.advance(edit self, plan: Plan) -> ignorable Trick? {
   claim @visitors.size == old @visitors.size and @kit == old @kit and @tick == old @tick + 1
@@ -212,6 +216,19 @@ pub fn Day.advance(edit self, plan: Plan) -> ignorable Trick? {
 
   // Nobody steps up ahead of someone who has waited longer.
   claim nobody_jumps_the_line(@visitors, old @visitors)
+
+  // Money is taken only while the stall is open.
+  claim if old @tick >= closing_tick { nobody_paid(@visitors, old @visitors) }
+
+  // Someone who isn't called up stays in line just if they've paid, or still have time and
+  // patience.
+  claim every id, earlier in old @visitors {
+    if earlier.doing == :queuing and @visitors[id].doing is not :at_counter(_) {
+      (@visitors[id].doing == :queuing)
+        == (@visitors[id].payments == 1
+          or (old @tick < closing_tick and earlier.waited < earlier.person.patience(@kit)))
+    }
+  }
 
   crowd = @crowd()
   line = @line()

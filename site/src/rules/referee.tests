@@ -64,6 +64,7 @@ fn judge_money(guest: Visitor, turn: Turn) {
   dealings = guest.story.map(event => event.what).filter(what => what is :paid | :got_cone(_))
   if guest.outcome.fate == :bought {
     expect dealings == [:paid, :got_cone(tip)] and guest.spent() == 10 + tip
+    expect tick_of(guest, what => what == :paid) is some(paid) and paid < closing
   } else {
     expect dealings.is_empty() and guest.spent() == 0
   }
