@@ -139,6 +139,14 @@ spec fn work_for(visitors: [Visitor]) -> Int {
   visitors.sum(visitor => visitor.work_left())
 }
 
+proof fn less_for_one_is_less_in_all(now: [Visitor], earlier: [Visitor]) {
+  require follows(now, earlier)
+
+  claim every id in 0..now.size {
+    if now[id].work_left() < earlier[id].work_left() { work_for(now) < work_for(earlier) }
+  }
+}
+
 // The trick that this visitor sees, if `shown` comes off in front of this crowd.
 spec fn seen_by(visitor: Visitor, shown: Trick?, kit: Kit, crowd: [Body]) -> Trick? {
   has_clear_view = sight_of(body_of(visitor, kit), kit.paddle, crowd) == :clear
@@ -232,10 +240,14 @@ pub fn Day.advance(edit self, plan: Plan) -> ignorable Trick? {
 
   crowd = @crowd()
   line = @line()
-  if @kit.employs(:cashier) { @collect_from(line[..min(line.size, cashier_range)]) }
+  if @is_open() and @kit.employs(:cashier) { @collect_from(line[..min(line.size, cashier_range)]) }
   trick = @serve(line, plan)
   if trick is some(shown) { @perform(shown, crowd) }
+  spec served = self
   @move_everyone(crowd)
+
+  // If the vendor was idle because the head of the line is too late, sending them home is progress.
+  proof less_for_one_is_less_in_all(@visitors, served.visitors)
   @tick += 1
   trick
 }
@@ -271,6 +283,11 @@ spec fn leaves_counter_alone(now: [Visitor], earlier: [Visitor]) -> Bool {
   }
 }
 
+spec fn Day.has_someone_to_send_home(self) -> Bool {
+  not @is_open()
+    and any visitor in @visitors { visitor.doing == :queuing and visitor.payments == 0 }
+}
+
 fn Day.collect_from(edit self, ids: [Int]) {
   claim nobody_saw_anything(@visitors, old @visitors)
   claim leaves_views_alone(@visitors, old @visitors, @kit)
@@ -302,11 +319,20 @@ fn Day.serve(edit self, line: [Int], plan: Plan) -> Trick? {
 
   claim nobody_jumps_the_line(@visitors, old @visitors)
   claim if result is not none { leaves_views_alone(@visitors, old @visitors, @kit) }
+  claim if not @is_open() { nobody_paid(@visitors, old @visitors) }
+  claim every id, earlier in old @visitors {
+    if earlier.doing == :queuing {
+      @visitors[id].doing is :at_counter(_) or identical(@visitors[id], earlier)
+    }
+  }
+
   claim if (any visitor in old @visitors { visitor.doing is :queuing | :at_counter(_) }) {
     work_for(@visitors) < work_for(old @visitors)
+      or (result is none and @has_someone_to_send_home())
   }
 
   id = @visitors.find_where(visitor => visitor.doing is :at_counter(_)) else try line.first()
+  if not @is_open() and not @visitors[id].is_owed_a_cone() { return none }
   wanted = plan.tricks_for(line_length(line.size))
   beat = @visitors[id].be_served(@kit, wanted, @kit.trick_after(@tricks_performed), @tick)
   :snatched(trick) = beat else return none
@@ -340,6 +366,12 @@ fn Day.perform(edit self, trick: Trick, crowd: [Body]) {
   }
 
   claim every id, earlier in old @visitors { @visitors[id].at == earlier.at }
+  claim nobody_paid(@visitors, old @visitors)
+  claim every id, earlier in old @visitors {
+    if earlier.doing == :queuing {
+      @visitors[id].doing == :queuing and @visitors[id].waited == earlier.waited
+    }
+  }
 
   for edit visitor in @visitors {
     if not visitor.is_present() { continue }
@@ -362,6 +394,14 @@ fn Day.move_everyone(edit self, crowd: [Body]) {
 
   claim every id, earlier in old @visitors {
     if earlier.has_just_stopped(@tick) { @visitors[id].doing is :watching(_) }
+  }
+
+  claim nobody_paid(@visitors, old @visitors)
+  claim every id, earlier in old @visitors {
+    if earlier.doing == :queuing {
+      has_time = @is_open() and earlier.waited < earlier.person.patience(@kit)
+      @visitors[id].doing == if earlier.payments == 1 or has_time { :queuing } else { :leaving }
+    }
   }
 
   var line = @line()

@@ -123,8 +123,9 @@ fn judge_counter(stances: [Stance], today: Day, orders: Plan) {
   }
 }
 
-// With a cashier, four of the line have paid. Without one, people pay as they step up.
+// Until closing, a cashier has had four of the line pay. Without one, people pay as they step up.
 fn judge_cashier(stances: [Stance], today: Day) {
+  if today.tick > closing { return }
   var waiting = 0, paid = 0
   for id, stance in stances {
     if stance.doing != :queuing { continue }
