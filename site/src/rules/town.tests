@@ -51,3 +51,8 @@ test "any day ends with its books straight, however the plan is changed" {
 
   expect Tally.of(today.visitors).buyers > 0
 }
+
+test "the first season's third regular walks in from the end of the promenade" {
+  third = people(3, :opening).filter(person => person.is_regular)[2]
+  expect third.arrives == 342 and third.entrance.x.abs() == walking.edge
+}
