@@ -45,6 +45,11 @@ pub fn people_for(seed: Int, occasion: Occasion, memories: [Memory]) -> List<Per
   // No local comes twice, or one of their two memories of the day would be lost.
   claim has_no_local_twice(result)
 
+  // Nobody appears out of thin air: they're there at opening, or they walk in from either end.
+  claim every person in result {
+    person.arrives == 0 or person.entrance.x.abs() == walking.edge
+  }
+
   var rng = random.stream(seed, Int(occasion))
   var people = List<Person>()
   locals = rng.sample(List.filled_by(local_count, number => number), occasion.locals)
