@@ -37,6 +37,11 @@ pub spec fn has_no_local_twice(people: [Person]) -> Bool {
   }
 }
 
+// They're there at opening, or they walk in from either end.
+spec fn comes_on_foot(person: Person) -> Bool {
+  person.arrives == 0 or person.entrance.x.abs() == walking.edge
+}
+
 // Everyone who'll come, in the order that they arrive. `memories` has one for each local.
 pub fn people_for(seed: Int, occasion: Occasion, memories: [Memory]) -> List<Person> {
   claim result.size == occasion.visitors
@@ -45,10 +50,8 @@ pub fn people_for(seed: Int, occasion: Occasion, memories: [Memory]) -> List<Per
   // No local comes twice, or one of their two memories of the day would be lost.
   claim has_no_local_twice(result)
 
-  // Nobody appears out of thin air: they're there at opening, or they walk in from either end.
-  claim every person in result {
-    person.arrives == 0 or person.entrance.x.abs() == walking.edge
-  }
+  // Nobody appears out of thin air.
+  claim every person in result { comes_on_foot(person) }
 
   var rng = random.stream(seed, Int(occasion))
   var people = List<Person>()
@@ -56,6 +59,7 @@ pub fn people_for(seed: Int, occasion: Occasion, memories: [Memory]) -> List<Per
   for at, local in locals {
     invariant people.size == at and every i in 0..at { people[i].local == locals[i] }
     invariant every person in people { arrives_remembering(person, memories) }
+    invariant every person in people { comes_on_foot(person) }
 
     people.push(Person {
       ..passerby(edit rng, occasion, local % 7 == 0),
@@ -67,9 +71,15 @@ pub fn people_for(seed: Int, occasion: Occasion, memories: [Memory]) -> List<Per
   }
 
   prove has_no_local_twice(people)
-  for turn in 0..occasion.regulars { people.push(regular(edit rng, occasion, turn)) }
+  for turn in 0..occasion.regulars {
+    invariant every person in people { comes_on_foot(person) }
+
+    people.push(regular(edit rng, occasion, turn))
+  }
 
   while people.size < occasion.visitors {
+    invariant every person in people { comes_on_foot(person) }
+
     is_child = rng.below(100) < occasion.children
     people.push(passerby(edit rng, occasion, is_child))
   }
@@ -101,11 +111,12 @@ fn passerby(edit rng: Rng, occasion: Occasion, is_child: Bool) -> Person {
 // The regulars are spread evenly over the day, so a stall that has gone quiet can start up again.
 fn regular(edit rng: Rng, occasion: Occasion, turn: Int) -> Person {
   person = passerby(edit rng, occasion, false)
+  end_of_lane = Spot { x: -person.direction() * walking.edge, y: person.entrance.y }
   Person {
     ..person,
     is_regular: true,
     hunger: max(person.hunger, 6),
     arrives: turn * closing_tick / occasion.regulars,
-    entrance: if turn == 0 { Spot { x: 380, y: 160 } } else { person.entrance },
+    entrance: if turn == 0 { Spot { x: 380, y: 160 } } else { end_of_lane },
   }
 }
