@@ -79,6 +79,27 @@ fn judge_order(guests: [Visitor]) {
   expect served.sorted() == served.sorted_by(ticks => ticks.1)
 }
 
+// Someone's time in the line and at the counter, and how many their story says were ahead.
+data Stay { first_tick: Int, last_tick: Int, ahead: Int }
+
+// Those ahead of someone are all who joined before them and are still there. Within a tick, a cone
+// is handed over before anyone joins, and people join in the order of their numbers.
+fn judge_places(guests: [Visitor]) {
+  var stays = List<Stay>()
+  for guest in guests {
+    for event in guest.story {
+      :joined_line(ahead) = event.what else continue
+      last_tick = guest.story[guest.story.size - 1].tick - Int(guest.outcome.fate == :bought)
+      stays.push(Stay { first_tick: event.tick, last_tick, ahead })
+    }
+  }
+
+  stays.sort_by(stay => stay.first_tick)
+  for at, stay in stays {
+    expect stay.ahead == stays[..at].count(other => other.last_tick >= stay.first_tick)
+  }
+}
+
 // How someone stood when a tick began.
 data Stance { doing: Doing, body: Body }
 
@@ -167,6 +188,7 @@ fn judge(take today: Day, seed: Int) -> List<Outcome> {
   }
 
   judge_order(today.visitors)
+  judge_places(today.visitors)
   today.visitors.map(guest => guest.outcome)
 }
 
