@@ -406,12 +406,20 @@ fn Day.move_everyone(edit self, crowd: [Body]) {
 
   var line = @line()
   is_open = @is_open()
+  is_counter_taken = @visitors.any(visitor => visitor.doing is :at_counter(_))
   for id in 0..@visitors.size {
     // Walking takes nobody to the counter or away from it.
     invariant leaves_counter_alone(@visitors, old @visitors)
 
     place = line.find(id) else line.size
-    @visitors[id].live(Surroundings { tick: @tick, is_open, kit: @kit, crowd, place })
+    @visitors[id].live(Surroundings {
+      tick: @tick,
+      is_open,
+      kit: @kit,
+      crowd,
+      place,
+      is_counter_taken,
+    })
 
     // Two people can reach the line in one tick, and the second has to see the first.
     if place == line.size and @visitors[id].doing == :queuing { line.push(id) }

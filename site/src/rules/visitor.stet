@@ -36,7 +36,14 @@ pub type Doing =
   | gone
 
 // What a visitor can tell about the world. `place` is how many are ahead of them in the line.
-pub data Surroundings { tick: Int, is_open: Bool, kit: read Kit, crowd: [Body], place: Int }
+pub data Surroundings {
+  tick: Int,
+  is_open: Bool,
+  kit: read Kit,
+  crowd: [Body],
+  place: Int,
+  is_counter_taken: Bool = false,
+}
 
 pub type Visitor {
   pub readonly person: Person,
@@ -301,7 +308,7 @@ fn Visitor.head_for_line(edit self, around: Surroundings) {
   } else {
     @outcome = :shut_out
     @doing = :queuing
-    @note(around.tick, :joined_line(around.place))
+    @note(around.tick, :joined_line(around.place + Int(around.is_counter_taken)))
   }
 }
 
