@@ -19,3 +19,8 @@ test "the advice doesn't suggest buying what's already owned" {
   everything = Kit { tricks: Trick.all.map(trick => trick), paddle: :mast }
   expect advice_for(played(Day(everything, [regular(0)]), flat_plan(2))) == :fine_tune
 }
+
+test "the advice doesn't suggest moving a slider that's already at its end" {
+  far = stroller(28, -1, 800)
+  expect advice_after([regular(0), far, far, far], 6) == :be_seen
+}
