@@ -1,6 +1,8 @@
 // One suggestion for tomorrow, about whatever cost the most today.
 import ./rules/day { Day }
 import ./rules/kit { Helper }
+import ./rules/plan { LineLength, Plan, most_tricks }
+import ./rules/sight { Paddle }
 import ./rules/tricks { Trick }
 
 pub table Advice | text: Str {
@@ -12,7 +14,18 @@ pub table Advice | text: Str {
   fine_tune      | "Your act is as good as it gets. See whether one trick more, or one fewer, brings in more."
 }
 
-pub fn advice_for(day: Day) -> Advice {
+// `plan` is the one that the player will start tomorrow with.
+pub fn advice_for(day: Day, plan: Plan) -> Advice {
+  // Whatever is suggested, there's room left to do it.
+  claim match result {
+    :tease_more => plan.tricks_for(:empty) < most_tricks
+    :hurry => any length: LineLength { length != :empty and plan.tricks_for(length) > 0 }
+    :hire => any helper: Helper { helper != :usher and not day.kit.employs(helper) }
+    :be_seen => any paddle: Paddle { paddle.reach > day.kit.paddle.reach }
+    :learn_tricks => any trick: Trick { not day.kit.tricks.has(trick) }
+    :fine_tune => true
+  }
+
   unseen = day.count_of(:missed) + day.count_of(:hidden) + day.count_of(:crowded_out)
   unmoved = day.count_of(:stale) + day.count_of(:unimpressed) + day.count_of(:bored)
   annoyed = day.count_of(:gave_up) + day.count_of(:balked) + day.count_of(:kept_waiting)

@@ -3,7 +3,7 @@ import ./rules/kit { Kit }
 import ./rules/person { Person }
 
 fn advice_after(people: [Person], tricks: Int) -> Advice {
-  advice_for(played(Day(Kit {}, people), flat_plan(tricks)))
+  advice_for(played(Day(Kit {}, people), flat_plan(tricks)), flat_plan(tricks))
 }
 
 test "the advice names the day's trouble" {
@@ -17,7 +17,7 @@ test "the advice names the day's trouble" {
 
 test "the advice doesn't suggest buying what's already owned" {
   everything = Kit { tricks: Trick.all.map(trick => trick), paddle: :mast }
-  expect advice_for(played(Day(everything, [regular(0)]), flat_plan(2))) == :fine_tune
+  expect advice_for(played(Day(everything, [regular(0)]), flat_plan(2)), flat_plan(2)) == :fine_tune
 }
 
 test "the advice doesn't suggest moving a slider that's already at its end" {

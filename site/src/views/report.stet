@@ -22,7 +22,7 @@ pub view Report(day: Day) {
     <Group day={day} title="Watchers" total={@tally.watchers} fates={[:watched, :walked_away]}/>
     <Group day={day} title="Passed by" total={@tally.passed} fates={[:passed]}/>
     <h3 class="total">"Visitors " <span>{@tally.visitors}</span></h3>
-    <p class="advice">{advice_for(day).text}</p>
+    <p class="advice">{advice_for(day, game.plan).text}</p>
     <button class="primary" on.click={game.go_to_morning()}>
       if game.season.next_occasion() is none { "End the season" } else { "Next morning" }
     </button>
