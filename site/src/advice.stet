@@ -32,14 +32,17 @@ pub fn advice_for(day: Day, plan: Plan) -> Advice {
 
   if 2 * annoyed > day.count_of(:delighted) {
     sold = day.count_of(:delighted) + day.count_of(:kept_waiting)
-    if 2 * day.tricks_performed > 3 * sold { return :hurry }
+    teases_with_a_line =
+      LineLength.all.any(length => length != :empty and plan.tricks_for(length) > 0)
+    if teases_with_a_line and 2 * day.tricks_performed > 3 * sold { return :hurry }
     if not [Helper.scooper, :cashier, :tea_seller].all(helper => day.kit.employs(helper)) {
       return :hire
     }
   }
 
-  if 3 * day.count_of(:missed) > 2 * day.visitors.size { return :tease_more }
-  knows_every_trick = day.kit.tricks.size == Trick.all.size
+  can_tease_more = plan.tricks_for(:empty) < most_tricks
+  if can_tease_more and 3 * day.count_of(:missed) > 2 * day.visitors.size { return :tease_more }
+  knows_every_trick = Trick.all.all(trick => day.kit.tricks.has(trick))
   if day.kit.paddle != :mast and (unseen > unmoved or knows_every_trick) { return :be_seen }
   if knows_every_trick { :fine_tune } else { :learn_tricks }
 }

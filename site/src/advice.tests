@@ -23,4 +23,7 @@ test "the advice doesn't suggest buying what's already owned" {
 test "the advice doesn't suggest moving a slider that's already at its end" {
   far = stroller(28, -1, 800)
   expect advice_after([regular(0), far, far, far], 6) == :be_seen
+  only_when_idle = Plan { counts: [6, 0, 0, 0, 0] }
+  today = played(Day(Kit {}, [regular(0, hunger: 10)]), only_when_idle)
+  expect advice_for(today, only_when_idle) == :hire
 }

@@ -63,6 +63,15 @@ test "with no teasing, only the seven regulars buy" {
     == ["Got their cone in good time 7", "No trick within sight 213"]
 }
 
+test "the advice goes by the player's own plan" {
+  tab = open_game()
+  set_plan(tab, [0, 0, 0, 0, 0])
+  play_a_day(tab)
+  expect tab.has_text(css(".advice"), "Tease for longer")
+  tab.store(:local, "plan", json.encode(flat_plan(6)))
+  expect tab.has_text(css(".advice"), "A longer paddle")
+}
+
 test "the report's reasons add up to its totals, whether the day is watched or skipped" {
   set_time_limit(120s)
   tab = open_game()
