@@ -1,7 +1,7 @@
 import json
 import test_tabs { BrowserTab, TestColor, becomes_true, css, open_tab, wait }
 import ./driver {
-  click_person_at, color_on_ground, gauges, open_game, play_a_day, resume, set_plan,
+  click_person_at, color_on_ground, gauges, open_game, play_a_day, resume, set_plan, tab_to_ware,
 }
 import ./rules/helpers { flat_plan, season_after, shopping_list }
 import ./rules/plan { Plan }
@@ -200,6 +200,16 @@ test "pointing at a paddle lights the ground that it would reach" {
   expect color_on_ground(tab, -620, 30).b > unlit.b + 20
   expect color_on_ground(tab, -720, 30) == unlit
   tab.hover(css("h1"))
+  expect color_on_ground(tab, -620, 30) == unlit
+}
+
+test "tabbing to a paddle tries it out too" {
+  tab = open_game()
+  unlit = color_on_ground(tab, -620, 30)
+  tab_to_ware(tab, "Long paddle")
+  expect color_on_ground(tab, -620, 30).b > unlit.b + 20
+  expect color_on_ground(tab, -720, 30) == unlit
+  tab.focus("Open the stall")
   expect color_on_ground(tab, -620, 30) == unlit
 }
 

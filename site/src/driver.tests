@@ -29,6 +29,16 @@ pub fn play_a_day(tab: BrowserTab) {
   tab.click("Skip to evening")
 }
 
+// Presses Tab until the focus is in this row of the shop.
+pub fn tab_to_ware(tab: BrowserTab, title: Str) {
+  for _ in 0..40 {
+    if tab.texts(css(".market li:focus-within b")) == [title] { break }
+    tab.press("tab")
+  }
+
+  expect tab.texts(css(".market li:focus-within b")) == [title]
+}
+
 // Where on the canvas a spot of ground is, or a point that's `rise` above it in the picture.
 pub fn on_canvas(tab: BrowserTab, x: Int, y: Int, rise: F64 = 0.0) -> (F64, F64) {
   box = tab.bounding_box(css("canvas"))
