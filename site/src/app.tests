@@ -213,6 +213,13 @@ test "tabbing to a paddle tries it out too" {
   expect color_on_ground(tab, -620, 30) == unlit
 }
 
+test "the keyboard reaches all of the shop, whether it's owned, affordable or too dear" {
+  tab = resume(season_after(1, Plan {}, []))
+  titles = tab.texts(css(".market li b"))
+  expect titles.size == 7 + 4 + 4
+  for title in titles { tab_to_ware(tab, title) }
+}
+
 test "the replay ends on the report's figures, stops there, and can be played again for nothing" {
   tab = open_game()
   play_a_day(tab)
