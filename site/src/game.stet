@@ -39,7 +39,7 @@ pub var is_paused = false
 // The number of the visitor whose story is showing.
 pub var followed: Int? = none
 
-// The thing in the shop that the pointer is over.
+// The thing in the shop that the pointer or the focus is on.
 pub var trial: Item? = none
 
 pub live tick = @time.floor().to_int_clamped()

@@ -38,7 +38,13 @@ view Shelf(title: Str, hint: Str, items: List<Item>) {
 }
 
 view Ware(item: Item) {
-  <li on.pointerenter={game.try_out(item)} on.pointerleave={game.try_out(none)}>
+  <li
+    tabindex="0"
+    on.pointerenter={game.try_out(item)}
+    on.pointerleave={game.try_out(none)}
+    on.focusin={game.try_out(item)}
+    on.focusout={game.try_out(none)}
+  >
     <div><b>{item.title()}</b><small>{describe(item)}</small></div>
     if item.is_in(game.season.kit) {
       <span class="owned"><Icon name={icons.check}/>"Yours"</span>
