@@ -324,6 +324,15 @@ test "keys pause the day and set its speed" {
   expect tab.is_visible("Play") and tab.attribute("4×", "aria-pressed") == "true"
 }
 
+test "a key follows someone while the stall is open" {
+  tab = open_game()
+  tab.press_in("Open the stall", "enter")
+  tab.press("n")
+  expect tab.count(css(".portrait")) == 1
+  tab.press_in("Stop following", "enter")
+  expect tab.count(css(".portrait")) == 0
+}
+
 test "the busiest day plays with a full kit" {
   set_time_limit(120s)
   tab = resume(season_after(9, Plan { counts: [5, 2, 1, 1, 1] }, shopping_list))
