@@ -53,6 +53,16 @@ pub fn set_tricks(length: LineLength, count: TrickCount) {
 
 pub fn follow(id: Int?) { @followed = id }
 
+// Follows the next person to the right or left, and goes round at the end of the promenade.
+pub fn follow_next(is_leftward: Bool) {
+  var ids = @frame.figures.sorted_by(figure => figure.to.x).map(figure => figure.id)
+  if is_leftward { ids.reverse() }
+  @followed = match ids.find_where(id => id == @followed) {
+    some(at) => ids[(at + 1) % ids.size]
+    none => ids.first()
+  }
+}
+
 pub fn try_out(item: Item?) { @trial = item }
 
 pub fn buy(item: Item) { @saved_season.change(it => it.buy(item)) }

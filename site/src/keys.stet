@@ -2,7 +2,7 @@
 import widgets/shortcuts { Command }
 import ./game
 
-type Shortcut = pause | speed(Int)
+type Shortcut = pause | speed(Int) | next_person | previous_person
 
 var listener = shortcuts.Listener()
 
@@ -11,6 +11,8 @@ live commands: List<Command<Shortcut>> = [
   Command { id: Shortcut.speed(1), label: "Normal speed", keys: "1" },
   Command { id: Shortcut.speed(2), label: "Double speed", keys: "2" },
   Command { id: Shortcut.speed(4), label: "Top speed", keys: "4" },
+  Command { id: Shortcut.next_person, label: "Follow the next person", keys: "n" },
+  Command { id: Shortcut.previous_person, label: "Go back a person", keys: "b" },
 ]
 
 pub fn press(event: KeyEvent) {
@@ -18,6 +20,8 @@ pub fn press(event: KeyEvent) {
   match @listener.press(event, @commands) {
     some(:pause) => game.toggle_pause()
     some(:speed(speed)) => game.set_speed(speed)
+    some(:next_person) => game.follow_next(is_leftward: false)
+    some(:previous_person) => game.follow_next(is_leftward: true)
     none => return
   }
 }

@@ -7,6 +7,7 @@ table Sign | mark: Str | meaning: Str {
   blocked  | "?"       | "They missed the trick, because someone was in the way."
   patience | ""        | "Their patience. The hungry have the least, and being teased uses it twice as fast."
   paid     | "₺"       | "They've paid, so they'll stay for their cone. They tip only if they're teased and have patience left."
+  followed | ""        | "You're following them. Click on anyone to read their story, or press N for the next person and B to go back."
 }
 
 pub view Guide() {

@@ -31,7 +31,7 @@ fn animate(canvas: HTMLCanvasElement) {
 
 pub view Stage() {
   <div class="stage" id="stage">
-    // With a keyboard, people are followed from the evening's list of visitors.
+    // With a keyboard, people are followed by the shortcuts in keys.stet.
     <canvas
       role="img"
       aria-label="The promenade"

@@ -75,6 +75,6 @@ pub view Timeline(film: Film) {
     />
   </div>
   <small class="muted">
-    "Drag along the day. Blue is the crowd and orange is the line. Click on anyone to follow them."
+    "Drag along the day. Blue is the crowd and orange is the line. Click on anyone to follow them, or press N or B."
   </small>
 }
