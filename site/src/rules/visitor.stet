@@ -77,6 +77,14 @@ pub type Visitor {
   claim if @doing is :watching(_) | :queuing | :at_counter(_) { @outcome.fate != :passed }
   claim if @doing is :expected | :strolling { @outcome.fate == :passed }
   claim if @doing == :heading_for_line { @person.is_regular or @outcome.fate != :passed }
+  // A passerby is counted as having passed just if they never stopped. A regular never ends up so.
+  claim if @person.is_regular {
+    @doing is :expected | :heading_for_line or @outcome.fate != :passed
+  } else {
+    (@outcome.fate == :passed) == (@story.count(event => event.what == :stopped) == 0)
+  }
+  // Nobody's wait begins before they join the line.
+  claim if @doing is :expected | :strolling | :watching(_) | :heading_for_line { @waited == 0 }
   // Only a buyer who was teased and kept their patience tips, and a tip never costs the stall.
   claim @tip >= 0 and if @tip > 0 { @outcome == :delighted and @audience is not none }
   // They remember what they arrived with and each sighting in their story, no more and no less.
@@ -199,7 +207,7 @@ pub fn Visitor.react(edit self, trick: Trick, sight: Sight, tick: Int) {
     @outcome = :drifted_off
     @doing = :watching(tick)
     @attention = longest_attention
-    @note(tick, :stopped)
+    @story.push(Event { tick, what: :stopped })
   } else if @doing == :strolling and @outcome != :stale {
     @outcome = if trick.wow >= @person.fussiness { :stale } else { :unimpressed }
   }
@@ -326,7 +334,8 @@ fn Visitor.wait_in_line(edit self, around: Surroundings) {
 }
 
 fn Visitor.leave(edit self, outcome: Outcome, tick: Int) {
-  proved require @payments == 0 and outcome.fate != :bought
+  proved require @doing is :watching(_) | :heading_for_line | :queuing
+  proved require @payments == 0 and outcome.fate is :watched | :walked_away
 
   @doing = :leaving
   @outcome = outcome
@@ -334,8 +343,8 @@ fn Visitor.leave(edit self, outcome: Outcome, tick: Int) {
 }
 
 fn Visitor.note(edit self, tick: Int, what: Happening) {
-  // A sighting goes into the story together with the memory of it, in `react`.
-  proved require what is not :saw(_, _)
+  // A sighting or a stop goes into the story together with what it changes, in `react`.
+  proved require what is not :saw(_, _) | :stopped
 
   @story.push(Event { tick, what })
 }
