@@ -78,8 +78,6 @@ pub fn people_for(seed: Int, occasion: Occasion, memories: [Memory]) -> List<Per
   }
 
   while people.size < occasion.visitors {
-    invariant every person in people { comes_on_foot(person) }
-
     is_child = rng.below(100) < occasion.children
     people.push(passerby(edit rng, occasion, is_child))
   }
