@@ -171,6 +171,13 @@ spec fn nobody_paid(now: [Visitor], earlier: [Visitor]) -> Bool {
   every id, visitor in earlier { now[id].payments == visitor.payments }
 }
 
+// Someone in line stays if they've paid, or still have time and patience. Otherwise they leave.
+spec fn stays_or_gives_up(now: Visitor, earlier: Visitor, tick: Int, kit: Kit) -> Bool {
+  has_time = tick < closing_tick and earlier.waited < earlier.person.patience(kit)
+  earlier.doing != :queuing
+    or now.doing == if now.payments == 1 or has_time { :queuing } else { :leaving }
+}
+
 // Runs one tick, and returns the trick that came off in it, if one did.
 pub fn Day.advance(edit self, plan: Plan) -> ignorable Trick? {
   claim @visitors.size == old @visitors.size and @kit == old @kit and @tick == old @tick + 1
@@ -228,14 +235,10 @@ pub fn Day.advance(edit self, plan: Plan) -> ignorable Trick? {
   // Money is taken only while the stall is open.
   claim if old @tick >= closing_tick { nobody_paid(@visitors, old @visitors) }
 
-  // Someone who isn't called up stays in line just if they've paid, or still have time and
-  // patience.
+  // Nobody leaves the line too soon, or stays in it too long.
   claim every id, earlier in old @visitors {
-    if earlier.doing == :queuing and @visitors[id].doing is not :at_counter(_) {
-      (@visitors[id].doing == :queuing)
-        == (@visitors[id].payments == 1
-          or (old @tick < closing_tick and earlier.waited < earlier.person.patience(@kit)))
-    }
+    @visitors[id].doing is :at_counter(_)
+      or stays_or_gives_up(@visitors[id], earlier, old @tick, @kit)
   }
 
   crowd = @crowd()
@@ -398,10 +401,7 @@ fn Day.move_everyone(edit self, crowd: [Body]) {
 
   claim nobody_paid(@visitors, old @visitors)
   claim every id, earlier in old @visitors {
-    if earlier.doing == :queuing {
-      has_time = @is_open() and earlier.waited < earlier.person.patience(@kit)
-      @visitors[id].doing == if earlier.payments == 1 or has_time { :queuing } else { :leaving }
-    }
+    stays_or_gives_up(@visitors[id], earlier, @tick, @kit)
   }
 
   var line = @line()
@@ -410,6 +410,11 @@ fn Day.move_everyone(edit self, crowd: [Body]) {
   for id in 0..@visitors.size {
     // Walking takes nobody to the counter or away from it.
     invariant leaves_counter_alone(@visitors, old @visitors)
+
+    // Those who have had their step have made up their minds about the line.
+    invariant every done in 0..id {
+      stays_or_gives_up(@visitors[done], (old @visitors)[done], @tick, @kit)
+    }
 
     place = line.find(id) else line.size
     @visitors[id].live(Surroundings {
