@@ -1,7 +1,8 @@
 import json
 import test_tabs { BrowserTab, TestColor, becomes_true, css, open_tab, wait }
 import ./driver {
-  click_person_at, color_on_ground, gauges, open_game, play_a_day, resume, set_plan, tab_to_ware,
+  click_person_at, color_on_ground, gauges, one_day_save, open_game, open_save, play_a_day, resume,
+  set_plan, tab_to_ware, ten_day_save,
 }
 import ./rules/helpers { flat_plan, season_after, shopping_list }
 import ./rules/plan { Plan }
@@ -159,6 +160,20 @@ test "the page plays and saves the very season that the rules do, across reloads
   play_a_day(tab)
   saved = tab.stored(:local, "season") else panic("the day was saved")
   expect json.try_decode<Season>(saved) == season_after(2, Plan {}, [:trick(:flip)])
+}
+
+test "a season that the first version saved opens on its next morning, and goes on whole" {
+  tab = open_save(one_day_save)
+  expect tab.is_visible("Market day") and tab.is_visible("₺241 to spend")
+  play_a_day(tab)
+  saved = tab.stored(:local, "season") else panic("the day was saved")
+  expect json.try_decode<Season>(saved) == season_after(2, Plan {}, [])
+}
+
+test "a finished season that the first version saved opens on its farewell" {
+  tab = open_save(ten_day_save)
+  expect tab.is_visible("Summer is over, Apprentice") and tab.is_visible("₺740 to spend")
+  expect tab.count(css(".ledger tbody tr")) == 10
 }
 
 test "a save whose visitors don't add up is refused" {

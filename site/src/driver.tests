@@ -1,7 +1,11 @@
 // Steps that the page tests share.
 import json
-import test_tabs { BrowserTab, TestColor, css, open_tab, wait }
+import test_tabs { BrowserTab, TestColor, css, open_blank_tab, open_tab, wait }
 import ./rules/season { Season }
+
+// The game's first version wrote these. The ten days had no teasing.
+pub const one_day_save: Str = embed "old_saves/one_day.json"
+pub const ten_day_save: Str = embed "old_saves/ten_days.json"
 
 // A low frame rate makes long waits cheap.
 pub fn open_game() -> BrowserTab {
@@ -13,6 +17,15 @@ pub fn open_game() -> BrowserTab {
 pub fn resume(saved: Season) -> BrowserTab {
   tab = open_game()
   tab.store(:local, "season", json.encode(saved))
+  tab
+}
+
+// Opens the game in a browser that has this save and nothing else.
+pub fn open_save(save: Str) -> BrowserTab {
+  tab = open_blank_tab()
+  tab.store(:local, "season", save)
+  tab.visit("/")
+  tab.set_frame_rate(5)
   tab
 }
 

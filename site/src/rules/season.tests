@@ -1,3 +1,4 @@
+import crc
 import ./helpers { flat_plan, played, regular, season_after, shopping_list }
 import ./plan { Plan }
 
@@ -95,4 +96,24 @@ test "the game rewards shopping, and teasing less as the line grows" {
   expect 2 * season_after(10, tapered, []).takings() < best.takings()
   expect 2 * season_after(10, flat_plan(0), shopping_list).takings() < best.takings()
   expect 2 * season_after(10, flat_plan(6), shopping_list).takings() < best.takings()
+}
+
+// The checksum was taken from the game's first version, so only a deliberate retuning may change
+// it.
+test "apart from names, everyone's every visit in the first season is as it has always been" {
+  set_time_limit(120s)
+  var season = Season(3), checksum: u32 = 0
+  for occasion in Occasion.all {
+    for item in shopping_list { season.buy(item) }
+    today = played(season.begin(occasion), Plan { counts: [5, 2, 1, 1, 1] })
+    for guest in today.visitors {
+      facts = [guest.person.looks, guest.person.arrives, guest.at.y, guest.delight, guest.tip]
+      visit = "{json.encode(facts)} {guest.outcome.name} {json.encode(guest.story.map(event => event.tick))}"
+      checksum = crc.crc32(checksum, visit)
+    }
+
+    expect season.bank(occasion, today)
+  }
+
+  expect season.takings() == 10_033 and checksum == 198_985_109
 }
