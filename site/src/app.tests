@@ -150,6 +150,28 @@ test "a day from an abandoned season isn't banked in the new one" {
   expect second.is_visible("Day 1 of 10") and second.is_visible("₺0 to spend")
 }
 
+test "a paused day is called off when another tab starts over" {
+  (first, second) = (open_game(), open_game())
+  first.click("Open the stall")
+  first.click("Pause")
+  second.click("New season")
+  second.click("Start over")
+  for tab in [first, second] {
+    expect tab.is_visible("Open the stall") and not tab.is_visible("Skip to evening")
+    expect tab.is_visible("Day 1 of 10") and tab.is_visible("₺0 to spend")
+    expect tab.count(css(".ledger")) == 0
+  }
+}
+
+test "a tab that slept through the start of a new season can't bank its day there" {
+  tab = open_game()
+  tab.click("Open the stall")
+  tab.store(:local, "season", json.encode(Season(4)), is_heard: false)
+  tab.click("Skip to evening")
+  expect tab.texts(css(".purse")) == ["₺0 to spend"] and tab.is_visible("Open the stall")
+  expect tab.stored(:local, "season") == json.encode(Season(4))
+}
+
 test "the page plays and saves the very season that the rules do, across reloads" {
   set_time_limit(120s)
   tab = open_game()
