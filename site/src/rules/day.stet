@@ -45,6 +45,8 @@ pub fn Day.new(kit: Kit, people: [Person]) -> Day {
   Day { kit, visitors: people.map(person => Visitor(person)) }
 }
 
+pub fn Day.people(self) -> List<Person> { @visitors.map(visitor => visitor.person) }
+
 pub fn Day.is_open(self) -> Bool { @tick < closing_tick }
 
 pub fn Day.is_over(self) -> Bool {

@@ -101,6 +101,9 @@ pub fn Season.bank(edit self, occasion: Occasion, day: Day) -> Bool {
   claim result == (day.is_over() and Int(occasion) == old @ledger.size)
   claim if result { @ledger.size == old @ledger.size + 1 } else { identical(self, old self) }
 
+  // A day goes only into the books of the season that began it.
+  claim if result { day.kit == @kit and day.people() == (old self).begin(occasion).people() }
+
   // The books gain this day's tally, and no earlier row or purchase changes.
   claim if result { @ledger == old @ledger + [Tally.of(day.visitors)] }
   claim @seed == old @seed and @kit == old @kit and @spent == old @spent
