@@ -96,13 +96,21 @@ pub fn Season.begin(self, occasion: Occasion) -> Day {
   Day(@kit, town.people_for(@seed, occasion, @memories))
 }
 
+// A day's people and kit never change, so they show which season began it.
+fn Season.began(self, occasion: Occasion, day: Day) -> Bool {
+  day.kit == @kit and day.people() == @begin(occasion).people()
+}
+
 // Banks a finished day, and lets the locals remember it. Each day of the season counts only once.
 pub fn Season.bank(edit self, occasion: Occasion, day: Day) -> Bool {
-  claim result == (day.is_over() and Int(occasion) == old @ledger.size)
+  claim result
+    == (day.is_over() and Int(occasion) == old @ledger.size and (old self).began(occasion, day))
   claim if result { @ledger.size == old @ledger.size + 1 } else { identical(self, old self) }
 
   // A day goes only into the books of the season that began it.
-  claim if result { day.kit == @kit and day.people() == (old self).begin(occasion).people() }
+  claim if result {
+    day.kit == @kit and day.people() == (old self).begin(occasion).people()
+  }
 
   // The books gain this day's tally, and no earlier row or purchase changes.
   claim if result { @ledger == old @ledger + [Tally.of(day.visitors)] }
@@ -130,7 +138,10 @@ pub fn Season.bank(edit self, occasion: Occasion, day: Day) -> Bool {
       or any visitor in day.visitors { visitor.person.local == local }
   }
 
-  if not day.is_over() or Int(occasion) != @ledger.size { return false }
+  if not day.is_over() or Int(occasion) != @ledger.size or not @began(occasion, day) {
+    return false
+  }
+
   @ledger.push(Tally.of(day.visitors))
   for visitor in day.visitors {
     if visitor.person.local is some(local) { @memories[local] = visitor.memory }

@@ -3,15 +3,20 @@ import ./helpers { flat_plan, played, regular, season_after, shopping_list }
 import ./plan { Plan }
 
 // Nobody is teased, so each customer pays just 10.
-fn quiet_day(customers: Int) -> Day {
-  played(Day(Kit {}, List.filled_by(customers, i => regular(40 * i))), flat_plan(0))
+fn after_quiet_days(days: Int, customers: Int) -> Season {
+  quiet = played(Day(Kit {}, List.filled_by(customers, i => regular(40 * i))), flat_plan(0))
+  Season { ..Season(1), ledger: List.filled(days, Tally.of(quiet.visitors)) }
+}
+
+fn quiet_day(season: Season, occasion: Occasion) -> Day {
+  played(season.begin(occasion), flat_plan(0))
 }
 
 test "an item is bought once, and only with money that's there" {
   var season = Season(1)
   season.buy(:trick(:flip))
   expect season.kit == Kit {}
-  expect season.bank(:opening, quiet_day(27))
+  season = after_quiet_days(1, 27)
   season.buy(:trick(:flip))
   season.buy(:trick(:flip))
   season.buy(:trick(:bell))
@@ -21,9 +26,7 @@ test "an item is bought once, and only with money that's there" {
 }
 
 test "whatever the order of shopping, the kit has just what was paid for" (wishes: List<Item>) {
-  var season = Season(1)
-  steady_day = quiet_day(30)
-  for occasion in Occasion.all { expect season.bank(occasion, steady_day) }
+  var season = after_quiet_days(10, 30)
   var purse = 3000, owned = Kit {}
   for item in wishes {
     season.buy(item)
@@ -46,10 +49,24 @@ test "whatever the order of shopping, the kit has just what was paid for" (wishe
 test "a day is banked once, in its turn, when it's over" {
   var season = Season(1)
   expect not season.bank(:opening, season.begin(:opening))
-  expect not season.bank(:market, quiet_day(1))
-  expect season.bank(:opening, quiet_day(1))
-  expect not season.bank(:opening, quiet_day(1))
-  expect season.takings() == 10 and season.next_occasion() == :market
+  expect not season.bank(:market, quiet_day(season, :market))
+  first = quiet_day(season, :opening)
+  expect season.bank(:opening, first)
+  expect not season.bank(:opening, first) and not season.bank(:market, first)
+  expect season.takings() == 70 and season.next_occasion() == :market
+}
+
+test "a day is refused by a season with other crowds, other memories or another kit" {
+  var own = season_after(1, Plan {}, [])
+  today = quiet_day(own, :market)
+  var other = copy own
+  match each(0..3) {
+    0 => other.seed += 1
+    1 => other = season_after(1, flat_plan(0), [])
+    else => other.buy(:trick(:flip))
+  }
+
+  expect not other.bank(:market, today) and own.bank(:market, today)
 }
 
 test "each day's row has everyone who was forecast, and all the money in their stories" {
