@@ -1,8 +1,8 @@
 import json
 import test_tabs { BrowserTab, TestColor, becomes_true, css, open_tab, wait }
 import ./driver {
-  click_person_at, color_on_ground, gauges, one_day_save, open_game, open_save, play_a_day, resume,
-  set_plan, tab_to_ware, ten_day_save,
+  click_person_at, color_on_ground, gauges, listed, one_day_save, open_game, open_save, play_a_day,
+  resume, set_plan, tab_to_ware, ten_day_save,
 }
 import ./rules/helpers { flat_plan, season_after, shopping_list }
 import ./rules/plan { Plan }
@@ -324,6 +324,12 @@ test "the list of visitors agrees with the report, and replays a visit" {
   tab.click(name)
   expect tab.texts(css(".portrait h2")) == tab.texts(name)
   expect gauges(tab)[0].starts_with("10:0")
+}
+
+test "the first evening lists 220 different names" {
+  tab = open_game()
+  play_a_day(tab)
+  expect Set.of(listed(tab, ".link")).size == 220
 }
 
 // With no teasing only the regulars buy, and the calendar has 74 of them.

@@ -42,6 +42,16 @@ pub fn play_a_day(tab: BrowserTab) {
   tab.click("Skip to evening")
 }
 
+// The text of each match for `selector` in the evening's list, on all of its pages.
+pub fn listed(tab: BrowserTab, selector: Str) -> List<Text> {
+  var texts = List<Text>()
+  loop {
+    texts += tab.texts(css(".guests tbody {selector}"))
+    if tab.is_disabled("Next page") { return texts }
+    tab.click("Next page")
+  }
+}
+
 // Presses Tab until the focus is in this row of the shop.
 pub fn tab_to_ware(tab: BrowserTab, title: Str) {
   for _ in 0..40 {

@@ -56,3 +56,7 @@ test "the first season's third regular walks in from the end of the promenade" {
   third = people(3, :opening).filter(person => person.is_regular)[2]
   expect third.arrives == 342 and third.entrance.x.abs() == walking.edge
 }
+
+test "the first season's festival has 600 different names" {
+  expect Set.of(people(3, :festival).map(person => person.name)).size == 600
+}
