@@ -60,3 +60,21 @@ test "the first season's third regular walks in from the end of the promenade" {
 test "the first season's festival has 600 different names" {
   expect Set.of(people(3, :festival).map(person => person.name)).size == 600
 }
+
+test "in any season, a name means one person each day, and a local's is theirs alone" (seed: Int) {
+  var owners = Map<Text, Int?>(), names = Map<Int, Text>()
+  for occasion in Occasion.all {
+    everyone = people(seed, occasion)
+    expect Set.of(everyone.map(person => person.name)).size == everyone.size
+    for person in everyone {
+      expect owners.get_or_insert(person.name, person.local) == person.local
+      expect not person.name.bytes.any(byte => byte.is_digit())
+      if person.local is some(local) {
+        expect names.get_or_insert(local, person.name) == person.name
+      }
+    }
+  }
+
+  // A season that was saved earlier has met the locals by these names.
+  expect names.get(0) == "Ayşe A." and names.get(119) == "Sevgi K."
+}
