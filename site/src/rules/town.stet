@@ -13,13 +13,24 @@ pub const local_count = 120
 const bustle = [4.0, 4.0, 6.0, 4.0, 2.0, 2.0, 5.0, 7.0, 4.0, 1.0]
 
 const local_names = "Ayşe Mehmet Elif Emre Zeynep Can Defne Murat Selin Kerem Leyla Baran Ece Ozan Nur Deniz Yusuf Melek Arda Sevgi"
-const tourist_names = "Anna Ben Chloé Diego Emma Femi Greta Hiro Ines Jonas Kofi Lena Mateo Nadia Oscar Priya Quinn Rosa Sven Tara Umar Vera Wei Yara Zofia"
-const initials = "ABDEGKMOST"
+const tourist_names = """
+  Anna Ben Chloé Diego Emma Femi Greta Hiro Ines Jonas Kofi Lena Mateo Nadia Oscar Priya Quinn
+  Rosa Sven Tara Umar Vera Wei Yara Zofia Amara Bruno Carlos Dalia Erik Fiona Goran Hana Ivan
+  Julia Kenji Luca Maya Noah Olga Pablo Ravi Sara Tomas Ulla Viktor Wanda Ximena Yuki Zane
+  """
+const initials = "ABDEGKMOSTCFHJLNPRVW"
+const tourist_name_count = 1000
 
 // No two numbers give the same name, until every name has had every initial.
 fn name_from(names: Str, number: Int) -> Text {
   words = names.words().list()
   "{words[number % words.size]} {Char(initials[number / words.size % initials.size])}."
+}
+
+// Takes a name out of those that are left. The draw doesn't depend on how many that is, so naming
+// someone has no effect on who comes after them.
+fn draw_tourist_name(edit rng: Rng, edit names_left: List<Int>) -> Text {
+  name_from(tourist_names, names_left.swap_remove(rng.below(tourist_name_count) % names_left.size))
 }
 
 // A local brings their own memory, and anyone else has seen nothing.
@@ -55,6 +66,7 @@ pub fn people_for(seed: Int, occasion: Occasion, memories: [Memory]) -> List<Per
 
   var rng = random.stream(seed, Int(occasion))
   var people = List<Person>()
+  var names_left = List.filled_by(tourist_name_count, number => number)
   locals = rng.sample(List.filled_by(local_count, number => number), occasion.locals)
   for at, local in locals {
     invariant people.size == at and every i in 0..at { people[i].local == locals[i] }
@@ -62,7 +74,7 @@ pub fn people_for(seed: Int, occasion: Occasion, memories: [Memory]) -> List<Per
     invariant every person in people { comes_on_foot(person) }
 
     people.push(Person {
-      ..passerby(edit rng, occasion, local % 7 == 0),
+      ..passerby(edit rng, edit names_left, occasion, local % 7 == 0),
       name: name_from(local_names, local),
       local: some(local),
       memory: memories[local],
@@ -74,25 +86,30 @@ pub fn people_for(seed: Int, occasion: Occasion, memories: [Memory]) -> List<Per
   for turn in 0..occasion.regulars {
     invariant every person in people { comes_on_foot(person) }
 
-    people.push(regular(edit rng, occasion, turn))
+    people.push(regular(edit rng, edit names_left, occasion, turn))
   }
 
   while people.size < occasion.visitors {
     is_child = rng.below(100) < occasion.children
-    people.push(passerby(edit rng, occasion, is_child))
+    people.push(passerby(edit rng, edit names_left, occasion, is_child))
   }
 
   people.sort_by(person => person.arrives)
   people
 }
 
-fn passerby(edit rng: Rng, occasion: Occasion, is_child: Bool) -> Person {
+fn passerby(
+  edit rng: Rng,
+  edit names_left: List<Int>,
+  occasion: Occasion,
+  is_child: Bool,
+) -> Person {
   // A few are already out walking when the stall opens.
   is_early = rng.chance(0.07)
   hour = rng.weighted(bustle) else panic("some hour is busy")
   side = if rng.chance(0.5) { -1 } else { 1 }
   Person {
-    name: name_from(tourist_names, rng.below(1000)),
+    name: draw_tourist_name(edit rng, edit names_left),
     arrives: if is_early { 0 } else { hour * ticks_per_hour + rng.below(ticks_per_hour) },
     entrance: Spot {
       x: side * if is_early { rng.between(100, walking.edge) } else { walking.edge },
@@ -107,8 +124,8 @@ fn passerby(edit rng: Rng, occasion: Occasion, is_child: Bool) -> Person {
 }
 
 // The regulars are spread evenly over the day, so a stall that has gone quiet can start up again.
-fn regular(edit rng: Rng, occasion: Occasion, turn: Int) -> Person {
-  person = passerby(edit rng, occasion, false)
+fn regular(edit rng: Rng, edit names_left: List<Int>, occasion: Occasion, turn: Int) -> Person {
+  person = passerby(edit rng, edit names_left, occasion, false)
   end_of_lane = Spot { x: -person.direction() * walking.edge, y: person.entrance.y }
   Person {
     ..person,
