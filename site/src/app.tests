@@ -344,6 +344,10 @@ test "the season ends after ten days, and another can begin" {
   rows = tab.texts(css(".ledger tbody tr"))
   expect rows.size == 10 and rows[6] == "7 Heat wave 12 0 338 350 ₺120"
   tab.click("Play another season")
+  tab.click("Cancel")
+  expect tab.texts(css(".ledger tbody tr")) == rows
+  tab.click("Play another season")
+  tab.click("Start over")
   expect tab.is_visible("Day 1 of 10") and tab.count(css(".market")) == 1
 }
 
@@ -357,6 +361,15 @@ test "starting over asks first" {
   tab.click("New season")
   tab.click("Start over")
   expect tab.is_visible("₺0 to spend")
+}
+
+test "a finished season that the first version saved becomes the best" {
+  tab = open_save(ten_day_save)
+  tab.click("Play another season")
+  tab.click("Start over")
+  expect tab.is_visible("₺0 to spend") and tab.texts(css(".best")) == ["Best season: ₺740"]
+  tab.reload()
+  expect tab.is_visible("Day 1 of 10") and tab.texts(css(".best")) == ["Best season: ₺740"]
 }
 
 test "keys pause the day and set its speed" {
