@@ -16,6 +16,9 @@ import ./views/timeline { Timeline }
 import ./views/transport { Transport }
 import ./wording { lira }
 
+// Nothing starts a new season until the player has agreed to lose the old one.
+claim before game.start_season() { dialog.confirm returned true }
+
 view Page() {
   <div class="page light" on.keydown={keys.press(event)}>
     <Masthead/>
