@@ -19,6 +19,10 @@ const first_seed = 3
 live saved_season = storage.slot("season", Season(first_seed), on.outside_change: catch_up())
 pub live season = @saved_season.value
 
+// This is saved apart from the season, so that it outlasts a damaged one.
+live saved_best = storage.slot<Int?>("best", none)
+pub live best = @season.best_after(@saved_best.value)
+
 live saved_plan = storage.slot("plan", Plan {})
 pub live plan = @saved_plan.value
 
@@ -124,8 +128,12 @@ fn play_until(target: Int) {
 
 fn close_stall(day: Day) {
   today = @occasion
-  if @saved_season.change(it => it.bank(today, day)) { start(:evening) } else { catch_up() }
+  if not @saved_season.change(it => it.bank(today, day)) { return catch_up() }
+  keep_best(@season)
+  start(:evening)
 }
+
+fn keep_best(played: Season) { @saved_best.change(it => it = played.best_after(it)) }
 
 pub fn go_to_morning() {
   @film = none
@@ -133,6 +141,7 @@ pub fn go_to_morning() {
 }
 
 pub fn start_season() {
+  keep_best(@season)
   @saved_season.set(Season(Random.below(1_000_000)))
   go_to_morning()
 }

@@ -49,6 +49,19 @@ pub fn Season.rank(self) -> Rank {
 
 pub fn Season.next_rank(self) -> Rank? { Rank.all.get(Int(@rank()) + 1) }
 
+// The takings to beat, given the best of the earlier seasons. Only a finished season counts.
+pub fn Season.best_after(self, earlier: Int?) -> Int? {
+  spec is_finished = @ledger.size == 10
+  claim result == earlier or (is_finished and result == @takings())
+  claim if is_finished { result is some(best) and best >= @takings() }
+
+  // A best is never lost or lowered.
+  claim if earlier is some(record) { result is some(best) and best >= record }
+
+  is_better = earlier is not some(record) or @takings() > record
+  if @next_occasion() is none and is_better { @takings() } else { earlier }
+}
+
 pub fn Season.can_buy(self, item: Item) -> Bool {
   claim result
     == (not item.is_in(@kit) and @spent + item.price() <= @ledger.sum(tally => tally.takings))

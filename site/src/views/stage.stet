@@ -6,6 +6,7 @@ import ../paint/scene
 import ../rules/day { closing_tick }
 import ../wording { clock, lira }
 import ./portrait { Portrait }
+import ./standing { ask_to_start_over }
 
 fn animate(canvas: HTMLCanvasElement) {
   var last_frame = await Window.next_frame()
@@ -74,7 +75,7 @@ view Farewell() {
         "You took {lira(game.season.takings())}, and all {@sold} buyers got their cone in the end."
       </p>
     </div>
-    <button class="primary" on.click={game.start_season()}>"Play another season"</button>
+    <button class="primary" on.click={await ask_to_start_over()}>"Play another season"</button>
   </div>
 }
 

@@ -8,7 +8,7 @@ import ../rules/season { Rank }
 import ../rules/tally { Tally }
 import ../wording { lira }
 
-fn ask_to_start_over() {
+pub fn ask_to_start_over() {
   detail = "You'll lose this season's takings, tricks, paddles and helpers."
   if await dialog.confirm(
     "Start a new season?",
@@ -34,6 +34,7 @@ pub view Standing() {
         " It takes {lira(next.takings)} to be a {next.title}."
       }
     </p>
+    if game.best is some(best) { <p class="best">"Best season: {lira(best)}"</p> }
     if game.is_finished {
       <ol class="list">
         for rank in Rank.all {
