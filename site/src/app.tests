@@ -198,13 +198,26 @@ test "a finished season that the first version saved opens on its farewell" {
   expect tab.count(css(".ledger tbody tr")) == 10
 }
 
-test "a save whose visitors don't add up is refused" {
+const loss_warning = "Your saved season couldn't be read, so this is a new one."
+
+test "a save whose visitors don't add up is refused, and the page says so until the stall opens" {
+  set_time_limit(120s)
   tab = open_game()
+  expect not tab.is_visible(loss_warning)
   play_a_day(tab)
+  tab.click("Next morning")
   saved = tab.stored(:local, "season") else panic("the day was saved")
   tab.store(:local, "season", saved.replace(`"passed":164`, `"passed":163`))
   tab.reload()
   expect tab.is_visible("Day 1 of 10") and tab.is_visible("₺0 to spend")
+  tab.set_frame_rate(1)
+  wait(1m)
+  expect tab.is_visible(loss_warning)
+  tab.click("Open the stall")
+  expect not tab.is_visible(loss_warning)
+  tab.click("Skip to evening")
+  tab.reload()
+  expect tab.is_visible("₺241 to spend") and not tab.is_visible(loss_warning)
 }
 
 test "a save that has spent more than it took is refused" {
