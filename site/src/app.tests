@@ -229,6 +229,47 @@ test "a save that has spent more than it took is refused" {
   expect tab.is_visible("Day 1 of 10") and tab.is_visible("₺0 to spend")
 }
 
+test "any save that can't be read is reported in every tab, until that's dismissed" {
+  set_time_limit(120s)
+  first = open_save(
+    each(
+      "",
+      "not JSON",
+      "null",
+      Text(one_day_save[..500]),
+      one_day_save.replace(`"spent":0`, `"spent":242`),
+      one_day_save.replace("short", "golden"),
+    )
+  )
+  second = open_game()
+  first.reload()
+  expect first.is_visible(loss_warning) and second.is_visible(loss_warning)
+  first.click("Dismiss")
+  expect not first.is_visible(loss_warning) and not second.is_visible(loss_warning)
+  first.reload()
+  expect first.is_visible("₺0 to spend") and not first.is_visible(loss_warning)
+}
+
+test "starting over doesn't take down the warning of a lost season, and opening the stall does" {
+  tab = open_save("not JSON")
+  tab.click("New season")
+  tab.click("Start over")
+  tab.reload()
+  expect tab.is_visible(loss_warning)
+  tab.click("Open the stall")
+  tab.reload()
+  expect not tab.is_visible(loss_warning)
+}
+
+test "a tab that still has its season when the save is damaged loses nothing, and doesn't say so" {
+  tab = open_save(one_day_save)
+  tab.store(:local, "season", "not JSON")
+  expect tab.is_visible("₺241 to spend") and not tab.is_visible(loss_warning)
+  tab.click("Buy Upside Down for ₺120")
+  tab.reload()
+  expect tab.is_visible("₺121 to spend") and not tab.is_visible(loss_warning)
+}
+
 test "the shop sells what the takings cover, and remembers the sale" {
   tab = open_game()
   expect tab.is_disabled("Buy Upside Down for ₺120")
