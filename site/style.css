@@ -26,6 +26,17 @@
 .masthead h1 { color: #a52a22; font-size: 1.7rem; font-weight: 700 }
 .masthead .motto { margin-inline-end: auto; color: var(--muted-foreground); font-style: italic }
 .purse { padding: 0.3rem 0.8rem; border-radius: 1rem; background: #f9d06a; font-weight: 700 }
+.loss {
+  display: flex;
+  gap: 0.75rem;
+  align-items: center;
+  justify-content: space-between;
+  margin-bottom: 0.75rem;
+  padding-block: 0.4rem;
+  border: 2px solid #d9a62e;
+  font-weight: 700;
+}
+.loss button { flex: none }
 
 main {
   display: grid;

@@ -22,6 +22,7 @@ claim before game.start_season() { dialog.confirm returned true }
 view Page() {
   <div class="page light" on.keydown={keys.press(event)}>
     <Masthead/>
+    if game.warns_of_loss { <LossWarning/> }
     <main>
       <div>
         <Stage/>
@@ -64,4 +65,11 @@ view Masthead() {
     <p>"Day {Int(game.occasion) + 1} of {Occasion.all.size}"</p>
     <p class="purse"><Icon name={icons.coins}/>"{lira(game.season.purse())} to spend"</p>
   </header>
+}
+
+view LossWarning() {
+  <div class="alert warning loss" role="alert">
+    <span>"Your saved season couldn't be read, so this is a new one."</span>
+    <button class="small" on.click={game.dismiss_warning()}>"Dismiss"</button>
+  </div>
 }

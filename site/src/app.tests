@@ -252,13 +252,24 @@ test "any save that can't be read is reported in every tab, until that's dismiss
 
 test "starting over doesn't take down the warning of a lost season, and opening the stall does" {
   tab = open_save("not JSON")
-  tab.click("New season")
-  tab.click("Start over")
+  if each(true, false) {
+    tab.click("New season")
+    tab.click("Start over")
+  }
+
   tab.reload()
   expect tab.is_visible(loss_warning)
   tab.click("Open the stall")
   tab.reload()
   expect not tab.is_visible(loss_warning)
+}
+
+test "dismissing the warning in a tab that slept doesn't erase what another has played since" {
+  tab = open_save("not JSON")
+  tab.store(:local, "season", one_day_save, is_heard: false)
+  tab.click("Dismiss")
+  tab.reload()
+  expect tab.is_visible("₺241 to spend")
 }
 
 test "a tab that still has its season when the save is damaged loses nothing, and doesn't say so" {
@@ -591,10 +602,11 @@ fn charted(tab: BrowserTab, outline: Str, tick: Int) -> F64 {
 }
 
 test "the game goes on when it can't be saved" {
-  tab = open_game()
+  tab = if each(false, true) { open_save("not JSON") } else { open_game() }
   tab.set_storage_full(true)
   play_a_day(tab)
   tab.click("Next morning")
   tab.click("Buy Upside Down for ₺120")
   expect tab.is_visible("Day 2 of 10") and tab.is_visible("₺121 to spend")
+  expect not tab.is_visible(loss_warning)
 }

@@ -19,6 +19,12 @@ const first_seed = 3
 live saved_season = storage.slot("season", Season(first_seed), on.outside_change: catch_up())
 pub live season = @saved_season.value
 
+// A save that can't be read is its own reminder to warn the player. Once a new season has been
+// written over it, `saved_warning` takes its place.
+live is_save_lost = @saved_season.is_unreadable and @saved_season.found is none
+live saved_warning = storage.slot("warning", false)
+pub live warns_of_loss = @is_save_lost or @saved_warning.value
+
 // This is saved apart from the season, so that it outlasts a damaged one.
 live saved_best = storage.slot<Int?>("best", none)
 pub live best = @season.best_after(@saved_best.value)
@@ -78,8 +84,24 @@ pub fn toggle_pause() {
   @is_paused = not @is_paused
 }
 
+pub fn dismiss_warning() {
+  if @is_save_lost { set_damaged_save_aside() }
+  @saved_warning.set(false)
+}
+
+// The slot does this itself, but not until the new season has something to save.
+fn set_damaged_save_aside() {
+  // If this tab has slept, another may have saved a season since.
+  @saved_season.read_again()
+  if not @is_save_lost { return }
+  _ = Storage.set(:local, "season.unread", Storage.get(:local, "season"))
+  _ = Storage.set(:local, "season", none)
+  @saved_season.read_again()
+}
+
 pub fn open_stall() {
   if @phase != :morning or @is_finished { return }
+  dismiss_warning()
   @film = Film(@season.begin(@occasion), @plan)
   start(:open)
 }
@@ -141,6 +163,7 @@ pub fn go_to_morning() {
 }
 
 pub fn start_season() {
+  if @is_save_lost { @saved_warning.set(true) }
   keep_best(@season)
   @saved_season.set(Season(Random.below(1_000_000)))
   go_to_morning()
