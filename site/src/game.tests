@@ -1,8 +1,8 @@
 // What a reload does to an evening.
 import json
-import test_tabs { css }
-import ./driver { open_game, play_a_day }
-import ./rules/helpers { season_after }
+import test_tabs { BrowserTab, becomes_true, css }
+import ./driver { gauges, listed, open_game, play_a_day, set_plan }
+import ./rules/helpers { flat_plan, season_after }
 
 with test_tabs
 
@@ -22,4 +22,71 @@ test "an evening comes back after each reload, and is counted once" {
   play_a_day(tab)
   saved = tab.stored(:local, "season") else panic("the day was saved")
   expect json.try_decode<Season>(saved) == season_after(2, Plan {}, [])
+}
+
+// The report, the chart and the list, and at several moments the gauges and someone's story.
+fn evening_in(tab: BrowserTab) -> List<Text> {
+  var shown = tab.texts(css("aside")) + listed(tab, "tr")
+  for outline in ["path.crowd", "path.line"] {
+    shown.push(tab.attribute(css(outline), "d") else panic("there's no outline"))
+  }
+
+  for moment in [100, 300, 700, 1100] {
+    tab.type("Replay time", "{moment}")
+    tab.press_in("Play", "n")
+    shown += gauges(tab) + tab.texts(css(".portrait"))
+    tab.click("Stop following")
+  }
+
+  shown
+}
+
+test "all of an evening is as it was, though the plan changed during the day and since" {
+  set_time_limit(180s)
+  tab = open_game()
+  tab.click("Open the stall")
+  tab.click("4×")
+  for (hour, count) in [("12:", 0), ("15:", 6)] {
+    expect becomes_true(20s, () => gauges(tab)[0].starts_with(hour))
+    set_plan(tab, [count; 5])
+  }
+
+  tab.click("Skip to evening")
+  played = evening_in(tab)
+  tab.store(:local, "plan", json.encode(flat_plan(1)))
+  tab.reload()
+  expect evening_in(tab) == played
+}
+
+test "an evening lasts until the player moves on, in any way and in any tab" {
+  set_time_limit(120s)
+  (first, second) = (open_game(), open_game())
+  second.click("Open the stall")
+  play_a_day(first)
+
+  // The second tab has been sent on to the morning, but not by the player.
+  first.reload()
+  expect first.is_visible("You took ₺241") and second.is_visible("Market day")
+  match each(0..4) {
+    0 => second.click("Buy Upside Down for ₺120")
+    1 => second.click("Open the stall")
+    2 => for label in ["New season", "Start over"] { second.click(label) }
+    else => {
+      second.reload()
+      second.click("Next morning")
+    }
+  }
+
+  first.reload()
+  expect first.is_visible("Open the stall") and not first.is_visible("You took ₺241")
+}
+
+test "leaving the evening in one tab doesn't call off the next day in another" {
+  (first, second) = (open_game(), open_game())
+  play_a_day(first)
+  second.click("Open the stall")
+  first.click("Next morning")
+  second.click("Skip to evening")
+  first.reload()
+  expect first.is_visible("Day 2 of 10") and first.is_visible("You took ₺181")
 }
