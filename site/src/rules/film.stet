@@ -33,8 +33,16 @@ pub data Frame {
   takings: Int = 0,
 }
 
-pub type Film { pub readonly day: Day, pub readonly frames: List<Frame> }
-  claim @frames.size > 0
+pub type Film {
+  pub readonly day: Day,
+  pub readonly frames: List<Frame>,
+  // The plan that was in force for each frame.
+  pub readonly plans: List<Plan>,
+  pub readonly start: ProofOnly<Day>,
+}
+  claim @frames.size > 0 and @plans.size == @frames.size
+  // Nothing but how the day started and those plans decides how it stands.
+  claim identical(after_ticks(@start, @plans), some(@day))
   // No tick is skipped or filmed twice, and the film ends on the day as it now stands.
   claim every at, frame in @frames { frame.tick == @day.tick - @frames.size + at }
   claim shows(@frames[@frames.size - 1], @day)
@@ -47,9 +55,49 @@ spec fn shows(frame: Frame, day: Day) -> Bool {
     and frame.figures.size == day.visitors.count(visitor => visitor.doing is not :expected | :gone)
 }
 
+// To a proof, these two are none if a tick panics.
+fn after_tick(take day: Day, plan: Plan) -> Day? {
+  day.advance(plan)
+  day
+}
+
+spec fn after_ticks(start: Day, plans: [Plan]) -> Day? {
+  last = plans.last() else return start
+  after_tick(try after_ticks(start, plans[..plans.size - 1]), last)
+}
+
 pub fn Film.new(take day: Day, plan: Plan) -> Film {
+  spec start = day
   first = shoot(edit day, plan)
-  Film { day, frames: [first] }
+  Film { day, frames: [first], plans: [plan], start: proof_only(start) }
+}
+
+// Films a day again, from the plans of its first film.
+pub fn Film.reshoot(day: Day, plans: [Plan]) -> Film {
+  require plans.size > 0
+
+  claim identical(result.start, day) and result.plans == plans
+
+  // It comes to the very day that was played.
+  claim every original: Film {
+    if identical(original.start, day) and original.plans == plans {
+      identical(result.day, original.day)
+    }
+  }
+
+  var film = Film(day, plans[0])
+  for at in 1..plans.size {
+    invariant identical(film.start, day) and film.plans == plans[..at]
+
+    film.roll(plans[at])
+  }
+
+  film
+}
+
+fn Film.roll(edit self, plan: Plan) {
+  @frames.push(shoot(edit @day, plan))
+  @plans.push(plan)
 }
 
 // Plays the day on until it has a frame for `tick`, or is over.
@@ -57,7 +105,7 @@ pub fn Film.roll_to(edit self, tick: Int, plan: Plan) {
   claim tick < @frames.size or @day.is_over()
   claim every at, frame in old @frames { identical(@frames[at], frame) }
 
-  while @frames.size <= tick and not @day.is_over() { @frames.push(shoot(edit @day, plan)) }
+  while @frames.size <= tick and not @day.is_over() { @roll(plan) }
 }
 
 pub fn Film.last_tick(self) -> Int { @frames.size - 1 }
@@ -68,6 +116,7 @@ pub fn Film.frame_at(self, time: F64) -> read Frame {
 
 fn shoot(edit day: Day, plan: Plan) -> Frame {
   claim result.tick == old day.tick and day.tick == result.tick + 1 and shows(result, day)
+  claim identical(after_tick(old day, plan), some(day))
 
   var frame = Frame { tick: day.tick }
   starts = day.visitors.map(visitor => visitor.at)

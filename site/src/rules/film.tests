@@ -1,5 +1,8 @@
+import random
 import ./helpers { flat_plan, played, regular, stroller }
 import ./kit { Kit }
+import ./plan { TrickCount }
+import ./season { Season }
 
 fn small_day() -> Day { Day(Kit {}, [regular(0), regular(4), stroller(28, -1, 280)]) }
 
@@ -22,6 +25,21 @@ test "filming a day doesn't change it, however the filming is split up" {
   var film = Film(small_day(), Plan {})
   while not film.day.is_over() { film.roll_to(film.last_tick() + stride, Plan {}) }
   expect film.day == played(small_day(), Plan {})
+}
+
+test "a day that's shot again has the same frames and stories, whenever the plan was changed" {
+  set_time_limit(120s)
+  longest_stride = each(1, 7, 60, 500)
+  var rng = random.new(longest_stride)
+  start = Season(longest_stride).begin(:opening)
+  var film = Film(start, Plan {})
+  while not film.day.is_over() {
+    orders = Plan { counts: List.filled_by(5, _ => TrickCount(rng.below(7))) }
+    film.roll_to(film.last_tick() + rng.between(0, longest_stride), orders)
+  }
+
+  again = Film.reshoot(start, film.plans)
+  expect again.day == film.day and again.frames == film.frames
 }
 
 test "each frame draws everyone who's there once, where they are and as they are" {
