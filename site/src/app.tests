@@ -99,6 +99,7 @@ test "a reload keeps a finished day, and starts an unfinished one again" {
   play_a_day(tab)
   expect tab.is_visible("Day 1 of 10")
   tab.reload()
+  tab.click("Next morning")
   tab.click("Open the stall")
   wait(3s)
   tab.reload()
@@ -123,6 +124,8 @@ test "two tabs that play the same day side by side bank it once" {
 
   expect becomes_true(40s, () => tabs.any(tab => tab.count(css(".takings")) == 1))
   wait(2s)
+  tabs[0].reload()
+  tabs[0].click("Next morning")
   for tab in tabs {
     tab.reload()
     expect tab.texts(css(".ledger tbody tr")) == ["1 Opening day 19 37 164 220 ₺241"]
@@ -177,6 +180,7 @@ test "the page plays and saves the very season that the rules do, across reloads
   tab = open_game()
   play_a_day(tab)
   tab.reload()
+  tab.click("Next morning")
   tab.click("Buy Upside Down for ₺120")
   tab.reload()
   play_a_day(tab)
@@ -447,6 +451,8 @@ test "the best season outlasts a worse one, and gives way to a better one" {
   expect tab.texts(css(".best")) == ["Best season: ₺740"]
   set_plan(tab, [5, 2, 1, 1, 1])
   play_a_day(tab)
+  tab.reload()
+  expect tab.texts(css("aside h3"))[0] == "Buyers 48" and tab.is_visible("You took ₺1,787")
   tab.click("End the season")
   tab.click("Play another season")
   tab.click("Start over")

@@ -3,6 +3,7 @@ import storage
 import widgets/toasts
 import ./rules/calendar { Occasion }
 import ./rules/day { Day, closing_tick, ticks_per_second }
+import ./rules/evening { Evening }
 import ./rules/film { Film, Frame }
 import ./rules/plan { LineLength, Plan, TrickCount }
 import ./rules/season { Season }
@@ -32,7 +33,12 @@ pub live best = @season.best_after(@saved_best.value)
 live saved_plan = storage.slot("plan", Plan {})
 pub live plan = @saved_plan.value
 
-pub var phase = Phase.morning
+// This is kept from the end of a day until the player moves on, in any tab.
+live saved_evening = storage.slot<Evening?>("evening", none)
+
+// There's no film in the morning.
+pub var film: Film? = @saved_evening.value?.film_for(@season)
+pub var phase: Phase = if @film is none { :morning } else { :evening }
 
 pub live is_finished = @phase == :morning and @season.next_occasion() is none
 
@@ -40,8 +46,7 @@ pub live is_finished = @phase == :morning and @season.next_occasion() is none
 live days_before = @season.ledger.size - if @phase == :evening { 1 } else { 0 }
 pub live occasion = Occasion.all[@days_before.clamp(0, Occasion.all.size - 1)]
 
-// There's no film in the morning. `time` is how many ticks into it the screen is.
-pub var film: Film? = none
+// How many ticks into the film the screen is.
 pub var time = 0.0
 pub var speed = 1
 pub var is_paused = false
@@ -75,7 +80,10 @@ pub fn follow_next(is_leftward: Bool) {
 
 pub fn try_out(item: Item?) { @trial = item }
 
-pub fn buy(item: Item) { @saved_season.change(it => it.buy(item)) }
+pub fn buy(item: Item) {
+  forget_evening()
+  @saved_season.change(it => it.buy(item))
+}
 
 pub fn set_speed(chosen: Int) { @speed = chosen }
 
@@ -102,6 +110,7 @@ fn set_damaged_save_aside() {
 pub fn open_stall() {
   if @phase != :morning or @is_finished { return }
   dismiss_warning()
+  forget_evening()
   @film = Film(@season.begin(@occasion), @plan)
   start(:open)
 }
@@ -145,19 +154,28 @@ fn play_until(target: Int) {
   if @phase != :open { return }
   orders = @plan
   if edit @film is some(rolling) { rolling.roll_to(target, orders) }
-  if @film is some(shot) and shot.day.is_over() { close_stall(copy shot.day) }
+  if @film is some(shot) and shot.day.is_over() { close_stall(copy shot.day, copy shot.plans) }
 }
 
-fn close_stall(day: Day) {
+fn close_stall(day: Day, take plans: List<Plan>) {
   today = @occasion
+  evening = Evening { morning: @season, plans }
   if not @saved_season.change(it => it.bank(today, day)) { return catch_up() }
   keep_best(@season)
+  @saved_evening.set(evening)
   start(:evening)
 }
 
 fn keep_best(played: Season) { @saved_best.change(it => it = played.best_after(it)) }
 
+fn forget_evening() { @saved_evening.set(none) }
+
 pub fn go_to_morning() {
+  forget_evening()
+  show_morning()
+}
+
+fn show_morning() {
   @film = none
   start(:morning)
 }
@@ -172,5 +190,5 @@ pub fn start_season() {
 // The day on the screen belongs to a season that another tab has since changed.
 fn catch_up() {
   if @phase != :morning { toasts.show("The season has moved on in another tab.") }
-  go_to_morning()
+  show_morning()
 }
