@@ -14,10 +14,8 @@ pub table Advice | text: Str {
   fine_tune      | "Your act is as good as it gets. See whether one trick more, or one fewer, brings in more."
 }
 
-// `plan` is the one that the player will start tomorrow with.
-pub fn advice_for(day: Day, plan: Plan) -> Advice {
-  // Whatever is suggested, there's room left to do it.
-  claim match result {
+spec fn has_room_for(advice: Advice, day: Day, plan: Plan) -> Bool {
+  match advice {
     :tease_more => plan.tricks_for(:empty) < most_tricks
     :hurry => any length: LineLength { length != :empty and plan.tricks_for(length) > 0 }
     :hire => any helper: Helper { helper != :usher and not day.kit.employs(helper) }
@@ -25,6 +23,31 @@ pub fn advice_for(day: Day, plan: Plan) -> Advice {
     :learn_tricks => any trick: Trick { not day.kit.tricks.has(trick) }
     :fine_tune => true
   }
+}
+
+// The advice goes by the plan at closing, though another tab may have changed it since.
+pub fn evening_advice(day: Day, at_closing: Plan, now: Plan) -> Advice {
+  // It stays as it was given for as long as it can be followed.
+  claim has_room_for(result, day, now)
+  claim if has_room_for(advice_for(day, at_closing), day, now) {
+    result == advice_for(day, at_closing)
+  }
+
+  given = advice_for(day, at_closing)
+  is_used_up = (given == :tease_more and not can_tease_more(now))
+    or (given == :hurry and not teases_with_a_line(now))
+  if is_used_up { advice_for(day, now) } else { given }
+}
+
+fn can_tease_more(plan: Plan) -> Bool { plan.tricks_for(:empty) < most_tricks }
+
+fn teases_with_a_line(plan: Plan) -> Bool {
+  LineLength.all.any(length => length != :empty and plan.tricks_for(length) > 0)
+}
+
+fn advice_for(day: Day, plan: Plan) -> Advice {
+  // Whatever is suggested, there's room left to do it.
+  claim has_room_for(result, day, plan)
 
   unseen = day.count_of(:missed) + day.count_of(:hidden) + day.count_of(:crowded_out)
   unmoved = day.count_of(:stale) + day.count_of(:unimpressed) + day.count_of(:bored)
@@ -32,16 +55,16 @@ pub fn advice_for(day: Day, plan: Plan) -> Advice {
 
   if 2 * annoyed > day.count_of(:delighted) {
     sold = day.count_of(:delighted) + day.count_of(:kept_waiting)
-    teases_with_a_line =
-      LineLength.all.any(length => length != :empty and plan.tricks_for(length) > 0)
-    if teases_with_a_line and 2 * day.tricks_performed > 3 * sold { return :hurry }
+    if teases_with_a_line(plan) and 2 * day.tricks_performed > 3 * sold { return :hurry }
     if not [Helper.scooper, :cashier, :tea_seller].all(helper => day.kit.employs(helper)) {
       return :hire
     }
   }
 
-  can_tease_more = plan.tricks_for(:empty) < most_tricks
-  if can_tease_more and 3 * day.count_of(:missed) > 2 * day.visitors.size { return :tease_more }
+  if can_tease_more(plan) and 3 * day.count_of(:missed) > 2 * day.visitors.size {
+    return :tease_more
+  }
+
   knows_every_trick = Trick.all.all(trick => day.kit.tricks.has(trick))
   if day.kit.paddle != :mast and (unseen > unmoved or knows_every_trick) { return :be_seen }
   if knows_every_trick { :fine_tune } else { :learn_tricks }

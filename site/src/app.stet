@@ -32,7 +32,7 @@ view Page() {
       match game.film {
         none => <Morning/>
         some(film) if game.phase == :evening => {
-          <aside><Report day={film.day}/></aside>
+          <aside><Report day={film.day} closing_plan={film.plans[film.last_tick()]}/></aside>
           <Guests day={film.day}/>
         }
         some(_) => {

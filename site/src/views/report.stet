@@ -1,13 +1,14 @@
 // The evening's account of the money, and of every visitor.
-import ../advice { advice_for }
+import ../advice { evening_advice }
 import ../game
 import ../paint/people { color_of }
 import ../rules/day { Day }
 import ../rules/outcome { Fate, Outcome }
+import ../rules/plan { Plan }
 import ../rules/tally { Tally }
 import ../wording { lira }
 
-pub view Report(day: Day) {
+pub view Report(day: Day, closing_plan: Plan) {
   live tally = Tally.of(day.visitors)
 
   <section class="panel" aria-label="The day's report">
@@ -22,7 +23,7 @@ pub view Report(day: Day) {
     <Group day={day} title="Watchers" total={@tally.watchers} fates={[:watched, :walked_away]}/>
     <Group day={day} title="Passed by" total={@tally.passed} fates={[:passed]}/>
     <h3 class="total">"Visitors " <span>{@tally.visitors}</span></h3>
-    <p class="advice">{advice_for(day, game.plan).text}</p>
+    <p class="advice">{evening_advice(day, closing_plan, game.plan).text}</p>
     <button class="primary" on.click={game.go_to_morning()}>
       if game.season.next_occasion() is none { "End the season" } else { "Next morning" }
     </button>
