@@ -1,4 +1,4 @@
-import test_tabs { BoundingBox, BrowserTab, css }
+import test_tabs { BoundingBox, BrowserTab, css, open_blank_tab }
 import ../driver { open_game, tab_to_ware }
 
 with test_tabs
@@ -29,4 +29,32 @@ test "a trick far down the shop is tried out in view" {
   tab.resize(screen.0, screen.1)
   tab_to_ware(tab, title)
   expect_tryout_with(tab, title, screen)
+}
+
+fn open_on(screen: (Int, Int), has_touch: Bool = false) -> BrowserTab {
+  tab = open_blank_tab()
+  if has_touch { tab.add_touch_screen() }
+  tab.visit("/")
+  tab.set_frame_rate(5)
+  tab.resize(screen.0, screen.1)
+  tab
+}
+
+type Way = tabbing | pointing | tapping
+
+test "every row is in view with its tryout, however it's reached" {
+  set_time_limit(120s)
+  (screen, way) = (each(laptop, phone), Way.all[each(0..3)])
+  tab = open_on(screen, has_touch: way == :tapping)
+  titles = tab.texts(css(".market li b"))
+  expect titles.size == 15
+  for title in titles {
+    match way {
+      :tabbing => tab_to_ware(tab, title)
+      :pointing => tab.hover(row(title))
+      :tapping => tab.tap(row(title))
+    }
+
+    expect_tryout_with(tab, title, screen)
+  }
 }
