@@ -64,7 +64,7 @@ pub fn tab_to_ware(tab: BrowserTab, title: Str) {
 
 // Where on the canvas a spot of ground is, or a point that's `rise` above it in the picture.
 pub fn on_canvas(tab: BrowserTab, x: Int, y: Int, rise: F64 = 0.0) -> (F64, F64) {
-  box = tab.bounding_box(css("canvas"))
+  box = tab.bounding_box(css(".stage canvas"))
   scale = box.height / 700.0
   (box.width / 2.0 + 0.66 * F64(x) * scale, (338.0 + 0.39 * F64(y) - rise) * scale)
 }
@@ -72,12 +72,12 @@ pub fn on_canvas(tab: BrowserTab, x: Int, y: Int, rise: F64 = 0.0) -> (F64, F64)
 pub fn color_on_ground(tab: BrowserTab, x: Int, y: Int, rise: F64 = 0.0) -> TestColor {
   wait(400ms)
   (across, down) = on_canvas(tab, x, y, rise: rise)
-  tab.color_at(css("canvas"), across, down)
+  tab.color_at(css(".stage canvas"), across, down)
 }
 
 pub fn click_person_at(tab: BrowserTab, x: Int, y: Int) {
   (across, down) = on_canvas(tab, x, y, rise: 40.0)
-  tab.point_at(css("canvas"), across, down)
+  tab.point_at(css(".stage canvas"), across, down)
   tab.pointer_down()
   tab.pointer_up()
 }

@@ -8,6 +8,7 @@ li {
   padding-block: 0.4rem;
   border-top: 1px solid var(--border);
 }
+.tried { background: #ffe9b0; box-shadow: -0.5rem 0 #ffe9b0, 0.5rem 0 #ffe9b0 }
 small { display: block; color: var(--muted-foreground) }
 button { flex: none; min-width: 4.2rem; font-weight: 700 }
 button:enabled { border-color: #d9a62e; background: #f9d06a }

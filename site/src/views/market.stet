@@ -7,6 +7,7 @@ import ../rules/shop { Item }
 import ../rules/sight { Paddle }
 import ../rules/tricks { Trick }
 import ../wording { lira }
+import ./tryout { Tryout }
 
 pub view Market() {
   <div class="market">
@@ -26,6 +27,7 @@ pub view Market() {
       items={Helper.all.map(helper => Item.helper(helper))}
     />
   </div>
+  if game.trial is some(item) { <Tryout key={item.title()}/> }
 }
 
 view Shelf(title: Str, hint: Str, items: List<Item>) {
@@ -40,6 +42,7 @@ view Shelf(title: Str, hint: Str, items: List<Item>) {
 view Ware(item: Item) {
   <li
     tabindex="0"
+    class.tried={game.trial == item}
     on.pointerenter={game.try_out(item)}
     on.pointerleave={game.try_out(none)}
     on.focusin={game.try_out(item)}

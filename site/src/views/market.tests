@@ -1,5 +1,5 @@
-import test_tabs { BoundingBox, BrowserTab, css, open_blank_tab }
-import ../driver { open_game, tab_to_ware }
+import test_tabs { BoundingBox, BrowserTab, TestColor, becomes_true, css, open_blank_tab, wait }
+import ../driver { one_day_save, open_game, tab_to_ware }
 
 with test_tabs
 
@@ -21,6 +21,7 @@ fn expect_tryout_with(tab: BrowserTab, title: Str, screen: (Int, Int)) {
   pictures = tab.bounding_boxes(css("canvas"))
   expect is_inside(ware, screen) and pictures.any(picture => is_inside(picture, screen))
   expect not pictures.any(picture => picture.overlaps(ware))
+  expect tab.texts(css(".tried b")) == [title]
 }
 
 test "a trick far down the shop is tried out in view" {
@@ -57,4 +58,59 @@ test "every row is in view with its tryout, however it's reached" {
 
     expect_tryout_with(tab, title, screen)
   }
+}
+
+// `x` and `y` are in the picture, which is 1200 across.
+fn color_in_tryout(tab: BrowserTab, x: F64, y: F64) -> TestColor {
+  scale = tab.bounding_box(css(".tryout canvas")).width / 1200.0
+  tab.color_at(css(".tryout canvas"), x * scale, y * scale)
+}
+
+test "the picture has the top of The Sky Toss's throw, even from the longest paddle" {
+  set_time_limit(120s)
+  tab = open_on(each(laptop, phone))
+  tab.store(:local, "season", one_day_save.replace("short", "mast"))
+  tab_to_ware(tab, "The Sky Toss")
+
+  // A throw takes two seconds, and its scoop is all that's pink so high in the sky.
+  var is_seen = false
+  for _ in 0..10 {
+    wait(200ms)
+    top = color_in_tryout(tab, 654.0, 31.0)
+    if top.r > top.g + 30 { is_seen = true }
+  }
+
+  expect is_seen
+}
+
+test "the picture by a paddle's row lights the ground that it would reach" {
+  tab = open_on(phone)
+  tab_to_ware(tab, "Short paddle")
+  wait(400ms)
+  unlit = color_in_tryout(tab, 191.0, 350.0)
+  tab_to_ware(tab, "Long paddle")
+  wait(400ms)
+  expect color_in_tryout(tab, 191.0, 350.0).b > unlit.b + 20
+}
+
+test "a tap on the picture puts it away, and buys nothing that's behind it" {
+  tab = open_on(phone, has_touch: true)
+  tab.store(:local, "season", one_day_save)
+  tab.tap(row("The Windmill"))
+  (picture, button) = (css(".tryout canvas"), tab.bounding_box("Buy Upside Down for ₺120"))
+  corner = tab.bounding_box(picture)
+  expect corner.overlaps(button)
+  tab.finger_down(picture, button.x + 20.0 - corner.x, button.y + 10.0 - corner.y)
+  tab.finger_up()
+  expect tab.count(picture) == 0 and tab.is_visible("₺241 to spend")
+}
+
+test "the picture goes and comes back with a row that's scrolled away" {
+  tab = open_on(phone)
+  tab_to_ware(tab, "The Sky Toss")
+  tab.hover(css("h1"))
+  expect becomes_true(2s, () => tab.count(css(".tryout")) == 0)
+  tab.hover(css(".market h2", text: "Paddles"))
+  expect becomes_true(2s, () => tab.count(css(".tryout")) == 1)
+  expect_tryout_with(tab, "The Sky Toss", phone)
 }

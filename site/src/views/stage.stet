@@ -20,14 +20,16 @@ fn animate(canvas: HTMLCanvasElement) {
     match game.film {
       some(film) =>
         scene.draw_film(canvas, film, weather, game.time, game.phase == :evening, game.followed)
-      none => {
-        // Once the season is over, the sun stays down.
-        progress = if game.is_finished { 1.0 } else { 0.0 }
-        ambience = Ambience { weather, progress, seconds: now / 1000.0 }
-        scene.draw_morning(canvas, game.season.kit, game.trial, ambience)
-      }
+      none => draw_morning(canvas, now)
     }
   }
+}
+
+pub fn draw_morning(canvas: HTMLCanvasElement, now: F64) {
+  // Once the season is over, the sun stays down.
+  progress = if game.is_finished { 1.0 } else { 0.0 }
+  ambience = Ambience { weather: game.occasion.weather, progress, seconds: now / 1000.0 }
+  scene.draw_morning(canvas, game.season.kit, game.trial, ambience)
 }
 
 pub view Stage() {
