@@ -114,3 +114,39 @@ test "the picture goes and comes back with a row that's scrolled away" {
   expect becomes_true(2s, () => tab.count(css(".tryout")) == 1)
   expect_tryout_with(tab, "The Sky Toss", phone)
 }
+
+test "a row that's tapped twice is still tried out" {
+  tab = open_on(phone, has_touch: true)
+  for _ in 0..2 { tab.tap(row("The Windmill")) }
+  expect_tryout_with(tab, "The Windmill", phone)
+}
+
+test "a tap on a price that's too dear tries out its row" {
+  tab = open_on(phone, has_touch: true)
+  tab.tap(row("The Windmill"))
+  tab.finger_down(row("The Long Stretch"), 300.0, 26.0)
+  tab.finger_up()
+  expect_tryout_with(tab, "The Long Stretch", phone)
+}
+
+test "a mouse that's at rest, with the rows scrolling under it, doesn't take the keys' tryout" {
+  set_time_limit(120s)
+  tab = open_on(phone)
+  tab.click(row("The Snatch"))
+  for title in tab.texts(css(".market li b")) {
+    tab_to_ware(tab, title)
+    wait(200ms)
+    expect_tryout_with(tab, title, phone)
+  }
+}
+
+test "when the pointer leaves the shop, the tryout is of a row that was tabbed to, or of none" {
+  tab = open_on(laptop)
+  tab_to_ware(tab, "The Sky Toss")
+  tab.hover(row("The Snatch"))
+  tab.hover(css(".market h2", text: "Tricks"))
+  expect_tryout_with(tab, "The Sky Toss", laptop)
+  tab.click(row("The Snatch"))
+  tab.hover(css(".market h2", text: "Tricks"))
+  expect tab.count(css(".tryout")) == 0
+}
