@@ -54,8 +54,10 @@ pub var is_paused = false
 // The number of the visitor whose story is showing.
 pub var followed: Int? = none
 
-// The thing in the shop that the pointer or the focus is on.
-pub var trial: Item? = none
+// The things in the shop that the pointer and the focus are on. The later of the two is tried out.
+var pointed: Item? = none
+var focused: Item? = none
+pub live trial = @pointed else @focused
 
 pub live tick = @time.floor().to_int_clamped()
 live last_tick = @film?.last_tick() else 0
@@ -78,7 +80,19 @@ pub fn follow_next(is_leftward: Bool) {
   }
 }
 
-pub fn try_out(item: Item?) { @trial = item }
+pub fn point_at(item: Item?) { @pointed = item }
+
+// Tabbing can scroll a row under a pointer that's at rest, which the player hasn't pointed at.
+pub fn pass_over(item: Item) {
+  if @focused is none { @pointed = item }
+}
+
+pub fn focus_on(item: Item) {
+  // A click gives a row the focus too, but that tryout ends when the pointer leaves.
+  if item != @pointed { (@pointed, @focused) = (none, item) }
+}
+
+pub fn lose_focus() { @focused = none }
 
 pub fn buy(item: Item) {
   forget_evening()
@@ -117,7 +131,8 @@ pub fn open_stall() {
 
 fn start(next: Phase) {
   @phase = next
-  @trial = none
+  @pointed = none
+  @focused = none
   @followed = none
   @time = 0.0
   @is_paused = false

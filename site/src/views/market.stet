@@ -39,14 +39,16 @@ view Shelf(title: Str, hint: Str, items: List<Item>) {
   </section>
 }
 
+// A finger may only be scrolling, so it tries out a row by the focus that its tap gives.
 view Ware(item: Item) {
   <li
     tabindex="0"
     class.tried={game.trial == item}
-    on.pointerenter={game.try_out(item)}
-    on.pointerleave={game.try_out(none)}
-    on.focusin={game.try_out(item)}
-    on.focusout={game.try_out(none)}
+    on.pointerenter={if not event.touch { game.pass_over(item) }}
+    on.pointermove={if not event.touch { game.point_at(item) }}
+    on.pointerleave={game.point_at(none)}
+    on.focusin={game.focus_on(item)}
+    on.focusout={game.lose_focus()}
   >
     <div><b>{item.title()}</b><small>{describe(item)}</small></div>
     if item.is_in(game.season.kit) {

@@ -150,3 +150,21 @@ test "when the pointer leaves the shop, the tryout is of a row that was tabbed t
   tab.hover(css(".market h2", text: "Tricks"))
   expect tab.count(css(".tryout")) == 0
 }
+
+test "a row that's bought is still tried out, however it's bought" {
+  way = Way.all[each(0..3)]
+  tab = open_on(phone, has_touch: way == :tapping)
+  tab.store(:local, "season", one_day_save)
+
+  // This scrolls past the whole row, where a click would stop as soon as its button showed.
+  tab.hover(css(".market h2", text: "Paddles"))
+  button = "Buy Upside Down for ₺120"
+  match way {
+    :tabbing => tab.press_in(button, "enter")
+    :pointing => tab.click(button)
+    :tapping => tab.tap(button)
+  }
+
+  expect tab.is_visible("₺121 to spend")
+  expect_tryout_with(tab, "Upside Down", phone)
+}
