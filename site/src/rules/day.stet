@@ -45,7 +45,12 @@ pub fn Day.new(kit: Kit, people: [Person]) -> Day {
   Day { kit, visitors: people.map(person => Visitor(person)) }
 }
 
-pub fn Day.people(self) -> List<Person> { @visitors.map(visitor => visitor.person) }
+pub fn Day.people(self) -> List<Person> {
+  claim result.size == @visitors.size
+  claim every id, visitor in @visitors { identical(result[id], visitor.person) }
+
+  @visitors.map(visitor => visitor.person)
+}
 
 pub fn Day.is_open(self) -> Bool { @tick < closing_tick }
 
