@@ -7,6 +7,12 @@ import ./rules/season { Season }
 pub const one_day_save: Str = embed "old_saves/one_day.json"
 pub const ten_day_save: Str = embed "old_saves/ten_days.json"
 
+// The last version without prices wrote these, after seven days of shopping and tricks 5, 2, 1, 1,
+// 1. The evening had that plan for each of its 1,622 ticks, and the file keeps just one of them.
+const heat_wave_season: Str = embed "old_saves/heat_wave_season.json"
+const heat_wave_evening: Str = embed "old_saves/heat_wave_evening.json"
+const priceless_plan = `{"counts":[5,2,1,1,1]}`
+
 // A low frame rate makes long waits cheap.
 pub fn open_game() -> BrowserTab {
   tab = open_tab("/")
@@ -24,6 +30,18 @@ pub fn resume(saved: Season) -> BrowserTab {
 pub fn open_save(save: Str) -> BrowserTab {
   tab = open_blank_tab()
   tab.store(:local, "season", save)
+  tab.visit("/")
+  tab.set_frame_rate(5)
+  tab
+}
+
+pub fn open_old_heat_wave() -> BrowserTab {
+  tab = open_blank_tab()
+  plans = List.filled(1622, priceless_plan).join(",")
+  tab.store(:local, "season", heat_wave_season)
+  tab.store(:local, "evening", heat_wave_evening.replace(priceless_plan, plans))
+  tab.store(:local, "plan", priceless_plan)
+  tab.store(:local, "best", "740")
   tab.visit("/")
   tab.set_frame_rate(5)
   tab

@@ -1,7 +1,7 @@
 // What a reload does to an evening.
 import json
 import test_tabs { BrowserTab, becomes_true, css }
-import ./driver { gauges, listed, open_game, play_a_day, resume, set_plan }
+import ./driver { gauges, listed, open_game, open_old_heat_wave, play_a_day, resume, set_plan }
 import ./rules/helpers { flat_plan, season_after }
 
 with test_tabs
@@ -99,4 +99,16 @@ test "leaving the evening in one tab doesn't call off the next day in another" {
   second.click("Skip to evening")
   first.reload()
   expect first.is_visible("Day 2 of 10") and first.is_visible("You took ₺181")
+}
+
+test "an evening, a plan and a best that were saved before there were prices all come back" {
+  set_time_limit(120s)
+  tab = open_old_heat_wave()
+  expect tab.is_visible("You took ₺1,038") and tab.is_visible("49 cones, and ₺548 in tips")
+  expect tab.texts(css("aside h3 span")) == ["49", "182", "119", "350"]
+  expect tab.texts(css(".reasons span"))
+    == ["27", "22", "9", "83", "17", "63", "10", "66", "9", "9", "35"]
+  tab.click("Next morning")
+  expect tab.is_visible("Day 8 of 10") and tab.texts(css(".best")) == ["Best season: ₺740"]
+  expect tab.texts(css(".order b")) == ["5 tricks", "2 tricks", "1 trick", "1 trick", "1 trick"]
 }
