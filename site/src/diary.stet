@@ -1,7 +1,6 @@
 // Tells one visitor's story in words.
 import ./rules/outcome { Event, Happening }
 import ./rules/person { Hunger, Person }
-import ./rules/visitor { cone_price }
 import ./wording { lira }
 
 pub data Entry { tick: Int, text: Text }
@@ -49,10 +48,10 @@ fn tell(what: Happening) -> Text {
     :saw(trick, impression) => "Saw {trick.title}, for {impression} wow"
     :was_blocked(trick) => "Couldn't see {trick.title}"
     :stopped => "Stopped to watch"
-    :was_tempted => "Decided on a cone"
+    :was_tempted(_) => "Decided on a cone"
     :joined_line(0) => "Walked right up"
     :joined_line(ahead) => "Joined the line, with {ahead} ahead"
-    :paid => "Paid {lira(cone_price)}"
+    :paid(price) => "Paid {lira(price)}"
     :got_cone(0) => "Got a cone, and left no tip"
     :got_cone(tip) => "Got a cone, and tipped {lira(tip)}"
     :left(outcome) => outcome.reason

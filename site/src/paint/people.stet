@@ -2,7 +2,6 @@
 import browser
 import ../rules/film { Figure }
 import ../rules/outcome { Fate, Happening }
-import ../rules/visitor { cone_price }
 import ./doll { Outfit, Pose }
 import ./pen { Pen, Point, at, disc, ink, oval, placed, polygon, project, slab, words }
 
@@ -113,7 +112,7 @@ pub fn draw_signs(pen: Pen, figure: Figure, time: F64) {
   is_waiting = figure.doing is :queuing | :at_counter(_)
   if is_waiting { placed(pen, crown, () => draw_patience(pen, figure)) }
   (what, age) = reaction_of(figure, time) else return
-  if is_waiting and what != :paid { return }
+  if is_waiting and what is not :paid(_) { return }
   center = crown - at(0.0, 8.0 * age + if is_waiting { 24.0 } else { 12.0 })
   placed(
     pen,
@@ -137,11 +136,11 @@ fn draw_reaction(pen: Pen, what: Happening, is_watching: Bool) {
     :saw(_, impression) if is_watching => draw_star(pen, 1.5 * F64(impression).sqrt())
     :saw(_, _) | :joined_line(_) => return
     :was_blocked(_) => draw_badge(pen, "#5b4a5e", "#ffffff", "?", origin, 10.0)
-    :was_tempted => {
+    :was_tempted(_) => {
       disc(pen, "#ffffff", 0.0, 0.0, 14.0)
       draw_ice_cream(pen, at(0.0, -5.0), 0.45)
     }
-    :paid => draw_tag(pen, color_of(:bought), "+₺{cone_price}")
+    :paid(price) => draw_tag(pen, color_of(:bought), "+₺{price}")
     :got_cone(tip) => if tip > 0 { draw_tag(pen, color_of(:bought), "+₺{tip} tip") }
     :left(outcome) => if outcome.fate == :walked_away {
       draw_tag(pen, color_of(:walked_away), "Hmph!")

@@ -2,7 +2,7 @@
 import ./kit { Kit }
 import ./outcome { Outcome }
 import ./person { Person }
-import ./plan { Plan, line_length }
+import ./plan { LineLength, Plan, Price, TrickCount, line_length }
 import ./sight { Body, sight_of, stage }
 import ./tricks { Trick }
 import ./visitor { Surroundings, Visitor }
@@ -140,6 +140,11 @@ pub fn Day.line(self) -> List<Int> {
   line
 }
 
+// The row of the plan that's in force for the whole of the next tick.
+pub fn Day.row(self) -> LineLength {
+  line_length(@visitors.count(visitor => visitor.doing == :queuing))
+}
+
 spec fn work_for(visitors: [Visitor]) -> Int {
   claim result >= 0
 
@@ -250,11 +255,16 @@ pub fn Day.advance(edit self, plan: Plan) -> ignorable Trick? {
 
   crowd = @crowd()
   line = @line()
-  if @is_open() and @kit.employs(:cashier) { @collect_from(line[..min(line.size, cashier_range)]) }
-  trick = @serve(line, plan)
+  row = @row()
+  board = plan.price_for(row)
+  if @is_open() and @kit.employs(:cashier) {
+    @collect_from(line[..min(line.size, cashier_range)], board)
+  }
+
+  trick = @serve(line, plan.tricks_for(row), board)
   if trick is some(shown) { @perform(shown, crowd) }
   spec served = self
-  @move_everyone(crowd)
+  @move_everyone(crowd, board)
 
   // If the vendor was idle because the head of the line is too late, sending them home is progress.
   proof less_for_one_is_less_in_all(@visitors, served.visitors)
@@ -298,7 +308,7 @@ spec fn Day.has_someone_to_send_home(self) -> Bool {
     and any visitor in @visitors { visitor.doing == :queuing and visitor.payments == 0 }
 }
 
-fn Day.collect_from(edit self, ids: [Int]) {
+fn Day.collect_from(edit self, ids: [Int], board: Price) {
   claim nobody_saw_anything(@visitors, old @visitors)
   claim leaves_views_alone(@visitors, old @visitors, @kit)
   claim follows(@visitors, old @visitors) and leaves_passersby_alone(@visitors, old @visitors)
@@ -306,10 +316,10 @@ fn Day.collect_from(edit self, ids: [Int]) {
     @visitors[id].doing == earlier.doing and @visitors[id].waited == earlier.waited
   }
 
-  for id in ids { @visitors[id].pay(@tick) }
+  for id in ids { @visitors[id].pay(board, @tick) }
 }
 
-fn Day.serve(edit self, line: [Int], plan: Plan) -> Trick? {
+fn Day.serve(edit self, line: [Int], wanted: TrickCount, board: Price) -> Trick? {
   proved require every id in line { 0 <= id < @visitors.size and @visitors[id].doing == :queuing }
   proved require if line.is_empty() {
     every visitor in @visitors { visitor.doing != :queuing }
@@ -343,8 +353,7 @@ fn Day.serve(edit self, line: [Int], plan: Plan) -> Trick? {
 
   id = @visitors.find_where(visitor => visitor.doing is :at_counter(_)) else try line.first()
   if not @is_open() and not @visitors[id].is_owed_a_cone() { return none }
-  wanted = plan.tricks_for(line_length(line.size))
-  beat = @visitors[id].be_served(@kit, wanted, @kit.trick_after(@tricks_performed), @tick)
+  beat = @visitors[id].be_served(@kit, wanted, @kit.trick_after(@tricks_performed), board, @tick)
   :snatched(trick) = beat else return none
   @tricks_performed += 1
   trick
@@ -389,7 +398,7 @@ fn Day.perform(edit self, trick: Trick, crowd: [Body]) {
   }
 }
 
-fn Day.move_everyone(edit self, crowd: [Body]) {
+fn Day.move_everyone(edit self, crowd: [Body], board: Price) {
   claim follows(@visitors, old @visitors) and leaves_counter_alone(@visitors, old @visitors)
   claim every id, earlier in old @visitors {
     @visitors[id].is_passing_by() == earlier.is_passing_by()
@@ -430,6 +439,7 @@ fn Day.move_everyone(edit self, crowd: [Body]) {
       kit: @kit,
       crowd,
       place,
+      board,
       is_counter_taken,
     })
 

@@ -1,6 +1,6 @@
 import ./helpers { flat_plan, played, regular, stroller }
 import ./outcome { Outcome }
-import ./tally { Tally }
+import ./tally { Tally, tips_from }
 import ./walking
 
 fn outcomes(kit: Kit, people: [Person], tricks: Int) -> List<Outcome> {
@@ -74,6 +74,22 @@ test "the teasing follows the length of the line" {
   expect day.tricks_performed == 1 + 5
 }
 
+// Each steps up from a line that still has them in it, of one, three, two and one.
+test "someone who's stepping up to pay still counts toward the price" {
+  orders = Plan { prices: [5, 6, 7, 8, 9] }
+  day = played(Day(Kit {}, List.filled_by(4, i => regular(4 * i))), orders)
+  expect day.visitors.map(visitor => visitor.paid) == [6, 7, 6, 6]
+}
+
+// Each pays just after joining, in a line of one, one, two and three.
+test "what the cashier has collected is final, whichever way the board goes" {
+  var day = Day(Kit { helpers: [:cashier] }, List.filled_by(4, i => regular(4 * i)))
+  for _ in 0..30 { day.advance(Plan { prices: [5, 6, 7, 8, 9] }) }
+  day = played(day, Plan { prices: List.filled(5, Price(each(5, 30))) })
+  expect day.visitors.map(visitor => visitor.paid) == [6, 6, 6, 7]
+  expect day.visitors.all(visitor => visitor.cones == 1)
+}
+
 test "the vendor plays his tricks in turn, and each comes off once, halfway through" {
   var day = Day(Kit { tricks: [:snatch, :bell, :stretch] }, [regular(0), regular(4)])
   var shown = List<(Int, Trick)>()
@@ -106,9 +122,10 @@ test "neither the vendor nor the cashier takes money once the stall has closed" 
 test "the tally counts each visitor once" {
   customers: List<Person> = [regular(0), regular(4, hunger: 10), regular(8, hunger: 10)]
   people = customers + [stroller(28, -1, 280), stroller(28, -1, 800)]
-  tally = Tally.of(played(Day(Kit {}, people), flat_plan(6)).visitors)
+  guests = played(Day(Kit {}, people), flat_plan(6)).visitors
+  tally = Tally.of(guests)
   expect (tally.visitors, tally.buyers, tally.watchers, tally.passed) == (5, 2, 2, 1)
-  expect tally.walked_away == 1 and tally.takings == 24 and tally.tips() == 4
+  expect tally.walked_away == 1 and tally.takings == 24 and tips_from(guests) == 4
 }
 
 test "a day with nobody in it ends at closing time" {

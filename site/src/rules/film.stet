@@ -5,7 +5,7 @@ import ./outcome { Event }
 import ./plan { Plan }
 import ./service { Service }
 import ./sight { Body, Spot }
-import ./visitor { Doing, cone_price }
+import ./visitor { Doing }
 
 // One visitor during one tick, in which they go from `from` to `to`.
 pub data Figure {
@@ -49,7 +49,7 @@ pub type Film {
 
 spec fn shows(frame: Frame, day: Day) -> Bool {
   frame.sold == day.visitors.sum(visitor => visitor.cones)
-    and frame.takings == day.visitors.sum(visitor => visitor.payments * cone_price + visitor.tip)
+    and frame.takings == day.visitors.sum(visitor => visitor.paid + visitor.tip)
     and frame.waiting == day.visitors.count(visitor => visitor.doing == :queuing)
     and frame.crowd.size == day.visitors.count(visitor => visitor.doing is :watching(_))
     and frame.figures.size == day.visitors.count(visitor => visitor.doing is not :expected | :gone)

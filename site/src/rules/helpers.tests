@@ -1,7 +1,7 @@
 // A small cast, for days whose course can be worked out by hand.
 import ./day { Day }
 import ./person { Person }
-import ./plan { Plan, TrickCount }
+import ./plan { Plan, Price, TrickCount }
 import ./season { Season }
 import ./shop { Item }
 import ./sight { Spot }
@@ -17,6 +17,9 @@ pub fn stroller(arrives: Int, x: Int, y: Int) -> Person {
 }
 
 pub fn flat_plan(count: TrickCount) -> Plan { Plan { counts: List.filled(5, count) } }
+
+// These are the tricks of most of the owner's cases.
+pub fn tapered_plan(prices: List<Price>) -> Plan { Plan { counts: [5, 2, 1, 1, 1], prices } }
 
 pub fn played(take day: Day, plan: Plan) -> Day {
   while not day.is_over() { day.advance(plan) }
@@ -37,5 +40,14 @@ pub fn season_after(days: Int, orders: Plan, wishes: [Item]) -> Season {
     expect season.bank(occasion, played(season.begin(occasion), orders))
   }
 
+  season
+}
+
+pub fn opening_day() -> Day { Season(3).begin(:opening) }
+
+// The first season's seventh morning, after its shopping. Every price so far has been ₺10.
+pub fn heat_wave_morning() -> Season {
+  var season = season_after(6, tapered_plan([10; 5]), shopping_list)
+  for item in shopping_list { season.buy(item) }
   season
 }

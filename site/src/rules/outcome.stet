@@ -1,4 +1,5 @@
 // How a visit can end, and what can happen along the way.
+import ./plan { Price }
 import ./tricks { Trick }
 
 // Those who walked away are the watchers who went for a cone and didn't get one.
@@ -28,9 +29,9 @@ pub type Happening =
   | saw(trick: Trick, impression: Int)
   | was_blocked(Trick)
   | stopped
-  | was_tempted
+  | was_tempted(agreed: Price)
   | joined_line(ahead: Int)
-  | paid
+  | paid(Price)
   | got_cone(tip: Int)
   | left(Outcome)
 

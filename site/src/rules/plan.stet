@@ -1,9 +1,15 @@
-// The player's orders: how long to tease a customer, given how many others are waiting.
+// The player's orders: how long to tease and what to charge, given how many are waiting.
 import json { Json }
 
 pub const most_tricks = 6
+pub const lowest_price = 5
+pub const highest_price = 30
+
+// A season begins at this price, and it's the one that regulars have agreed to.
+pub const usual_price = 10
 
 pub type TrickCount = Int where 0 <= it <= most_tricks
+pub type Price = Int where lowest_price <= it <= highest_price
 
 pub table LineLength | title: Str {
   empty              | "Nobody waiting"
@@ -21,11 +27,13 @@ pub table line_length(waiting: Size) -> LineLength {
   else  => :huge
 }
 
-pub data Plan { counts: List<TrickCount> = [4, 3, 3, 2, 2] }
-  where counts.size == LineLength.all.size
+pub data Plan { counts: List<TrickCount> = [4, 3, 3, 2, 2], prices: List<Price> = [usual_price; 5] }
+  where counts.size == LineLength.all.size and prices.size == LineLength.all.size
 
 pub Plan is Json
 
 pub fn Plan.tricks_for(self, length: LineLength) -> TrickCount { @counts[Int(length)] }
 
 pub fn Plan.set(edit self, length: LineLength, count: TrickCount) { @counts[Int(length)] = count }
+
+pub fn Plan.price_for(self, length: LineLength) -> Price { @prices[Int(length)] }

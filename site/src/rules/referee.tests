@@ -5,8 +5,8 @@ import random
 import ./calendar { Occasion }
 import ./day { Day }
 import ./kit { Helper, Kit }
-import ./outcome { Happening, Outcome }
-import ./plan { Plan, TrickCount }
+import ./outcome { Event, Happening, Outcome }
+import ./plan { Plan, Price, TrickCount }
 import ./sight { Body, Paddle, Sight, sight_of }
 import ./town
 import ./tricks { Memory, Trick }
@@ -41,7 +41,9 @@ fn reason_for_moving_on(guest: Visitor) -> Outcome {
 fn reason_for(guest: Visitor, turn: Turn, outfit: Kit) -> Outcome {
   if not guest.person.is_regular {
     if tick_of(guest, what => what == :stopped) is none { return reason_for_passing(guest) }
-    if tick_of(guest, what => what == :was_tempted) is none { return reason_for_moving_on(guest) }
+    if tick_of(guest, what => what is :was_tempted(_)) is none {
+      return reason_for_moving_on(guest)
+    }
   }
 
   ended = guest.story[guest.story.size - 1].tick
@@ -50,7 +52,7 @@ fn reason_for(guest: Visitor, turn: Turn, outfit: Kit) -> Outcome {
   }
 
   patience = (18 - guest.person.hunger) * if outfit.helpers.has(:tea_seller) { 30 } else { 20 }
-  if tick_of(guest, what => what == :paid) is none {
+  if tick_of(guest, what => what is :paid(_)) is none {
     expect ended == min(joined + patience + 1, closing)
     return if ended < closing { :gave_up } else { :shut_out }
   }
@@ -58,13 +60,19 @@ fn reason_for(guest: Visitor, turn: Turn, outfit: Kit) -> Outcome {
   if ended - joined - 1 + turn.ticks_teased <= patience { :delighted } else { :kept_waiting }
 }
 
-fn judge_money(guest: Visitor, turn: Turn) {
+// `boards` has the board's price at each tick.
+fn judge_money(guest: Visitor, turn: Turn, boards: [Price]) {
+  decided = tick_of(guest, what => what is :was_tempted(_))
+  agreed: Price? = if guest.person.is_regular { 10 } else { decided.map(tick => boards[tick]) }
+  expect guest.agreed == agreed
   is_tipping = guest.outcome == :delighted and turn.ticks_teased > 0
   tip = if is_tipping { guest.delight / 40 + turn.audience / 5 } else { 0 }
-  dealings = guest.story.map(event => event.what).filter(what => what is :paid | :got_cone(_))
+  dealings = guest.story.map(event => event.what).filter(what => what is :paid(_) | :got_cone(_))
   if guest.outcome.fate == :bought {
-    expect dealings == [:paid, :got_cone(tip)] and guest.spent() == 10 + tip
-    expect tick_of(guest, what => what == :paid) is some(paid) and paid < closing
+    paid = tick_of(guest, what => what is :paid(_)) else panic("a buyer has paid")
+    price = min(boards[paid], agreed else panic("a buyer has agreed"))
+    expect dealings == [:paid(price), :got_cone(tip)] and guest.spent() == price + tip
+    expect paid < closing
   } else {
     expect dealings.is_empty() and guest.spent() == 0
   }
@@ -129,6 +137,31 @@ fn judge_sightings(stances: [Stance], today: Day, trick: Trick) {
   }
 }
 
+fn row_for(stances: [Stance]) -> Int {
+  [0, 1, 1, 2, 2, 3, 3, 3, 4, 4, 4][stances.count(stance => stance.doing == :queuing)]
+}
+
+// A spectator who has settled in decides just when the show is worth the price and the line. The
+// line that they see is the one left by the vendor, and by those with lower numbers who joined it.
+fn judge_spectators(stances: [Stance], today: Day, board: Price) {
+  tick = today.tick - 1
+  var waiting = 0
+  for id, stance in stances {
+    if stance.doing == :queuing and today.visitors[id].doing is not :at_counter(_) { waiting += 1 }
+  }
+
+  for id, stance in stances {
+    guest = today.visitors[id]
+    if stance.doing != :queuing and guest.doing == :queuing { waiting += 1 }
+    :watching(since) = stance.doing else continue
+    keenness = guest.delight * guest.person.hunger - 700 * max(waiting - 5, 0)
+    can_decide = tick < closing and tick >= since + 12
+    has_decided = guest.story.last() == Event { tick, what: :was_tempted(board) }
+    expect has_decided == (can_decide and keenness >= 10 * board.pow(2))
+    expect has_decided == (guest.doing == :heading_for_line)
+  }
+}
+
 // The vendor leaves the change to any cashier, and teases as the plan says for this line.
 fn judge_counter(stances: [Stance], today: Day, orders: Plan) {
   id = today.visitors.find_where(guest => guest.doing is :at_counter(_)) else return
@@ -139,7 +172,7 @@ fn judge_counter(stances: [Stance], today: Day, orders: Plan) {
   }
 
   if service.elapsed == 0 and earlier.act is :scooping | :teasing(_) {
-    row = [0, 1, 1, 2, 2, 3, 3, 3, 4, 4, 4][stances.count(stance => stance.doing == :queuing)]
+    row = row_for(stances)
     expect (service.act is :teasing(_)) == (earlier.tricks_begun < orders.counts[row])
   }
 }
@@ -162,15 +195,25 @@ fn judge_cashier(stances: [Stance], today: Day) {
 // Plays the day under a new plan at every tick, and returns how each visit ended.
 fn judge(take today: Day, seed: Int) -> List<Outcome> {
   var rng = random.new(seed), turns = List.filled(today.visitors.size, Turn {}), tricks_shown = 0
+  var boards = List<Price>(), floor = 5
   while not today.is_over() {
     stances = today.visitors.map(guest => stance_of(guest, today.kit))
-    orders = Plan { counts: List.filled_by(5, _ => TrickCount(rng.below(7))) }
+
+    // Spectators would just wait for a cheap tick, so there are long spells without one.
+    if today.tick % 150 == 0 { floor = rng.between(5, 20) }
+    orders = Plan {
+      counts: List.filled_by(5, _ => TrickCount(rng.below(7))),
+      prices: List.filled_by(5, _ => Price(rng.between(floor, 30))),
+    }
+
+    boards.push(orders.prices[row_for(stances)])
     if today.advance(orders) is some(trick) {
       expect trick == today.kit.tricks[tricks_shown % today.kit.tricks.size]
       tricks_shown += 1
       judge_sightings(stances, today, trick)
     }
 
+    judge_spectators(stances, today, boards[today.tick - 1])
     judge_counter(stances, today, orders)
     judge_cashier(stances, today)
     expect today.tick < 2 * closing
@@ -184,7 +227,7 @@ fn judge(take today: Day, seed: Int) -> List<Outcome> {
 
   for id, guest in today.visitors {
     expect guest.doing == :gone and guest.outcome == reason_for(guest, turns[id], today.kit)
-    judge_money(guest, turns[id])
+    judge_money(guest, turns[id], boards)
   }
 
   judge_order(today.visitors)

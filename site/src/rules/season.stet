@@ -7,7 +7,6 @@ import ./shop { Item }
 import ./tally { Tally }
 import ./town
 import ./tricks { Memory }
-import ./visitor { cone_price }
 
 pub table Rank | title: Str                | takings: Int {
   apprentice   | "Apprentice"              | 0
@@ -133,8 +132,7 @@ pub fn Season.bank(edit self, occasion: Occasion, day: Day) -> Bool {
   claim if result {
     @ledger[Int(occasion)].visitors == day.visitors.size
       and @ledger[Int(occasion)].buyers == day.visitors.sum(visitor => visitor.payments)
-      and @takings()
-        == old @takings() + day.visitors.sum(visitor => visitor.payments * cone_price + visitor.tip)
+      and @takings() == old @takings() + day.visitors.sum(visitor => visitor.paid + visitor.tip)
   }
 
   // Each local goes home with what they've seen, and one who stayed at home forgets nothing.

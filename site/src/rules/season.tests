@@ -76,7 +76,7 @@ test "each day's row has everyone who was forecast, and all the money in their s
     today = played(season.begin(occasion), Plan {})
     expect season.bank(occasion, today)
     events = today.visitors.flat_map(guest => guest.story)
-    paid = events.count(event => event.what == :paid)
+    paid = events.count(event => event.what == :paid(10))
     tips = events.sum(event => if event.what is :got_cone(tip) { tip } else { 0 })
     row = season.ledger[Int(occasion)]
     expect row.buyers == paid and row.takings == 10 * paid + tips

@@ -1,6 +1,6 @@
 // The day's books.
 import json { Json }
-import ./visitor { Visitor, cone_price }
+import ./visitor { Visitor }
 
 // `walked_away` is a part of `watchers`, and not a fourth kind of visitor.
 pub type Tally {
@@ -23,7 +23,7 @@ pub fn Tally.of(visitors: [Visitor]) -> Tally {
   claim result.buyers == visitors.sum(visitor => visitor.cones)
   claim result.passed == visitors.count(visitor => visitor.outcome.fate == :passed)
   claim result.walked_away == visitors.count(visitor => visitor.outcome.fate == :walked_away)
-  claim result.takings == visitors.sum(visitor => visitor.payments * cone_price + visitor.tip)
+  claim result.takings == visitors.sum(visitor => visitor.paid + visitor.tip)
 
   var buyers = 0, watchers = 0, passed = 0, walked_away = 0, takings = 0
   for visitor in visitors {
@@ -40,11 +40,11 @@ pub fn Tally.of(visitors: [Visitor]) -> Tally {
   Tally { visitors: visitors.size, buyers, watchers, passed, walked_away, takings }
 }
 
-pub fn Tally.tips(self) -> Int { @takings - @buyers * cone_price }
+pub fn tips_from(visitors: [Visitor]) -> Int { visitors.sum(visitor => visitor.tip) }
 
-// Once nobody is owed a cone, what's left of the takings after the cones is just the tips.
+// What's left of the takings after the cones is just the tips.
 pub proof fn tips_add_up(visitors: [Visitor]) {
-  require every visitor in visitors { visitor.cones == visitor.payments }
-
-  claim if Tally.of(visitors) returns tally { tally.tips() == visitors.sum(visitor => visitor.tip) }
+  claim if Tally.of(visitors) returns tally {
+    tips_from(visitors) == tally.takings - visitors.sum(visitor => visitor.paid)
+  }
 }

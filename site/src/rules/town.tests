@@ -43,7 +43,7 @@ test "any day ends with its books straight, however the plan is changed" {
   }
 
   for visitor in today.visitors {
-    paid = visitor.story.count(event => event.what == :paid)
+    paid = visitor.story.count(event => event.what == :paid(10))
     expect paid <= 1 and paid == visitor.story.count(event => event.what is :got_cone(_))
     has_stopped = visitor.person.is_regular or visitor.story.any(event => event.what == :stopped)
     expect has_stopped == (visitor.outcome.fate != :passed)

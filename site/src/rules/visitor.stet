@@ -3,21 +3,19 @@
 import ./kit { Kit }
 import ./outcome { Event, Happening, Outcome }
 import ./person { Person }
-import ./plan { TrickCount }
+import ./plan { Price, TrickCount, usual_price }
 import ./service { Beat, Service, longest_turn }
 import ./sight { Body, Sight, Spot }
 import ./tricks { Memory, Trick }
 import ./walking
 
-pub const cone_price = 10
-
 // A buyer who was teased, and is still in a good mood, tips a lira for each of these.
 const wow_per_tip = 40
 const spectators_per_tip = 5
 
-// A spectator goes for a cone once their delight times their hunger reaches this. A long line puts
-// them off.
-fn temptation(waiting: Int) -> Int { 1000 + 700 * max(0, waiting - 5) }
+// A spectator goes for a cone once their delight times their hunger reaches this. A high price or a
+// long line puts them off.
+fn temptation(price: Price, waiting: Int) -> Int { 10 * price * price + 700 * max(0, waiting - 5) }
 
 const longest_attention = 100
 const edging_ticks = 12
@@ -35,13 +33,15 @@ pub type Doing =
   | leaving
   | gone
 
-// What a visitor can tell about the world. `place` is how many are ahead of them in the line.
+// What a visitor can tell about the world. `place` is how many are ahead of them in the line, and
+// `board` is the price that's chalked up.
 pub data Surroundings {
   tick: Int,
   is_open: Bool,
   kit: read Kit,
   crowd: [Body],
   place: Int,
+  board: Price,
   is_counter_taken: Bool = false,
 }
 
@@ -52,7 +52,11 @@ pub type Visitor {
   pub readonly doing: Doing = :expected,
   // How the visit would be counted if it ended now.
   pub readonly outcome: Outcome = :missed,
+  // This is none until they've decided on a cone.
+  pub readonly agreed: Price?,
   pub readonly payments: Int = 0,
+  // What they've paid for their cone, apart from any tip.
+  pub readonly paid: Int = 0,
   pub readonly cones: Int = 0,
   pub readonly tip: Int = 0,
   // The sum of all the impressions that they've had today.
@@ -119,12 +123,13 @@ spec fn continues(story: [Event], earlier: [Event]) -> Bool {
 }
 
 pub fn Visitor.new(person: Person) -> Visitor {
-  Visitor { person, at: person.entrance, memory: person.memory }
+  agreed: Price? = if person.is_regular { usual_price } else { none }
+  Visitor { person, at: person.entrance, memory: person.memory, agreed }
 }
 
 pub fn Visitor.is_present(self) -> Bool { @doing is not :expected | :gone }
 pub fn Visitor.is_owed_a_cone(self) -> Bool { @payments > @cones }
-pub fn Visitor.spent(self) -> Int { @payments * cone_price + @tip }
+pub fn Visitor.spent(self) -> Int { @paid + @tip }
 pub fn Visitor.is_passing_by(self) -> Bool { not @person.is_regular and @outcome.fate == :passed }
 
 // The most ticks that the vendor could still have to spend on this visitor.
@@ -214,24 +219,33 @@ pub fn Visitor.react(edit self, trick: Trick, sight: Sight, tick: Int) {
 }
 
 // Someone in the line pays, unless they already have.
-pub fn Visitor.pay(edit self, tick: Int) {
+pub fn Visitor.pay(edit self, board: Price, tick: Int) {
   claim identical(@memory, old @memory)
 
   if @doing is :queuing and @payments == 0 {
+    price = min(board, @agreed else panic("everyone in line has agreed to a price"))
     @payments += 1
-    @note(tick, :paid)
+    @paid = price
+    @note(tick, :paid(price))
   }
 }
 
 // The vendor spends a tick on this visitor, who's at the counter or at the head of the line.
-pub fn Visitor.be_served(edit self, kit: Kit, wanted: TrickCount, trick: Trick, tick: Int) -> Beat {
+pub fn Visitor.be_served(
+  edit self,
+  kit: Kit,
+  wanted: TrickCount,
+  trick: Trick,
+  board: Price,
+  tick: Int,
+) -> Beat {
   proved require @doing is :queuing | :at_counter(_)
   claim @work_left() < (old self).work_left() and @payments >= old @payments
   claim identical(@memory, old @memory)
 
   if @doing is not :at_counter(_) {
     has_prepaid = @payments == 1
-    @pay(tick)
+    @pay(board, tick)
     @doing = :at_counter(Service(has_prepaid, kit))
     return :busy
   }
@@ -295,10 +309,11 @@ fn Visitor.watch(edit self, is_edging_closer: Bool, around: Surroundings) {
 
   @at = walking.shuffle(@at, around.crowd, is_edging_closer)
   @attention -= 1
-  is_tempted = @delight * @person.hunger >= temptation(around.place)
+  is_tempted = @delight * @person.hunger >= temptation(around.board, around.place)
   if around.is_open and is_tempted and not is_edging_closer {
     @doing = :heading_for_line
-    @note(around.tick, :was_tempted)
+    @agreed = around.board
+    @note(around.tick, :was_tempted(around.board))
   } else if @attention <= 0 {
     @leave(@outcome, around.tick)
   }

@@ -1,8 +1,14 @@
 const ada = Person { name: "Ada", arrives: 0, entrance: Spot { x: -300, y: 300 }, hunger: 0 }
 
-fn Visitor.live_for(edit self, ticks: Int, is_open: Bool = true, place: Int = 0) {
+fn Visitor.live_for(
+  edit self,
+  ticks: Int,
+  is_open: Bool = true,
+  place: Int = 0,
+  board: Price = 10,
+) {
   for tick in 0..ticks {
-    @live(Surroundings { tick, is_open, kit: Kit {}, crowd: [], place })
+    @live(Surroundings { tick, is_open, kit: Kit {}, crowd: [], place, board })
   }
 }
 
@@ -21,8 +27,8 @@ fn in_line(hunger: Int) -> Visitor {
 fn Visitor.be_served_in_full(edit self, tricks: TrickCount, spectators: Int) {
   crowd = List.filled(spectators, Body { at: Spot { x: 0, y: 500 }, height: 175 })
   while @doing != :leaving {
-    _ = @be_served(Kit {}, tricks, :snatch, 0)
-    @live(Surroundings { tick: 0, is_open: true, kit: Kit {}, crowd, place: 0 })
+    _ = @be_served(Kit {}, tricks, :snatch, 10, 0)
+    @live(Surroundings { tick: 0, is_open: true, kit: Kit {}, crowd, place: 0, board: 10 })
   }
 }
 
@@ -81,6 +87,28 @@ test "a long line puts a spectator off" {
   expect visitor.doing is :watching(_)
 }
 
+// With a hunger of 10, The Sky Toss is worth 1,200 to them, and each repeat half as much again.
+test "a dearer cone takes a longer show" {
+  (tosses, place, dearest) = each((1, 0, 10), (2, 5, 13), (4, 0, 15), (4, 6, 12), (1, 6, 7))
+  var visitor = arrived(Person { ..ada, hunger: 10 })
+  for _ in 0..tosses { visitor.react(:toss, :clear, 0) }
+  visitor.live_for(20, place: place, board: dearest + 1)
+  expect visitor.doing is :watching(_) and visitor.agreed is none
+  visitor.live_for(20, place: place, board: dearest)
+  expect visitor.doing == :heading_for_line and visitor.agreed == dearest
+}
+
+test "someone who has decided stays, and pays the lower of their own price and the board's" {
+  (board, price) = each((30, 8), (8, 8), (5, 5))
+  var visitor = arrived(Person { ..ada, hunger: 10 })
+  visitor.react(:toss, :clear, 0)
+  visitor.live_for(20, board: 8)
+  visitor.live_for(70, board: 30)
+  visitor.pay(board, 0)
+  visitor.be_served_in_full(0, 0)
+  expect (visitor.agreed, visitor.spent(), visitor.cones) == (some(8), price, 1)
+}
+
 test "nobody is tempted once the stall has closed" {
   var visitor = arrived(Person { ..ada, hunger: 10 })
   visitor.react(:stretch, :clear, 0)
@@ -107,8 +135,8 @@ test "a full line or a closed stall turns people away" {
 test "someone who has paid outwaits their patience and closing time, but doesn't tip" {
   var visitor = in_line(10)
   visitor.react(:toss, :clear, 0)
-  visitor.pay(0)
-  visitor.pay(0)
+  visitor.pay(10, 0)
+  visitor.pay(5, 0)
   visitor.live_for(1000, is_open: false)
   visitor.be_served_in_full(1, 0)
   expect visitor.cones == 1 and visitor.spent() == 10 and visitor.outcome == :kept_waiting

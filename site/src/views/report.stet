@@ -5,7 +5,7 @@ import ../paint/people { color_of }
 import ../rules/day { Day }
 import ../rules/outcome { Fate, Outcome }
 import ../rules/plan { Plan }
-import ../rules/tally { Tally }
+import ../rules/tally { Tally, tips_from }
 import ../wording { lira }
 
 pub view Report(day: Day, closing_plan: Plan) {
@@ -15,7 +15,7 @@ pub view Report(day: Day, closing_plan: Plan) {
     <div>
       <h2 class="takings">"You took {lira(@tally.takings)}"</h2>
       <p class="muted">
-        "{@tally.buyers.with_noun("cone", "cones")}, and {lira(@tally.tips())} in tips"
+        "{@tally.buyers.with_noun("cone", "cones")}, and {lira(tips_from(day.visitors))} in tips"
       </p>
     </div>
     <Dots day={day}/>

@@ -1,0 +1,46 @@
+// The owner's worked days, all of them in the first season.
+import ../wording { clock }
+import ./day { Day }
+import ./helpers { heat_wave_morning, opening_day, played, tapered_plan }
+import ./outcome { Happening }
+import ./plan { Plan }
+import ./tally { Tally, tips_from }
+
+// The buyers, the watchers, those who passed, the takings and the tips.
+fn figures(day: Day) -> (Int, Int, Int, Int, Int) {
+  books = Tally.of(day.visitors)
+  (books.buyers, books.watchers, books.passed, books.takings, tips_from(day.visitors))
+}
+
+fn dealings(day: Day, name: Str) -> List<(Text, Happening)> {
+  guest = day.visitors.first_where(guest => guest.person.name == name) else panic("they came")
+  told = guest.story.filter(event => event.what is :was_tempted(_) | :paid(_))
+  told.map(event => (clock(event.tick), event.what))
+}
+
+test "under prices that rise with the line, buyers pay what they agreed to" {
+  day = played(opening_day(), tapered_plan([8, 9, 10, 12, 14]))
+  expect figures(day) == (24, 32, 164, 298, 86)
+  expect dealings(day, "Lena A.") == [("11:38", :was_tempted(8)), ("12:47", :paid(8))]
+  expect dealings(day, "Dalia A.") == [("10:07", :paid(9))]
+}
+
+test "under prices that fall with the line, buyers pay what the board says" {
+  day = played(opening_day(), tapered_plan([10, 9, 7, 5, 5]))
+  expect figures(day) == (26, 29, 165, 239, 77)
+  expect dealings(day, "Greta T.") == [("11:39", :was_tempted(9)), ("12:06", :paid(5))]
+}
+
+test "at the highest price, or with no teasing, only the regulars buy" {
+  expect figures(played(opening_day(), tapered_plan([30; 5]))) == (7, 35, 178, 102, 32)
+  (price, takings) = each((30, 70), (5, 35))
+  expect figures(played(opening_day(), Plan { counts: [0; 5], prices: [price; 5] }))
+    == (7, 0, 213, takings, 0)
+}
+
+test "a heat wave bears high prices, and the cashier keeps to what was agreed" {
+  set_time_limit(120s)
+  day = played(heat_wave_morning().begin(:heat), tapered_plan([20, 24, 28, 30, 30]))
+  expect figures(day) == (43, 183, 124, 1785, 965)
+  expect dealings(day, "Sara L.") == [("18:44", :was_tempted(24)), ("19:40", :paid(24))]
+}
