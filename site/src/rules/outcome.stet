@@ -16,6 +16,7 @@ pub table Outcome | fate: Fate   | reason: Str {
   drifted_off     | :watched     | "Drifted off between tricks"
   bored           | :watched     | "Tired of the repeats"
   crowded_out     | :watched     | "Lost their view"
+  too_dear        | :watched     | "Found it too dear"
   balked          | :walked_away | "Found the line full"
   gave_up         | :walked_away | "Lost patience in line"
   shut_out        | :walked_away | "Too late, the stall closed"

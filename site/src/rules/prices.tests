@@ -32,15 +32,18 @@ test "under prices that fall with the line, buyers pay what the board says" {
 }
 
 test "at the highest price, or with no teasing, only the regulars buy" {
-  expect figures(played(opening_day(), tapered_plan([30; 5]))) == (7, 35, 178, 102, 32)
+  teased = played(opening_day(), tapered_plan([30; 5]))
+  expect figures(teased) == (7, 35, 178, 102, 32) and teased.count_of(:too_dear) == 14
+  expect Tally.of(teased.visitors).walked_away == 0
+
   (price, takings) = each((30, 70), (5, 35))
-  expect figures(played(opening_day(), Plan { counts: [0; 5], prices: [price; 5] }))
-    == (7, 0, 213, takings, 0)
+  quiet = played(opening_day(), Plan { counts: [0; 5], prices: [price; 5] })
+  expect figures(quiet) == (7, 0, 213, takings, 0) and quiet.count_of(:too_dear) == 0
 }
 
 test "a heat wave bears high prices, and the cashier keeps to what was agreed" {
   set_time_limit(120s)
   day = played(heat_wave_morning().begin(:heat), tapered_plan([20, 24, 28, 30, 30]))
-  expect figures(day) == (43, 183, 124, 1785, 965)
+  expect figures(day) == (43, 183, 124, 1785, 965) and day.count_of(:too_dear) == 77
   expect dealings(day, "Sara L.") == [("18:44", :was_tempted(24)), ("19:40", :paid(24))]
 }

@@ -29,8 +29,10 @@ fn reason_for_passing(guest: Visitor) -> Outcome {
   if guest.story.is_empty() { :missed } else { :hidden }
 }
 
-// It goes by the last thing that happened before they left.
+// It goes by the last thing that happened before they left, unless it was the price, which
+// `judge_spectators` judged as they left.
 fn reason_for_moving_on(guest: Visitor) -> Outcome {
+  if guest.story.last()?.what == :left(:too_dear) { return :too_dear }
   match guest.story[guest.story.size - 2].what {
     :was_blocked(_) => :crowded_out
     :saw(trick, impression) if impression < trick.wow / 2 => :bored
@@ -159,6 +161,8 @@ fn judge_spectators(stances: [Stance], today: Day, board: Price) {
     has_decided = guest.story.last() == Event { tick, what: :was_tempted(board) }
     expect has_decided == (can_decide and keenness >= 10 * board.pow(2))
     expect has_decided == (guest.doing == :heading_for_line)
+    expect (guest.outcome == :too_dear)
+      == (guest.doing == :leaving and can_decide and keenness >= 1000)
   }
 }
 

@@ -309,14 +309,19 @@ fn Visitor.watch(edit self, is_edging_closer: Bool, around: Surroundings) {
 
   @at = walking.shuffle(@at, around.crowd, is_edging_closer)
   @attention -= 1
-  is_tempted = @delight * @person.hunger >= temptation(around.board, around.place)
-  if around.is_open and is_tempted and not is_edging_closer {
+  can_decide = around.is_open and not is_edging_closer
+  if can_decide and @is_tempted_at(around.board, around.place) {
     @doing = :heading_for_line
     @agreed = around.board
     @note(around.tick, :was_tempted(around.board))
   } else if @attention <= 0 {
-    @leave(@outcome, around.tick)
+    is_too_dear = can_decide and @is_tempted_at(usual_price, around.place)
+    @leave(if is_too_dear { :too_dear } else { @outcome }, around.tick)
   }
+}
+
+fn Visitor.is_tempted_at(self, price: Price, waiting: Int) -> Bool {
+  @delight * @person.hunger >= temptation(price, waiting)
 }
 
 fn Visitor.head_for_line(edit self, around: Surroundings) {

@@ -109,6 +109,21 @@ test "someone who has decided stays, and pays the lower of their own price and t
   expect (visitor.agreed, visitor.spent(), visitor.cones) == (some(8), price, 1)
 }
 
+// The Long Stretch is worth just 1,000 to the hungriest, and holds them for 100 ticks.
+test "it's too dear only for someone who would have decided at ₺10 as they left" {
+  (hunger, place, is_open, outcome) = each(
+    (10, 5, true, Outcome.too_dear),
+    (9, 5, true, Outcome.drifted_off),
+    (10, 6, true, Outcome.drifted_off),
+    (10, 5, false, Outcome.drifted_off),
+  )
+  var visitor = arrived(Person { ..ada, hunger })
+  visitor.react(:stretch, :clear, 0)
+  visitor.live_for(20, board: 11)
+  visitor.live_for(80, is_open: is_open, place: place, board: 11)
+  expect visitor.doing == :leaving and visitor.outcome == outcome
+}
+
 test "nobody is tempted once the stall has closed" {
   var visitor = arrived(Person { ..ada, hunger: 10 })
   visitor.react(:stretch, :clear, 0)
