@@ -1,6 +1,9 @@
-import ./rules/helpers { flat_plan, played, regular, stroller }
+import ./rules/helpers {
+  flat_plan, heat_wave_morning, opening_day, played, regular, stroller, tapered_plan,
+}
 import ./rules/kit { Kit }
 import ./rules/person { Person }
+import ./rules/walking
 
 fn advice_after(people: [Person], tricks: Int) -> Advice {
   advice_for(played(Day(Kit {}, people), flat_plan(tricks)), flat_plan(tricks))
@@ -26,4 +29,81 @@ test "the advice doesn't suggest moving a slider that's already at its end" {
   only_when_idle = Plan { counts: [6, 0, 0, 0, 0] }
   today = played(Day(Kit {}, [regular(0, hunger: 10)]), only_when_idle)
   expect advice_for(today, only_when_idle) == :hire
+}
+
+test "the owner's days get the advice that they should" {
+  set_time_limit(120s)
+  (first, heat) = (opening_day(), heat_wave_morning().begin(:heat))
+  for (start, orders, advice) in [
+    (first, tapered_plan([30; 5]), Advice.charge_less),
+    (first, Plan { counts: [0; 5], prices: [30; 5] }, Advice.tease_more),
+    (heat, tapered_plan([10; 5]), Advice.charge_more),
+    (heat, tapered_plan([20, 24, 28, 30, 30]), Advice.learn_tricks),
+  ] {
+    expect advice_for(played(start, orders), orders) == advice
+  }
+}
+
+const dear_plan = Plan { counts: [2, 0, 0, 0, 0], prices: [30; 5] }
+
+// The first customer's two tricks are worth 1,040 to each spectator, and the others come later.
+fn dear_day(spectators: Int, others: [Person], orders: Plan = dear_plan) -> Day {
+  hungry =
+    List.filled_by(spectators, i => Person { ..stroller(28, 150 * i - 400, 280), hunger: 10 })
+  played(Day(Kit {}, [regular(0)] + hungry + others), orders)
+}
+
+test "it takes five who found it too dear to be told to charge less" {
+  spectators = each(4, 5)
+  today = dear_day(spectators, [])
+  expect today.count_of(:too_dear) == spectators
+  expect (advice_for(today, dear_plan) == :charge_less) == (spectators == 5)
+}
+
+// Each customer keeps the stall busy for 56 ticks, so seventeen leave it idle for 248. The last one
+// to come joins the line with 8 or 7 ticks to go.
+test "it takes over two idle hours in all to be told to charge less, and after closing isn't idle" {
+  (to_go, idle_ticks) = each((8, 240), (7, 241))
+  today = dear_day(5, List.filled_by(16, i => regular(200 + 60 * i)) + [regular(1198 - to_go)])
+  expect today.idle_ticks == idle_ticks and today.count_of(:too_dear) == 5
+  expect (advice_for(today, dear_plan) == :charge_less) == (idle_ticks == 241)
+}
+
+// Eleven regulars fill the counter and the line, and then the others reach its end.
+fn rush(turned_away: Int) -> List<Person> {
+  late = Person { ..regular(422), entrance: walking.place_in_line(10) }
+  List.filled_by(11, i => Person {
+    ..regular(400 + i),
+    entrance: walking.place_in_line(max(i - 1, 0)),
+  }) + List.filled(turned_away, late)
+}
+
+test "it takes ten who found the line full to be told to charge more, ahead of hiring" {
+  (turned_away, advice) = each((9, Advice.hire), (10, Advice.charge_more))
+  today = played(Day(Kit {}, rush(turned_away)), flat_plan(0))
+  expect today.count_of(:balked) == turned_away and advice_for(today, flat_plan(0)) == advice
+}
+
+test "teasing less comes before charging less, and that before charging more, if there's room" {
+  expect advice_after(rush(10), 6) == :hurry
+  today = dear_day(5, rush(10))
+  expect advice_for(today, Plan { ..dear_plan, prices: [10, 10, 10, 10, 11] }) == :charge_less
+  expect advice_for(today, Plan { ..dear_plan, prices: [10; 5] }) == :charge_more
+  expect advice_for(dear_day(0, rush(10)), Plan { ..dear_plan, prices: [30, 30, 29, 30, 30] })
+    == :charge_more
+  expect advice_for(dear_day(0, rush(10)), dear_plan) == :hire
+
+  slow = Plan { counts: [6; 5], prices: [30; 5] }
+  both = dear_day(5, rush(10), orders: slow)
+  expect both.count_of(:too_dear) >= 5 and both.idle_ticks > 240 and both.count_of(:balked) >= 10
+  expect advice_for(both, slow) == :hurry
+}
+
+test "advice on prices stays until a later plan leaves no room to follow it" {
+  today = dear_day(5, rush(10))
+  (usual, mixed) = (Plan { ..dear_plan, prices: [10; 5] }, Plan { ..dear_plan, prices: [20; 5] })
+  expect evening_advice(today, dear_plan, mixed) == :charge_less
+  expect evening_advice(today, dear_plan, usual) == :charge_more
+  expect evening_advice(today, usual, mixed) == :charge_more
+  expect evening_advice(today, usual, dear_plan) == :charge_less
 }

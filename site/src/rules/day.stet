@@ -23,6 +23,8 @@ pub type Day {
   pub readonly visitors: List<Visitor>,
   pub readonly tick: Int = 0,
   pub readonly tricks_performed: Size = 0,
+  // How many ticks began with the stall open, and nobody at the counter or in line.
+  pub readonly idle_ticks: Size = 0,
 }
   // The vendor serves one customer at a time, and plays only the tricks that he knows.
   claim every id, visitor in @visitors {
@@ -257,6 +259,8 @@ pub fn Day.advance(edit self, plan: Plan) -> ignorable Trick? {
   line = @line()
   row = @row()
   board = plan.price_for(row)
+  is_idle = not @visitors.any(visitor => visitor.doing is :queuing | :at_counter(_))
+  if @is_open() and is_idle { @idle_ticks += 1 }
   if @is_open() and @kit.employs(:cashier) {
     @collect_from(line[..min(line.size, cashier_range)], board)
   }
