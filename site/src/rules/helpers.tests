@@ -32,9 +32,12 @@ pub const shopping_list: List<Item> = [
   :paddle(:mast), :helper(:usher),
 ]
 
-// Plays the first season for some days, buying what it can each morning.
 pub fn season_after(days: Int, orders: Plan, wishes: [Item]) -> Season {
-  var season = Season(3)
+  played_on(Season(3), days, orders, wishes)
+}
+
+// Plays a season until it has had this many days, buying what it can each morning.
+pub fn played_on(take season: Season, days: Int, orders: Plan, wishes: [Item]) -> Season {
   while season.ledger.size < days and season.next_occasion() is some(occasion) {
     for item in wishes { season.buy(item) }
     expect season.bank(occasion, played(season.begin(occasion), orders))
@@ -50,4 +53,11 @@ pub fn heat_wave_morning() -> Season {
   var season = season_after(6, tapered_plan([10; 5]), shopping_list)
   for item in shopping_list { season.buy(item) }
   season
+}
+
+// The first season, with prices that go up for the last four days.
+pub fn sultans_season() -> Season {
+  early = Plan { counts: [6, 1, 1, 1, 1], prices: [10, 12, 14, 16, 18] }
+  late = Plan { ..early, prices: [14, 20, 26, 28, 30] }
+  played_on(season_after(6, early, shopping_list), 10, late, shopping_list)
 }

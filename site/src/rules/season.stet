@@ -14,6 +14,7 @@ pub table Rank | title: Str                | takings: Int {
   showman      | "Showman"                 | 4500
   master       | "Master of the Paddle"    | 7000
   legend       | "Legend of the Promenade" | 10_000
+  sultan       | "Sultan of the Shore"     | 14_000
 }
 
 pub type Season {

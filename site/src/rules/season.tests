@@ -1,5 +1,5 @@
 import crc
-import ./helpers { flat_plan, played, regular, season_after, shopping_list }
+import ./helpers { flat_plan, played, regular, season_after, shopping_list, sultans_season }
 import ./plan { Plan }
 
 // Nobody is teased, so each customer pays just 10.
@@ -113,6 +113,13 @@ test "the game rewards shopping, and teasing less as the line grows" {
   expect 2 * season_after(10, tapered, []).takings() < best.takings()
   expect 2 * season_after(10, flat_plan(0), shopping_list).takings() < best.takings()
   expect 2 * season_after(10, flat_plan(6), shopping_list).takings() < best.takings()
+}
+
+test "the right prices make a Sultan of the Shore, which takes ₺14,000" {
+  set_time_limit(120s)
+  priced = sultans_season()
+  expect priced.takings() == 14_182 and priced.rank() == :sultan and priced.next_rank() is none
+  expect Rank.all.map(rank => rank.takings) == [0, 2500, 4500, 7000, 10_000, 14_000]
 }
 
 // The checksum was taken from the game's first version, so only a deliberate retuning may change

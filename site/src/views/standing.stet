@@ -25,7 +25,7 @@ pub view Standing() {
     <h2>{game.season.rank().title}</h2>
     <progress
       aria-label="The season's takings"
-      max={Rank.legend.takings}
+      max={Rank.sultan.takings}
       value={game.season.takings()}
     ></progress>
     <p class="muted">
