@@ -55,6 +55,17 @@ pub fn set_plan(tab: BrowserTab, counts: [Int]) {
   for i, label in labels { tab.type(label, "{counts[i]}") }
 }
 
+pub const price_labels = [
+  "Price with nobody waiting", "Price with 1–2 waiting", "Price with 3–4 waiting",
+  "Price with 5–7 waiting", "Price with 8 or more waiting",
+]
+
+pub fn set_prices(tab: BrowserTab, prices: [Int]) {
+  for i, label in price_labels { tab.type(label, "{prices[i]}") }
+}
+
+pub fn prices_shown(tab: BrowserTab) -> List<Text> { tab.texts(css(".order strong")) }
+
 pub fn play_a_day(tab: BrowserTab) {
   tab.click("Open the stall")
   tab.click("Skip to evening")

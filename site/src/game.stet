@@ -5,7 +5,7 @@ import ./rules/calendar { Occasion }
 import ./rules/day { Day, closing_tick, ticks_per_second }
 import ./rules/evening { Evening }
 import ./rules/film { Film, Frame }
-import ./rules/plan { LineLength, Plan, TrickCount }
+import ./rules/plan { LineLength, Plan, Price, TrickCount }
 import ./rules/season { Season }
 import ./rules/shop { Item }
 
@@ -66,6 +66,10 @@ pub live frame = if @film is some(shown) { shown.frame_at(F64(@tick)) } else { F
 
 pub fn set_tricks(length: LineLength, count: TrickCount) {
   @saved_plan.change(it => it.set(length, count))
+}
+
+pub fn set_price(length: LineLength, price: Price) {
+  @saved_plan.change(it => it.set_price(length, price))
 }
 
 pub fn follow(id: Int?) { @followed = id }
@@ -199,6 +203,7 @@ pub fn start_season() {
   if @is_save_lost { @saved_warning.set(true) }
   keep_best(@season)
   @saved_season.set(Season(Random.below(1_000_000)))
+  @saved_plan.change(it => it.reset_prices())
   go_to_morning()
 }
 

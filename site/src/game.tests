@@ -1,7 +1,7 @@
 // What a reload does to an evening.
 import json
 import test_tabs { BrowserTab, becomes_true, css }
-import ./driver { gauges, listed, open_game, open_old_heat_wave, play_a_day, resume, set_plan }
+import ./driver { gauges, listed, open_game, open_old_heat_wave, play_a_day, prices_shown, resume, set_plan }
 import ./rules/helpers { flat_plan, season_after }
 
 with test_tabs
@@ -111,4 +111,5 @@ test "an evening, a plan and a best that were saved before there were prices all
   tab.click("Next morning")
   expect tab.is_visible("Day 8 of 10") and tab.texts(css(".best")) == ["Best season: ₺740"]
   expect tab.texts(css(".order b")) == ["5 tricks", "2 tricks", "1 trick", "1 trick", "1 trick"]
+  expect prices_shown(tab) == ["₺10"; 5]
 }

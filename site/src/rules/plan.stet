@@ -37,3 +37,7 @@ pub fn Plan.tricks_for(self, length: LineLength) -> TrickCount { @counts[Int(len
 pub fn Plan.set(edit self, length: LineLength, count: TrickCount) { @counts[Int(length)] = count }
 
 pub fn Plan.price_for(self, length: LineLength) -> Price { @prices[Int(length)] }
+
+pub fn Plan.set_price(edit self, length: LineLength, price: Price) { @prices[Int(length)] = price }
+
+pub fn Plan.reset_prices(edit self) { @prices.fill(usual_price) }

@@ -1,12 +1,15 @@
-// The sliders that set the teasing plan.
+// The sliders that set the plan's tricks and prices.
 import ../game
-import ../rules/plan { LineLength, line_length, most_tricks }
+import ../rules/plan {
+  LineLength, highest_price, line_length, lowest_price, most_tricks, usual_price,
+}
+import ../wording { lira }
 
 pub view Orders() {
   <section class="panel" aria-label="Teasing plan">
-    <h2>"How long to tease"</h2>
+    <h2>"Tricks and prices"</h2>
     <p class="muted">
-      "Tricks draw the crowd, but the line waits for each one. You can change this while you're open."
+      "Tricks draw the crowd, but the line waits for each one. A dearer cone takes a longer show to sell, and regulars never pay over {lira(usual_price)}. You can change this while you're open."
     </p>
     <div>
       for length in LineLength.all { <Order length={length}/> }
@@ -16,15 +19,13 @@ pub view Orders() {
 
 view Order(length: LineLength) {
   live count = game.plan.tricks_for(length)
+  live price = game.plan.price_for(length)
 
-  <label
+  <div
     class="order"
     class.in-force={game.phase == :open and line_length(game.frame.waiting) == length}
   >
     <span>{length.title}</span>
-    <b>
-      if @count == 0 { "Just serve" } else { {@count.with_noun("trick", "tricks")} }
-    </b>
     <input
       type="range"
       aria-label={length.title}
@@ -33,5 +34,19 @@ view Order(length: LineLength) {
       value={@count}
       on.input={game.set_tricks(length, value)}
     />
-  </label>
+    <b>
+      if @count == 0 { "Just serve" } else { {@count.with_noun("trick", "tricks")} }
+    </b>
+    <input
+      class="price"
+      type="range"
+      aria-label="Price with {length.title.lower_ascii()}"
+      aria-valuetext={lira(@price)}
+      min={lowest_price}
+      max={highest_price}
+      value={@price}
+      on.input={game.set_price(length, value)}
+    />
+    <strong>{lira(@price)}</strong>
+  </div>
 }

@@ -1,0 +1,77 @@
+import test_tabs { css }
+import ../driver { open_game, play_a_day, price_labels, prices_shown, resume, set_plan, set_prices }
+import ../rules/helpers { sultans_season }
+
+with test_tabs
+
+test "each row's price starts at ₺10, and is saved, shared between tabs and charged" {
+  set_time_limit(120s)
+  (tab, other) = (open_game(), open_game())
+  expect prices_shown(tab) == ["₺10"; 5]
+  set_prices(tab, [8, 9, 10, 12, 14])
+  set_plan(other, [5, 2, 1, 1, 1])
+  tab.reload()
+  for each_tab in [tab, other] {
+    expect prices_shown(each_tab) == ["₺8", "₺9", "₺10", "₺12", "₺14"]
+  }
+
+  play_a_day(tab)
+  expect tab.is_visible("You took ₺298")
+}
+
+test "the keyboard alone sets each price, which stops at ₺5 and at ₺30" {
+  set_time_limit(120s)
+  tab = open_game()
+  tab.press_in("Open the stall", "enter")
+  for row, label in price_labels {
+    for _ in 0..20 {
+      if not tab.is_focused(label) { tab.press("tab") }
+    }
+
+    for (key, price) in [("right", 11), ("end", 30), ("right", 30), ("home", 5), ("left", 5)] {
+      tab.press(key)
+      expect prices_shown(tab)[row] == "₺{price}"
+    }
+  }
+
+  expect tab.texts(css(".order b")) == ["4 tricks", "3 tricks", "3 tricks", "2 tricks", "2 tricks"]
+}
+
+test "a new season puts the prices back to ₺10, and keeps the tricks" {
+  set_time_limit(120s)
+  tab = open_game()
+  set_plan(tab, [6, 1, 1, 1, 1])
+  set_prices(tab, [14, 20, 26, 28, 30])
+  tab.click("New season")
+  tab.click("Cancel")
+  expect prices_shown(tab) == ["₺14", "₺20", "₺26", "₺28", "₺30"]
+
+  if each(true, false) {
+    finished = resume(sultans_season())
+    expect finished.is_visible("Summer is over, Sultan of the Shore")
+    expect finished.attribute(css("progress"), "max") == "14000"
+    finished.click("Play another season")
+    finished.click("Start over")
+    expect tab.texts(css(".best")) == ["Best season: ₺14,182"]
+  } else {
+    for label in ["New season", "Start over"] { tab.click(label) }
+  }
+
+  tab.reload()
+  expect prices_shown(tab) == ["₺10"; 5]
+  expect tab.texts(css(".order b")) == ["6 tricks", "1 trick", "1 trick", "1 trick", "1 trick"]
+}
+
+test "on a laptop, the stage and the whole plan are in view together" {
+  set_time_limit(120s)
+  tab = open_game()
+  tab.resize(1366, 768)
+  if each(false, true) { tab.click("Open the stall") }
+  boxes = tab.bounding_boxes(css(".stage, .order"))
+  expect boxes.size == 6 and boxes.all(box => box.y >= 0.0 and box.y + box.height <= 768.0)
+  expect not tab.overflows_horizontally(css("html"))
+  expect tab.has_text(
+    css("aside"),
+    "A dearer cone takes a longer show to sell, and regulars never pay over ₺10.",
+  )
+}
