@@ -1,5 +1,5 @@
 import ./rules/helpers {
-  flat_plan, heat_wave_morning, opening_day, played, regular, stroller, tapered_plan,
+  flat_plan, morning_of, opening_day, played, regular, stroller, tapered_plan,
 }
 import ./rules/kit { Kit }
 import ./rules/person { Person }
@@ -33,7 +33,7 @@ test "the advice doesn't suggest moving a slider that's already at its end" {
 
 test "the owner's days get the advice that they should" {
   set_time_limit(120s)
-  (first, heat) = (opening_day(), heat_wave_morning().begin(:heat))
+  (first, heat) = (opening_day(), morning_of(:heat).begin(:heat))
   for (start, orders, advice) in [
     (first, tapered_plan([30; 5]), Advice.charge_less),
     (first, Plan { counts: [0; 5], prices: [30; 5] }, Advice.tease_more),

@@ -333,7 +333,7 @@ test "the replay ends on the report's figures, stops there, and can be played ag
   tab.type("Replay time", "1430")
   tab.click("Play")
   wait(2s)
-  expect gauges(tab) == ["21:58", "0", "0", "19", "₺241"]
+  expect gauges(tab) == ["21:58", "0", "0", "19", "₺241", "₺10"]
   tab.click("Play")
   expect gauges(tab)[0].starts_with("10:0") and tab.is_visible("₺241 to spend")
 }

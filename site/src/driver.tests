@@ -47,7 +47,7 @@ pub fn open_old_heat_wave() -> BrowserTab {
   tab
 }
 
-// The clock, and then the spectators, the line, the cones and the takings.
+// The clock, and then the spectators, the line, the cones, the takings and the price.
 pub fn gauges(tab: BrowserTab) -> List<Text> { tab.texts(css(".gauges dd")) }
 
 pub fn set_plan(tab: BrowserTab, counts: [Int]) {

@@ -64,6 +64,9 @@ live last_tick = @film?.last_tick() else 0
 live is_at_end = @phase == :evening and @tick >= @last_tick
 pub live frame = if @film is some(shown) { shown.frame_at(F64(@tick)) } else { Frame {} }
 
+// The price on the board. Outside a replay it follows the sliders at once, even in a pause.
+pub live board = if @phase == :evening { @frame.price } else { @plan.price_for(@frame.row) }
+
 pub fn set_tricks(length: LineLength, count: TrickCount) {
   @saved_plan.change(it => it.set(length, count))
 }

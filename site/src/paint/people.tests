@@ -1,7 +1,8 @@
 import ../rules/day { Day }
 import ../rules/film { Film }
-import ../rules/helpers { flat_plan, regular, stroller }
+import ../rules/helpers { flat_plan, morning_of, regular, stroller, tapered_plan }
 import ../rules/kit { Kit }
+import ./stall { board_center, board_size }
 
 test "a spectator is drawn sitting just when there's an usher" {
   has_usher = each(false, true)
@@ -10,4 +11,18 @@ test "a spectator is drawn sitting just when there's an usher" {
   short_film.roll_to(40, flat_plan(2))
   expect short_film.frames[40].figures.map(figure => pose_of(figure, 40.0).is_seated)
     == [false, has_usher]
+}
+
+// A name is the highest thing over anyone's head. It rises 55 pixels, and is at most 160 across.
+test "nobody at the festival gets in front of the board, and nor do their signs" {
+  set_time_limit(120s)
+  orders = tapered_plan([10; 5])
+  var festival = Film(morning_of(:festival).begin(:festival), orders)
+  festival.roll_to(5000, orders)
+  for frame in festival.frames {
+    for figure in frame.figures {
+      gap = crown_of(figure, 0.0) - board_center
+      expect gap.y > board_size.y / 2.0 + 55.0 or gap.x.abs() > board_size.x / 2.0 + 80.0
+    }
+  }
 }

@@ -4,6 +4,7 @@ import ../rules/calendar { Weather }
 import ../rules/day { closing_tick, ticks_per_second }
 import ../rules/film { Film, Frame }
 import ../rules/kit { Kit }
+import ../rules/plan { Price }
 import ../rules/shop { Item }
 import ./backdrop { Ambience }
 import ./morning
@@ -14,7 +15,13 @@ import ./spotlight
 import ./stall
 
 // `trial` is something from the shop, which is shown as if it had been bought.
-pub fn draw_morning(canvas: HTMLCanvasElement, take kit: Kit, trial: Item?, ambience: Ambience) {
+pub fn draw_morning(
+  canvas: HTMLCanvasElement,
+  take kit: Kit,
+  trial: Item?,
+  price: Price,
+  ambience: Ambience,
+) {
   pen = fitted_pen(canvas) else return
   match trial {
     some(:trick(trick)) => kit.tricks = [trick]
@@ -26,7 +33,7 @@ pub fn draw_morning(canvas: HTMLCanvasElement, take kit: Kit, trial: Item?, ambi
   motion = morning.rehearsal(kit.tricks, seconds)
   backdrop.draw(pen, ambience)
   spotlight.draw(pen, kit.paddle, [])
-  stall.draw(pen, kit, motion, seconds)
+  stall.draw(pen, kit, price, motion, seconds)
   morning.draw_cat(pen, motion, seconds)
   paddle.draw(pen, motion, kit.paddle)
 
@@ -41,6 +48,7 @@ pub fn draw_film(
   canvas: HTMLCanvasElement,
   film: Film,
   weather: Weather,
+  price: Price,
   time: F64,
   is_replay: Bool,
   followed: Int?,
@@ -57,7 +65,7 @@ pub fn draw_film(
 
   backdrop.draw(pen, ambience)
   spotlight.draw(pen, kit.paddle, frame.crowd)
-  stall.draw(pen, kit, motion, ambience.seconds)
+  stall.draw(pen, kit, price, motion, ambience.seconds)
   for figure in frame.figures {
     fate = film.day.visitors[figure.id].outcome.fate
     if figure.id == followed { people.draw_halo(pen, figure, time) }

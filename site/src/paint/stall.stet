@@ -1,6 +1,8 @@
 // The cart, the vendor and the helpers.
 import browser
 import ../rules/kit { Helper, Kit }
+import ../rules/plan { Price }
+import ../wording { lira }
 import ./doll { Outfit, Pose }
 import ./paddle { Motion }
 import ./pen { Pen, at, cord, disc, ink, oval, placed, polygon, slab, words }
@@ -8,6 +10,10 @@ import ./pen { Pen, at, cord, disc, ink, oval, placed, polygon, slab, words }
 const red = "#c8372d"
 const gold = "#f5c04a"
 const cream = "#fff6e4"
+
+// The chalkboard is up on the awning, where nobody's head or sign can reach it.
+pub const board_center = at(494.0, 138.0)
+pub const board_size = at(124.0, 66.0)
 
 const uniform = Outfit {
   skin: "#e0a878",
@@ -17,12 +23,13 @@ const uniform = Outfit {
   headwear: :fez,
 }
 
-pub fn draw(pen: Pen, kit: Kit, motion: Motion?, seconds: F64) {
+pub fn draw(pen: Pen, kit: Kit, price: Price, motion: Motion?, seconds: F64) {
   for x in [412.0, 576.0] { cord(pen, "#a9772a", 5.0, at(x, 180.0), at(x, 290.0)) }
   for helper in kit.helpers { draw_helper(pen, helper, seconds) }
   draw_vendor(pen)
   draw_cart(pen)
   draw_awning(pen)
+  draw_board(pen, price)
   draw_bell(
     pen,
     if motion is some(now) and now.act == :teasing(:bell) { now.swing() } else { 0.0 },
@@ -80,9 +87,14 @@ fn draw_awning(pen: Pen) {
     ])
     oval(pen, color, bottom + 12.0, 176.0, 12.0, 9.0)
   }
+}
 
-  slab(pen, gold, 434.0, 131.0, 120.0, 7.0, corner: 3.0)
-  disc(pen, gold, 494.0, 127.0, 6.0)
+fn draw_board(pen: Pen, price: Price) {
+  corner = board_center - board_size / 2.0
+  (across, down) = (board_size.x, board_size.y)
+  slab(pen, "#a9772a", corner.x, corner.y, across, down, corner: 7.0)
+  slab(pen, "#1f3d33", corner.x + 6.0, corner.y + 6.0, across - 12.0, down - 12.0, corner: 3.0)
+  words(pen, "#ffffff", 46, lira(price), board_center.x, board_center.y + 3.0)
 }
 
 fn draw_bell(pen: Pen, ringing: F64, seconds: F64) {
@@ -101,7 +113,7 @@ fn draw_bell(pen: Pen, ringing: F64, seconds: F64) {
 }
 
 fn draw_title(pen: Pen, title: Str, swing: F64) {
-  placed(pen, at(494.0, 96.0), scale: min(1.0, 2.5 * swing), turn: -0.04, draw: () => {
+  placed(pen, at(494.0, 80.0), scale: min(1.0, 2.5 * swing), turn: -0.04, draw: () => {
     slab(pen, ink, -105.0, -17.0, 210.0, 34.0, corner: 17.0)
     words(pen, gold, 19, "{title}!", 0.0, 1.0)
   })

@@ -2,7 +2,7 @@
 // so the replay can't differ from what happened.
 import ./day { Day, is_seated }
 import ./outcome { Event }
-import ./plan { Plan }
+import ./plan { LineLength, Plan, Price, usual_price }
 import ./service { Service }
 import ./sight { Body, Spot }
 import ./visitor { Doing }
@@ -25,6 +25,9 @@ pub data Figure {
 
 pub data Frame {
   tick: Int = 0,
+  // The row of the plan that was in force, and its price.
+  row: LineLength = :empty,
+  price: Price = usual_price,
   figures: List<Figure> = [],
   crowd: List<Body> = [],
   service: Service? = none,
@@ -118,7 +121,8 @@ fn shoot(edit day: Day, plan: Plan) -> Frame {
   claim result.tick == old day.tick and day.tick == result.tick + 1 and shows(result, day)
   claim identical(after_tick(old day, plan), some(day))
 
-  var frame = Frame { tick: day.tick }
+  row = day.row()
+  var frame = Frame { tick: day.tick, row, price: plan.price_for(row) }
   starts = day.visitors.map(visitor => visitor.at)
   day.advance(plan)
   frame.crowd = day.crowd()

@@ -1,7 +1,7 @@
 import random
 import ./helpers { flat_plan, played, regular, stroller }
 import ./kit { Kit }
-import ./plan { TrickCount }
+import ./plan { Price, TrickCount }
 import ./season { Season }
 
 fn small_day() -> Day { Day(Kit {}, [regular(0), regular(4), stroller(28, -1, 280)]) }
@@ -34,7 +34,11 @@ test "a day that's shot again has the same frames and stories, whenever the plan
   start = Season(longest_stride).begin(:opening)
   var film = Film(start, Plan {})
   while not film.day.is_over() {
-    orders = Plan { counts: List.filled_by(5, _ => TrickCount(rng.below(7))) }
+    orders = Plan {
+      counts: List.filled_by(5, _ => TrickCount(rng.below(7))),
+      prices: List.filled_by(5, _ => Price(rng.between(5, 30))),
+    }
+
     film.roll_to(film.last_tick() + rng.between(0, longest_stride), orders)
   }
 
@@ -62,4 +66,13 @@ test "each frame draws everyone who's there once, where they are and as they are
 
   // The second customer joined the line at tick 5, and will wait for 200.
   expect film.frames[55].figures.first_where(figure => figure.id == 1)?.patience == 0.75
+}
+
+// The first customer joins the line in tick 1, and steps up in tick 2.
+test "a frame has the price of the row that its tick began in, which is what a customer pays" {
+  orders = Plan { counts: [0; 5], prices: [9, 7, 5, 5, 5] }
+  var film = Film(small_day(), orders)
+  film.roll_to(5000, orders)
+  expect film.frames[..4].map(frame => (frame.waiting, Int(frame.price), frame.takings))
+    == [(0, 9, 0), (1, 9, 0), (0, 7, 7), (0, 9, 7)]
 }

@@ -1,4 +1,5 @@
 // A small cast, for days whose course can be worked out by hand.
+import ./calendar { Occasion }
 import ./day { Day }
 import ./person { Person }
 import ./plan { Plan, Price, TrickCount }
@@ -48,9 +49,9 @@ pub fn played_on(take season: Season, days: Int, orders: Plan, wishes: [Item]) -
 
 pub fn opening_day() -> Day { Season(3).begin(:opening) }
 
-// The first season's seventh morning, after its shopping. Every price so far has been ₺10.
-pub fn heat_wave_morning() -> Season {
-  var season = season_after(6, tapered_plan([10; 5]), shopping_list)
+// A morning of the first season, after its shopping. Every price so far has been ₺10.
+pub fn morning_of(occasion: Occasion) -> Season {
+  var season = season_after(Int(occasion), tapered_plan([10; 5]), shopping_list)
   for item in shopping_list { season.buy(item) }
   season
 }

@@ -1,7 +1,7 @@
 // The owner's worked days, all of them in the first season.
 import ../wording { clock }
 import ./day { Day }
-import ./helpers { heat_wave_morning, opening_day, played, tapered_plan }
+import ./helpers { morning_of, opening_day, played, tapered_plan }
 import ./outcome { Happening }
 import ./plan { Plan }
 import ./tally { Tally, tips_from }
@@ -43,7 +43,7 @@ test "at the highest price, or with no teasing, only the regulars buy" {
 
 test "a heat wave bears high prices, and the cashier keeps to what was agreed" {
   set_time_limit(120s)
-  day = played(heat_wave_morning().begin(:heat), tapered_plan([20, 24, 28, 30, 30]))
+  day = played(morning_of(:heat).begin(:heat), tapered_plan([20, 24, 28, 30, 30]))
   expect figures(day) == (43, 183, 124, 1785, 965) and day.count_of(:too_dear) == 77
   expect dealings(day, "Sara L.") == [("18:44", :was_tempted(24)), ("19:40", :paid(24))]
 }

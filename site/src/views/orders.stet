@@ -1,7 +1,7 @@
 // The sliders that set the plan's tricks and prices.
 import ../game
 import ../rules/plan {
-  LineLength, highest_price, line_length, lowest_price, most_tricks, usual_price,
+  LineLength, highest_price, lowest_price, most_tricks, usual_price,
 }
 import ../wording { lira }
 
@@ -23,7 +23,7 @@ view Order(length: LineLength) {
 
   <div
     class="order"
-    class.in-force={game.phase == :open and line_length(game.frame.waiting) == length}
+    class.in-force={game.phase == :open and game.frame.row == length}
   >
     <span>{length.title}</span>
     <input

@@ -26,7 +26,7 @@ canvas { display: block; width: 100%; height: auto; aspect-ratio: 12 / 7 }
   text-align: center;
   pointer-events: none;
 }
-.gauges div { min-width: 4.2rem }
+.gauges div { min-width: 3.6rem }
 .gauges dt { color: #f3dcc0; font-size: 0.7rem }
 .gauges dd { margin: 0; color: white; font-weight: 700; font-variant-numeric: tabular-nums }
 

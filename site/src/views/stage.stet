@@ -18,8 +18,15 @@ fn animate(canvas: HTMLCanvasElement) {
     last_frame = now
     weather = game.occasion.weather
     match game.film {
-      some(film) =>
-        scene.draw_film(canvas, film, weather, game.time, game.phase == :evening, game.followed)
+      some(film) => scene.draw_film(
+        canvas,
+        film,
+        weather,
+        game.board,
+        game.time,
+        game.phase == :evening,
+        game.followed,
+      )
       none => draw_morning(canvas, now)
     }
   }
@@ -29,7 +36,7 @@ pub fn draw_morning(canvas: HTMLCanvasElement, now: F64) {
   // Once the season is over, the sun stays down.
   progress = if game.is_finished { 1.0 } else { 0.0 }
   ambience = Ambience { weather: game.occasion.weather, progress, seconds: now / 1000.0 }
-  scene.draw_morning(canvas, game.season.kit, game.trial, ambience)
+  scene.draw_morning(canvas, game.season.kit, game.trial, game.board, ambience)
 }
 
 pub view Stage() {
@@ -96,5 +103,6 @@ view Gauges() {
     <div><dt>"In line"</dt><dd>{game.frame.waiting}</dd></div>
     <div><dt>"Cones"</dt><dd>{game.frame.sold}</dd></div>
     <div><dt>"Takings"</dt><dd>{lira(game.frame.takings)}</dd></div>
+    <div><dt>"Price"</dt><dd>{lira(game.board)}</dd></div>
   </dl>
 }
