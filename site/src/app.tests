@@ -356,6 +356,7 @@ test "a click on someone tells their story, on a wide screen or a phone" {
   click_person_at(tab, 120, 20)
   story = tab.texts(css(".portrait li")).map(line => Text(line[6..]))
   expect story == [
+    "Came for a cone, and agreed to ₺10",
     "Walked right up",
     "Paid ₺10",
     "Wow from 4 tricks: 48, 56, 24, 28",

@@ -1,6 +1,7 @@
 // Tells one visitor's story in words.
 import ./rules/outcome { Event, Happening }
 import ./rules/person { Hunger, Person }
+import ./rules/visitor { Visitor }
 import ./wording { lira }
 
 pub data Entry { tick: Int, text: Text }
@@ -18,8 +19,19 @@ pub fn kind_of(person: Person) -> Text {
   if person.is_child { "{origin} child" } else { origin }
 }
 
+// A regular agreed to their price before they came, so there's no event for that.
+pub fn story_of(visitor: Visitor) -> List<Entry> {
+  var told = entries(visitor.story)
+  if visitor.person.is_regular and visitor.agreed is some(price) {
+    text = "Came for a cone, and agreed to {lira(price)}"
+    told.insert(0, Entry { tick: visitor.person.arrives, text })
+  }
+
+  told
+}
+
 // A run of tricks shares one entry, which shows at a glance how the repeats wore thin.
-pub fn entries(story: [Event]) -> List<Entry> {
+fn entries(story: [Event]) -> List<Entry> {
   var told = List<Entry>(), start = 0
   while start < story.size {
     run = first_run(story[start..])
@@ -48,7 +60,7 @@ fn tell(what: Happening) -> Text {
     :saw(trick, impression) => "Saw {trick.title}, for {impression} wow"
     :was_blocked(trick) => "Couldn't see {trick.title}"
     :stopped => "Stopped to watch"
-    :was_tempted(_) => "Decided on a cone"
+    :was_tempted(price) => "Decided on a cone, and agreed to {lira(price)}"
     :joined_line(0) => "Walked right up"
     :joined_line(ahead) => "Joined the line, with {ahead} ahead"
     :paid(price) => "Paid {lira(price)}"

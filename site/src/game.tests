@@ -1,7 +1,10 @@
 // What a reload does to an evening.
 import json
 import test_tabs { BrowserTab, becomes_true, css }
-import ./driver { gauges, listed, open_game, open_old_heat_wave, play_a_day, prices_shown, resume, set_plan }
+import ./driver {
+  gauges, listed, open_game, open_old_heat_wave, play_a_day, prices_shown, resume, set_plan,
+  set_prices,
+}
 import ./rules/helpers { flat_plan, season_after }
 
 with test_tabs
@@ -46,9 +49,10 @@ test "all of an evening is as it was, though the plan changed during the day and
   tab = open_game()
   tab.click("Open the stall")
   tab.click("4×")
-  for (hour, count) in [("12:", 0), ("15:", 6)] {
+  for (hour, count, price) in [("12:", 0, 30), ("15:", 6, 5)] {
     expect becomes_true(20s, () => gauges(tab)[0].starts_with(hour))
     set_plan(tab, [count; 5])
+    set_prices(tab, [price; 5])
   }
 
   tab.click("Skip to evening")
@@ -105,6 +109,8 @@ test "an evening, a plan and a best that were saved before there were prices all
   set_time_limit(120s)
   tab = open_old_heat_wave()
   expect tab.is_visible("You took ₺1,038") and tab.is_visible("49 cones, and ₺548 in tips")
+  expect tab.texts(css(".sales li")) == ["49 at ₺10"] and gauges(tab)[5] == "₺10"
+  expect tab.is_visible("Many found the line full. A crowd this keen would pay more.")
   expect tab.texts(css("aside h3 span")) == ["49", "182", "119", "350"]
   expect tab.texts(css(".reasons span"))
     == ["27", "22", "9", "83", "17", "63", "10", "66", "9", "9", "35"]

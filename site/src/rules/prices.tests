@@ -1,15 +1,21 @@
 // The owner's worked days, all of them in the first season.
 import ../wording { clock }
 import ./day { Day }
+import ./film { Film }
 import ./helpers { morning_of, opening_day, played, tapered_plan }
 import ./outcome { Happening }
 import ./plan { Plan }
-import ./tally { Tally, tips_from }
+import ./tally { Tally, sales_to, tips_from }
 
 // The buyers, the watchers, those who passed, the takings and the tips.
 fn figures(day: Day) -> (Int, Int, Int, Int, Int) {
   books = Tally.of(day.visitors)
   (books.buyers, books.watchers, books.passed, books.takings, tips_from(day.visitors))
+}
+
+// Each is a number of cones, and their price.
+fn sold(day: Day) -> List<(Int, Int)> {
+  sales_to(day.visitors).map(sales => (Int(sales.cones), Int(sales.price)))
 }
 
 fn dealings(day: Day, name: Str) -> List<(Text, Happening)> {
@@ -20,21 +26,21 @@ fn dealings(day: Day, name: Str) -> List<(Text, Happening)> {
 
 test "under prices that rise with the line, buyers pay what they agreed to" {
   day = played(opening_day(), tapered_plan([8, 9, 10, 12, 14]))
-  expect figures(day) == (24, 32, 164, 298, 86)
+  expect figures(day) == (24, 32, 164, 298, 86) and sold(day) == [(8, 8), (12, 9), (4, 10)]
   expect dealings(day, "Lena A.") == [("11:38", :was_tempted(8)), ("12:47", :paid(8))]
   expect dealings(day, "Dalia A.") == [("10:07", :paid(9))]
 }
 
 test "under prices that fall with the line, buyers pay what the board says" {
   day = played(opening_day(), tapered_plan([10, 9, 7, 5, 5]))
-  expect figures(day) == (26, 29, 165, 239, 77)
+  expect figures(day) == (26, 29, 165, 239, 77) and sold(day) == [(17, 5), (2, 7), (7, 9)]
   expect dealings(day, "Greta T.") == [("11:39", :was_tempted(9)), ("12:06", :paid(5))]
 }
 
 test "at the highest price, or with no teasing, only the regulars buy" {
   teased = played(opening_day(), tapered_plan([30; 5]))
   expect figures(teased) == (7, 35, 178, 102, 32) and teased.count_of(:too_dear) == 14
-  expect Tally.of(teased.visitors).walked_away == 0
+  expect Tally.of(teased.visitors).walked_away == 0 and sold(teased) == [(7, 10)]
 
   (price, takings) = each((30, 70), (5, 35))
   quiet = played(opening_day(), Plan { counts: [0; 5], prices: [price; 5] })
@@ -45,5 +51,20 @@ test "a heat wave bears high prices, and the cashier keeps to what was agreed" {
   set_time_limit(120s)
   day = played(morning_of(:heat).begin(:heat), tapered_plan([20, 24, 28, 30, 30]))
   expect figures(day) == (43, 183, 124, 1785, 965) and day.count_of(:too_dear) == 77
+  expect sold(day) == [(12, 10), (11, 20), (20, 24)]
   expect dealings(day, "Sara L.") == [("18:44", :was_tempted(24)), ("19:40", :paid(24))]
 }
+
+test "when the board goes from ₺10 to ₺30 to ₺5, people pay ₺10 and then ₺5" {
+  var film = Film(opening_day(), tapered_plan([10; 5]))
+  for (until, price) in [(239, 10), (599, 30), (5000, 5)] {
+    film.roll_to(until, tapered_plan([price; 5]))
+  }
+
+  payments =
+    film.day.visitors.flat_map(guest => guest.story).filter(event => event.what is :paid(_))
+  expect payments.all(event => event.what == :paid(if event.tick < 600 { 10 } else { 5 }))
+  expect Set.of(payments.map(event => film.frames[event.tick].price)).size == 3
+}
+
+expect sales_to([]).is_empty()

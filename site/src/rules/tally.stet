@@ -1,5 +1,6 @@
 // The day's books.
 import json { Json }
+import ./plan { Price, highest_price, lowest_price }
 import ./visitor { Visitor }
 
 // `walked_away` is a part of `watchers`, and not a fourth kind of visitor.
@@ -38,6 +39,19 @@ pub fn Tally.of(visitors: [Visitor]) -> Tally {
   }
 
   Tally { visitors: visitors.size, buyers, watchers, passed, walked_away, takings }
+}
+
+// How many cones were sold at one price.
+pub data Sales { price: Price, cones: Size }
+
+pub fn sales_to(visitors: [Visitor]) -> List<Sales> {
+  var by_price = List<Sales>()
+  for price in lowest_price..=highest_price {
+    cones = visitors.count(visitor => visitor.paid == price)
+    if cones > 0 { by_price.push(Sales { price, cones }) }
+  }
+
+  by_price
 }
 
 pub fn tips_from(visitors: [Visitor]) -> Int { visitors.sum(visitor => visitor.tip) }

@@ -18,7 +18,7 @@ pub view Portrait(visitor: Visitor) {
       </button>
     </header>
     <ol>
-      for i, entry in diary.entries(visitor.story) key i {
+      for i, entry in diary.story_of(visitor) key i {
         <li class.to-come={entry.tick > game.tick}><b>"{clock(entry.tick)} "</b>{entry.text}</li>
       }
     </ol>

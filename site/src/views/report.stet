@@ -5,7 +5,7 @@ import ../paint/people { color_of }
 import ../rules/day { Day }
 import ../rules/outcome { Fate, Outcome }
 import ../rules/plan { Plan }
-import ../rules/tally { Tally, tips_from }
+import ../rules/tally { Tally, sales_to, tips_from }
 import ../wording { lira }
 
 pub view Report(day: Day, closing_plan: Plan) {
@@ -17,6 +17,11 @@ pub view Report(day: Day, closing_plan: Plan) {
       <p class="muted">
         "{@tally.buyers.with_noun("cone", "cones")}, and {lira(tips_from(day.visitors))} in tips"
       </p>
+      <ul class="sales" aria-label="Cones sold at each price">
+        for sales in sales_to(day.visitors) key sales.price {
+          <li>"{sales.cones} at {lira(sales.price)}"</li>
+        }
+      </ul>
     </div>
     <Dots day={day}/>
     <Group day={day} title="Buyers" total={@tally.buyers} fates={[:bought]}/>
