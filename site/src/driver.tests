@@ -20,6 +20,15 @@ pub fn open_game() -> BrowserTab {
   tab
 }
 
+pub fn open_on(screen: (Int, Int), has_touch: Bool = false) -> BrowserTab {
+  tab = open_blank_tab()
+  if has_touch { tab.add_touch_screen() }
+  tab.visit("/")
+  tab.set_frame_rate(5)
+  tab.resize(screen.0, screen.1)
+  tab
+}
+
 pub fn resume(saved: Season) -> BrowserTab {
   tab = open_game()
   tab.store(:local, "season", json.encode(saved))
@@ -95,7 +104,8 @@ pub fn tab_to_ware(tab: BrowserTab, title: Str) {
 pub fn on_canvas(tab: BrowserTab, x: Int, y: Int, rise: F64 = 0.0) -> (F64, F64) {
   box = tab.bounding_box(css(".stage canvas"))
   scale = box.height / 700.0
-  (box.width / 2.0 + 0.66 * F64(x) * scale, (338.0 + 0.39 * F64(y) - rise) * scale)
+  cut_off = 0.85 * (1200.0 * scale - box.width)
+  ((600.0 + 0.66 * F64(x)) * scale - cut_off, (338.0 + 0.39 * F64(y) - rise) * scale)
 }
 
 pub fn color_on_ground(tab: BrowserTab, x: Int, y: Int, rise: F64 = 0.0) -> TestColor {

@@ -90,13 +90,16 @@ fn motion_in(frame: Frame, time: F64) -> Motion? {
 // Who's nearest to a press on the canvas, if anyone is near it.
 pub fn visitor_under(event: PointerEvent, frame: Frame, time: F64) -> Int? {
   scale = scale_for(event.width, event.height)
-  pressed = at((event.x - event.width / 2.0) / scale + width / 2.0, event.y / scale)
+  pressed = at(event.x / scale + left_edge(event.width, scale), event.y / scale)
   nearest = try frame.figures.min_by(figure => people.distance_to(figure, time, pressed))
   if people.distance_to(nearest, time, pressed) <= 48 { nearest.id } else { none }
 }
 
-// The picture fills the canvas from top to bottom, so a narrow canvas shows only its middle.
+// The picture fills the canvas from top to bottom, so a narrow canvas shows only part of it.
 fn scale_for(across: F64, down: F64) -> F64 { max(down / height, across / width) }
+
+// Most of what's cut off is on the left, since the line runs to the right.
+fn left_edge(across: F64, scale: F64) -> F64 { 0.85 * (width - across / scale) }
 
 fn fitted_pen(canvas: HTMLCanvasElement) -> Pen? {
   sharpness = min(window.device_pixel_ratio, 2.0)
@@ -107,7 +110,7 @@ fn fitted_pen(canvas: HTMLCanvasElement) -> Pen? {
 
   pen = try canvas.get_context("2d")
   scale = scale_for(F64(across), F64(down))
-  pen.set_transform(scale, 0, 0, scale, (F64(across) - width * scale) / 2.0, 0)
+  pen.set_transform(scale, 0, 0, scale, -scale * left_edge(F64(across), scale), 0)
   pen.line_cap = :round
   pen.text_align = :center
   pen.text_baseline = :middle

@@ -1,5 +1,5 @@
-import test_tabs { BoundingBox, BrowserTab, TestColor, becomes_true, css, open_blank_tab, wait }
-import ../driver { one_day_save, open_game, tab_to_ware }
+import test_tabs { BoundingBox, BrowserTab, TestColor, becomes_true, css, wait }
+import ../driver { one_day_save, open_game, open_on, tab_to_ware }
 
 with test_tabs
 
@@ -30,15 +30,6 @@ test "a trick far down the shop is tried out in view" {
   tab.resize(screen.0, screen.1)
   tab_to_ware(tab, title)
   expect_tryout_with(tab, title, screen)
-}
-
-fn open_on(screen: (Int, Int), has_touch: Bool = false) -> BrowserTab {
-  tab = open_blank_tab()
-  if has_touch { tab.add_touch_screen() }
-  tab.visit("/")
-  tab.set_frame_rate(5)
-  tab.resize(screen.0, screen.1)
-  tab
 }
 
 type Way = tabbing | pointing | tapping

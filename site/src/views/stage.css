@@ -31,7 +31,7 @@ canvas { display: block; width: 100%; height: auto; aspect-ratio: 12 / 7 }
 .gauges dd { margin: 0; color: white; font-weight: 700; font-variant-numeric: tabular-nums }
 
 @media (max-width: 700px) {
-  canvas { aspect-ratio: 8 / 7 }
+  canvas { aspect-ratio: 11 / 8 }
   .notice { position: static; flex-direction: column; align-items: stretch }
   .gauges { position: static; justify-content: space-around; border-radius: 0 }
   .gauges div { min-width: 0 }

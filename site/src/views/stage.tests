@@ -1,5 +1,8 @@
 import test_tabs { BrowserTab, becomes_true, css, wait }
-import ../driver { gauges, on_canvas, open_game, set_plan, set_prices }
+import ../driver {
+  click_person_at, gauges, on_canvas, open_game, open_on, resume, set_plan, set_prices,
+}
+import ../rules/helpers { morning_of }
 
 with test_tabs
 
@@ -51,5 +54,50 @@ test "the replay's board has that moment's price, after a reload and whatever th
   ] {
     tab.type("Replay time", "{tick}")
     expect gauges(tab)[0] == time and gauges(tab)[5] == price and chalk(tab) == boards[i]
+  }
+}
+
+test "at a full festival, a laptop shows the whole plan and a phone shows the whole line" {
+  set_time_limit(180s)
+  tab = resume(morning_of(:festival))
+  set_plan(tab, [5, 2, 1, 1, 1])
+  tab.resize(1366, 768)
+  tab.click("Open the stall")
+  tab.click("4×")
+  expect becomes_true(30s, () => gauges(tab)[2] == "10")
+  boxes = tab.bounding_boxes(css(".stage, .order"))
+  expect boxes.size == 6 and boxes.all(box => box.y >= 0.0 and box.y + box.height <= 768.0)
+
+  // The replay can be stopped at a moment when everyone in line has reached their place.
+  tab.click("Skip to evening")
+  tab.type("Replay time", "130")
+  tab.resize(390, 800)
+  expect gauges(tab)[2] == "10"
+  picture = tab.bounding_box(css(".stage canvas"))
+  expect picture.y >= 0.0 and picture.y + picture.height <= 800.0
+  expect chalk(tab).has(true) and not tab.overflows_horizontally(css("html"))
+
+  // The board's figures are 46 of the picture's 700 pixels high.
+  expect picture.height * 46.0 / 700.0 >= 16.0
+
+  // The awning begins at -325, and the last place in line is at 770.
+  expect on_canvas(tab, -325, 0).0 > 0.0 and on_canvas(tab, 770 + 40, 0).0 < picture.width
+  var names = Set<Text>()
+  for place in 0..10 {
+    click_person_at(tab, 230 + 60 * place, 0)
+    for name in tab.texts(css(".portrait h2")) { names.add(name) }
+  }
+
+  expect names.size == 10
+}
+
+test "on a phone, the clock's buttons share one row, paused or not" {
+  set_time_limit(120s)
+  tab = open_on((each(360, 390), 800), has_touch: each(false, true))
+  tab.click("Open the stall")
+  for label in ["Pause", "Play"] {
+    (first, last) = (tab.bounding_box(label), tab.bounding_box("Skip to evening"))
+    expect last.y.is_near(first.y, 2.0) and not tab.overflows_horizontally(css("html"))
+    tab.click(label)
   }
 }

@@ -5,9 +5,9 @@ import ../paint/people { color_of }
 import ../rules/outcome { Fate }
 
 pub view Transport() {
-  <div class="row">
+  <div class="row transport">
     <button
-      style.min-width="6.2rem"
+      class="pause"
       data-tip="Pause or play"
       data-tip-keys="P"
       on.click={game.toggle_pause()}
