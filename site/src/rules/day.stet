@@ -144,6 +144,9 @@ pub fn Day.line(self) -> List<Int> {
 
 // The row of the plan that's in force for the whole of the next tick.
 pub fn Day.row(self) -> LineLength {
+  spec waiting = @visitors.count(visitor => visitor.doing == :queuing)
+  claim Int(result) == [1, 3, 5, 8].count(least => waiting >= least)
+
   line_length(@visitors.count(visitor => visitor.doing == :queuing))
 }
 
@@ -183,6 +186,10 @@ spec fn nobody_jumps_the_line(now: [Visitor], earlier: [Visitor]) -> Bool {
 
 spec fn nobody_paid(now: [Visitor], earlier: [Visitor]) -> Bool {
   every id, visitor in earlier { now[id].payments == visitor.payments }
+}
+
+spec fn everyone_dealt_at(board: Price, now: [Visitor], earlier: [Visitor]) -> Bool {
+  every id, visitor in earlier { now[id].has_dealt_at(board, visitor) }
 }
 
 // Someone in line stays if they've paid, or still have time and patience. Otherwise they leave.
@@ -249,6 +256,9 @@ pub fn Day.advance(edit self, plan: Plan) -> ignorable Trick? {
   // Money is taken only while the stall is open.
   claim if old @tick >= closing_tick { nobody_paid(@visitors, old @visitors) }
 
+  // All through the tick, the price is that of the row that was in force as it began.
+  claim everyone_dealt_at(plan.prices[Int(old @row())], @visitors, old @visitors)
+
   // Nobody leaves the line too soon, or stays in it too long.
   claim every id, earlier in old @visitors {
     @visitors[id].doing is :at_counter(_)
@@ -313,6 +323,7 @@ spec fn Day.has_someone_to_send_home(self) -> Bool {
 }
 
 fn Day.collect_from(edit self, ids: [Int], board: Price) {
+  claim everyone_dealt_at(board, @visitors, old @visitors)
   claim nobody_saw_anything(@visitors, old @visitors)
   claim leaves_views_alone(@visitors, old @visitors, @kit)
   claim follows(@visitors, old @visitors) and leaves_passersby_alone(@visitors, old @visitors)
@@ -344,6 +355,7 @@ fn Day.serve(edit self, line: [Int], wanted: TrickCount, board: Price) -> Trick?
   claim nobody_jumps_the_line(@visitors, old @visitors)
   claim if result is not none { leaves_views_alone(@visitors, old @visitors, @kit) }
   claim if not @is_open() { nobody_paid(@visitors, old @visitors) }
+  claim everyone_dealt_at(board, @visitors, old @visitors)
   claim every id, earlier in old @visitors {
     if earlier.doing == :queuing {
       @visitors[id].doing is :at_counter(_) or identical(@visitors[id], earlier)
@@ -391,6 +403,10 @@ fn Day.perform(edit self, trick: Trick, crowd: [Body]) {
   claim every id, earlier in old @visitors { @visitors[id].at == earlier.at }
   claim nobody_paid(@visitors, old @visitors)
   claim every id, earlier in old @visitors {
+    @visitors[id].agreed == earlier.agreed and @visitors[id].paid == earlier.paid
+  }
+
+  claim every id, earlier in old @visitors {
     if earlier.doing == :queuing {
       @visitors[id].doing == :queuing and @visitors[id].waited == earlier.waited
     }
@@ -419,7 +435,7 @@ fn Day.move_everyone(edit self, crowd: [Body], board: Price) {
     if earlier.has_just_stopped(@tick) { @visitors[id].doing is :watching(_) }
   }
 
-  claim nobody_paid(@visitors, old @visitors)
+  claim nobody_paid(@visitors, old @visitors) and everyone_dealt_at(board, @visitors, old @visitors)
   claim every id, earlier in old @visitors {
     stays_or_gives_up(@visitors[id], earlier, @tick, @kit)
   }

@@ -121,6 +121,16 @@ fn shoot(edit day: Day, plan: Plan) -> Frame {
   claim result.tick == old day.tick and day.tick == result.tick + 1 and shows(result, day)
   claim identical(after_tick(old day, plan), some(day))
 
+  // Nobody pays more than the frame's board shows, and nothing that was paid before changes.
+  claim result.price == plan.prices[Int(old day.row())]
+  claim every id, earlier in old day.visitors {
+    if earlier.payments == 0 {
+      day.visitors[id].paid <= result.price
+    } else {
+      day.visitors[id].paid == earlier.paid
+    }
+  }
+
   row = day.row()
   var frame = Frame { tick: day.tick, row, price: plan.price_for(row) }
   starts = day.visitors.map(visitor => visitor.at)

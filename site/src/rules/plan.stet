@@ -40,4 +40,8 @@ pub fn Plan.price_for(self, length: LineLength) -> Price { @prices[Int(length)] 
 
 pub fn Plan.set_price(edit self, length: LineLength, price: Price) { @prices[Int(length)] = price }
 
-pub fn Plan.reset_prices(edit self) { @prices.fill(usual_price) }
+pub fn Plan.reset_prices(edit self) {
+  claim @counts == old @counts and every length: LineLength { @price_for(length) == 10 }
+
+  @prices.fill(usual_price)
+}

@@ -45,8 +45,19 @@ pub fn Tally.of(visitors: [Visitor]) -> Tally {
 pub data Sales { price: Price, cones: Size }
 
 pub fn sales_to(visitors: [Visitor]) -> List<Sales> {
+  // Each price that was paid is there with its count, cheapest first, and no other is.
+  claim every sales in result {
+    sales.cones > 0 and sales.cones == visitors.count(visitor => visitor.paid == sales.price)
+  }
+
+  claim every at in 1..result.size { result[at - 1].price < result[at].price }
+  claim result.sum(sales => sales.cones * sales.price) == visitors.sum(visitor => visitor.paid)
+
   var by_price = List<Sales>()
   for price in lowest_price..=highest_price {
+    invariant by_price.sum(sales => sales.cones * sales.price) == paid_below(price, visitors)
+
+    proof one_more_price(price, visitors)
     cones = visitors.count(visitor => visitor.paid == price)
     if cones > 0 { by_price.push(Sales { price, cones }) }
   }
@@ -54,11 +65,22 @@ pub fn sales_to(visitors: [Visitor]) -> List<Sales> {
   by_price
 }
 
+spec fn paid_below(price: Int, visitors: [Visitor]) -> Int {
+  visitors.sum(visitor => if visitor.paid < price { visitor.paid } else { 0 })
+}
+
+proof fn one_more_price(price: Int, visitors: [Visitor]) {
+  claim paid_below(price + 1, visitors)
+    == paid_below(price, visitors) + visitors.count(visitor => visitor.paid == price) * price
+
+  if visitors.size > 0 { one_more_price(price, visitors[1..]) }
+}
+
 pub fn tips_from(visitors: [Visitor]) -> Int { visitors.sum(visitor => visitor.tip) }
 
-// What's left of the takings after the cones is just the tips.
+// What's left of the takings after the report's cones is just the tips.
 pub proof fn tips_add_up(visitors: [Visitor]) {
-  claim if Tally.of(visitors) returns tally {
-    tips_from(visitors) == tally.takings - visitors.sum(visitor => visitor.paid)
+  claim if Tally.of(visitors) returns tally and sales_to(visitors) returns by_price {
+    tips_from(visitors) == tally.takings - by_price.sum(sales => sales.cones * sales.price)
   }
 }

@@ -76,6 +76,22 @@ pub type Visitor {
     :leaving | :gone => @cones == @payments
     else => @payments == 0
   }
+  // Everyone who goes for a cone has agreed to a price, and nobody pays more than they agreed to.
+  claim if @person.is_regular { @agreed == 10 }
+  claim match @doing {
+    :expected => @person.is_regular or @agreed is none
+    :strolling | :watching(_) => @agreed is none
+    :heading_for_line | :queuing | :at_counter(_) => @agreed is not none
+    :leaving | :gone => true
+  }
+  claim if @payments == 1 { @agreed is some(price) and 5 <= @paid <= price } else { @paid == 0 }
+  // Neither sum ever changes afterward, and their story gives no others.
+  claim every method {
+    (old @agreed is none or @agreed == old @agreed) and (old @payments == 0 or @paid == old @paid)
+  }
+  claim every event in @story { is_true_to(event.what, @agreed, @paid) }
+  // Someone who found it too dear has left without deciding on a cone.
+  claim if @outcome == :too_dear { @doing is :leaving | :gone and @agreed is none }
   // The buyers are just those who got a cone, and nobody who stands still is counted as passing.
   claim (@outcome.fate == :bought) == (@cones == 1)
   claim if @doing is :watching(_) | :queuing | :at_counter(_) { @outcome.fate != :passed }
@@ -115,6 +131,14 @@ spec fn wears_thin(earlier: Happening, later: Happening) -> Bool {
     second < first or second == first == 0
   } else {
     true
+  }
+}
+
+spec fn is_true_to(what: Happening, agreed: Price?, paid: Int) -> Bool {
+  match what {
+    :was_tempted(price) => agreed == price
+    :paid(price) => paid == price
+    else => true
   }
 }
 
@@ -171,6 +195,25 @@ pub spec fn Visitor.has_seen_only(self, seen: Trick?, earlier: Visitor) -> Bool 
   }
 }
 
+// Since `earlier`, any price that they've agreed to is the board's, and anything that they've paid
+// is the lower of their own price and the board's.
+pub spec fn Visitor.has_dealt_at(self, board: Price, earlier: Visitor) -> Bool {
+  (@agreed == earlier.agreed or (earlier.agreed is none and @agreed == board))
+    and if @payments > earlier.payments {
+      @agreed is some(price) and @paid == min(price, board)
+    } else {
+      @paid == earlier.paid
+    }
+}
+
+// They've had time to settle in, and the show so far is worth this price and this line to them.
+spec fn Visitor.would_decide_at(self, price: Int, around: Surroundings) -> Bool {
+  @doing is :watching(since)
+    and around.is_open
+    and around.tick >= since + 12
+    and @delight * @person.hunger >= 10 * price * price + 700 * max(around.place - 5, 0)
+}
+
 // Reacts to a trick. This is the only way that a passerby ever stops.
 pub fn Visitor.react(edit self, trick: Trick, sight: Sight, tick: Int) {
   claim if old @doing == :strolling {
@@ -193,6 +236,7 @@ pub fn Visitor.react(edit self, trick: Trick, sight: Sight, tick: Int) {
     old self,
   )
   claim @work_left() == (old self).work_left() and @payments == old @payments
+  claim @agreed == old @agreed and @paid == old @paid
 
   if sight == :too_far or not @is_present() or @doing == :leaving { return }
   if sight == :blocked {
@@ -220,7 +264,7 @@ pub fn Visitor.react(edit self, trick: Trick, sight: Sight, tick: Int) {
 
 // Someone in the line pays, unless they already have.
 pub fn Visitor.pay(edit self, board: Price, tick: Int) {
-  claim identical(@memory, old @memory)
+  claim identical(@memory, old @memory) and @has_dealt_at(board, old self)
 
   if @doing is :queuing and @payments == 0 {
     price = min(board, @agreed else panic("everyone in line has agreed to a price"))
@@ -241,7 +285,7 @@ pub fn Visitor.be_served(
 ) -> Beat {
   proved require @doing is :queuing | :at_counter(_)
   claim @work_left() < (old self).work_left() and @payments >= old @payments
-  claim identical(@memory, old @memory)
+  claim identical(@memory, old @memory) and @has_dealt_at(board, old self)
 
   if @doing is not :at_counter(_) {
     has_prepaid = @payments == 1
@@ -281,6 +325,21 @@ pub fn Visitor.live(edit self, around: Surroundings) {
   }
 
   claim if @doing == :queuing and old @doing != :queuing { around.is_open }
+  claim @has_dealt_at(around.board, old self)
+
+  // A spectator decides just when they're keen enough for the board's price. It's too dear just for
+  // one who leaves and would have decided at ₺10, so never at that price or below.
+  claim if old @doing is :watching(_) {
+    (@doing == :heading_for_line) == (old self).would_decide_at(around.board, around)
+      and (@outcome == :too_dear) == (@doing == :leaving and (old self).would_decide_at(10, around))
+  }
+
+  claim if @outcome == :too_dear and old @outcome != :too_dear { around.board > 10 }
+
+  // Whatever the board says, only closing time or a full line turns back someone who has decided.
+  claim if old @doing == :heading_for_line and around.is_open and around.place < 10 {
+    @doing is :heading_for_line | :queuing
+  }
 
   match @doing {
     :expected if around.tick >= @person.arrives => @doing = if @person.is_regular {
@@ -356,6 +415,7 @@ fn Visitor.wait_in_line(edit self, around: Surroundings) {
 fn Visitor.leave(edit self, outcome: Outcome, tick: Int) {
   proved require @doing is :watching(_) | :heading_for_line | :queuing
   proved require @payments == 0 and outcome.fate is :watched | :walked_away
+  proved require if outcome == :too_dear { @agreed is none }
 
   @doing = :leaving
   @outcome = outcome
@@ -365,6 +425,7 @@ fn Visitor.leave(edit self, outcome: Outcome, tick: Int) {
 fn Visitor.note(edit self, tick: Int, what: Happening) {
   // A sighting or a stop goes into the story together with what it changes, in `react`.
   proved require what is not :saw(_, _) | :stopped
+  proved require is_true_to(what, @agreed, @paid)
 
   @story.push(Event { tick, what })
 }

@@ -1,8 +1,6 @@
 // The sliders that set the plan's tricks and prices.
 import ../game
-import ../rules/plan {
-  LineLength, highest_price, lowest_price, most_tricks, usual_price,
-}
+import ../rules/plan { LineLength, highest_price, lowest_price, most_tricks, usual_price }
 import ../wording { lira }
 
 pub view Orders() {
@@ -21,10 +19,7 @@ view Order(length: LineLength) {
   live count = game.plan.tricks_for(length)
   live price = game.plan.price_for(length)
 
-  <div
-    class="order"
-    class.in-force={game.phase == :open and game.frame.row == length}
-  >
+  <div class="order" class.in-force={game.phase == :open and game.frame.row == length}>
     <span>{length.title}</span>
     <input
       type="range"

@@ -6,12 +6,7 @@ import ../rules/outcome { Fate }
 
 pub view Transport() {
   <div class="row transport">
-    <button
-      class="pause"
-      data-tip="Pause or play"
-      data-tip-keys="P"
-      on.click={game.toggle_pause()}
-    >
+    <button class="pause" data-tip="Pause or play" data-tip-keys="P" on.click={game.toggle_pause()}>
       if game.is_paused {
         <Icon name={icons.play}/>"Play"
       } else {
