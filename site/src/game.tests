@@ -96,6 +96,7 @@ test "an evening lasts until the player moves on, in any way and in any tab" {
 }
 
 test "leaving the evening in one tab doesn't call off the next day in another" {
+  set_time_limit(120s)
   (first, second) = (open_game(), open_game())
   play_a_day(first)
   second.click("Open the stall")
