@@ -13,6 +13,12 @@ const heat_wave_season: Str = embed "old_saves/heat_wave_season.json"
 const heat_wave_evening: Str = embed "old_saves/heat_wave_evening.json"
 const priceless_plan = `{"counts":[5,2,1,1,1]}`
 
+// The last version in which nobody could be sent away wrote these, after the first day. That had
+// one plan for all of its 1,439 ticks.
+const priced_season: Str = embed "old_saves/priced_season.json"
+const priced_evening: Str = embed "old_saves/priced_evening.json"
+const priced_plan = `{"counts":[5,2,1,1,1],"prices":[10,9,7,5,5]}`
+
 // A low frame rate makes long waits cheap.
 pub fn open_game() -> BrowserTab {
   tab = open_tab("/")
@@ -45,11 +51,18 @@ pub fn open_save(save: Str) -> BrowserTab {
 }
 
 pub fn open_old_heat_wave() -> BrowserTab {
+  open_old_evening(heat_wave_season, heat_wave_evening, priceless_plan, 1622)
+}
+
+pub fn open_old_priced_day() -> BrowserTab {
+  open_old_evening(priced_season, priced_evening, priced_plan, 1439)
+}
+
+fn open_old_evening(banked: Str, evening: Str, plan: Str, ticks: Int) -> BrowserTab {
   tab = open_blank_tab()
-  plans = List.filled(1622, priceless_plan).join(",")
-  tab.store(:local, "season", heat_wave_season)
-  tab.store(:local, "evening", heat_wave_evening.replace(priceless_plan, plans))
-  tab.store(:local, "plan", priceless_plan)
+  tab.store(:local, "season", banked)
+  tab.store(:local, "evening", evening.replace(plan, List.filled(ticks, plan).join(",")))
+  tab.store(:local, "plan", plan)
   tab.store(:local, "best", "740")
   tab.visit("/")
   tab.set_frame_rate(5)

@@ -2,8 +2,8 @@
 import json
 import test_tabs { BrowserTab, becomes_true, css }
 import ./driver {
-  gauges, listed, open_game, open_old_heat_wave, play_a_day, prices_shown, resume, set_plan,
-  set_prices,
+  gauges, listed, open_game, open_old_heat_wave, open_old_priced_day, play_a_day, prices_shown,
+  resume, set_plan, set_prices,
 }
 import ./rules/helpers { flat_plan, season_after }
 
@@ -119,4 +119,15 @@ test "an evening, a plan and a best that were saved before there were prices all
   expect tab.is_visible("Day 8 of 10") and tab.texts(css(".best")) == ["Best season: ₺740"]
   expect tab.texts(css(".order b")) == ["5 tricks", "2 tricks", "1 trick", "1 trick", "1 trick"]
   expect prices_shown(tab) == ["₺10"; 5]
+}
+
+test "an evening, a plan and a best from before anyone could be sent away all come back" {
+  set_time_limit(120s)
+  tab = open_old_priced_day()
+  expect tab.is_visible("You took ₺239") and tab.is_visible("26 cones, and ₺77 in tips")
+  expect tab.texts(css("aside h3 span")) == ["26", "29", "165", "220"]
+  expect tab.texts(css(".reasons span")) == ["18", "8", "8", "10", "2", "3", "6", "118", "6", "41"]
+  tab.click("Next morning")
+  expect tab.is_visible("Day 2 of 10") and tab.texts(css(".best")) == ["Best season: ₺740"]
+  expect prices_shown(tab) == ["₺10", "₺9", "₺7", "₺5", "₺5"]
 }
