@@ -1,4 +1,5 @@
-// A day on the promenade, a tick at a time. It's all decided by the people, the kit and the plan.
+// A day on the promenade, a tick at a time. It's all decided by the people, the kit, the plan
+// and whom the player sends away.
 import ./kit { Kit }
 import ./outcome { Outcome }
 import ./person { Person }
@@ -199,8 +200,9 @@ spec fn stays_or_gives_up(now: Visitor, earlier: Visitor, tick: Int, kit: Kit) -
     or now.doing == if now.payments == 1 or has_time { :queuing } else { :leaving }
 }
 
-// Runs one tick, and returns the trick that came off in it, if one did.
-pub fn Day.advance(edit self, plan: Plan) -> ignorable Trick? {
+// Runs one tick, and returns the trick that came off in it, if one did. `unwanted` has the numbers
+// of those whom the player has sent away since the last.
+pub fn Day.advance(edit self, plan: Plan, unwanted: [Int] = []) -> ignorable Trick? {
   claim @visitors.size == old @visitors.size and @kit == old @kit and @tick == old @tick + 1
   claim every id, earlier in old @visitors { identical(@visitors[id].person, earlier.person) }
 
@@ -266,11 +268,12 @@ pub fn Day.advance(edit self, plan: Plan) -> ignorable Trick? {
   }
 
   crowd = @crowd()
-  line = @line()
   row = @row()
   board = plan.price_for(row)
   is_idle = not @visitors.any(visitor => visitor.doing is :queuing | :at_counter(_))
   if @is_open() and is_idle { @idle_ticks += 1 }
+  @send_away(unwanted)
+  line = @line()
   if @is_open() and @kit.employs(:cashier) {
     @collect_from(line[..min(line.size, cashier_range)], board)
   }
@@ -320,6 +323,12 @@ spec fn leaves_counter_alone(now: [Visitor], earlier: [Visitor]) -> Bool {
 spec fn Day.has_someone_to_send_home(self) -> Bool {
   not @is_open()
     and any visitor in @visitors { visitor.doing == :queuing and visitor.payments == 0 }
+}
+
+fn Day.send_away(edit self, unwanted: [Int]) {
+  for id, edit visitor in @visitors {
+    if unwanted.has(id) { visitor.send_away(@tick) }
+  }
 }
 
 fn Day.collect_from(edit self, ids: [Int], board: Price) {

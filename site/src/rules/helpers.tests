@@ -6,6 +6,7 @@ import ./plan { Plan, Price, TrickCount }
 import ./season { Season }
 import ./shop { Item }
 import ./sight { Spot }
+import ./tally { Tally, tips_from }
 
 // They appear at the head of the line, and join it a tick later.
 pub fn regular(arrives: Int, hunger: Int = 5) -> Person {
@@ -25,6 +26,12 @@ pub fn tapered_plan(prices: List<Price>) -> Plan { Plan { counts: [5, 2, 1, 1, 1
 pub fn played(take day: Day, plan: Plan) -> Day {
   while not day.is_over() { day.advance(plan) }
   day
+}
+
+// The buyers, the watchers, those who passed, the takings and the tips.
+pub fn figures(day: Day) -> (Int, Int, Int, Int, Int) {
+  books = Tally.of(day.visitors)
+  (books.buyers, books.watchers, books.passed, books.takings, tips_from(day.visitors))
 }
 
 pub const shopping_list: List<Item> = [

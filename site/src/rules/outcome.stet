@@ -20,6 +20,7 @@ pub table Outcome | fate: Fate   | reason: Str {
   balked          | :walked_away | "Found the line full"
   gave_up         | :walked_away | "Lost patience in line"
   shut_out        | :walked_away | "Too late, the stall closed"
+  sent_away       | :walked_away | "You sent them away"
   missed          | :passed      | "No trick within sight"
   hidden          | :passed      | "Couldn't see past the crowd"
   stale           | :passed      | "Had seen it before"

@@ -2,16 +2,10 @@
 import ../wording { clock }
 import ./day { Day }
 import ./film { Film }
-import ./helpers { morning_of, opening_day, played, tapered_plan }
+import ./helpers { figures, morning_of, opening_day, played, tapered_plan }
 import ./outcome { Happening }
 import ./plan { Plan }
-import ./tally { Tally, sales_to, tips_from }
-
-// The buyers, the watchers, those who passed, the takings and the tips.
-fn figures(day: Day) -> (Int, Int, Int, Int, Int) {
-  books = Tally.of(day.visitors)
-  (books.buyers, books.watchers, books.passed, books.takings, tips_from(day.visitors))
-}
+import ./tally { Tally, sales_to }
 
 // Each is a number of cones, and their price.
 fn sold(day: Day) -> List<(Int, Int)> {

@@ -14,8 +14,8 @@ import ./visitor { Doing, Visitor }
 
 const closing = 1200
 
-// What the referee saw of someone's turn at the counter.
-data Turn { ticks_teased: Int = 0, audience: Int = 0 }
+// What the referee saw of someone's turn at the counter, or the tick at which they lost it.
+data Turn { ticks_teased: Int = 0, audience: Int = 0, sent_away: Int? = none }
 
 fn tick_of(guest: Visitor, is_wanted: fn(Happening) -> Bool) -> Int? {
   guest.story.first_where(event => is_wanted(event.what))?.tick
@@ -55,6 +55,11 @@ fn reason_for(guest: Visitor, turn: Turn, outfit: Kit) -> Outcome {
 
   patience = (18 - guest.person.hunger) * if outfit.helpers.has(:tea_seller) { 30 } else { 20 }
   if tick_of(guest, what => what is :paid(_)) is none {
+    if turn.sent_away is some(tick) {
+      expect ended == tick
+      return :sent_away
+    }
+
     expect ended == min(joined + patience + 1, closing)
     return if ended < closing { :gave_up } else { :shut_out }
   }
@@ -92,14 +97,16 @@ fn judge_order(guests: [Visitor]) {
 // Someone's time in the line and at the counter, and how many their story says were ahead.
 data Stay { first_tick: Int, last_tick: Int, ahead: Int }
 
-// Those ahead of someone are all who joined before them and are still there. Within a tick, a cone
-// is handed over before anyone joins, and people join in the order of their numbers.
+// Those ahead of someone are all who joined before them and are still there. Within a tick,
+// people are sent away and a cone is handed over before anyone joins, and people join in the order
+// of their numbers.
 fn judge_places(guests: [Visitor]) {
   var stays = List<Stay>()
   for guest in guests {
     for event in guest.story {
       :joined_line(ahead) = event.what else continue
-      last_tick = guest.story[guest.story.size - 1].tick - Int(guest.outcome.fate == :bought)
+      has_gone_early = guest.outcome.fate == :bought or guest.outcome == :sent_away
+      last_tick = guest.story[guest.story.size - 1].tick - Int(has_gone_early)
       stays.push(Stay { first_tick: event.tick, last_tick, ahead })
     }
   }
@@ -167,7 +174,7 @@ fn judge_spectators(stances: [Stance], today: Day, board: Price) {
 }
 
 // The vendor leaves the change to any cashier, and teases as the plan says for this line.
-fn judge_counter(stances: [Stance], today: Day, orders: Plan) {
+fn judge_counter(stances: [Stance], today: Day, wanted: TrickCount) {
   id = today.visitors.find_where(guest => guest.doing is :at_counter(_)) else return
   :at_counter(service) = today.visitors[id].doing else panic("they're at the counter")
   :at_counter(earlier) = stances[id].doing else {
@@ -176,8 +183,7 @@ fn judge_counter(stances: [Stance], today: Day, orders: Plan) {
   }
 
   if service.elapsed == 0 and earlier.act is :scooping | :teasing(_) {
-    row = row_for(stances)
-    expect (service.act is :teasing(_)) == (earlier.tricks_begun < orders.counts[row])
+    expect (service.act is :teasing(_)) == (earlier.tricks_begun < wanted)
   }
 }
 
@@ -196,12 +202,13 @@ fn judge_cashier(stances: [Stance], today: Day) {
     == min(waiting, if today.kit.helpers.has(:cashier) { 4 } else { Int(is_counter_free) })
 }
 
-// Plays the day under a new plan at every tick, and returns how each visit ended.
-fn judge(take today: Day, seed: Int) -> List<Outcome> {
+// Plays the day under a new plan at every tick, and returns how each visit ended. Before each tick,
+// it tries to send away `presses` people at random, whatever they're doing.
+fn judge(take today: Day, seed: Int, presses: Int) -> List<Outcome> {
   var rng = random.new(seed), turns = List.filled(today.visitors.size, Turn {}), tricks_shown = 0
   var boards = List<Price>(), floor = 5
   while not today.is_over() {
-    stances = today.visitors.map(guest => stance_of(guest, today.kit))
+    var stances = today.visitors.map(guest => stance_of(guest, today.kit))
 
     // Spectators would just wait for a cheap tick, so there are long spells without one.
     if today.tick % 150 == 0 { floor = rng.between(5, 20) }
@@ -210,15 +217,24 @@ fn judge(take today: Day, seed: Int) -> List<Outcome> {
       prices: List.filled_by(5, _ => Price(rng.between(floor, 30))),
     }
 
-    boards.push(orders.prices[row_for(stances)])
-    if today.advance(orders) is some(trick) {
+    // The row still counts those who are sent away, and the rest of the tick finds them leaving.
+    row = row_for(stances)
+    unwanted = List.filled_by(presses, _ => rng.below(stances.size))
+    for id in unwanted {
+      if stances[id].doing != :queuing or today.visitors[id].paid > 0 { continue }
+      stances[id].doing = :leaving
+      turns[id].sent_away = today.tick
+    }
+
+    boards.push(orders.prices[row])
+    if today.advance(orders, unwanted: unwanted) is some(trick) {
       expect trick == today.kit.tricks[tricks_shown % today.kit.tricks.size]
       tricks_shown += 1
       judge_sightings(stances, today, trick)
     }
 
     judge_spectators(stances, today, boards[today.tick - 1])
-    judge_counter(stances, today, orders)
+    judge_counter(stances, today, orders.counts[row])
     judge_cashier(stances, today)
     expect today.tick < 2 * closing
     for id, guest in today.visitors {
@@ -231,6 +247,7 @@ fn judge(take today: Day, seed: Int) -> List<Outcome> {
 
   for id, guest in today.visitors {
     expect guest.doing == :gone and guest.outcome == reason_for(guest, turns[id], today.kit)
+    expect (guest.outcome == :sent_away) == (turns[id].sent_away is not none)
     judge_money(guest, turns[id], boards)
   }
 
@@ -261,11 +278,18 @@ test "any day keeps the rules at every tick, and ends with each visit accounted 
   occasion: Occasion,
 ) {
   set_time_limit(120s)
-  expect judge(any_day(seed, occasion), seed).size == occasion.visitors
+  expect judge(any_day(seed, occasion), seed, 0).size == occasion.visitors
+}
+
+test "so does any day on which people are sent away" (seed: Int, occasion: Occasion) {
+  set_time_limit(120s)
+  presses = 1 + seed.floor_mod(8)
+  expect judge(any_day(seed, occasion), seed, presses).size == occasion.visitors
 }
 
 test "the referee meets every way that a visit can end" {
   set_time_limit(120s)
-  endings = Occasion.all.flat_map(occasion => judge(any_day(Int(occasion), occasion), 0))
+  endings = Occasion.all.flat_map(occasion => judge(any_day(Int(occasion), occasion), 0, 0))
+    + judge(any_day(0, :heat), 0, 2)
   expect Outcome.all.all(ending => endings.has(ending))
 }

@@ -156,6 +156,9 @@ pub fn Visitor.is_owed_a_cone(self) -> Bool { @payments > @cones }
 pub fn Visitor.spent(self) -> Int { @paid + @tip }
 pub fn Visitor.is_passing_by(self) -> Bool { not @person.is_regular and @outcome.fate == :passed }
 
+// Someone who has paid the cashier is owed a cone, and so has to stay for it.
+pub fn Visitor.can_be_sent_away(self) -> Bool { @doing == :queuing and @payments == 0 }
+
 // The most ticks that the vendor could still have to spend on this visitor.
 pub spec fn Visitor.work_left(self) -> Int {
   claim result >= 0
@@ -272,6 +275,10 @@ pub fn Visitor.pay(edit self, board: Price, tick: Int) {
     @paid = price
     @note(tick, :paid(price))
   }
+}
+
+pub fn Visitor.send_away(edit self, tick: Int) {
+  if @can_be_sent_away() { @leave(:sent_away, tick) }
 }
 
 // The vendor spends a tick on this visitor, who's at the counter or at the head of the line.

@@ -1,0 +1,99 @@
+// The owner's worked days on which people are sent away. Each is the first season's first day.
+import ../wording { clock }
+import ./day { Day }
+import ./helpers { figures, opening_day, played, tapered_plan }
+import ./person { Person }
+import ./season { Season }
+
+const orders = tapered_plan([10; 5])
+
+// The day as it stands just before this tick.
+fn day_before(tick: Int) -> Day {
+  var day = opening_day()
+  while day.tick < tick { day.advance(orders) }
+  day
+}
+
+fn names_in_line(day: Day) -> List<Text> { day.line().map(id => day.visitors[id].person.name) }
+
+// Sends away those at these places in line, and plays the rest of the day.
+fn without(take day: Day, places: [Int]) -> Day {
+  line = day.line()
+  day.advance(orders, unwanted: places.map(place => line[place]))
+  played(day, orders)
+}
+
+// Who paid from this tick on, and when.
+fn payments_from(tick: Int, day: Day) -> List<Text> {
+  payments = day.visitors.filter_map(guest => {
+    event = try guest.story.first_where(event => event.what is :paid(_) and event.tick >= tick)
+    some("{clock(event.tick)} {guest.person.name}")
+  })
+
+  payments.sorted()
+}
+
+// These are the ticks that follow a pause from 12:18 to 12:28.
+test "with the second of three sent away, the first and the third are served in turn" {
+  set_time_limit(120s)
+  paused = day_before(each(277..=298))
+  expect names_in_line(paused) == ["Greta T.", "Oscar O.", "Tara T."]
+  day = without(paused, [1])
+  expect payments_from(paused.tick, day)[..2] == ["12:42 Greta T.", "13:10 Tara T."]
+  expect figures(day) == (22, 34, 164, 309, 89) and day.count_of(:sent_away) == 1
+}
+
+test "a whole line can be sent away at once" {
+  set_time_limit(120s)
+  paused = day_before(each(277..=298))
+  day = without(paused, [0, 1, 2])
+  expect payments_from(paused.tick, day)[0] == "12:57 Lena B."
+  (buyers, watchers, passed, takings, _) = figures(day)
+  expect (buyers, watchers, passed, takings) == (22, 33, 165, 312)
+  expect day.count_of(:sent_away) == 3
+}
+
+test "if the one who's about to step up is sent away, the next does so in that very tick" {
+  paused = day_before(308)
+  expect payments_from(308, played(paused, orders))[0] == "12:34 Greta T."
+  day = without(paused, [0])
+  expect payments_from(308, day)[0] == "12:34 Oscar O."
+  expect payments_from(309, day)[0] != "12:34 Oscar O."
+  expect figures(day) == (22, 33, 165, 314, 94)
+}
+
+test "sending away someone who'd have been too late changes only their reason" {
+  paused = day_before(each(1151, 1152))
+  expect paused.line().size == 5 and names_in_line(paused)[2] == "Yara S."
+  (left_alone, day) = (played(paused, orders), without(paused, [2]))
+  (buyers, watchers, passed, takings, _) = figures(left_alone)
+  expect (buyers, watchers, passed, takings) == (23, 32, 165, 314)
+  expect figures(day) == figures(left_alone) and left_alone.count_of(:shut_out) == 4
+  expect day.count_of(:shut_out) == 3 and day.count_of(:sent_away) == 1
+}
+
+test "a day on which everyone is sent away has no tricks, and is banked like any other" {
+  var day = opening_day(), season = Season(3)
+  while not day.is_over() { day.advance(orders, unwanted: day.line()) }
+  expect day.tricks_performed == 0 and figures(day) == (0, 7, 213, 0, 0)
+  expect day.count_of(:sent_away) == 7
+  expect season.bank(:opening, day) and season.next_occasion() == :market
+  expect season.ledger[0].walked_away == 7 and season.takings() == 0
+}
+
+test "a local who was sent away comes back as they would have, with what they saw" {
+  var day = opening_day(), season = Season(3)
+  while not day.is_over() {
+    day.advance(orders, unwanted: day.line().filter(id => not day.visitors[id].person.is_regular))
+  }
+
+  locals =
+    day.visitors.filter(guest => guest.outcome == :sent_away and guest.person.local is not none)
+  expect season.bank(:opening, day) and not locals.is_empty()
+  (later, otherwise) = (season.begin(:neighbors).people(), Season(3).begin(:neighbors).people())
+  for guest in locals {
+    person =
+      otherwise.first_where(other => other.local == guest.person.local) else panic("they came")
+    expect later.has(Person { ..person, memory: guest.memory })
+  }
+}
