@@ -78,9 +78,9 @@ fn advice_for(day: Day, plan: Plan) -> Advice {
   is_staffed = [Helper.scooper, :cashier, :tea_seller].all(helper => day.kit.employs(helper))
   if was_slow and not is_staffed { return :hire }
 
-  if can_tease_more(plan) and 3 * day.count_of(:missed) > 2 * day.visitors.size {
-    return :tease_more
-  }
+  // Those who were sent away were the player's own choice, so they weigh on neither side.
+  counted = day.visitors.size - day.count_of(:sent_away)
+  if can_tease_more(plan) and 3 * day.count_of(:missed) > 2 * counted { return :tease_more }
 
   knows_every_trick = Trick.all.all(trick => day.kit.tricks.has(trick))
   if day.kit.paddle != :mast and (unseen > unmoved or knows_every_trick) { return :be_seen }

@@ -107,3 +107,20 @@ test "advice on prices stays until a later plan leaves no room to follow it" {
   expect evening_advice(today, usual, mixed) == :charge_more
   expect evening_advice(today, usual, dear_plan) == :charge_less
 }
+
+// A dozen would be enough to call the line slow or full, or to outweigh those who saw no trick.
+test "the advice is what it would have been without those who were sent away" {
+  (near, far) = (stroller(28, -1, 280), stroller(28, -1, 800))
+  (people, tricks, advice) = each(
+    ([regular(0), near, near, near], 0, Advice.tease_more),
+    ([regular(0), far, far, near], 2, Advice.be_seen),
+    ([regular(0), near, near, far], 6, Advice.learn_tricks),
+  )
+  var today = Day(Kit {}, people + List.filled_by(12, i => regular(500 + 10 * i)))
+  while not today.is_over() {
+    today.advance(flat_plan(tricks), unwanted: today.line().filter(id => id >= people.size))
+  }
+
+  expect today.count_of(:sent_away) == 12 and advice_for(today, flat_plan(tricks)) == advice
+  expect advice_after(people, tricks) == advice
+}
