@@ -176,12 +176,14 @@ fn play_until(target: Int) {
   if @phase != :open { return }
   orders = @plan
   if edit @film is some(rolling) { rolling.roll_to(target, orders) }
-  if @film is some(shot) and shot.day.is_over() { close_stall(copy shot.day, copy shot.plans) }
+  if @film is some(shot) and shot.day.is_over() {
+    evening = Evening { morning: @season, plans: shot.plans, dismissals: shot.dismissals }
+    close_stall(copy shot.day, evening)
+  }
 }
 
-fn close_stall(day: Day, take plans: List<Plan>) {
+fn close_stall(day: Day, take evening: Evening) {
   today = @occasion
-  evening = Evening { morning: @season, plans }
   if not @saved_season.change(it => it.bank(today, day)) { return catch_up() }
   keep_best(@season)
   @saved_evening.set(evening)

@@ -1,12 +1,13 @@
 // What's saved of an evening, which is just enough to film its day again.
 import json { Json }
-import ./film { Film }
+import ./film { Dismissals, Film }
 import ./plan { Plan }
 import ./season { Season }
 import ./tally { Tally }
 
 // `morning` is the season as it stood when the stall opened, and there's a plan for each tick.
-pub data Evening { morning: Season, plans: List<Plan> } where plans.size > 0
+pub data Evening { morning: Season, plans: List<Plan>, dismissals: Dismissals = Map() }
+  where plans.size > 0
 
 pub Evening is Json
 
@@ -16,13 +17,14 @@ pub fn Evening.film_for(self, season: Season) -> Film? {
   claim if result is some(film) {
     film.day.is_over()
       and film.plans == @plans
+      and film.dismissals == @dismissals
       and film.day.kit == season.kit
       and season.seed == @morning.seed
       and season.ledger == @morning.ledger + [Tally.of(film.day.visitors)]
   }
 
   occasion = try @morning.next_occasion()
-  film = Film.reshoot(@morning.begin(occasion), @plans)
+  film = Film.reshoot(@morning.begin(occasion), @plans, @dismissals)
   var banked = copy @morning
   if banked.bank(occasion, film.day) and banked == season { film } else { none }
 }

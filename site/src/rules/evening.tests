@@ -1,4 +1,4 @@
-import ./helpers { flat_plan, season_after, shopping_list }
+import ./helpers { flat_plan, opening_day, season_after, shopping_list }
 
 // Every local comes on the fourth day, so it would go otherwise with the memories that it leaves.
 test "a saved evening gives back its film, but only to the season that it led to" {
@@ -20,4 +20,22 @@ test "a saved evening gives back its film, but only to the season that it led to
   expect Evening { morning, plans: shot.plans.map(_ => Plan {}) }.film_for(banked) is none
   banked.buy(:helper(:usher))
   expect saved.film_for(banked) is none
+}
+
+test "a saved evening has its dismissals, and is refused without them or with a stranger's" {
+  var shot = Film(opening_day(), Plan {}), banked = Season(3)
+  while shot.day.line().size < 2 { shot.roll_to(shot.last_tick() + 1, Plan {}) }
+  tick = shot.day.tick
+  for id in shot.day.line() { shot.send_away(id) }
+  shot.roll_to(5000, Plan {})
+  expect banked.bank(:opening, shot.day) and shot.day.count_of(:sent_away) == 2
+
+  kept = Evening { morning: Season(3), plans: shot.plans, dismissals: shot.dismissals }
+  again = json.decode<Evening>(json.encode(kept)).film_for(banked) else panic("it was refused")
+  expect again.day == shot.day and again.frames == shot.frames
+
+  var damaged = Evening { morning: Season(3), plans: shot.plans }
+  expect damaged.film_for(banked) is none
+  damaged.dismissals[tick] = [-1, 220]
+  expect damaged.film_for(banked) is none
 }

@@ -36,16 +36,20 @@ pub data Frame {
   takings: Int = 0,
 }
 
+// The numbers of those whom the player sent away, by the frame in which they turn to leave.
+pub type Dismissals = Map<Int, List<Int>>
+
 pub type Film {
   pub readonly day: Day,
   pub readonly frames: List<Frame>,
   // The plan that was in force for each frame.
   pub readonly plans: List<Plan>,
+  pub readonly dismissals: Dismissals,
   pub readonly start: ProofOnly<Day>,
 }
   claim @frames.size > 0 and @plans.size == @frames.size
-  // Nothing but how the day started and those plans decides how it stands.
-  claim identical(after_ticks(@start, @plans), some(@day))
+  // Nothing but how the day started, those plans and those dismissals decides how it stands.
+  claim identical(after_ticks(@start, @plans, @dismissals), some(@day))
   // No tick is skipped or filmed twice, and the film ends on the day as it now stands.
   claim every at, frame in @frames { frame.tick == @day.tick - @frames.size + at }
   claim shows(@frames[@frames.size - 1], @day)
@@ -58,39 +62,48 @@ spec fn shows(frame: Frame, day: Day) -> Bool {
     and frame.figures.size == day.visitors.count(visitor => visitor.doing is not :expected | :gone)
 }
 
+fn unwanted_in(frame: Int, dismissals: Dismissals) -> [Int] {
+  if dismissals.get(frame) is some(ids) { ids } else { [] }
+}
+
 // To a proof, these two are none if a tick panics.
-fn after_tick(take day: Day, plan: Plan) -> Day? {
-  day.advance(plan)
+fn after_tick(take day: Day, plan: Plan, unwanted: [Int]) -> Day? {
+  day.advance(plan, unwanted: unwanted)
   day
 }
 
-spec fn after_ticks(start: Day, plans: [Plan]) -> Day? {
+spec fn after_ticks(start: Day, plans: [Plan], dismissals: Dismissals) -> Day? {
   last = plans.last() else return start
-  after_tick(try after_ticks(start, plans[..plans.size - 1]), last)
+  earlier = try after_ticks(start, plans[..plans.size - 1], dismissals)
+  after_tick(earlier, last, unwanted_in(plans.size - 1, dismissals))
 }
 
-pub fn Film.new(take day: Day, plan: Plan) -> Film {
+pub fn Film.new(take day: Day, plan: Plan, take dismissals: Dismissals = Map()) -> Film {
   spec start = day
-  first = shoot(edit day, plan)
-  Film { day, frames: [first], plans: [plan], start: proof_only(start) }
+  first = shoot(edit day, plan, unwanted_in(0, dismissals))
+  Film { day, frames: [first], plans: [plan], dismissals, start: proof_only(start) }
 }
 
-// Films a day again, from the plans of its first film.
-pub fn Film.reshoot(day: Day, plans: [Plan]) -> Film {
+// Films a day again, from the plans and the dismissals of its first film.
+pub fn Film.reshoot(day: Day, plans: [Plan], dismissals: Dismissals) -> Film {
   require plans.size > 0
 
   claim identical(result.start, day) and result.plans == plans
+  claim identical(result.dismissals, dismissals)
 
   // It comes to the very day that was played.
   claim every original: Film {
-    if identical(original.start, day) and original.plans == plans {
+    if identical(original.start, day)
+        and original.plans == plans
+        and identical(original.dismissals, dismissals) {
       identical(result.day, original.day)
     }
   }
 
-  var film = Film(day, plans[0])
+  var film = Film(day, plans[0], dismissals: dismissals)
   for at in 1..plans.size {
     invariant identical(film.start, day) and film.plans == plans[..at]
+    invariant identical(film.dismissals, dismissals)
 
     film.roll(plans[at])
   }
@@ -99,7 +112,7 @@ pub fn Film.reshoot(day: Day, plans: [Plan]) -> Film {
 }
 
 fn Film.roll(edit self, plan: Plan) {
-  @frames.push(shoot(edit @day, plan))
+  @frames.push(shoot(edit @day, plan, unwanted_in(@plans.size, @dismissals)))
   @plans.push(plan)
 }
 
@@ -111,15 +124,24 @@ pub fn Film.roll_to(edit self, tick: Int, plan: Plan) {
   while @frames.size <= tick and not @day.is_over() { @roll(plan) }
 }
 
+// Whether they'll turn to leave in the next frame.
+pub fn Film.is_sending_away(self, id: Int) -> Bool { unwanted_in(@plans.size, @dismissals).has(id) }
+
+pub fn Film.send_away(edit self, id: Int) {
+  if @day.visitors[id].can_be_sent_away() and not @is_sending_away(id) {
+    @dismissals.get_or_insert(@plans.size, []).push(id)
+  }
+}
+
 pub fn Film.last_tick(self) -> Int { @frames.size - 1 }
 
 pub fn Film.frame_at(self, time: F64) -> read Frame {
   @frames[time.floor().to_int_clamped(0, @last_tick())]
 }
 
-fn shoot(edit day: Day, plan: Plan) -> Frame {
+fn shoot(edit day: Day, plan: Plan, unwanted: [Int]) -> Frame {
   claim result.tick == old day.tick and day.tick == result.tick + 1 and shows(result, day)
-  claim identical(after_tick(old day, plan), some(day))
+  claim identical(after_tick(old day, plan, unwanted), some(day))
 
   // Nobody pays more than the frame's board shows, and nothing that was paid before changes.
   claim result.price == plan.prices[Int(old day.row())]
@@ -134,7 +156,7 @@ fn shoot(edit day: Day, plan: Plan) -> Frame {
   row = day.row()
   var frame = Frame { tick: day.tick, row, price: plan.price_for(row) }
   starts = day.visitors.map(visitor => visitor.at)
-  day.advance(plan)
+  day.advance(plan, unwanted: unwanted)
   frame.crowd = day.crowd()
   for id, visitor in day.visitors {
     frame.sold += visitor.cones

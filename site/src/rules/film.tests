@@ -42,7 +42,7 @@ test "a day that's shot again has the same frames and stories, whenever the plan
     film.roll_to(film.last_tick() + rng.between(0, longest_stride), orders)
   }
 
-  again = Film.reshoot(start, film.plans)
+  again = Film.reshoot(start, film.plans, film.dismissals)
   expect again.day == film.day and again.frames == film.frames
 }
 
@@ -75,4 +75,38 @@ test "a frame has the price of the row that its tick began in, which is what a c
   film.roll_to(5000, orders)
   expect film.frames[..4].map(frame => (frame.waiting, Int(frame.price), frame.takings))
     == [(0, 9, 0), (1, 9, 0), (0, 7, 7), (0, 9, 7)]
+}
+
+test "a day that's shot again has the same people sent away at the same moments" {
+  set_time_limit(120s)
+  longest_stride = each(1, 7, 60)
+  var rng = random.new(longest_stride), sent = Map<Int, Int>()
+  start = Season(longest_stride).begin(:heat)
+  var film = Film(start, Plan {})
+  while not film.day.is_over() {
+    for id in film.day.line() {
+      if rng.below(300) >= longest_stride { continue }
+      film.send_away(id)
+      _ = sent.get_or_insert(id, film.day.tick)
+    }
+
+    film.roll_to(film.last_tick() + rng.between(0, longest_stride), Plan {})
+  }
+
+  again = Film.reshoot(start, film.plans, film.dismissals)
+  expect again.day == film.day and again.frames == film.frames
+  expect sent.size > 3 and again.day.count_of(:sent_away) == sent.size
+  for id, tick in sent {
+    expect again.day.visitors[id].story.last() == Event { tick, what: :left(:sent_away) }
+  }
+}
+
+test "a dismissal waits for the next frame, and is kept once, for someone who can be sent away" {
+  var film = Film(small_day(), Plan {})
+  film.roll_to(30, Plan {})
+  for id in [0, 1, 1, 2] { film.send_away(id) }
+  expect [0, 1, 2].map(id => film.is_sending_away(id)) == [false, true, false]
+  expect film.dismissals.values() == [[1]] and film.day.line() == [1]
+  film.roll_to(31, Plan {})
+  expect film.frames[30..].map(frame => frame.waiting) == [1, 0] and not film.is_sending_away(1)
 }
