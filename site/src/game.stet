@@ -87,6 +87,10 @@ pub fn follow_next(is_leftward: Bool) {
   }
 }
 
+pub fn send_away(id: Int) {
+  if @phase == :open and edit @film is some(rolling) { rolling.send_away(id) }
+}
+
 pub fn point_at(item: Item?) { @pointed = item }
 
 // Tabbing can scroll a row under a pointer that's at rest, which the player hasn't pointed at.

@@ -90,6 +90,8 @@ fn pose_of(figure: Figure, time: F64) -> Pose {
       hand: at(-23.0, -51.0) / scale_of(figure),
     }
     _ if figure.has_cone => Pose { facing: ahead, stride, hand: at(20.0 * ahead, -40.0) }
+    // However patient they were, they go with the face of someone who has lost patience.
+    _ if figure.latest?.what == :left(:sent_away) => Pose { facing: ahead, stride, smile: -0.5 }
     else => Pose { facing: ahead, stride, smile: mood / 2.0 }
   }
 }

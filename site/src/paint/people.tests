@@ -26,3 +26,17 @@ test "nobody at the festival gets in front of the board, and nor do their signs"
     }
   }
 }
+
+test "someone who's sent away walks off frowning, like someone who has lost patience" {
+  cast = [regular(0), regular(4), regular(8), regular(12, hunger: 10)]
+  var short_film = Film(Day(Kit {}, cast), flat_plan(6))
+  short_film.roll_to(20, flat_plan(6))
+  short_film.send_away(1)
+  short_film.roll_to(200, flat_plan(6))
+  expect short_film.day.visitors[3].outcome == :gave_up
+  for (id, tick) in [(1, 30), (3, 200)] {
+    figure =
+      short_film.frames[tick].figures.first_where(it => it.id == id) else panic("they're there")
+    expect figure.doing == :leaving and pose_of(figure, 0.0).smile == -0.5
+  }
+}

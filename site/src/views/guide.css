@@ -8,3 +8,4 @@ i { display: grid; flex: none; place-content: center; width: 26px; height: 26px;
 .sign-patience { height: 9px; border: 2px solid #33222b; background: linear-gradient(90deg, #7fe0a0 65%, #33222b 0) }
 .sign-paid { background: #f5c04a }
 .sign-followed { height: 13px; border: 2px solid #33222b; border-radius: 50%; background: #ffe066 }
+.sign-sent { background: #dc3b2e; color: white }

@@ -11,6 +11,8 @@
 }
 header { display: flex; justify-content: space-between }
 h2 { margin: 0; font-size: 1rem }
+.dismissal > * { display: block; margin-top: 0.3rem }
+strong { color: var(--primary-text) }
 ol { margin: 0.3rem 0 0; padding: 0 }
 li { display: flex; gap: 0.45rem; margin: 0 }
 b { flex: none }

@@ -6,8 +6,12 @@ import ../paint/people { color_of }
 import ../rules/visitor { Visitor }
 import ../wording { clock }
 
-pub view Portrait(visitor: Visitor) {
-  <section class="portrait" aria-label="Following">
+// `is_unwanted` is true from the press of "Send away" until the tick in which they turn to leave.
+pub view Portrait(visitor: Visitor, is_unwanted: Bool, on.send_away) {
+  live is_leaving = is_unwanted or (visitor.outcome == :sent_away and visitor.is_present())
+
+  // When the button goes, the card takes the focus from it.
+  <section class="portrait" aria-label="Following" tabindex="-1">
     <header>
       <div>
         <h2>{visitor.person.name}</h2>
@@ -17,6 +21,18 @@ pub view Portrait(visitor: Visitor) {
         <Icon name={icons.x}/>
       </button>
     </header>
+    // This comes before the story, so that it stays put as that grows.
+    if game.phase == :open {
+      <div class="dismissal" aria-live="polite">
+        if @is_leaving {
+          <strong>"Leaving"</strong>
+        } else if visitor.can_be_sent_away() {
+          <button class="small" on.click={on.send_away()}>"Send away"</button>
+        } else if visitor.doing == :queuing {
+          <small>"They've paid, so they stay for their cone."</small>
+        }
+      </div>
+    }
     <ol>
       for i, entry in diary.story_of(visitor) key i {
         <li class.to-come={entry.tick > game.tick}><b>"{clock(entry.tick)} "</b>{entry.text}</li>

@@ -56,7 +56,11 @@ pub view Stage() {
       <Gauges/>
     }
     if game.film is some(film) and game.followed is some(id) {
-      <Portrait visitor={film.day.visitors[id]}/>
+      <Portrait
+        visitor={film.day.visitors[id]}
+        is_unwanted={film.is_sending_away(id)}
+        on.send_away={game.send_away(id)}
+      />
     }
   </div>
 }
