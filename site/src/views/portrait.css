@@ -1,10 +1,13 @@
 .portrait {
   position: absolute;
   inset: 0.75rem auto auto 0.75rem;
-  width: 17rem;
+  display: flex;
+  flex-direction: column;
+
+  /* The board begins 36% of the way across, and the gauges always begin beyond that. */
+  width: min(17rem, 36% - 1.25rem);
   max-height: 60%;
   padding: 0.6rem 0.75rem;
-  overflow-y: auto;
   border-radius: 12px;
   background: #fffdf8f2;
   font-size: 0.8rem;
@@ -13,7 +16,9 @@ header { display: flex; justify-content: space-between }
 h2 { margin: 0; font-size: 1rem }
 .dismissal > * { display: block; margin-top: 0.3rem }
 strong { color: var(--primary-text) }
-ol { margin: 0.3rem 0 0; padding: 0 }
+
+/* Only the story scrolls, so the name and the button stay in view. */
+ol { margin: 0.3rem 0 0; padding: 0; overflow-y: auto }
 li { display: flex; gap: 0.45rem; margin: 0 }
 b { flex: none }
 .to-come { color: var(--muted-foreground) }

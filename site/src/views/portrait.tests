@@ -1,7 +1,8 @@
 // The "Send away" button. Unless a test says otherwise, it's on the owner's worked day.
 import json
-import test_tabs { BrowserTab, becomes_true, css, wait }
-import ../driver { gauges, open_game, play_a_day, resume, set_plan }
+import test_tabs { BoundingBox, BrowserTab, becomes_true, css, wait }
+import ../driver { gauges, on_canvas, open_game, open_on, play_a_day, resume, set_plan }
+import ../paint/stall { board_center, board_size }
 import ../rules/evening { Evening }
 import ../rules/film { Film }
 import ../rules/helpers { morning_of, opening_day }
@@ -176,4 +177,84 @@ test "the evening of a day on which everyone was sent away comes back, with no s
   expect tab.count(css(".mark-walked_away")) == 7 and tab.count(css(".mark-bought")) == 0
   tab.click("Next morning")
   expect tab.texts(css(".ledger tbody tr")) == ["1 Opening day 0 7 213 220 ₺0"]
+}
+
+// The picture is 1,200 by 700, and a narrow canvas cuts off mostly its left.
+fn board_in(tab: BrowserTab) -> BoundingBox {
+  picture = tab.bounding_box(css(".stage canvas"))
+  scale = picture.height / 700.0
+  corner = (board_center - board_size / 2.0) * scale
+  BoundingBox {
+    x: picture.x + corner.x - 0.85 * (1200.0 * scale - picture.width),
+    y: picture.y + corner.y,
+    width: board_size.x * scale,
+    height: board_size.y * scale,
+  }
+}
+
+fn is_inside(inner: BoundingBox, outer: BoundingBox) -> Bool {
+  outer.x <= inner.x
+    and outer.y <= inner.y
+    and inner.x + inner.width <= outer.x + outer.width
+    and inner.y + inner.height <= outer.y + outer.height
+}
+
+// The stage is at its smallest just past 700 and 1,000, where the layout changes.
+const widths = [320, 390, 700, 701, 768, 1000, 1001, 1024, 1140, 1366, 1920]
+
+fn expect_clear_card(tab: BrowserTab) {
+  card = tab.bounding_box(css(".portrait"))
+  expect not card.overlaps(board_in(tab)) and not card.overlaps(tab.bounding_box(css(".gauges")))
+  expect is_inside(card, tab.bounding_box(css(".stage")))
+  expect not tab.overflows_horizontally(css("html"))
+}
+
+test "at any width, the card is clear of the board and the gauges, and a finger can send away" {
+  set_time_limit(180s)
+  tab = open_on((1366, 768), has_touch: true)
+  play_until(tab, "12:20")
+  follow(tab, "Oscar O.")
+  for width in widths {
+    tab.resize(width, 768)
+    expect_clear_card(tab)
+    expect is_inside(tab.bounding_box("Send away"), tab.bounding_box(css(".portrait")))
+  }
+
+  tab.resize(390, 800)
+  tab.tap("Stop following")
+  (across, down) = on_canvas(tab, 290, 0, rise: 40.0)
+  tab.finger_down(css(".stage canvas"), across, down)
+  tab.finger_up()
+  button = tab.bounding_box("Send away")
+  expect tab.texts(css(".portrait h2")) == ["Oscar O."] and button.y + button.height <= 800.0
+  tab.tap("Send away")
+  expect tab.is_visible("Leaving")
+}
+
+test "a story that's too long for the card scrolls, and leaves the button where it is" {
+  set_time_limit(180s)
+  tab = paused_at("12:20")
+  tab.resize(1001, 768)
+  follow(tab, "Oscar O.")
+  (button, story) = (tab.bounding_box("Send away"), tab.bounding_box(css(".portrait ol")))
+  expect not is_inside(tab.bounding_box(css(".portrait li:last-child")), story)
+  tab.scroll_by(css(".portrait ol"), 0.0, 1000.0)
+  wait(1s)
+  last = tab.bounding_box(css(".portrait li:last-child"))
+  expect last.y + last.height <= story.y + story.height + 1.0
+  expect tab.bounding_box("Send away") == button
+}
+
+test "the replay's card is clear too, with the festival's larger figures in the gauges" {
+  set_time_limit(240s)
+  tab = resume(morning_of(:festival))
+  set_plan(tab, [5, 2, 1, 1, 1])
+  play_a_day(tab)
+  tab.type("Replay time", "1150")
+  tab.press_in("Play", "b")
+  expect gauges(tab)[4].contains(",")
+  for width in widths {
+    tab.resize(width, 768)
+    expect_clear_card(tab)
+  }
 }
