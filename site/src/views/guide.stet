@@ -8,7 +8,7 @@ table Sign | mark: Str | meaning: Str {
   patience | ""        | "Their patience. The hungry have the least, and being teased uses it twice as fast."
   paid     | "₺"       | "They've paid, so they'll stay for their cone. They tip only if they're teased and have patience left."
   followed | ""        | "You're following them. Click on anyone to read their story, or press N for the next person and B to go back."
-  sent     | "✕"       | "To turn away someone who's in line and hasn't paid yet, open their story and press “Send away”."
+  sent     | "→"       | "To turn away someone who's in line and hasn't paid yet, open their story and press “Send away”."
 }
 
 pub view Guide() {
