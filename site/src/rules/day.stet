@@ -175,11 +175,14 @@ spec fn is_worth_a_stop(seen: Trick?, visitor: Visitor) -> Bool {
   seen is some(trick) and visitor.memory.impression(trick) >= visitor.person.fussiness
 }
 
-spec fn nobody_jumps_the_line(now: [Visitor], earlier: [Visitor]) -> Bool {
+// Those who are dismissed have lost their place.
+spec fn nobody_jumps_the_line(now: [Visitor], earlier: [Visitor], unwanted: [Int]) -> Bool {
   every id, visitor in earlier {
     if visitor.doing is not :at_counter(_) and now[id].doing is :at_counter(_) {
-      visitor.doing == :queuing and every other in earlier {
-        if other.doing == :queuing { other.waited <= visitor.waited }
+      visitor.doing == :queuing and every other_id, other in earlier {
+        if other.doing == :queuing and not is_dismissed(other_id, other, unwanted) {
+          other.waited <= visitor.waited
+        }
       }
     }
   }
@@ -198,6 +201,17 @@ spec fn stays_or_gives_up(now: Visitor, earlier: Visitor, tick: Int, kit: Kit) -
   has_time = tick < closing_tick and earlier.waited < earlier.person.patience(kit)
   earlier.doing != :queuing
     or now.doing == if now.payments == 1 or has_time { :queuing } else { :leaving }
+}
+
+// The player wants them gone, and they're waiting in line and haven't paid.
+spec fn is_dismissed(id: Int, visitor: Visitor, unwanted: [Int]) -> Bool {
+  unwanted.has(id) and visitor.doing == :queuing and visitor.payments == 0
+}
+
+spec fn nobody_was_sent_away(now: [Visitor], earlier: [Visitor]) -> Bool {
+  every id, visitor in earlier {
+    (now[id].outcome == :sent_away) == (visitor.outcome == :sent_away)
+  }
 }
 
 // Runs one tick, and returns the trick that came off in it, if one did. `unwanted` has the numbers
@@ -224,9 +238,13 @@ pub fn Day.advance(edit self, plan: Plan, unwanted: [Int] = []) -> ignorable Tri
   }
 
   // Everyone with a clear view sees the trick, and sees it once. Nobody else sees anything, and
-  // nobody forgets anything.
+  // nobody forgets anything. Someone who's sent away has turned to leave by then.
   claim every id, earlier in old @visitors {
-    @visitors[id].has_seen_only(seen_by(earlier, result, @kit, old @crowd()), earlier)
+    if is_dismissed(id, earlier, unwanted) {
+      @visitors[id].has_seen_only(none, earlier)
+    } else {
+      @visitors[id].has_seen_only(seen_by(earlier, result, @kit, old @crowd()), earlier)
+    }
   }
 
   // A stroller stops just when what they see is new enough, and good enough, for them.
@@ -252,8 +270,27 @@ pub fn Day.advance(edit self, plan: Plan, unwanted: [Int] = []) -> ignorable Tri
     work_for(@visitors) < work_for(old @visitors)
   }
 
-  // Nobody steps up ahead of someone who has waited longer.
-  claim nobody_jumps_the_line(@visitors, old @visitors)
+  // Nobody steps up ahead of someone who has waited longer, and all who stay in line have waited a
+  // tick more, so they keep their order.
+  claim nobody_jumps_the_line(@visitors, old @visitors, unwanted)
+  claim every id, earlier in old @visitors {
+    if earlier.doing == :queuing and @visitors[id].doing == :queuing {
+      @visitors[id].waited == earlier.waited + 1
+    }
+  }
+
+  // Just those who are dismissed are sent away, and they go before they can pay or be served.
+  claim every id, earlier in old @visitors {
+    (@visitors[id].outcome == :sent_away)
+      == (earlier.outcome == :sent_away or is_dismissed(id, earlier, unwanted))
+  }
+
+  // Whoever is sent away, nobody who has paid is put out of the line.
+  claim every id, earlier in old @visitors {
+    if earlier.doing == :queuing and earlier.paid > 0 {
+      @visitors[id].doing is :queuing | :at_counter(_)
+    }
+  }
 
   // Money is taken only while the stall is open.
   claim if old @tick >= closing_tick { nobody_paid(@visitors, old @visitors) }
@@ -261,9 +298,10 @@ pub fn Day.advance(edit self, plan: Plan, unwanted: [Int] = []) -> ignorable Tri
   // All through the tick, the price is that of the row that was in force as it began.
   claim everyone_dealt_at(plan.prices[Int(old @row())], @visitors, old @visitors)
 
-  // Nobody leaves the line too soon, or stays in it too long.
+  // Nobody else leaves the line too soon, or stays in it too long.
   claim every id, earlier in old @visitors {
-    @visitors[id].doing is :at_counter(_)
+    is_dismissed(id, earlier, unwanted)
+      or @visitors[id].doing is :at_counter(_)
       or stays_or_gives_up(@visitors[id], earlier, old @tick, @kit)
   }
 
@@ -326,12 +364,25 @@ spec fn Day.has_someone_to_send_home(self) -> Bool {
 }
 
 fn Day.send_away(edit self, unwanted: [Int]) {
+  claim follows(@visitors, old @visitors) and nobody_paid(@visitors, old @visitors)
+  claim nobody_saw_anything(@visitors, old @visitors)
+  claim every id, earlier in old @visitors {
+    if is_dismissed(id, earlier, unwanted) {
+      @visitors[id].doing == :leaving
+        and @visitors[id].outcome == :sent_away
+        and @visitors[id].agreed == earlier.agreed
+    } else {
+      identical(@visitors[id], earlier)
+    }
+  }
+
   for id, edit visitor in @visitors {
     if unwanted.has(id) { visitor.send_away(@tick) }
   }
 }
 
 fn Day.collect_from(edit self, ids: [Int], board: Price) {
+  claim nobody_was_sent_away(@visitors, old @visitors)
   claim everyone_dealt_at(board, @visitors, old @visitors)
   claim nobody_saw_anything(@visitors, old @visitors)
   claim leaves_views_alone(@visitors, old @visitors, @kit)
@@ -361,7 +412,8 @@ fn Day.serve(edit self, line: [Int], wanted: TrickCount, board: Price) -> Trick?
     if visitor.doing is :at_counter(service) { result == service.trick_due() }
   }
 
-  claim nobody_jumps_the_line(@visitors, old @visitors)
+  claim nobody_jumps_the_line(@visitors, old @visitors, [])
+  claim nobody_was_sent_away(@visitors, old @visitors)
   claim if result is not none { leaves_views_alone(@visitors, old @visitors, @kit) }
   claim if not @is_open() { nobody_paid(@visitors, old @visitors) }
   claim everyone_dealt_at(board, @visitors, old @visitors)
@@ -385,6 +437,7 @@ fn Day.serve(edit self, line: [Int], wanted: TrickCount, board: Price) -> Trick?
 }
 
 fn Day.perform(edit self, trick: Trick, crowd: [Body]) {
+  claim nobody_was_sent_away(@visitors, old @visitors)
   claim follows(@visitors, old @visitors) and leaves_counter_alone(@visitors, old @visitors)
   claim every id, earlier in old @visitors {
     if earlier.is_passing_by() and not @visitors[id].is_passing_by() {
@@ -428,6 +481,11 @@ fn Day.perform(edit self, trick: Trick, crowd: [Body]) {
 }
 
 fn Day.move_everyone(edit self, crowd: [Body], board: Price) {
+  claim nobody_was_sent_away(@visitors, old @visitors)
+  claim every id, earlier in old @visitors {
+    if earlier.doing == :queuing { @visitors[id].waited == earlier.waited + 1 }
+  }
+
   claim follows(@visitors, old @visitors) and leaves_counter_alone(@visitors, old @visitors)
   claim every id, earlier in old @visitors {
     @visitors[id].is_passing_by() == earlier.is_passing_by()
@@ -453,8 +511,9 @@ fn Day.move_everyone(edit self, crowd: [Body], board: Price) {
   is_open = @is_open()
   is_counter_taken = @visitors.any(visitor => visitor.doing is :at_counter(_))
   for id in 0..@visitors.size {
-    // Walking takes nobody to the counter or away from it.
+    // Walking takes nobody to the counter or away from it, and only the player sends anyone away.
     invariant leaves_counter_alone(@visitors, old @visitors)
+    invariant nobody_was_sent_away(@visitors, old @visitors)
 
     // Those who have had their step have made up their minds about the line.
     invariant every done in 0..id {

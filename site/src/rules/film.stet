@@ -78,6 +78,21 @@ spec fn after_ticks(start: Day, plans: [Plan], dismissals: Dismissals) -> Day? {
   after_tick(earlier, last, unwanted_in(plans.size - 1, dismissals))
 }
 
+proof fn later_dismissals_dont_matter(
+  start: Day,
+  plans: [Plan],
+  now: Dismissals,
+  earlier: Dismissals,
+) {
+  require every at in 0..plans.size { identical(now.get(at), earlier.get(at)) }
+
+  claim identical(after_ticks(start, plans, now), after_ticks(start, plans, earlier))
+
+  if plans.size > 0 {
+    later_dismissals_dont_matter(start, plans[..plans.size - 1], now, earlier)
+  }
+}
+
 pub fn Film.new(take day: Day, plan: Plan, take dismissals: Dismissals = Map()) -> Film {
   spec start = day
   first = shoot(edit day, plan, unwanted_in(0, dismissals))
@@ -128,9 +143,18 @@ pub fn Film.roll_to(edit self, tick: Int, plan: Plan) {
 pub fn Film.is_sending_away(self, id: Int) -> Bool { unwanted_in(@plans.size, @dismissals).has(id) }
 
 pub fn Film.send_away(edit self, id: Int) {
-  if @day.visitors[id].can_be_sent_away() and not @is_sending_away(id) {
-    @dismissals.get_or_insert(@plans.size, []).push(id)
+  // It adds just this person, if they're in line and haven't paid, and changes nothing that's past.
+  spec is_waiting = old @day.visitors[id].doing == :queuing and old @day.visitors[id].payments == 0
+  claim every other: Int {
+    @is_sending_away(other) == ((old self).is_sending_away(other) or (other == id and is_waiting))
   }
+
+  claim identical(self, Film { ..old self, dismissals: @dismissals })
+
+  if not @day.visitors[id].can_be_sent_away() or @is_sending_away(id) { return }
+  spec earlier = @dismissals
+  @dismissals.get_or_insert(@plans.size, []).push(id)
+  proof later_dismissals_dont_matter(@start, @plans, @dismissals, earlier)
 }
 
 pub fn Film.last_tick(self) -> Int { @frames.size - 1 }

@@ -92,6 +92,11 @@ pub type Visitor {
   claim every event in @story { is_true_to(event.what, @agreed, @paid) }
   // Someone who found it too dear has left without deciding on a cone.
   claim if @outcome == :too_dear { @doing is :leaving | :gone and @agreed is none }
+  // Someone who was sent away has paid nothing, doesn't come back, and their story ends there.
+  claim if @outcome == :sent_away {
+    @doing is :leaving | :gone and @payments == 0 and @story.last()?.what == :left(:sent_away)
+  }
+  claim every method { old @outcome != :sent_away or @outcome == :sent_away }
   // The buyers are just those who got a cone, and nobody who stands still is counted as passing.
   claim (@outcome.fate == :bought) == (@cones == 1)
   claim if @doing is :watching(_) | :queuing | :at_counter(_) { @outcome.fate != :passed }
@@ -278,6 +283,14 @@ pub fn Visitor.pay(edit self, board: Price, tick: Int) {
 }
 
 pub fn Visitor.send_away(edit self, tick: Int) {
+  claim if old @doing == :queuing and old @payments == 0 {
+    @doing == :leaving and @outcome == :sent_away and @story.last()?.tick == tick
+  } else {
+    identical(self, old self)
+  }
+
+  claim identical(self, Visitor { ..old self, doing: @doing, outcome: @outcome, story: @story })
+
   if @can_be_sent_away() { @leave(:sent_away, tick) }
 }
 
@@ -323,6 +336,7 @@ pub fn Visitor.live(edit self, around: Surroundings) {
   claim @is_passing_by() == old @is_passing_by() and identical(@memory, old @memory)
   claim @work_left() <= (old self).work_left() and @payments == old @payments
   claim (@doing is :at_counter(_)) == (old @doing is :at_counter(_))
+  claim (@outcome == :sent_away) == (old @outcome == :sent_away)
 
   // Someone leaves the line just when they haven't paid, and their patience or the day has run out.
   claim if old @doing == :queuing {
@@ -426,13 +440,13 @@ fn Visitor.leave(edit self, outcome: Outcome, tick: Int) {
 
   @doing = :leaving
   @outcome = outcome
-  @note(tick, :left(outcome))
+  @story.push(Event { tick, what: :left(outcome) })
 }
 
 fn Visitor.note(edit self, tick: Int, what: Happening) {
   // A sighting or a stop goes into the story together with what it changes, in `react`.
   proved require what is not :saw(_, _) | :stopped
-  proved require is_true_to(what, @agreed, @paid)
+  proved require is_true_to(what, @agreed, @paid) and @outcome != :sent_away
 
   @story.push(Event { tick, what })
 }
