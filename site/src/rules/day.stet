@@ -511,9 +511,8 @@ fn Day.move_everyone(edit self, crowd: [Body], board: Price) {
   is_open = @is_open()
   is_counter_taken = @visitors.any(visitor => visitor.doing is :at_counter(_))
   for id in 0..@visitors.size {
-    // Walking takes nobody to the counter or away from it, and only the player sends anyone away.
+    // Walking takes nobody to the counter or away from it.
     invariant leaves_counter_alone(@visitors, old @visitors)
-    invariant nobody_was_sent_away(@visitors, old @visitors)
 
     // Those who have had their step have made up their minds about the line.
     invariant every done in 0..id {

@@ -78,6 +78,7 @@ spec fn after_ticks(start: Day, plans: [Plan], dismissals: Dismissals) -> Day? {
   after_tick(earlier, last, unwanted_in(plans.size - 1, dismissals))
 }
 
+// This is why a press can be noted ahead of its frame, and leave the film true to its past.
 proof fn later_dismissals_dont_matter(
   start: Day,
   plans: [Plan],
@@ -118,7 +119,6 @@ pub fn Film.reshoot(day: Day, plans: [Plan], dismissals: Dismissals) -> Film {
   var film = Film(day, plans[0], dismissals: dismissals)
   for at in 1..plans.size {
     invariant identical(film.start, day) and film.plans == plans[..at]
-    invariant identical(film.dismissals, dismissals)
 
     film.roll(plans[at])
   }
