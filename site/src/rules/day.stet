@@ -376,6 +376,8 @@ fn Day.send_away(edit self, unwanted: [Int]) {
     }
   }
 
+  // Most ticks have nobody to look for.
+  if unwanted.is_empty() { return }
   for id, edit visitor in @visitors {
     if unwanted.has(id) { visitor.send_away(@tick) }
   }
