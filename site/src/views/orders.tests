@@ -1,5 +1,7 @@
 import test_tabs { css }
-import ../driver { open_game, play_a_day, price_labels, prices_shown, resume, set_plan, set_prices }
+import ../driver {
+  open_game, open_on, play_a_day, price_labels, prices_shown, resume, set_plan, set_prices,
+}
 import ../rules/helpers { sultans_season }
 
 with test_tabs
@@ -74,4 +76,18 @@ test "on a laptop, the stage and the whole plan are in view together" {
     css("aside"),
     "A dearer cone takes a longer show to sell, and regulars never pay over ₺10.",
   )
+}
+
+test "a swipe up from the first price's track scrolls the page, and leaves the price alone" {
+  set_time_limit(120s)
+  tab = open_on((390, 844), has_touch: true)
+  track = tab.bounding_box(price_labels[0])
+  (across, down) = (234.0 - track.x, track.height / 2.0)
+  tab.finger_down(price_labels[0], across, down)
+  tab.finger_move(price_labels[0], across, down - 300.0)
+  tab.finger_up()
+  expect tab.bounding_box(price_labels[0]).y < track.y - 200.0
+  expect prices_shown(tab) == ["₺10"; 5]
+  play_a_day(tab)
+  expect tab.is_visible("You took ₺241")
 }
