@@ -10,7 +10,7 @@
 }
 .order span { grid-column: 1 / -1 }
 .order :is(b, strong) { color: var(--primary-text); font-weight: 700; text-align: end }
-.order input { width: 100% }
+.order :global(input) { width: 100% }
 .in-force { background: #ffe9b0 }
 
 /* Prices are in the chalkboard's green, to tell them from the tricks. */

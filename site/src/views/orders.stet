@@ -2,6 +2,7 @@
 import ../game
 import ../rules/plan { LineLength, highest_price, lowest_price, most_tricks, usual_price }
 import ../wording { lira }
+import ./slider { Slider }
 
 pub view Orders() {
   <section class="panel" aria-label="Teasing plan">
@@ -21,26 +22,24 @@ view Order(length: LineLength) {
 
   <div class="order" class.in-force={game.phase == :open and game.frame.row == length}>
     <span>{length.title}</span>
-    <input
-      type="range"
+    <Slider
       aria-label={length.title}
       min="0"
       max={most_tricks}
-      value={@count}
-      on.input={game.set_tricks(length, value)}
+      setting={@count}
+      on.set={game.set_tricks(length, value)}
     />
     <b>
       if @count == 0 { "Just serve" } else { {@count.with_noun("trick", "tricks")} }
     </b>
-    <input
+    <Slider
       class="price"
-      type="range"
       aria-label="Price with {length.title.lower_ascii()}"
       aria-valuetext={lira(@price)}
       min={lowest_price}
       max={highest_price}
-      value={@price}
-      on.input={game.set_price(length, value)}
+      setting={@price}
+      on.set={game.set_price(length, value)}
     />
     <strong>{lira(@price)}</strong>
   </div>

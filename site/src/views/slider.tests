@@ -93,7 +93,7 @@ test "nor does a swipe that slants, wavers or turns, on the plan or on the repla
 
   paths: List<List<(F64, F64)>> = [
     [(-120.0, -160.0)],
-    [(-160.0, -160.0)],
+    [(-150.0, -160.0)],
     [(10.0, 0.0), (10.0, -200.0)],
     [(0.0, -60.0), (-150.0, -60.0)],
     [(0.0, -24.0)],
@@ -102,6 +102,9 @@ test "nor does a swipe that slants, wavers or turns, on the plan or on the repla
     tab.hover(css("h1"))
     expect swipe(tab, slider, 207.0, path) > 0.0
   }
+
+  // At just 45 degrees, it's up to the browser whether the page scrolls.
+  _ = swipe(tab, slider, 207.0, [(-160.0, -160.0)])
 
   // The page is at its top, so this one has nowhere to scroll to.
   tab.scroll_by(css("h1"), 0.0, -1000.0)
@@ -151,4 +154,21 @@ test "after a swipe, the keys and the mouse still set that slider" {
   tab.point_at(slider, 0.0, -100.0)
   tab.pointer_up()
   expect prices_shown(tab)[0] == "₺5"
+}
+
+test "after a swipe or a tap on the chart, its needle goes on with the replay" {
+  set_time_limit(120s)
+  (tab, slider) = (open_on(phone, has_touch: true), "Replay time")
+  play_a_day(tab)
+  if each(false, true) {
+    _ = swipe(tab, slider, 207.0, [(0.0, -100.0)])
+  } else {
+    tab.tap(slider)
+    expect gauges(tab)[0] == "15:59"
+    tab.click("Play")
+  }
+
+  earlier = tab.value(slider)
+  wait(2s)
+  expect tab.value(slider) != earlier
 }

@@ -13,9 +13,9 @@ span {
 }
 
 /* The slider covers the chart, and all that shows of it is a thumb as thin as a needle. */
-input { position: absolute; inset: 0; width: 100%; height: 100%; margin: 0; padding: 0; appearance: none; background: none; cursor: ew-resize }
-input::-webkit-slider-runnable-track { height: 80px; background: none }
-input::-moz-range-track { background: none }
-input::-moz-range-progress { background: none }
-input::-webkit-slider-thumb { width: 3px; height: 80px; margin: 0; border: 0; border-radius: 0; appearance: none; background: #33222b; box-shadow: none }
-input::-moz-range-thumb { width: 3px; height: 80px; border: 0; border-radius: 0; background: #33222b }
+.needle { position: absolute; inset: 0; width: 100%; height: 100%; margin: 0; padding: 0; appearance: none; background: none; cursor: ew-resize }
+.needle::-webkit-slider-runnable-track { height: 80px; background: none }
+.needle::-moz-range-track { background: none }
+.needle::-moz-range-progress { background: none }
+.needle::-webkit-slider-thumb { width: 3px; height: 80px; margin: 0; border: 0; border-radius: 0; appearance: none; background: #33222b; box-shadow: none }
+.needle::-moz-range-thumb { width: 3px; height: 80px; border: 0; border-radius: 0; background: #33222b }

@@ -5,6 +5,7 @@ import ../rules/day { ticks_per_hour }
 import ../rules/film { Film, Frame }
 import ../rules/outcome { Fate }
 import ../wording { clock }
+import ./slider { Slider }
 
 const chart_width = 900.0
 const baseline = 62.0
@@ -64,14 +65,14 @@ pub view Timeline(film: Film) {
     for tick in 0..film.last_tick() - ticks_per_hour by 2 * ticks_per_hour {
       <span style.left="{100.0 * x_of(tick, film) / chart_width}%">{clock(tick)}</span>
     }
-    <input
-      type="range"
+    <Slider
+      class="needle"
       aria-label="Replay time"
       aria-valuetext={clock(game.tick)}
       min="0"
       max={film.last_tick()}
-      value={game.tick}
-      on.input={game.seek(value)}
+      setting={game.tick}
+      on.set={game.seek(value)}
     />
   </div>
   <small class="muted">
