@@ -1,8 +1,9 @@
 import ./rules/helpers {
-  flat_plan, morning_of, opening_day, played, regular, stroller, tapered_plan,
+  figures, flat_plan, morning_of, opening_day, played, regular, stroller, tapered_plan,
 }
 import ./rules/kit { Kit }
 import ./rules/person { Person }
+import ./rules/season { Season }
 import ./rules/walking
 
 fn advice_after(people: [Person], tricks: Int) -> Advice {
@@ -42,6 +43,31 @@ test "the owner's days get the advice that they should" {
   ] {
     expect advice_for(played(start, orders), orders) == advice
   }
+}
+
+// The takings and the advice of the first season's first days, with nothing bought.
+fn evenings(days: Int, orders: Plan) -> List<(Int, Advice)> {
+  var season = Season(3), found = List<(Int, Advice)>()
+  while found.size < days and season.next_occasion() is some(occasion) {
+    today = played(season.begin(occasion), orders)
+    expect season.bank(occasion, today)
+    found.push((figures(today).3, advice_for(today, orders)))
+  }
+
+  found
+}
+
+test "a long act at ₺15 leaves the stall idle, though some buyers tire of it" {
+  set_time_limit(120s)
+  expect evenings(5, Plan { counts: [6, 1, 1, 1, 1], prices: [15; 5] })
+    == [98, 89, 101, 110, 71].map(takings => (takings, Advice.charge_less))
+}
+
+test "the line is blamed on the days when it held people up" {
+  set_time_limit(120s)
+  given = evenings(9, tapered_plan([10; 5])).map(evening => evening.1)
+  expect given[2] == :hurry and given[6] == :hire and given[8] == :hurry
+  expect evenings(1, Plan {}) == [(241, Advice.hurry)]
 }
 
 const dear_plan = Plan { counts: [2, 0, 0, 0, 0], prices: [30; 5] }

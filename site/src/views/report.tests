@@ -1,6 +1,7 @@
 import test_tabs { BrowserTab, css, wait }
 import ../driver { gauges, open_game, play_a_day, resume, set_plan, set_prices }
-import ../rules/helpers { morning_of }
+import ../rules/helpers { morning_of, season_after }
+import ../rules/plan { Plan }
 
 with test_tabs
 
@@ -42,6 +43,18 @@ test "those who found it too dear are among the watchers, and the advice is to c
   expect tab.texts(css(".reasons"))[1].contains("Found it too dear 14")
   expect tab.count(css(".mark-walked_away")) == 0
   expect tab.is_visible("Your prices left the stall idle. Charge less when the line is short.")
+}
+
+test "buyers who stepped straight up may wait too long to tip, but the line isn't blamed" {
+  set_time_limit(120s)
+  tab = resume(season_after(1, Plan { counts: [6, 1, 1, 1, 1], prices: [15; 5] }, []))
+  set_plan(tab, [6, 1, 1, 1, 1])
+  set_prices(tab, [15; 5])
+  play_a_day(tab)
+  expect tab.is_visible("You took ₺89")
+  expect tab.texts(css(".reasons li")).has("Waited too long to tip 3")
+  expect tab.texts(css(".advice"))
+    == ["Your prices left the stall idle. Charge less when the line is short."]
 }
 
 test "a dear heat wave is reported in full, with the cashier's sale and the cone that followed" {
