@@ -29,6 +29,15 @@ spec fn has_room_for(advice: Advice, day: Day, plan: Plan) -> Bool {
   }
 }
 
+// Nobody found the line full, and everyone who joined it stepped straight up.
+spec fn had_no_line(day: Day) -> Bool {
+  every visitor in day.visitors {
+    visitor.outcome != :balked and every event in visitor.story {
+      if event.what is :joined_line(ahead) { ahead == 0 }
+    }
+  }
+}
+
 // The advice goes by the plan at closing, though another tab may have changed it since.
 pub fn evening_advice(day: Day, at_closing: Plan, now: Plan) -> Advice {
   // It stays as it was given for as long as it can be followed.
@@ -36,6 +45,9 @@ pub fn evening_advice(day: Day, at_closing: Plan, now: Plan) -> Advice {
   claim if has_room_for(advice_for(day, at_closing), day, now) {
     result == advice_for(day, at_closing)
   }
+
+  // It never blames a line that wasn't there.
+  claim if had_no_line(day) { result is not :hurry | :hire | :charge_more }
 
   given = advice_for(day, at_closing)
   is_used_up = (given == :tease_more and not can_tease_more(now))
