@@ -4,6 +4,7 @@ import ./rules/kit { Helper }
 import ./rules/plan { LineLength, Plan, highest_price, most_tricks, usual_price }
 import ./rules/sight { Paddle }
 import ./rules/tricks { Trick }
+import ./rules/visitor { Visitor }
 
 pub table Advice | text: Str {
   tease_more     | "Hardly anyone saw a trick. Tease for longer when nobody is waiting, since that's your only advertising."
@@ -71,13 +72,19 @@ fn can_charge_more(plan: Plan) -> Bool {
   LineLength.all.any(length => plan.price_for(length) < highest_price)
 }
 
+// Someone who stepped straight up can run out of patience too, but only by being teased.
+fn is_annoyed_by_line(visitor: Visitor) -> Bool {
+  had_to_queue = visitor.story.any(event => event.what is :joined_line(ahead) and ahead > 0)
+  visitor.outcome == :balked or (had_to_queue and visitor.outcome is :gave_up | :kept_waiting)
+}
+
 fn advice_for(day: Day, plan: Plan) -> Advice {
   // Whatever is suggested, there's room left to do it.
   claim has_room_for(result, day, plan)
 
   unseen = day.count_of(:missed) + day.count_of(:hidden) + day.count_of(:crowded_out)
   unmoved = day.count_of(:stale) + day.count_of(:unimpressed) + day.count_of(:bored)
-  annoyed = day.count_of(:gave_up) + day.count_of(:balked) + day.count_of(:kept_waiting)
+  annoyed = day.visitors.count(is_annoyed_by_line)
 
   sold = day.count_of(:delighted) + day.count_of(:kept_waiting)
   was_slow = 2 * annoyed > day.count_of(:delighted)

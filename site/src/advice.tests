@@ -13,10 +13,21 @@ fn advice_after(people: [Person], tricks: Int) -> Advice {
 test "the advice names the day's trouble" {
   (near, far) = (stroller(28, -1, 280), stroller(28, -1, 800))
   expect advice_after([regular(0), near, near, near], 0) == :tease_more
-  expect advice_after([regular(0, hunger: 10), near], 6) == :hurry
+  expect advice_after([regular(0), regular(20, hunger: 10), near], 6) == :hurry
   expect advice_after(List.filled(10, regular(0, hunger: 10)), 1) == :hire
   expect advice_after([regular(0), far], 2) == :be_seen
   expect advice_after([regular(0), near], 6) == :learn_tricks
+}
+
+// The first customer has their cone at tick 117, and the second joins the line a tick after coming.
+test "a buyer's impatience counts against the line just if someone was ahead, even at the counter" {
+  (arrives, ahead) = each((115, 1), (116, 0))
+  (orders, blame) =
+    each((flat_plan(6), Advice.hurry), (Plan { counts: [6, 0, 0, 0, 0] }, Advice.hire))
+  today = played(Day(Kit {}, [regular(0), regular(arrives, hunger: 10)]), orders)
+  expect today.visitors.map(visitor => visitor.outcome) == [:delighted, :kept_waiting]
+  expect today.visitors[1].story[0].what == :joined_line(ahead)
+  expect advice_for(today, orders) == if ahead == 1 { blame } else { :learn_tricks }
 }
 
 test "the advice doesn't suggest buying what's already owned" {
@@ -28,7 +39,7 @@ test "the advice doesn't suggest moving a slider that's already at its end" {
   far = stroller(28, -1, 800)
   expect advice_after([regular(0), far, far, far], 6) == :be_seen
   only_when_idle = Plan { counts: [6, 0, 0, 0, 0] }
-  today = played(Day(Kit {}, [regular(0, hunger: 10)]), only_when_idle)
+  today = played(Day(Kit {}, [regular(0), regular(20, hunger: 10)]), only_when_idle)
   expect advice_for(today, only_when_idle) == :hire
 }
 
