@@ -12,8 +12,11 @@ pub view Slider(setting: Int, on.set: Int, ...input) {
   var finger = Finger.away
 
   fn follow_fingers(slider: HTMLInputElement) {
-    slider.on_touchstart(event => {
-      // A touch can't be canceled if it lands on a page that's still gliding, which it only stops.
+    // A touch that lands on a page that's still gliding only stops it, and can't be canceled. Nor
+    // can one that lands where nothing listens, so the row listens, for the sake of near misses.
+    row = slider.parent_element else panic("a slider is on the page")
+    row.on_touchstart(event => {
+      if event.target?.as<HTMLInputElement>() != slider { return }
       @finger = match event.target_touches {
         [touch] if event.cancelable => :resting(touch.client_x, touch.client_y, none)
         else => :scrolling

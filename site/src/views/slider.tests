@@ -142,6 +142,16 @@ test "a tap sets a slider, and a sideways drag sets it all along the way" {
   expect prices_shown(tab) == ["₺5", "₺10", "₺10", "₺10", "₺10"]
 }
 
+test "a tap that just misses a slider sets it too" {
+  set_time_limit(120s)
+  tab = open_on(phone, has_touch: true)
+  (row, track) = (css(".order:first-child"), tab.bounding_box(price_labels[0]))
+  corner = tab.bounding_box(row)
+  tab.finger_down(row, 234.0 - corner.x, track.y + track.height + 3.0 - corner.y)
+  tab.finger_up()
+  expect prices_shown(tab)[0] == "₺26"
+}
+
 test "after a swipe, the keys and the mouse still set that slider" {
   set_time_limit(120s)
   (tab, slider) = (open_on(phone, has_touch: true), price_labels[0])
