@@ -4,6 +4,7 @@ import widgets/toasts
 import widgets/tooltips
 import ./game
 import ./keys
+import ./presses
 import ./rules/calendar { Occasion }
 import ./views/guests { Guests }
 import ./views/guide { Guide }
@@ -20,7 +21,7 @@ import ./wording { lira }
 claim before game.start_season() { dialog.confirm returned true }
 
 view Page() {
-  <div class="page light" on.keydown={keys.press(event)}>
+  <div class="page light" on.mount={presses.drop_repeats()} on.keydown={keys.press(event)}>
     <Masthead/>
     if game.warns_of_loss { <LossWarning/> }
     <main>

@@ -1,6 +1,6 @@
 // What a second press does, when it comes right after the first.
 import json
-import test_tabs { BrowserTab, becomes_true, css, wait }
+import test_tabs { BrowserTab, becomes_true, css, role, wait }
 import ./driver {
   gauges, one_day_save, open_on, play_a_day, price_labels, prices_shown, set_plan, set_prices,
   ten_day_save,
@@ -12,24 +12,28 @@ with test_tabs
 const laptop = (1366, 768)
 const phone = (390, 844)
 
-// The spot in the window that's a share of the way across a target and down it.
-fn spot_on(tab: BrowserTab, target: Str, across: F64 = 0.5, down: F64 = 0.5) -> (F64, F64) {
+// The spot in the window that's a share of the way across a target.
+fn spot_on(tab: BrowserTab, target: Str, across: F64 = 0.5) -> (F64, F64) {
   tab.hover(target)
   box = tab.bounding_box(target)
-  (box.x + across * box.width, box.y + down * box.height)
+  (box.x + across * box.width, box.y + box.height / 2.0)
 }
 
-fn point_at_spot(tab: BrowserTab, spot: (F64, F64)) {
-  tab.point_at(css("html"), spot.0, spot.1 - tab.bounding_box(css("html")).y)
+// A step needs an element to measure a spot from, and a dialog covers all the others.
+fn locate(tab: BrowserTab, spot: (F64, F64)) -> (Text, F64, F64) {
+  cover = css(if tab.count(css("dialog")) == 1 { "dialog" } else { "html" })
+  box = tab.bounding_box(cover)
+  (cover, spot.0 - box.x, spot.1 - box.y)
 }
 
 // Presses whatever is at a spot in the window, with a finger on the phone and otherwise a mouse.
 fn press(tab: BrowserTab, screen: (Int, Int), spot: (F64, F64)) {
+  (cover, x, y) = locate(tab, spot)
   if screen == phone {
-    tab.finger_down(css("html"), spot.0, spot.1 - tab.bounding_box(css("html")).y)
+    tab.finger_down(cover, x, y)
     tab.finger_up()
   } else {
-    point_at_spot(tab, spot)
+    tab.point_at(cover, x, y)
     tab.pointer_down()
     tab.pointer_up()
   }
@@ -74,7 +78,7 @@ table Button | label: Str {
 }
 
 fn bring_up(tab: BrowserTab, button: Button) {
-  set_plan(tab, [0; 5])
+  tab.store(:local, "plan", json.encode(flat_plan(if button == :send_away { 6 } else { 0 })))
   save = match button {
     :finish => json.encode(season_after(9, flat_plan(0), []))
     :again => Text(ten_day_save)
@@ -85,10 +89,10 @@ fn bring_up(tab: BrowserTab, button: Button) {
 
   tab.store(:local, "season", save)
   tab.reload()
+  tab.set_frame_rate(5)
   match button {
     :skip => tab.press_in("Open the stall", "enter")
     :unfollow | :send_away => {
-      set_plan(tab, [6; 5])
       tab.press_in("Open the stall", "enter")
       tab.press(if button == :send_away { "4" } else { "p" })
       if button == :send_away {
@@ -97,7 +101,7 @@ fn bring_up(tab: BrowserTab, button: Button) {
       }
 
       for _ in 0..80 {
-        if tab.is_visible(button.label) { break }
+        if tab.count(role(:button, button.label)) == 1 { break }
         tab.press("b")
       }
     }
@@ -123,12 +127,14 @@ test "after any button that changes what's under the pointer, a second press doe
   (before, spot) = (state_of(tab), spot_on(tab, button.label, across: 0.7))
   press(tab, screen, spot)
   wait(290ms)
-  if screen == laptop { point_at_spot(tab, spot) }
+
+  // No hand comes down on the very same pixel twice, and just moving a mouse may try out a row.
+  beside = (spot.0 + 3.0, spot.1)
+  (cover, x, y) = locate(tab, beside)
+  if screen == laptop { tab.point_at(cover, x, y) }
   pressed = state_of(tab)
   expect pressed != before
-
-  // No hand comes down on the very same pixel twice.
-  press(tab, screen, (spot.0 + 3.0, spot.1))
+  press(tab, screen, beside)
   expect state_of(tab) == pressed
 }
 

@@ -1,12 +1,13 @@
 // The browser's slider, made safe to scroll past. Left to itself, it takes a value as soon as a
 // finger lands on it, before anyone can tell whether that finger is scrolling.
 import browser
+import ../presses
 
 // A finger that has moved less than this many pixels may still be tapping.
 const slack = 8.0
 
 // `resting` has where the finger landed, and the value that it'll set if it turns out to be a tap.
-type Finger = away | resting(x: F64, y: F64, tapped: Int?) | dragging | scrolling
+type Finger = away | resting(x: F64, y: F64, tapped: Int?) | dragging | ignored
 
 pub view Slider(setting: Int, on.set: Int, ...input) {
   var finger = Finger.away
@@ -18,8 +19,8 @@ pub view Slider(setting: Int, on.set: Int, ...input) {
     row.on_touchstart(event => {
       if event.target?.as<HTMLInputElement>() != slider { return }
       @finger = match event.target_touches {
-        [touch] if event.cancelable => :resting(touch.client_x, touch.client_y, none)
-        else => :scrolling
+        [touch] if event.cancelable and not presses.is_dropping => :resting(touch.client_x, touch.client_y, none)
+        else => :ignored
       }
     })
 
@@ -27,11 +28,11 @@ pub view Slider(setting: Int, on.set: Int, ...input) {
       (:resting(x, y, _), [touch]) = (@finger, event.target_touches) else return
       (across, down) = ((touch.client_x - x).abs(), (touch.client_y - y).abs())
       if across.hypot(down) < slack { return }
-      @finger = if across > down { :dragging } else { :scrolling }
+      @finger = if across > down { :dragging } else { :ignored }
     })
 
     // The browser has taken the finger over to scroll, though its slider goes on following it.
-    slider.on_pointercancel(_ => if @finger != :away { @finger = :scrolling })
+    slider.on_pointercancel(_ => if @finger != :away { @finger = :ignored })
     slider.on_touchend(event => lift(event))
     slider.on_touchcancel(event => lift(event))
   }
