@@ -1,10 +1,16 @@
 #!/usr/bin/env node
 // Checks the built page's layout with the browser's text enlarged, which a page test can't do.
+import { readFileSync } from "node:fs";
 import { withTab } from "./lib/chromium.mjs";
 
 const textSizes = [16, 20, 24];
-const widths = [390, 768, 1024, 1366];
+
+// These are the owner's widths, those at which the page's layout changes, and a spread of others.
+const widths = [390, 768, 1024, 1366, 700, 701, 1000, 1001, 1920];
+for (let width = 430; width < 1700; width += 70) widths.push(width);
+
 const plan = JSON.stringify({ counts: [5, 2, 1, 1, 1] });
+const oldSave = name => readFileSync(new URL(`../src/old_saves/${name}.json`, import.meta.url), "utf8");
 
 // This runs in the page, and lists what's wrong with its layout.
 function faultsInLayout(textSize) {
@@ -33,6 +39,7 @@ function faultsInLayout(textSize) {
     "the trick's name": inPicture(388, 58, 212, 44),
     "the gauges": box(find(".gauges")),
     "the card": box(find(".portrait")),
+    "the notice": box(find(".notice")),
   }).filter(([, part]) => part);
   for (const [at, [name, part]] of parts.entries()) {
     if (!holds(box(find(".stage")), part)) faults.push(`the stage cuts off ${name}`);
@@ -41,8 +48,8 @@ function faultsInLayout(textSize) {
     }
   }
 
-  for (const part of document.querySelectorAll(".gauges *, .portrait > *, .portrait button")) {
-    const isWhole = holds(box(part.closest(".gauges, .portrait")), box(part))
+  for (const part of document.querySelectorAll(".gauges *, .portrait > *, .notice > *, .stage button")) {
+    const isWhole = holds(box(part.closest(".gauges, .portrait, .notice")), box(part))
       && part.scrollWidth <= part.clientWidth + 1;
     if (part.innerText && !isWhole) faults.push(`"${part.innerText.split("\n")[0]}" spills out`);
   }
@@ -63,7 +70,7 @@ await withTab(async tab => {
     for (const textSize of textSizes) {
       await tab.send("Page.setFontSizes", { fontSizes: { standard: textSize } });
       for (const width of widths) {
-        const screen = { width, height: 768, deviceScaleFactor: 1, mobile: false };
+        const screen = { width, height: width > 1366 ? 1080 : 768, deviceScaleFactor: 1, mobile: false };
         await tab.send("Emulation.setDeviceMetricsOverride", screen);
         const faults = await tab.run(faultsInLayout, textSize);
         if (faults.length === 0) continue;
@@ -91,14 +98,34 @@ await withTab(async tab => {
     }
   }, text);
 
-  await tab.open({ plan });
-  await press("Open the stall");
-  await playUntil("10:36");
-  await check("10:36");
-  await follow("Dalia A.");
-  await check("10:36 with a card");
-  await playUntil("12:20");
-  await follow("Oscar O.");
-  await follow("Send away");
-  await check("Oscar O. at 12:20");
+  // A touch screen has larger controls and text.
+  for (const enabled of [false, true]) {
+    console.log(enabled ? "With a touch screen" : "With a mouse");
+    await tab.send("Emulation.setTouchEmulationEnabled", { enabled });
+    await tab.open({ plan, season: "damaged" });
+    await check("The first morning, with a warning");
+    await press("Open the stall");
+    await playUntil("10:36");
+    await check("10:36");
+    await follow("Dalia A.");
+    await check("10:36 with a card");
+    await playUntil("12:20");
+    await follow("Oscar O.");
+    await follow("Send away");
+    await check("Oscar O. at 12:20");
+
+    // The eighth day has a cashier, long stories, and takings of four figures.
+    await tab.open({ plan, season: oldSave("heat_wave_season") });
+    await press("Open the stall");
+    await playUntil("12:00");
+    await follow("They've paid");
+    await check("Someone who has paid");
+    await press("Skip to evening");
+    await playUntil("19:50");
+    await follow("Walked away. Too late");
+    await check("The replay");
+
+    await tab.open({ season: oldSave("ten_days") });
+    await check("The farewell");
+  }
 });
