@@ -25,6 +25,9 @@ pub fn drop_repeats() {
   // Something that goes as it's pressed, as a tryout does, never gets its click.
   document.on_mousedown(event => hear(event), capture: true)
   document.on_click(event => hear(event), capture: true)
+
+  // Two clicks with a key between them aren't a double click.
+  document.on_keydown(_ => @recent_click = none, capture: true)
 }
 
 fn hear(event: MouseEvent) {
