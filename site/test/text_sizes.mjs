@@ -117,6 +117,7 @@ await withTab(async tab => {
     // The eighth day has a cashier, long stories, and takings of four figures.
     await tab.open({ plan, season: oldSave("heat_wave_season") });
     await press("Open the stall");
+    await press("4×");
     await playUntil("12:00");
     await follow("They've paid");
     await check("Someone who has paid");

@@ -1,4 +1,4 @@
-ul { display: grid; grid-template-columns: repeat(auto-fit, minmax(16rem, 1fr)); gap: 0.5rem 1rem; padding: 0 }
+ul { display: grid; grid-template-columns: repeat(auto-fit, minmax(min(16rem, 100%), 1fr)); gap: 0.5rem 1rem; padding: 0 }
 li { display: flex; gap: 0.6rem; align-items: center; margin: 0; font-size: 0.8rem }
 i { display: grid; flex: none; place-content: center; width: 26px; height: 26px; border-radius: 13px; font-size: 1rem; font-style: normal; font-weight: 700 }
 .sign-ground { background: conic-gradient(#f2e0bf 40%, #b8957a 0 60%, #f2e0bf 0) }

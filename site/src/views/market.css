@@ -1,4 +1,4 @@
-.market { display: grid; grid-template-columns: repeat(auto-fit, minmax(16rem, 1fr)); gap: 0.75rem }
+.market { display: grid; grid-template-columns: repeat(auto-fit, minmax(min(16rem, 100%), 1fr)); gap: 0.75rem }
 ul { padding: 0 }
 li {
   display: flex;

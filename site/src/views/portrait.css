@@ -1,12 +1,6 @@
 .portrait {
-  position: absolute;
-  inset: 0.75rem auto auto 0.75rem;
   display: flex;
   flex-direction: column;
-
-  /* The board begins 36% of the way across, and the gauges always begin beyond that. */
-  width: min(17rem, 36% - 1.25rem);
-  max-height: 60%;
   padding: 0.6rem 0.75rem;
   border-radius: 12px;
   background: #fffdf8f2;
@@ -25,6 +19,10 @@ b { flex: none }
 .to-come b { font-weight: 400 }
 p { margin: 0.4rem 0 0; padding-left: 0.45rem; border-left: 4px solid; font-weight: 700 }
 
-@media (max-width: 700px) {
-  .portrait { position: static; width: auto; max-height: none }
+/* The card lies over the picture if there's room to the left of the trick's name, which begins 32% of
+   the way across. A phone's picture has that part cut off. */
+@media (width > 700px) {
+  @container stage (width >= 38rem) {
+    .portrait { position: absolute; inset: 0.75rem auto auto 0.75rem; width: min(17rem, 32% - 1rem); max-height: 60% }
+  }
 }
