@@ -1,6 +1,6 @@
 import test_tabs { BrowserTab, css, wait }
 import ../driver { gauges, open_game, play_a_day, resume, set_plan, set_prices }
-import ../rules/helpers { morning_of, season_after }
+import ../rules/helpers { morning_of, season_after, tapered_plan }
 import ../rules/plan { Plan }
 
 with test_tabs
@@ -72,4 +72,22 @@ test "a dear heat wave is reported in full, with the cashier's sale and the cone
     tab.type("Replay time", "{tick}")
     expect gauges(tab)[0] == "19:40" and gauges(tab)[5] == "₺28"
   }
+}
+
+const last_words = "That was the last day of the summer."
+
+test "the ninth evening has its advice, and the tenth says that it was the last" {
+  set_time_limit(120s)
+  tab = resume(season_after(8, tapered_plan([10; 5]), []))
+  set_plan(tab, [5, 2, 1, 1, 1])
+  play_a_day(tab)
+  expect tab.is_visible("You took ₺304")
+  expect tab.has_text(css(".advice"), "The line cost you sales and tips")
+  tab.click("Next morning")
+  play_a_day(tab)
+  expect tab.is_visible("You took ₺387") and tab.texts(css(".advice")) == [last_words]
+  tab.reload()
+  expect tab.is_visible("You took ₺387") and tab.texts(css(".advice")) == [last_words]
+  tab.click("End the season")
+  expect tab.has_text(css(".notice"), "You took ₺2,879,")
 }
