@@ -1,4 +1,5 @@
 import test_tabs { BrowserTab, css, wait }
+import ../advice { Advice }
 import ../driver { gauges, open_game, play_a_day, resume, set_plan, set_prices }
 import ../rules/helpers { morning_of, season_after, tapered_plan }
 import ../rules/plan { Plan }
@@ -90,4 +91,19 @@ test "the ninth evening has its advice, and the tenth says that it was the last"
   expect tab.is_visible("You took ₺387") and tab.texts(css(".advice")) == [last_words]
   tab.click("End the season")
   expect tab.has_text(css(".notice"), "You took ₺2,879,")
+}
+
+test "an evening gives advice just if there's a morning to follow it in" {
+  set_time_limit(240s)
+  tab = open_game()
+  set_plan(tab, [each(0, 6); 5])
+  for day in 1..=10 {
+    play_a_day(tab)
+    report = tab.texts(css("aside"))[0]
+    tab.click(css("aside .primary"))
+    has_a_morning = tab.is_visible("Open the stall")
+    expect has_a_morning == (day < 10)
+    expect Advice.all.count(advice => report.contains(advice.text)) == Int(has_a_morning)
+    expect report.contains(last_words) == not has_a_morning
+  }
 }
