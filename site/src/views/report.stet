@@ -10,6 +10,7 @@ import ../wording { lira }
 
 pub view Report(day: Day, closing_plan: Plan) {
   live tally = Tally.of(day.visitors)
+  live is_last_day = game.season.next_occasion() is none
 
   <section class="panel" aria-label="The day's report">
     <div>
@@ -28,9 +29,15 @@ pub view Report(day: Day, closing_plan: Plan) {
     <Group day={day} title="Watchers" total={@tally.watchers} fates={[:watched, :walked_away]}/>
     <Group day={day} title="Passed by" total={@tally.passed} fates={[:passed]}/>
     <h3 class="total">"Visitors " <span>{@tally.visitors}</span></h3>
-    <p class="advice">{evening_advice(day, closing_plan, game.plan).text}</p>
+    <p class="advice">
+      if @is_last_day {
+        "That was the last day of the summer."
+      } else {
+        {evening_advice(day, closing_plan, game.plan).text}
+      }
+    </p>
     <button class="primary" on.click={game.go_to_morning()}>
-      if game.season.next_occasion() is none { "End the season" } else { "Next morning" }
+      if @is_last_day { "End the season" } else { "Next morning" }
     </button>
   </section>
 }
