@@ -18,8 +18,9 @@ pub view Slider(setting: Int, on.set: Int, ...input) {
     row = slider.parent_element else panic("a slider is on the page")
     row.on_touchstart(event => {
       if event.target?.as<HTMLInputElement>() != slider { return }
+      is_meant = event.cancelable and not presses.is_dropping
       @finger = match event.target_touches {
-        [touch] if event.cancelable and not presses.is_dropping => :resting(touch.client_x, touch.client_y, none)
+        [touch] if is_meant => :resting(touch.client_x, touch.client_y, none)
         else => :ignored
       }
     })
