@@ -25,9 +25,6 @@ pub fn drop_repeats() {
   // Something that goes as it's pressed, as a tryout does, never gets its click.
   document.on_mousedown(event => hear(event), capture: true)
   document.on_click(event => hear(event), capture: true)
-
-  // Two clicks with a key between them aren't a double click.
-  document.on_keydown(_ => @recent_click = none, capture: true)
 }
 
 fn hear(event: MouseEvent) {
@@ -50,8 +47,13 @@ action remember(click: Click) {
 }
 
 fn is_stray_repeat(press: browser.PointerEvent, click: Click) -> Bool {
-  (press.client_x - click.x).hypot(press.client_y - click.y) <= repeat_pixels
-    and control_of(document.element_from_point(click.x, click.y)) != click.control
+  if (press.client_x - click.x).hypot(press.client_y - click.y) > repeat_pixels { return false }
+
+  // Anything but a button may just have been scrolled along, as a row of the shop is.
+  if not click.control.matches("button") { return not click.control.is_connected }
+
+  // A button may have come back, as "Send away" does on the next card.
+  not click.control.is_equal_node(control_of(document.element_from_point(click.x, click.y)))
 }
 
 // A button is the same button, whatever becomes of its words and its icon.
