@@ -87,6 +87,8 @@ export async function withTab(steps) {
       await send("Page.removeScriptToEvaluateOnNewDocument", { identifier });
     }
 
+    // Chromium's own first tab may open in front of this one, whose timers would then crawl.
+    await send("Emulation.setFocusEmulationEnabled", { enabled: true });
     await send("Page.enable");
     await steps({ send, run, open });
   } finally {
