@@ -285,6 +285,27 @@ test "a tab that still has its season when the save is damaged loses nothing, an
   expect tab.is_visible("₺121 to spend") and not tab.is_visible(loss_warning)
 }
 
+test "a damaged evening or plan costs just that, and isn't reported as a lost season" {
+  set_time_limit(120s)
+  (key, tricks): (Str, List<Text>) = each(
+    ("evening", ["5 tricks", "2 tricks", "1 trick", "1 trick", "1 trick"]),
+    ("plan", ["4 tricks", "3 tricks", "3 tricks", "2 tricks", "2 tricks"]),
+  )
+  tab = open_game()
+  set_plan(tab, [5, 2, 1, 1, 1])
+  play_a_day(tab)
+  tab.store(:local, key, "not JSON", is_heard: false)
+  tab.reload()
+  if key == "plan" {
+    expect tab.is_visible("You took ₺314") and not tab.is_visible(loss_warning)
+    tab.click("Next morning")
+  }
+
+  expect tab.is_visible("Day 2 of 10") and tab.is_visible("Open the stall")
+  expect tab.is_visible("₺314 to spend") and tab.count(css(".ledger tbody tr")) == 1
+  expect tab.texts(css(".order b")) == tricks and not tab.is_visible(loss_warning)
+}
+
 test "the shop sells what the takings cover, and remembers the sale" {
   tab = open_game()
   expect tab.is_disabled("Buy Upside Down for ₺120")

@@ -1,5 +1,6 @@
 import test_tabs { BoundingBox, BrowserTab, TestColor, becomes_true, css, wait }
-import ../driver { one_day_save, open_game, open_on, tab_to_ware }
+import ../driver { one_day_save, open_game, open_on, play_a_day, resume, set_plan, tab_to_ware }
+import ../rules/helpers { season_after, tapered_plan }
 
 with test_tabs
 
@@ -158,4 +159,60 @@ test "a row that's bought is still tried out, however it's bought" {
 
   expect tab.is_visible("₺121 to spend")
   expect_tryout_with(tab, "Upside Down", phone)
+}
+
+test "a row says what its trick or its paddle does, and what it costs" {
+  rows = open_game().texts(css(".market li"))
+  expect rows.has("The Snatch 48 wow in 1.4 seconds Yours")
+  expect rows.has("The Long Stretch 100 wow in 2.0 seconds ₺550")
+  expect rows.has("The Flagpole Seen from 9.4 m away ₺1,000")
+}
+
+// A morning of the first season, with nothing bought so far.
+fn morning_of_day(day: Int) -> BrowserTab {
+  tab = resume(season_after(day - 1, tapered_plan([10; 5]), []))
+  set_plan(tab, [5, 2, 1, 1, 1])
+  tab
+}
+
+test "a helper who's hired in the morning is at work that day" {
+  set_time_limit(120s)
+  (button, expected): (Str, List<Text>) = each(
+    ("", ["You took ₺255", "18", "32", "210", "260"]),
+    ("Buy Usher for ₺300", ["You took ₺283", "21", "35", "204", "260"]),
+    ("Buy Tea seller for ₺250", ["You took ₺265", "18", "32", "210", "260"]),
+  )
+  tab = morning_of_day(2)
+  if button != "" { tab.click(button) }
+  play_a_day(tab)
+  expect tab.texts(css(".takings, aside h3 span")) == expected
+}
+
+test "a paddle can be bought without the shorter ones, and stands in for them" {
+  set_time_limit(120s)
+  tab = morning_of_day(3)
+  tab.click("Buy Master's paddle for ₺500")
+  expect tab.is_visible("₺69 to spend")
+  expect tab.texts(css("[aria-label=Paddles] li:has(.owned) b"))
+    == ["Short paddle", "Long paddle", "Master's paddle"]
+  play_a_day(tab)
+  expect tab.texts(css(".takings, aside h3 span")) == ["You took ₺377", "27", "119", "154", "300"]
+}
+
+test "tricks are played in the order that they were bought" {
+  set_time_limit(120s)
+  (flip, bell) = ("Buy Upside Down for ₺120", "Buy Ring the Bell for ₺200")
+  (buttons, expected): (List<Text>, List<Text>) = each(
+    ([flip, bell], ["You took ₺468", "28", "46", "226", "300"]),
+    ([bell, flip], ["You took ₺476", "28", "50", "222", "300"]),
+  )
+  tab = morning_of_day(3)
+  for button in buttons {
+    // A click at once would be a double press, since each button is scrolled to the same spot.
+    wait(1s)
+    tab.click(button)
+  }
+
+  play_a_day(tab)
+  expect tab.texts(css(".takings, aside h3 span")) == expected
 }

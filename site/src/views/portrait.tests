@@ -258,3 +258,20 @@ test "the replay's card is clear too, with the festival's larger figures in the 
     expect_clear_card(tab)
   }
 }
+
+test "a card says who someone is and how hungry, and that they've seen nothing yet" {
+  tab = open_game()
+  tab.click("Open the stall")
+  tab.press("p")
+  expect gauges(tab)[0] == "10:00"
+  for (name, kind) in [
+    ("Mehmet B.", "Local child, hungry"),
+    ("Ravi E.", "Tourist, peckish"),
+    ("Rosa C.", "Tourist, starving"),
+    ("Kenji V.", "Tourist, hardly hungry"),
+    ("Dalia A.", "Regular, hungry"),
+  ] {
+    follow(tab, name)
+    expect tab.texts(css(".portrait small")) == [kind, "They haven't seen a trick today."]
+  }
+}

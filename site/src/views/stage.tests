@@ -6,6 +6,10 @@ import ../rules/helpers { morning_of }
 
 with test_tabs
 
+test "the morning's notice says how many are coming" {
+  expect open_game().is_visible("220 people are coming, and 40 are locals.")
+}
+
 // Which of some points along the middle of the board have chalk on them.
 fn chalk(tab: BrowserTab) -> List<Bool> {
   wait(400ms)
