@@ -2,10 +2,11 @@ import icons { Icon }
 import widgets/dialog
 import widgets/toasts
 import widgets/tooltips
-import ./game
 import ./keys
 import ./presses
 import ./rules/calendar { Occasion }
+import ./state/game
+import ./state/saves
 import ./views/guests { Guests }
 import ./views/guide { Guide }
 import ./views/market { Market }
@@ -18,12 +19,12 @@ import ./views/transport { Transport }
 import ./wording { lira }
 
 // Nothing starts a new season until the player has agreed to lose the old one.
-claim before game.start_season() { dialog.confirm returned true }
+claim before saves.start_season() { dialog.confirm returned true }
 
 view Page() {
   <div class="page light" on.mount={presses.drop_repeats()} on.keydown={keys.press(event)}>
     <Masthead/>
-    if game.warns_of_loss { <LossWarning/> }
+    if saves.warns_of_loss { <LossWarning/> }
     <main>
       <div>
         <Stage/>
@@ -55,7 +56,7 @@ view Morning() {
   </aside>
   <div>
     if not game.is_finished { <Market/> }
-    if not game.season.ledger.is_empty() { <Ledger/> }
+    if not saves.season.ledger.is_empty() { <Ledger/> }
   </div>
 }
 
@@ -64,13 +65,13 @@ view Masthead() {
     <h1><Icon name={icons.ice_cream_cone}/>"The Empty Cone"</h1>
     <p class="motto">"Sell ice cream by snatching it back."</p>
     <p>"Day {Int(game.occasion) + 1} of {Occasion.all.size}"</p>
-    <p class="purse"><Icon name={icons.coins}/>"{lira(game.season.purse())} to spend"</p>
+    <p class="purse"><Icon name={icons.coins}/>"{lira(saves.season.purse())} to spend"</p>
   </header>
 }
 
 view LossWarning() {
   <div class="alert warning loss" role="alert">
     <span>"Your saved season couldn't be read, so this is a new one."</span>
-    <button class="small" on.click={game.dismiss_warning()}>"Dismiss"</button>
+    <button class="small" on.click={saves.dismiss_warning()}>"Dismiss"</button>
   </div>
 }

@@ -1,6 +1,6 @@
 // The keyboard's shortcuts, which work whenever the clock is showing.
 import widgets/shortcuts { Command }
-import ./game
+import ./state/game
 
 type Shortcut = pause | speed(Int) | next_person | previous_person
 

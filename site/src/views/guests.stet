@@ -2,8 +2,8 @@
 import fields
 import extra/data_table { DataTable, column }
 import ../diary
-import ../game
 import ../rules/day { Day }
+import ../state/game
 import ../wording { clock, lira }
 
 pub data Guest {

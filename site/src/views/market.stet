@@ -1,11 +1,12 @@
 // The morning's shop.
 import icons { Icon }
-import ../game
 import ../rules/day { cashier_range, ticks_per_second }
 import ../rules/kit { Helper }
 import ../rules/shop { Item }
 import ../rules/sight { Paddle }
 import ../rules/tricks { Trick }
+import ../state/game
+import ../state/saves
 import ../wording { lira }
 import ./tryout { Tryout }
 
@@ -51,13 +52,13 @@ view Ware(item: Item) {
     on.focusout={game.lose_focus()}
   >
     <div><b>{item.title()}</b><small>{describe(item)}</small></div>
-    if item.is_in(game.season.kit) {
+    if item.is_in(saves.season.kit) {
       <span class="owned"><Icon name={icons.check}/>"Yours"</span>
     } else {
       <button
         aria-label="Buy {item.title()} for {lira(item.price())}"
-        disabled={not game.season.can_buy(item)}
-        on.click={game.buy(item)}
+        disabled={not saves.season.can_buy(item)}
+        on.click={saves.buy(item)}
       >
         {lira(item.price())}
       </button>

@@ -1,6 +1,7 @@
 // The sliders that set the plan's tricks and prices.
-import ../game
 import ../rules/plan { LineLength, highest_price, lowest_price, most_tricks, usual_price }
+import ../state/game
+import ../state/saves
 import ../wording { lira }
 import ./slider { Slider }
 
@@ -17,8 +18,8 @@ pub view Orders() {
 }
 
 view Order(length: LineLength) {
-  live count = game.plan.tricks_for(length)
-  live price = game.plan.price_for(length)
+  live count = saves.plan.tricks_for(length)
+  live price = saves.plan.price_for(length)
 
   <div class="order" class.in-force={game.phase == :open and game.frame.row == length}>
     <span>{length.title}</span>
@@ -27,7 +28,7 @@ view Order(length: LineLength) {
       min="0"
       max={most_tricks}
       setting={@count}
-      on.set={game.set_tricks(length, value)}
+      on.set={saves.set_tricks(length, value)}
     />
     <b>
       if @count == 0 { "Just serve" } else { {@count.with_noun("trick", "tricks")} }
@@ -39,7 +40,7 @@ view Order(length: LineLength) {
       min={lowest_price}
       max={highest_price}
       setting={@price}
-      on.set={game.set_price(length, value)}
+      on.set={saves.set_price(length, value)}
     />
     <strong>{lira(@price)}</strong>
   </div>

@@ -1,9 +1,9 @@
 // The card that tells the story of the visitor who's being followed.
 import icons { Icon }
 import ../diary
-import ../game
 import ../paint/people { color_of }
 import ../rules/visitor { Visitor }
+import ../state/game
 import ../wording { clock }
 
 // `is_unwanted` is true from the press of "Send away" until the tick in which they turn to leave.

@@ -1,16 +1,17 @@
 // The evening's account of the money, and of every visitor.
 import ../advice { evening_advice }
-import ../game
 import ../paint/people { color_of }
 import ../rules/day { Day }
 import ../rules/outcome { Fate, Outcome }
 import ../rules/plan { Plan }
 import ../rules/tally { Tally, sales_to, tips_from }
+import ../state/game
+import ../state/saves
 import ../wording { lira }
 
 pub view Report(day: Day, closing_plan: Plan) {
   live tally = Tally.of(day.visitors)
-  live is_last_day = game.season.next_occasion() is none
+  live is_last_day = saves.season.next_occasion() is none
 
   <section class="panel" aria-label="The day's report">
     <div>
@@ -33,7 +34,7 @@ pub view Report(day: Day, closing_plan: Plan) {
       if @is_last_day {
         "That was the last day of the summer."
       } else {
-        {evening_advice(day, closing_plan, game.plan).text}
+        {evening_advice(day, closing_plan, saves.plan).text}
       }
     </p>
     <button class="primary" on.click={game.go_to_morning()}>

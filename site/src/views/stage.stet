@@ -1,9 +1,10 @@
 // The canvas, and the cards that lie over it.
 import browser
-import ../game
 import ../paint/backdrop { Ambience }
 import ../paint/scene
 import ../rules/day { closing_tick }
+import ../state/game
+import ../state/saves
 import ../wording { clock, lira }
 import ./portrait { Portrait }
 import ./standing { ask_to_start_over }
@@ -36,7 +37,7 @@ pub fn draw_morning(canvas: HTMLCanvasElement, now: F64) {
   // Once the season is over, the sun stays down.
   progress = if game.is_finished { 1.0 } else { 0.0 }
   ambience = Ambience { weather: game.occasion.weather, progress, seconds: now / 1000.0 }
-  scene.draw_morning(canvas, game.season.kit, game.trial, game.board, ambience)
+  scene.draw_morning(canvas, saves.season.kit, game.trial, game.board, ambience)
 }
 
 pub view Stage() {
@@ -79,13 +80,13 @@ view Forecast() {
 }
 
 view Farewell() {
-  live sold = game.season.ledger.sum(books => Int(books.buyers))
+  live sold = saves.season.ledger.sum(books => Int(books.buyers))
 
   <div class="notice">
     <div>
-      <h2>"Summer is over, {game.season.rank().title}"</h2>
+      <h2>"Summer is over, {saves.season.rank().title}"</h2>
       <p>
-        "You took {lira(game.season.takings())}, and all {@sold} buyers got their cone in the end."
+        "You took {lira(saves.season.takings())}, and all {@sold} buyers got their cone in the end."
       </p>
     </div>
     <button class="primary" on.click={await ask_to_start_over()}>"Play another season"</button>

@@ -2,10 +2,11 @@
 import fields
 import extra/data_table { column }
 import widgets/dialog
-import ../game
 import ../rules/calendar { Occasion }
 import ../rules/season { Rank }
 import ../rules/tally { Tally }
+import ../state/game
+import ../state/saves
 import ../wording { lira }
 
 pub fn ask_to_start_over() {
@@ -22,23 +23,23 @@ pub fn ask_to_start_over() {
 
 pub view Standing() {
   <section class="panel standing" aria-label="Your season">
-    <h2>{game.season.rank().title}</h2>
+    <h2>{saves.season.rank().title}</h2>
     <progress
       aria-label="The season's takings"
       max={Rank.sultan.takings}
-      value={game.season.takings()}
+      value={saves.season.takings()}
     ></progress>
     <p class="muted">
-      "You've taken {lira(game.season.takings())} this season."
-      if game.season.next_rank() is some(next) {
+      "You've taken {lira(saves.season.takings())} this season."
+      if saves.season.next_rank() is some(next) {
         " It takes {lira(next.takings)} to be a {next.title}."
       }
     </p>
-    if game.best is some(best) { <p class="best">"Best season: {lira(best)}"</p> }
+    if saves.best is some(best) { <p class="best">"Best season: {lira(best)}"</p> }
     if game.is_finished {
       <ol class="list">
         for rank in Rank.all {
-          <li class.muted={rank.takings > game.season.takings()}>
+          <li class.muted={rank.takings > saves.season.takings()}>
             <div>{rank.title}</div>{lira(rank.takings)}
           </li>
         }
@@ -75,8 +76,8 @@ fn line_for(occasion: Occasion, books: Tally) -> Line {
 
 pub view Ledger() {
   live lines = List.filled_by(
-    game.season.ledger.size,
-    day => line_for(Occasion.all[day], game.season.ledger[day]),
+    saves.season.ledger.size,
+    day => line_for(Occasion.all[day], saves.season.ledger[day]),
   )
   live columns = [
     column("day", "Day"), column("title", "Occasion"), column("buyers", "Buyers"),

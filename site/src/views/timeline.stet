@@ -1,9 +1,9 @@
 // A chart of the crowd and the line through the day, which is also the replay's slider.
-import ../game
 import ../paint/people { color_of }
 import ../rules/day { ticks_per_hour }
 import ../rules/film { Film, Frame }
 import ../rules/outcome { Fate }
+import ../state/game
 import ../wording { clock }
 import ./slider { Slider }
 

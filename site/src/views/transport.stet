@@ -1,8 +1,8 @@
 // The buttons that control the clock.
 import icons { Icon }
-import ../game
 import ../paint/people { color_of }
 import ../rules/outcome { Fate }
+import ../state/game
 
 pub view Transport() {
   <div class="row transport">

@@ -1,11 +1,13 @@
 // What a reload does to an evening.
 import json
 import test_tabs { BrowserTab, becomes_true, css }
-import ./driver {
+import ../driver {
   gauges, listed, open_game, open_old_heat_wave, open_old_priced_day, play_a_day, prices_shown,
   resume, set_plan, set_prices,
 }
-import ./rules/helpers { flat_plan, season_after }
+import ../rules/helpers { flat_plan, season_after }
+import ../rules/plan { Plan }
+import ../rules/season { Season }
 
 with test_tabs
 

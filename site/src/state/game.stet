@@ -1,49 +1,25 @@
-// The page's state: the season, the plan, and the day that's on the screen.
-import storage
+// The page's state: the day that's on the screen.
 import widgets/toasts
-import ./rules/calendar { Occasion }
-import ./rules/day { Day, closing_tick, ticks_per_second }
-import ./rules/evening { Evening }
-import ./rules/film { Film, Frame }
-import ./rules/plan { LineLength, Plan, Price, TrickCount }
-import ./rules/season { Season }
-import ./rules/shop { Item }
+import ../rules/calendar { Occasion }
+import ../rules/day { Day, closing_tick, ticks_per_second }
+import ../rules/evening { Evening }
+import ../rules/film { Film, Frame }
+import ../rules/shop { Item }
+import ./saves
 
 pub const speeds = [1, 2, 4]
 const winding_down_speed = 6
 
 pub type Phase = morning | open | evening
 
-// Everyone's first season has the same crowds, so friends can compare their takings.
-const first_seed = 3
-
-live saved_season = storage.slot("season", Season(first_seed), on.outside_change: catch_up())
-pub live season = @saved_season.value
-
-// A save that can't be read is its own reminder to warn the player. Once a new season has been
-// written over it, `saved_warning` takes its place.
-live is_save_lost = @saved_season.is_unreadable and @saved_season.found is none
-live saved_warning = storage.slot("warning", false)
-pub live warns_of_loss = @is_save_lost or @saved_warning.value
-
-// This is saved apart from the season, so that it outlasts a damaged one.
-live saved_best = storage.slot<Int?>("best", none)
-pub live best = @season.best_after(@saved_best.value)
-
-live saved_plan = storage.slot("plan", Plan {})
-pub live plan = @saved_plan.value
-
-// This is kept from the end of a day until the player moves on, in any tab.
-live saved_evening = storage.slot<Evening?>("evening", none)
-
 // There's no film in the morning.
-pub var film: Film? = @saved_evening.value?.film_for(@season)
+pub var film: Film? = saves.evening?.film_for(saves.season)
 pub var phase: Phase = if @film is none { :morning } else { :evening }
 
-pub live is_finished = @phase == :morning and @season.next_occasion() is none
+pub live is_finished = @phase == :morning and saves.season.next_occasion() is none
 
 // By the evening, the day that's on the screen is already in the ledger.
-live days_before = @season.ledger.size - if @phase == :evening { 1 } else { 0 }
+live days_before = saves.season.ledger.size - if @phase == :evening { 1 } else { 0 }
 pub live occasion = Occasion.all[@days_before.clamp(0, Occasion.all.size - 1)]
 
 // How many ticks into the film the screen is.
@@ -65,15 +41,7 @@ live is_at_end = @phase == :evening and @tick >= @last_tick
 pub live frame = if @film is some(shown) { shown.frame_at(F64(@tick)) } else { Frame {} }
 
 // The price on the board. Outside a replay it follows the sliders at once, even in a pause.
-pub live board = if @phase == :evening { @frame.price } else { @plan.price_for(@frame.row) }
-
-pub fn set_tricks(length: LineLength, count: TrickCount) {
-  @saved_plan.change(it => it.set(length, count))
-}
-
-pub fn set_price(length: LineLength, price: Price) {
-  @saved_plan.change(it => it.set_price(length, price))
-}
+pub live board = if @phase == :evening { @frame.price } else { saves.plan.price_for(@frame.row) }
 
 pub fn follow(id: Int?) { @followed = id }
 
@@ -105,11 +73,6 @@ pub fn focus_on(item: Item) {
 
 pub fn lose_focus() { @focused = none }
 
-pub fn buy(item: Item) {
-  forget_evening()
-  @saved_season.change(it => it.buy(item))
-}
-
 pub fn set_speed(chosen: Int) { @speed = chosen }
 
 pub fn toggle_pause() {
@@ -117,26 +80,11 @@ pub fn toggle_pause() {
   @is_paused = not @is_paused
 }
 
-pub fn dismiss_warning() {
-  if @is_save_lost { set_damaged_save_aside() }
-  @saved_warning.set(false)
-}
-
-// The slot does this itself, but not until the new season has something to save.
-fn set_damaged_save_aside() {
-  // If this tab has slept, another may have saved a season since.
-  @saved_season.read_again()
-  if not @is_save_lost { return }
-  _ = Storage.set(:local, "season.unread", Storage.get(:local, "season"))
-  _ = Storage.set(:local, "season", none)
-  @saved_season.read_again()
-}
-
 pub fn open_stall() {
   if @phase != :morning or @is_finished { return }
-  dismiss_warning()
-  forget_evening()
-  @film = Film(@season.begin(@occasion), @plan)
+  saves.dismiss_warning()
+  saves.forget_evening()
+  @film = Film(saves.season.begin(@occasion), saves.plan)
   start(:open)
 }
 
@@ -178,28 +126,21 @@ pub fn skip_to_evening() { play_until(Int.max_value()) }
 
 fn play_until(target: Int) {
   if @phase != :open { return }
-  orders = @plan
+  orders = saves.plan
   if edit @film is some(rolling) { rolling.roll_to(target, orders) }
   if @film is some(shot) and shot.day.is_over() {
-    evening = Evening { morning: @season, plans: shot.plans, dismissals: shot.dismissals }
+    evening = Evening { morning: saves.season, plans: shot.plans, dismissals: shot.dismissals }
     close_stall(copy shot.day, evening)
   }
 }
 
 fn close_stall(day: Day, take evening: Evening) {
-  today = @occasion
-  if not @saved_season.change(it => it.bank(today, day)) { return catch_up() }
-  keep_best(@season)
-  @saved_evening.set(evening)
+  if not saves.bank(@occasion, day, evening) { return catch_up() }
   start(:evening)
 }
 
-fn keep_best(played: Season) { @saved_best.change(it => it = played.best_after(it)) }
-
-fn forget_evening() { @saved_evening.set(none) }
-
 pub fn go_to_morning() {
-  forget_evening()
+  saves.forget_evening()
   show_morning()
 }
 
@@ -209,15 +150,12 @@ fn show_morning() {
 }
 
 pub fn start_season() {
-  if @is_save_lost { @saved_warning.set(true) }
-  keep_best(@season)
-  @saved_season.set(Season(Random.below(1_000_000)))
-  @saved_plan.change(it => it.reset_prices())
+  saves.start_season()
   go_to_morning()
 }
 
 // The day on the screen belongs to a season that another tab has since changed.
-fn catch_up() {
+pub fn catch_up() {
   if @phase != :morning { toasts.show("The season has moved on in another tab.") }
   show_morning()
 }
