@@ -1,6 +1,8 @@
 // The keyboard's shortcuts, which work whenever the clock is showing.
 import widgets/shortcuts { Command }
+import ./state/following
 import ./state/game
+import ./state/playback
 
 type Shortcut = pause | speed(Int) | next_person | previous_person
 
@@ -18,10 +20,10 @@ live commands: List<Command<Shortcut>> = [
 pub fn press(event: KeyEvent) {
   if game.phase == :morning { return }
   match @listener.press(event, @commands) {
-    some(:pause) => game.toggle_pause()
-    some(:speed(speed)) => game.set_speed(speed)
-    some(:next_person) => game.follow_next(is_leftward: false)
-    some(:previous_person) => game.follow_next(is_leftward: true)
+    some(:pause) => playback.toggle_pause()
+    some(:speed(speed)) => playback.set_speed(speed)
+    some(:next_person) => following.follow_next(is_leftward: false)
+    some(:previous_person) => following.follow_next(is_leftward: true)
     none => return
   }
 }

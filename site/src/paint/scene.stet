@@ -14,16 +14,16 @@ import ./people
 import ./spotlight
 import ./stall
 
-// `trial` is something from the shop, which is shown as if it had been bought.
+// `tried_out` is something from the shop, which is shown as if it had been bought.
 pub fn draw_morning(
   canvas: HTMLCanvasElement,
   take kit: Kit,
-  trial: Item?,
+  tried_out: Item?,
   price: Price,
   ambience: Ambience,
 ) {
   pen = fitted_pen(canvas) else return
-  match trial {
+  match tried_out {
     some(:trick(trick)) => kit.tricks = [trick]
     some(item) => item.add_to(edit kit)
     none => {}

@@ -3,7 +3,7 @@ import fields
 import extra/data_table { DataTable, column }
 import ../diary
 import ../rules/day { Day }
-import ../state/game
+import ../state/following
 import ../wording { clock, lira }
 
 pub data Guest {
@@ -36,7 +36,7 @@ fn guests_of(day: Day) -> List<Guest> {
 }
 
 fn watch(guest: Guest) {
-  game.replay_visit(guest.id)
+  following.replay_visit(guest.id)
   Window.scroll_into_view("stage")
 }
 

@@ -5,7 +5,7 @@ import ../rules/kit { Helper }
 import ../rules/shop { Item }
 import ../rules/sight { Paddle }
 import ../rules/tricks { Trick }
-import ../state/game
+import ../state/browsing
 import ../state/saves
 import ../wording { lira }
 import ./tryout { Tryout }
@@ -28,7 +28,7 @@ pub view Market() {
       items={Helper.all.map(helper => Item.helper(helper))}
     />
   </div>
-  if game.trial is some(item) { <Tryout key={item.title()}/> }
+  if browsing.tried_out is some(item) { <Tryout key={item.title()}/> }
 }
 
 view Shelf(title: Str, hint: Str, items: List<Item>) {
@@ -44,12 +44,12 @@ view Shelf(title: Str, hint: Str, items: List<Item>) {
 view Ware(item: Item) {
   <li
     tabindex="0"
-    class.tried={game.trial == item}
-    on.pointerenter={if not event.touch { game.pass_over(item) }}
-    on.pointermove={if not event.touch { game.point_at(item) }}
-    on.pointerleave={game.point_at(none)}
-    on.focusin={game.focus_on(item)}
-    on.focusout={game.lose_focus()}
+    class.tried={browsing.tried_out == item}
+    on.pointerenter={if not event.touch { browsing.pass_over(item) }}
+    on.pointermove={if not event.touch { browsing.point_at(item) }}
+    on.pointerleave={browsing.point_at(none)}
+    on.focusin={browsing.focus_on(item)}
+    on.focusout={browsing.lose_focus()}
   >
     <div><b>{item.title()}</b><small>{describe(item)}</small></div>
     if item.is_in(saves.season.kit) {

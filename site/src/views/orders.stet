@@ -1,6 +1,7 @@
 // The sliders that set the plan's tricks and prices.
 import ../rules/plan { LineLength, highest_price, lowest_price, most_tricks, usual_price }
 import ../state/game
+import ../state/playback
 import ../state/saves
 import ../wording { lira }
 import ./slider { Slider }
@@ -21,7 +22,7 @@ view Order(length: LineLength) {
   live count = saves.plan.tricks_for(length)
   live price = saves.plan.price_for(length)
 
-  <div class="order" class.in-force={game.phase == :open and game.frame.row == length}>
+  <div class="order" class.in-force={game.phase == :open and playback.frame.row == length}>
     <span>{length.title}</span>
     <Slider
       aria-label={length.title}

@@ -3,7 +3,9 @@ import icons { Icon }
 import ../diary
 import ../paint/people { color_of }
 import ../rules/visitor { Visitor }
+import ../state/following
 import ../state/game
+import ../state/playback
 import ../wording { clock }
 
 // `is_unwanted` is true from the press of "Send away" until the tick in which they turn to leave.
@@ -17,7 +19,11 @@ pub view Portrait(visitor: Visitor, is_unwanted: Bool, on.send_away) {
         <h2>{visitor.person.name}</h2>
         <small>"{diary.kind_of(visitor.person)}, {diary.appetite(visitor.person.hunger)}"</small>
       </div>
-      <button class="ghost icon small" aria-label="Stop following" on.click={game.follow(none)}>
+      <button
+        class="ghost icon small"
+        aria-label="Stop following"
+        on.click={following.follow(none)}
+      >
         <Icon name={icons.x}/>
       </button>
     </header>
@@ -35,7 +41,9 @@ pub view Portrait(visitor: Visitor, is_unwanted: Bool, on.send_away) {
     }
     <ol>
       for i, entry in diary.story_of(visitor) key i {
-        <li class.to-come={entry.tick > game.tick}><b>"{clock(entry.tick)} "</b>{entry.text}</li>
+        <li class.to-come={entry.tick > playback.tick}>
+          <b>"{clock(entry.tick)} "</b>{entry.text}
+        </li>
       }
     </ol>
     if game.phase == :evening {

@@ -3,7 +3,10 @@ import browser
 import ../paint/backdrop { Ambience }
 import ../paint/scene
 import ../rules/day { closing_tick }
+import ../state/browsing
+import ../state/following
 import ../state/game
+import ../state/playback
 import ../state/saves
 import ../wording { clock, lira }
 import ./portrait { Portrait }
@@ -15,7 +18,7 @@ fn animate(canvas: HTMLCanvasElement) {
     now = await Window.next_frame()
 
     // A hidden tab gets no frames, so a long gap counts as a short one.
-    game.pass_time(min(now - last_frame, 250.0) / 1000.0)
+    playback.pass_time(min(now - last_frame, 250.0) / 1000.0)
     last_frame = now
     weather = game.occasion.weather
     match game.film {
@@ -23,10 +26,10 @@ fn animate(canvas: HTMLCanvasElement) {
         canvas,
         film,
         weather,
-        game.board,
-        game.time,
+        playback.board,
+        playback.time,
         game.phase == :evening,
-        game.followed,
+        following.followed,
       )
       none => draw_morning(canvas, now)
     }
@@ -37,7 +40,7 @@ pub fn draw_morning(canvas: HTMLCanvasElement, now: F64) {
   // Once the season is over, the sun stays down.
   progress = if game.is_finished { 1.0 } else { 0.0 }
   ambience = Ambience { weather: game.occasion.weather, progress, seconds: now / 1000.0 }
-  scene.draw_morning(canvas, saves.season.kit, game.trial, game.board, ambience)
+  scene.draw_morning(canvas, saves.season.kit, browsing.tried_out, playback.board, ambience)
 }
 
 pub view Stage() {
@@ -47,7 +50,7 @@ pub view Stage() {
       role="img"
       aria-label="The promenade"
       on.mount={await animate(element)}
-      on.pointerup={game.follow(scene.visitor_under(event, game.frame, game.time))}
+      on.pointerup={following.follow(scene.visitor_under(event, playback.frame, playback.time))}
     ></canvas>
     if game.is_finished {
       <Farewell/>
@@ -56,7 +59,7 @@ pub view Stage() {
     } else {
       <Gauges/>
     }
-    if game.film is some(film) and game.followed is some(id) {
+    if game.film is some(film) and following.followed is some(id) {
       <Portrait
         visitor={film.day.visitors[id]}
         is_unwanted={film.is_sending_away(id)}
@@ -96,18 +99,18 @@ view Farewell() {
 view Gauges() {
   live sign = if game.phase == :evening {
     "Replay"
-  } else if game.tick < closing_tick {
+  } else if playback.tick < closing_tick {
     "Open"
   } else {
     "Closed"
   }
 
   <dl class="gauges">
-    <div><dt>{@sign}</dt><dd>{clock(game.tick)}</dd></div>
-    <div><dt>"Watching"</dt><dd>{game.frame.crowd.size}</dd></div>
-    <div><dt>"In line"</dt><dd>{game.frame.waiting}</dd></div>
-    <div><dt>"Cones"</dt><dd>{game.frame.sold}</dd></div>
-    <div><dt>"Takings"</dt><dd>{lira(game.frame.takings)}</dd></div>
-    <div><dt>"Price"</dt><dd>{lira(game.board)}</dd></div>
+    <div><dt>{@sign}</dt><dd>{clock(playback.tick)}</dd></div>
+    <div><dt>"Watching"</dt><dd>{playback.frame.crowd.size}</dd></div>
+    <div><dt>"In line"</dt><dd>{playback.frame.waiting}</dd></div>
+    <div><dt>"Cones"</dt><dd>{playback.frame.sold}</dd></div>
+    <div><dt>"Takings"</dt><dd>{lira(playback.frame.takings)}</dd></div>
+    <div><dt>"Price"</dt><dd>{lira(playback.board)}</dd></div>
   </dl>
 }

@@ -3,7 +3,7 @@ import ../paint/people { color_of }
 import ../rules/day { ticks_per_hour }
 import ../rules/film { Film, Frame }
 import ../rules/outcome { Fate }
-import ../state/game
+import ../state/playback
 import ../wording { clock }
 import ./slider { Slider }
 
@@ -68,11 +68,11 @@ pub view Timeline(film: Film) {
     <Slider
       class="needle"
       aria-label="Replay time"
-      aria-valuetext={clock(game.tick)}
+      aria-valuetext={clock(playback.tick)}
       min="0"
       max={film.last_tick()}
-      setting={game.tick}
-      on.set={game.seek(value)}
+      setting={playback.tick}
+      on.set={playback.seek(value)}
     />
   </div>
   <small class="muted">

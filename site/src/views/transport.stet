@@ -3,23 +3,29 @@ import icons { Icon }
 import ../paint/people { color_of }
 import ../rules/outcome { Fate }
 import ../state/game
+import ../state/playback
 
 pub view Transport() {
   <div class="row transport">
-    <button class="pause" data-tip="Pause or play" data-tip-keys="P" on.click={game.toggle_pause()}>
-      if game.is_paused {
+    <button
+      class="pause"
+      data-tip="Pause or play"
+      data-tip-keys="P"
+      on.click={playback.toggle_pause()}
+    >
+      if playback.is_paused {
         <Icon name={icons.play}/>"Play"
       } else {
         <Icon name={icons.pause}/>"Pause"
       }
     </button>
     <div class="segmented" role="group" aria-label="Speed">
-      for speed in game.speeds {
+      for speed in playback.speeds {
         <button
           data-tip="Speed"
           data-tip-keys={speed}
-          aria-pressed={speed == game.speed}
-          on.click={game.set_speed(speed)}
+          aria-pressed={speed == playback.speed}
+          on.click={playback.set_speed(speed)}
         >
           "{speed}×"
         </button>
