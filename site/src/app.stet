@@ -28,18 +28,18 @@ view Page() {
     <main>
       <div>
         <Stage/>
-        if game.phase != :morning { <Transport/> }
-        if game.phase == :evening and game.film is some(film) { <Timeline film={film}/> }
+        if not game.is_morning { <Transport/> }
+        if game.phase is :evening(film) { <Timeline film={film}/> }
       </div>
-      match game.film {
-        none => <Morning/>
-        some(film) if game.phase == :evening => {
-          <aside><Report day={film.day} closing_plan={film.plans[film.last_tick()]}/></aside>
-          <Guests day={film.day}/>
-        }
-        some(_) => {
+      match game.phase {
+        :morning => <Morning/>
+        :daytime(_) => {
           <aside><Orders/></aside>
           <Guide/>
+        }
+        :evening(film) => {
+          <aside><Report day={film.day} closing_plan={film.plans[film.last_tick()]}/></aside>
+          <Guests day={film.day}/>
         }
       }
     </main>

@@ -175,6 +175,17 @@ test "a tab that slept through the start of a new season can't bank its day ther
   expect tab.stored(:local, "season") == json.encode(Season(4))
 }
 
+// The save has changed, but not in its people or its kit, so the day still belongs to it.
+test "a tab that slept through a change to the save banks its day there, and goes on to the morning" {
+  tab = open_save(one_day_save)
+  tab.click("Open the stall")
+  tab.store(:local, "season", one_day_save.replace(`"spent":0`, `"spent":1`), is_heard: false)
+  tab.click("Skip to evening")
+  expect tab.is_visible("The season has moved on in another tab.")
+  expect tab.is_visible("Day 3 of 10") and tab.is_visible("₺421 to spend")
+  expect tab.is_visible("Open the stall") and tab.count(css(".gauges")) == 0
+}
+
 test "the page plays and saves the very season that the rules do, across reloads" {
   set_time_limit(120s)
   tab = open_game()

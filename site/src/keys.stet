@@ -18,7 +18,7 @@ live commands: List<Command<Shortcut>> = [
 ]
 
 pub fn press(event: KeyEvent) {
-  if game.phase == :morning { return }
+  if game.is_morning { return }
   match @listener.press(event, @commands) {
     some(:pause) => playback.toggle_pause()
     some(:speed(speed)) => playback.set_speed(speed)

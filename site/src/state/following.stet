@@ -19,7 +19,7 @@ pub fn follow_next(is_leftward: Bool) {
 
 // Follows someone from the moment that they arrived.
 pub fn replay_visit(id: Int) {
-  if game.film is some(film) { playback.seek(film.day.visitors[id].person.arrives) }
+  if game.phase.film() is some(film) { playback.seek(film.day.visitors[id].person.arrives) }
   @followed = id
   playback.play()
 }

@@ -13,19 +13,20 @@ pub var speed = 1
 pub var is_paused = false
 
 pub live tick = @time.floor().to_int_clamped()
-live last_tick = game.film?.last_tick() else 0
-live is_at_end = game.phase == :evening and @tick >= @last_tick
-pub live frame = if game.film is some(shown) { shown.frame_at(F64(@tick)) } else { Frame {} }
+live last_tick = game.phase.film()?.last_tick() else 0
+live is_at_end = game.is_evening and @tick >= @last_tick
 
-// The price on the board. Outside a replay it follows the sliders at once, even in a pause.
-pub live board = if game.phase == :evening {
-  @frame.price
+pub live frame = if game.phase.film() is some(shown) {
+  shown.frame_at(F64(@tick))
 } else {
-  saves.plan.price_for(@frame.row)
+  Frame {}
 }
 
+// The price on the board. Outside a replay it follows the sliders at once, even in a pause.
+pub live board = if game.is_evening { @frame.price } else { saves.plan.price_for(@frame.row) }
+
 pub fn pass_time(seconds: F64) {
-  if game.phase == :morning or @is_paused { return }
+  if game.is_morning or @is_paused { return }
 
   // There's nothing to see once the last customer has gone, so the stragglers are hurried off.
   is_winding_down = @tick >= closing_tick and @frame.service is none and @frame.waiting == 0
@@ -46,7 +47,7 @@ pub fn play() { @is_paused = false }
 
 // Stops the replay at a tick.
 pub fn seek(chosen: Int) {
-  if game.phase != :evening { return }
+  if not game.is_evening { return }
   @time = F64(chosen.clamp(0, @last_tick))
   @is_paused = true
 }

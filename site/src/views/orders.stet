@@ -22,7 +22,7 @@ view Order(length: LineLength) {
   live count = saves.plan.tricks_for(length)
   live price = saves.plan.price_for(length)
 
-  <div class="order" class.in-force={game.phase == :open and playback.frame.row == length}>
+  <div class="order" class.in-force={game.is_daytime and playback.frame.row == length}>
     <span>{length.title}</span>
     <Slider
       aria-label={length.title}

@@ -28,7 +28,7 @@ pub view Portrait(visitor: Visitor, is_unwanted: Bool, on.send_away) {
       </button>
     </header>
     // This comes before the story, so that it stays put as that grows.
-    if game.phase == :open {
+    if game.is_daytime {
       <div class="dismissal" aria-live="polite">
         if @is_leaving {
           <strong>"Leaving"</strong>
@@ -46,7 +46,7 @@ pub view Portrait(visitor: Visitor, is_unwanted: Bool, on.send_away) {
         </li>
       }
     </ol>
-    if game.phase == :evening {
+    if game.is_evening {
       <p style.border-color={color_of(visitor.outcome.fate)}>
         "{visitor.outcome.fate.title}. {visitor.outcome.reason}."
       </p>

@@ -21,15 +21,9 @@ fn animate(canvas: HTMLCanvasElement) {
     playback.pass_time(min(now - last_frame, 250.0) / 1000.0)
     last_frame = now
     weather = game.occasion.weather
-    match game.film {
+    match game.phase.film() {
       some(film) => scene.draw_film(
-        canvas,
-        film,
-        weather,
-        playback.board,
-        playback.time,
-        game.phase == :evening,
-        following.followed,
+        canvas, film, weather, playback.board, playback.time, game.is_evening, following.followed,
       )
       none => draw_morning(canvas, now)
     }
@@ -54,12 +48,12 @@ pub view Stage() {
     ></canvas>
     if game.is_finished {
       <Farewell/>
-    } else if game.phase == :morning {
+    } else if game.is_morning {
       <Forecast/>
     } else {
       <Gauges/>
     }
-    if game.film is some(film) and following.followed is some(id) {
+    if game.phase.film() is some(film) and following.followed is some(id) {
       <Portrait
         visitor={film.day.visitors[id]}
         is_unwanted={film.is_sending_away(id)}
@@ -97,7 +91,7 @@ view Farewell() {
 }
 
 view Gauges() {
-  live sign = if game.phase == :evening {
+  live sign = if game.is_evening {
     "Replay"
   } else if playback.tick < closing_tick {
     "Open"

@@ -31,7 +31,7 @@ pub view Transport() {
         </button>
       }
     </div>
-    if game.phase == :open {
+    if game.is_daytime {
       <button class="end" on.click={game.skip_to_evening()}>
         <Icon name={icons.sunset}/>"Skip to evening"
       </button>
