@@ -1,12 +1,8 @@
 import json
 import test_tabs { BrowserTab, TestColor, becomes_true, css, open_tab, wait }
-import ./driver {
-  click_person_at, color_on_ground, gauges, listed, one_day_save, open_game, open_save, play_a_day,
-  resume, set_plan, tab_to_ware, ten_day_save,
-}
+import ./driver { click_person_at, color_on_ground, gauges, listed, open_game, play_a_day, resume, set_plan, tab_to_ware }
 import ./rules/helpers { flat_plan, season_after, shopping_list }
 import ./rules/plan { Plan }
-import ./rules/season { Season }
 
 with test_tabs
 
@@ -92,229 +88,6 @@ test "a plan that's changed after opening is followed" {
   set_plan(tab, [0, 0, 0, 0, 0])
   tab.click("Skip to evening")
   expect tab.is_visible("You took ₺70")
-}
-
-test "a reload keeps a finished day, and starts an unfinished one again" {
-  tab = open_game()
-  play_a_day(tab)
-  expect tab.is_visible("Day 1 of 10")
-  tab.reload()
-  tab.click("Next morning")
-  tab.click("Open the stall")
-  wait(3s)
-  tab.reload()
-  expect tab.is_visible("Day 2 of 10") and tab.is_visible("₺241 to spend")
-}
-
-test "two tabs can't both bank the same day" {
-  (first, second) = (open_game(), open_game())
-  second.click("Open the stall")
-  play_a_day(first)
-  expect second.is_visible("The season has moved on in another tab.")
-  expect second.is_visible("Market day") and second.is_visible("₺241 to spend")
-}
-
-test "two tabs that play the same day side by side bank it once" {
-  set_time_limit(120s)
-  tabs = [open_game(), open_game()]
-  for tab in tabs {
-    tab.click("Open the stall")
-    tab.click("4×")
-  }
-
-  expect becomes_true(40s, () => tabs.any(tab => tab.count(css(".takings")) == 1))
-  wait(2s)
-  tabs[0].reload()
-  tabs[0].click("Next morning")
-  for tab in tabs {
-    tab.reload()
-    expect tab.texts(css(".ledger tbody tr")) == ["1 Opening day 19 37 164 220 ₺241"]
-  }
-}
-
-test "two tabs share one purse, and a purchase in one calls off the other's day" {
-  first = open_game()
-  play_a_day(first)
-  first.click("Next morning")
-  second = open_game()
-  second.click("Open the stall")
-  first.click("Buy Upside Down for ₺120")
-  expect second.is_visible("Open the stall") and second.is_visible("₺121 to spend")
-  expect second.is_disabled("Buy Long paddle for ₺150")
-}
-
-// Both seasons are on their first day, so the ledger alone wouldn't refuse it.
-test "a day from an abandoned season isn't banked in the new one" {
-  (first, second) = (open_game(), open_game())
-  second.click("Open the stall")
-  first.click("New season")
-  first.click("Start over")
-  expect second.is_visible("Open the stall") and not second.is_visible("Skip to evening")
-  expect second.is_visible("Day 1 of 10") and second.is_visible("₺0 to spend")
-}
-
-test "a paused day is called off when another tab starts over" {
-  (first, second) = (open_game(), open_game())
-  first.click("Open the stall")
-  first.click("Pause")
-  second.click("New season")
-  second.click("Start over")
-  for tab in [first, second] {
-    expect tab.is_visible("Open the stall") and not tab.is_visible("Skip to evening")
-    expect tab.is_visible("Day 1 of 10") and tab.is_visible("₺0 to spend")
-    expect tab.count(css(".ledger")) == 0
-  }
-}
-
-test "a tab that slept through the start of a new season can't bank its day there" {
-  tab = open_game()
-  tab.click("Open the stall")
-  tab.store(:local, "season", json.encode(Season(4)), is_heard: false)
-  tab.click("Skip to evening")
-  expect tab.texts(css(".purse")) == ["₺0 to spend"] and tab.is_visible("Open the stall")
-  expect tab.stored(:local, "season") == json.encode(Season(4))
-}
-
-// The save has changed, but not in its people or its kit, so the day still belongs to it.
-test "a tab that slept through a change to the save banks its day there, and goes on to the morning" {
-  tab = open_save(one_day_save)
-  tab.click("Open the stall")
-  tab.store(:local, "season", one_day_save.replace(`"spent":0`, `"spent":1`), is_heard: false)
-  tab.click("Skip to evening")
-  expect tab.is_visible("The season has moved on in another tab.")
-  expect tab.is_visible("Day 3 of 10") and tab.is_visible("₺421 to spend")
-  expect tab.is_visible("Open the stall") and tab.count(css(".gauges")) == 0
-}
-
-test "the page plays and saves the very season that the rules do, across reloads" {
-  set_time_limit(120s)
-  tab = open_game()
-  play_a_day(tab)
-  tab.reload()
-  tab.click("Next morning")
-  tab.click("Buy Upside Down for ₺120")
-  tab.reload()
-  play_a_day(tab)
-  saved = tab.stored(:local, "season") else panic("the day was saved")
-  expect json.try_decode<Season>(saved) == season_after(2, Plan {}, [:trick(:flip)])
-}
-
-test "a season that the first version saved opens on its next morning, and goes on whole" {
-  tab = open_save(one_day_save)
-  expect tab.is_visible("Market day") and tab.is_visible("₺241 to spend")
-  play_a_day(tab)
-  saved = tab.stored(:local, "season") else panic("the day was saved")
-  expect json.try_decode<Season>(saved) == season_after(2, Plan {}, [])
-}
-
-test "a finished season that the first version saved opens on its farewell" {
-  tab = open_save(ten_day_save)
-  expect tab.is_visible("Summer is over, Apprentice") and tab.is_visible("₺740 to spend")
-  expect tab.count(css(".ledger tbody tr")) == 10
-}
-
-const loss_warning = "Your saved season couldn't be read, so this is a new one."
-
-test "a save whose visitors don't add up is refused, and the page says so until the stall opens" {
-  set_time_limit(120s)
-  tab = open_game()
-  expect not tab.is_visible(loss_warning)
-  play_a_day(tab)
-  tab.click("Next morning")
-  saved = tab.stored(:local, "season") else panic("the day was saved")
-  tab.store(:local, "season", saved.replace(`"passed":164`, `"passed":163`))
-  tab.reload()
-  expect tab.is_visible("Day 1 of 10") and tab.is_visible("₺0 to spend")
-  tab.set_frame_rate(1)
-  wait(1m)
-  expect tab.is_visible(loss_warning)
-  tab.click("Open the stall")
-  expect not tab.is_visible(loss_warning)
-  tab.click("Skip to evening")
-  tab.reload()
-  expect tab.is_visible("₺241 to spend") and not tab.is_visible(loss_warning)
-}
-
-test "a save that has spent more than it took is refused" {
-  tab = open_game()
-  play_a_day(tab)
-  saved = tab.stored(:local, "season") else panic("the day was saved")
-  tab.store(:local, "season", saved.replace(`"spent":0`, `"spent":242`))
-  tab.reload()
-  expect tab.is_visible("Day 1 of 10") and tab.is_visible("₺0 to spend")
-}
-
-test "any save that can't be read is reported in every tab, until that's dismissed" {
-  set_time_limit(120s)
-  first = open_save(
-    each(
-      "",
-      "not JSON",
-      "null",
-      Text(one_day_save[..500]),
-      one_day_save.replace(`"spent":0`, `"spent":242`),
-      one_day_save.replace("short", "golden"),
-    )
-  )
-  second = open_game()
-  first.reload()
-  expect first.is_visible(loss_warning) and second.is_visible(loss_warning)
-  first.click("Dismiss")
-  expect not first.is_visible(loss_warning) and not second.is_visible(loss_warning)
-  first.reload()
-  expect first.is_visible("₺0 to spend") and not first.is_visible(loss_warning)
-}
-
-test "starting over doesn't take down the warning of a lost season, and opening the stall does" {
-  tab = open_save("not JSON")
-  if each(true, false) {
-    tab.click("New season")
-    tab.click("Start over")
-  }
-
-  tab.reload()
-  expect tab.is_visible(loss_warning)
-  tab.click("Open the stall")
-  tab.reload()
-  expect not tab.is_visible(loss_warning)
-}
-
-test "dismissing the warning in a tab that slept doesn't erase what another has played since" {
-  tab = open_save("not JSON")
-  tab.store(:local, "season", one_day_save, is_heard: false)
-  tab.click("Dismiss")
-  tab.reload()
-  expect tab.is_visible("₺241 to spend")
-}
-
-test "a tab that still has its season when the save is damaged loses nothing, and doesn't say so" {
-  tab = open_save(one_day_save)
-  tab.store(:local, "season", "not JSON")
-  expect tab.is_visible("₺241 to spend") and not tab.is_visible(loss_warning)
-  tab.click("Buy Upside Down for ₺120")
-  tab.reload()
-  expect tab.is_visible("₺121 to spend") and not tab.is_visible(loss_warning)
-}
-
-test "a damaged evening or plan costs just that, and isn't reported as a lost season" {
-  set_time_limit(120s)
-  (key, tricks): (Str, List<Text>) = each(
-    ("evening", ["5 tricks", "2 tricks", "1 trick", "1 trick", "1 trick"]),
-    ("plan", ["4 tricks", "3 tricks", "3 tricks", "2 tricks", "2 tricks"]),
-  )
-  tab = open_game()
-  set_plan(tab, [5, 2, 1, 1, 1])
-  play_a_day(tab)
-  tab.store(:local, key, "not JSON", is_heard: false)
-  tab.reload()
-  if key == "plan" {
-    expect tab.is_visible("You took ₺314") and not tab.is_visible(loss_warning)
-    tab.click("Next morning")
-  }
-
-  expect tab.is_visible("Day 2 of 10") and tab.is_visible("Open the stall")
-  expect tab.is_visible("₺314 to spend") and tab.count(css(".ledger tbody tr")) == 1
-  expect tab.texts(css(".order b")) == tricks and not tab.is_visible(loss_warning)
 }
 
 test "the shop sells what the takings cover, and remembers the sale" {
@@ -465,63 +238,6 @@ test "starting over asks first" {
   expect tab.is_visible("₺0 to spend")
 }
 
-test "a finished season that the first version saved becomes the best" {
-  tab = open_save(ten_day_save)
-  tab.click("Play another season")
-  tab.click("Start over")
-  expect tab.is_visible("₺0 to spend") and tab.texts(css(".best")) == ["Best season: ₺740"]
-  tab.reload()
-  expect tab.is_visible("Day 1 of 10") and tab.texts(css(".best")) == ["Best season: ₺740"]
-}
-
-test "the best season outlasts a worse one, and gives way to a better one" {
-  set_time_limit(120s)
-  tab = open_save(ten_day_save)
-  tab.click("Play another season")
-  tab.click("Start over")
-  legend = season_after(9, Plan { counts: [5, 2, 1, 1, 1] }, shopping_list)
-  tab.store(:local, "season", json.encode(legend))
-  expect tab.texts(css(".best")) == ["Best season: ₺740"]
-  set_plan(tab, [5, 2, 1, 1, 1])
-  play_a_day(tab)
-  tab.reload()
-  expect tab.texts(css("aside h3"))[0] == "Buyers 48" and tab.is_visible("You took ₺1,787")
-  tab.click("End the season")
-  tab.click("Play another season")
-  tab.click("Start over")
-  tab.reload()
-  expect tab.is_visible("Day 1 of 10") and tab.is_visible("₺0 to spend")
-
-  set_plan(tab, [0, 0, 0, 0, 0])
-  for day in 1..=10 {
-    expect tab.texts(css(".best")) == ["Best season: ₺10,033"]
-    play_a_day(tab)
-    tab.click(if day < 10 { "Next morning" } else { "End the season" })
-  }
-
-  tab.click("Play another season")
-  tab.click("Start over")
-  expect tab.texts(css(".best")) == ["Best season: ₺10,033"]
-}
-
-test "an abandoned season leaves no best" {
-  tab = open_save(one_day_save)
-  expect tab.count(css(".best")) == 0
-  tab.click("New season")
-  tab.click("Start over")
-  expect tab.is_visible("₺0 to spend") and tab.count(css(".best")) == 0
-}
-
-test "the best is kept as the tenth day ends, whatever becomes of the season's save" {
-  set_time_limit(120s)
-  tab = resume(season_after(9, flat_plan(0), []))
-  set_plan(tab, [0, 0, 0, 0, 0])
-  play_a_day(tab)
-  tab.store(:local, "season", "damaged", is_heard: false)
-  tab.reload()
-  expect tab.is_visible("Day 1 of 10") and tab.texts(css(".best")) == ["Best season: ₺740"]
-}
-
 test "keys pause the day and set its speed" {
   tab = open_game()
   tab.press_in("Open the stall", "enter")
@@ -638,14 +354,4 @@ fn charted(tab: BrowserTab, outline: Str, tick: Int) -> F64 {
   }
 
   rise
-}
-
-test "the game goes on when it can't be saved" {
-  tab = if each(false, true) { open_save("not JSON") } else { open_game() }
-  tab.set_storage_full(true)
-  play_a_day(tab)
-  tab.click("Next morning")
-  tab.click("Buy Upside Down for ₺120")
-  expect tab.is_visible("Day 2 of 10") and tab.is_visible("₺121 to spend")
-  expect not tab.is_visible(loss_warning)
 }

@@ -4,20 +4,8 @@ import test_tabs { BrowserTab, TestColor, css, open_blank_tab, open_tab, wait }
 import ./rules/season { Season }
 
 // The game's first version wrote these. The ten days had no teasing.
-pub const one_day_save: Str = embed "old_saves/one_day.json"
-pub const ten_day_save: Str = embed "old_saves/ten_days.json"
-
-// The last version without prices wrote these, after seven days of shopping and tricks 5, 2, 1, 1,
-// 1. The evening had that plan for each of its 1,622 ticks, and the file keeps just one of them.
-const heat_wave_season: Str = embed "old_saves/heat_wave_season.json"
-const heat_wave_evening: Str = embed "old_saves/heat_wave_evening.json"
-const priceless_plan = `{"counts":[5,2,1,1,1]}`
-
-// The last version in which nobody could be sent away wrote these, after the first day. That had
-// one plan for all of its 1,439 ticks.
-const priced_season: Str = embed "old_saves/priced_season.json"
-const priced_evening: Str = embed "old_saves/priced_evening.json"
-const priced_plan = `{"counts":[5,2,1,1,1],"prices":[10,9,7,5,5]}`
+pub const one_day_save: Str = embed "state/old_saves/one_day.json"
+pub const ten_day_save: Str = embed "state/old_saves/ten_days.json"
 
 // A low frame rate makes long waits cheap.
 pub fn open_game() -> BrowserTab {
@@ -45,25 +33,6 @@ pub fn resume(saved: Season) -> BrowserTab {
 pub fn open_save(save: Str) -> BrowserTab {
   tab = open_blank_tab()
   tab.store(:local, "season", save)
-  tab.visit("/")
-  tab.set_frame_rate(5)
-  tab
-}
-
-pub fn open_old_heat_wave() -> BrowserTab {
-  open_old_evening(heat_wave_season, heat_wave_evening, priceless_plan, 1622)
-}
-
-pub fn open_old_priced_day() -> BrowserTab {
-  open_old_evening(priced_season, priced_evening, priced_plan, 1439)
-}
-
-fn open_old_evening(banked: Str, evening: Str, plan: Str, ticks: Int) -> BrowserTab {
-  tab = open_blank_tab()
-  tab.store(:local, "season", banked)
-  tab.store(:local, "evening", evening.replace(plan, List.filled(ticks, plan).join(",")))
-  tab.store(:local, "plan", plan)
-  tab.store(:local, "best", "740")
   tab.visit("/")
   tab.set_frame_rate(5)
   tab

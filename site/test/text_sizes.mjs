@@ -10,7 +10,7 @@ const widths = [390, 768, 1024, 1366, 700, 701, 1000, 1001, 1920];
 for (let width = 430; width < 1700; width += 70) widths.push(width);
 
 const plan = JSON.stringify({ counts: [5, 2, 1, 1, 1] });
-const oldSave = name => readFileSync(new URL(`../src/old_saves/${name}.json`, import.meta.url), "utf8");
+const oldSave = name => readFileSync(new URL(`../src/state/old_saves/${name}.json`, import.meta.url), "utf8");
 
 // This runs in the page, and lists what's wrong with its layout.
 function faultsInLayout(textSize) {
