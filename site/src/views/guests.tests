@@ -1,8 +1,31 @@
 // The evening's list of everyone who came.
-import test_tabs { BrowserTab, css }
-import ../driver { open_game, play_a_day, set_plan }
+import test_tabs { BrowserTab, css, wait }
+import ../driver { gauges, listed, open_game, play_a_day, set_plan }
 
 with test_tabs
+
+test "the list of visitors agrees with the report, and replays a visit" {
+  tab = open_game()
+  play_a_day(tab)
+  tab.type(css(".guests input[type=search]"), "Bought")
+  wait(1s)
+  spent = tab.texts(css(".guests tbody td:last-child"))
+  expect spent.size == 19
+  expect spent.sum(text => text.replace("₺", "").to_int() else panic("not a sum")) == 241
+  first_regular = tab.texts(css(".guests tbody tr", showing: "Regular"))[0]
+  expect first_regular.ends_with("Regular 10:00 Bought Got their cone in good time 156 ₺13")
+  name = css(".guests tbody tr:first-child .link")
+  tab.type("Replay time", "900")
+  tab.click(name)
+  expect tab.texts(css(".portrait h2")) == tab.texts(name)
+  expect gauges(tab)[0].starts_with("10:0")
+}
+
+test "the first evening lists 220 different names" {
+  tab = open_game()
+  play_a_day(tab)
+  expect Set.of(listed(tab, ".link")).size == 220
+}
 
 fn sort_highest_first(tab: BrowserTab, heading: Str) {
   for _ in 0..2 { tab.click(css(".guests th button", showing: heading)) }

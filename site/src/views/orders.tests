@@ -1,10 +1,41 @@
-import test_tabs { css }
+// The plan's tricks and prices.
+import test_tabs { becomes_true, css }
 import ../driver {
-  open_game, open_on, play_a_day, price_labels, prices_shown, resume, set_plan, set_prices,
+  gauges, open_game, play_a_day, price_labels, prices_shown, resume, set_plan, set_prices,
 }
 import ../rules/helpers { sultans_season }
 
 with test_tabs
+
+test "the plan is kept, and the row that's in force lights up" {
+  tab = open_game()
+  set_plan(tab, [6, 1, 0, 2, 3])
+  tab.reload()
+  expect tab.texts(css(".order b")) == ["6 tricks", "1 trick", "Just serve", "2 tricks", "3 tricks"]
+  expect tab.count(css(".in-force")) == 0
+  tab.click("Open the stall")
+  expect tab.texts(css(".in-force span")) == ["Nobody waiting"]
+}
+
+test "the row that's in force goes by the line, and not by the crowd" {
+  set_time_limit(120s)
+  tab = open_game()
+  tab.click("Open the stall")
+  tab.click("4×")
+  expect becomes_true(10s, () => gauges(tab)[1] != "0" and gauges(tab)[2] == "0")
+  expect tab.texts(css(".in-force span")) == ["Nobody waiting"]
+  expect becomes_true(10s, () => gauges(tab)[2] == "3")
+  expect tab.texts(css(".in-force span")) == ["3–4 waiting"]
+}
+
+test "a plan that's changed after opening is followed" {
+  tab = open_game()
+  tab.click("Open the stall")
+  tab.click("Pause")
+  set_plan(tab, [0, 0, 0, 0, 0])
+  tab.click("Skip to evening")
+  expect tab.is_visible("You took ₺70")
+}
 
 test "each row's price starts at ₺10, and is saved, shared between tabs and charged" {
   set_time_limit(120s)
@@ -76,18 +107,4 @@ test "on a laptop, the stage and the whole plan are in view together" {
     css("aside"),
     "A dearer cone takes a longer show to sell, and regulars never pay over ₺10.",
   )
-}
-
-test "a swipe up from the first price's track scrolls the page, and leaves the price alone" {
-  set_time_limit(120s)
-  tab = open_on((390, 844), has_touch: true)
-  track = tab.bounding_box(price_labels[0])
-  (across, down) = (234.0 - track.x, track.height / 2.0)
-  tab.finger_down(price_labels[0], across, down)
-  tab.finger_move(price_labels[0], across, down - 300.0)
-  tab.finger_up()
-  expect tab.bounding_box(price_labels[0]).y < track.y - 200.0
-  expect prices_shown(tab) == ["₺10"; 5]
-  play_a_day(tab)
-  expect tab.is_visible("You took ₺241")
 }

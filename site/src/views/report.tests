@@ -1,10 +1,32 @@
-import test_tabs { BrowserTab, css, wait }
+// The evening's report. advice.tests has its advice.
+import test_tabs { BrowserTab, becomes_true, css, wait }
 import ../advice { Advice }
 import ../driver { gauges, open_game, play_a_day, resume, set_plan, set_prices }
 import ../rules/helpers { morning_of, season_after, tapered_plan }
-import ../rules/plan { Plan }
 
 with test_tabs
+
+test "with no teasing, only the seven regulars buy" {
+  tab = open_game()
+  set_plan(tab, [0, 0, 0, 0, 0])
+  play_a_day(tab)
+  expect tab.is_visible("You took ₺70") and tab.is_visible("7 cones, and ₺0 in tips")
+  expect tab.texts(css("aside h3")) == ["Buyers 7", "Watchers 0", "Passed by 213", "Visitors 220"]
+  expect tab.texts(css(".reasons li"))
+    == ["Got their cone in good time 7", "No trick within sight 213"]
+}
+
+test "the report's reasons add up to its totals, whether the day is watched or skipped" {
+  set_time_limit(120s)
+  tab = open_game()
+  tab.click("Open the stall")
+  tab.click(each("Skip to evening", "4×"))
+  expect becomes_true(40s, () => tab.count(css(".takings")) == 1)
+  expect tab.is_visible("You took ₺241") and tab.is_visible("19 cones, and ₺51 in tips")
+  expect tab.texts(css("aside h3 span")) == ["19", "37", "164", "220"]
+  expect tab.texts(css(".reasons span")) == ["10", "9", "1", "21", "3", "4", "8", "116", "3", "45"]
+  expect tab.count(css(".dots i")) == 220
+}
 
 // The lines of someone's story that have a sum of money in them.
 fn money_in_story(tab: BrowserTab, name: Str) -> List<Text> {

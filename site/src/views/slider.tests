@@ -60,6 +60,20 @@ fn room_below(tab: BrowserTab) -> F64 {
   box.y + box.height - F64(phone.1)
 }
 
+test "a swipe up from the first price's track scrolls the page, and leaves the price alone" {
+  set_time_limit(120s)
+  tab = open_on((390, 844), has_touch: true)
+  track = tab.bounding_box(price_labels[0])
+  (across, down) = (234.0 - track.x, track.height / 2.0)
+  tab.finger_down(price_labels[0], across, down)
+  tab.finger_move(price_labels[0], across, down - 300.0)
+  tab.finger_up()
+  expect tab.bounding_box(price_labels[0]).y < track.y - 200.0
+  expect prices_shown(tab) == ["₺10"; 5]
+  play_a_day(tab)
+  expect tab.is_visible("You took ₺241")
+}
+
 test "a swipe up from any slider's track or thumb scrolls the page, and sets nothing" {
   set_time_limit(240s)
   tab = open_on(phone, has_touch: true)

@@ -1,10 +1,19 @@
-import test_tabs { BrowserTab, becomes_true, css, wait }
+// The picture, the morning's notice, and the price on the board.
+import test_tabs { BrowserTab, TestColor, becomes_true, css, open_tab, wait }
 import ../driver {
   click_person_at, gauges, on_canvas, open_game, open_on, resume, set_plan, set_prices,
 }
 import ../rules/helpers { morning_of }
 
 with test_tabs
+
+test "the promenade is drawn" {
+  tab = open_tab("/")
+  wait(100ms)
+  box = tab.bounding_box(css("canvas"))
+  paving = tab.color_at(css("canvas"), 8.0, box.height - 10.0)
+  expect paving == TestColor { r: 0xdc, g: 0xbd, b: 0x96, a: 255 }
+}
 
 test "the morning's notice says how many are coming" {
   expect open_game().is_visible("220 people are coming, and 40 are locals.")
