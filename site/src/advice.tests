@@ -1,5 +1,9 @@
+import json
+import test_tabs { css }
+import ./driver { open_game, play_a_day, resume, set_plan, set_prices }
 import ./rules/helpers {
-  figures, flat_plan, morning_of, opening_day, played, regular, stroller, tapered_plan,
+  figures, flat_plan, morning_of, opening_day, played, regular, season_after, stroller,
+  tapered_plan,
 }
 import ./rules/kit { Kit }
 import ./rules/person { Person }
@@ -43,7 +47,7 @@ test "the advice doesn't suggest moving a slider that's already at its end" {
   expect advice_for(today, only_when_idle) == :hire
 }
 
-test "the owner's days get the advice that they should" {
+test "on the opening day and in the heat wave, the advice follows the prices" {
   set_time_limit(120s)
   (first, heat) = (opening_day(), morning_of(:heat).begin(:heat))
   for (start, orders, advice) in [
@@ -160,4 +164,71 @@ test "the advice is what it would have been without those who were sent away" {
 
   expect today.count_of(:sent_away) == 12 and advice_for(today, flat_plan(tricks)) == advice
   expect advice_after(people, tricks) == advice
+}
+
+// The rest of these read the advice from the evening's report.
+test "the advice goes by the player's own plan" with test_tabs {
+  tab = open_game()
+  set_plan(tab, [0, 0, 0, 0, 0])
+  play_a_day(tab)
+  expect tab.has_text(css(".advice"), "Tease for longer")
+  tab.store(:local, "plan", json.encode(flat_plan(6)))
+  expect tab.has_text(css(".advice"), "A longer paddle")
+}
+
+test "the evening's advice stays as it was, if it can still be followed under a later plan"
+    with test_tabs {
+  tab = resume(season_after(2, flat_plan(0), []))
+  set_plan(tab, [6, 0, 0, 0, 0])
+  play_a_day(tab)
+  given = tab.texts(css(".advice"))
+  tab.store(:local, "plan", json.encode(Plan {}))
+  tab.reload()
+  expect given.size == 1 and tab.texts(css(".advice")) == given
+}
+
+test "buyers who stepped straight up may wait too long to tip, but the line isn't blamed"
+    with test_tabs {
+  set_time_limit(120s)
+  tab = resume(season_after(1, Plan { counts: [6, 1, 1, 1, 1], prices: [15; 5] }, []))
+  set_plan(tab, [6, 1, 1, 1, 1])
+  set_prices(tab, [15; 5])
+  play_a_day(tab)
+  expect tab.is_visible("You took ₺89")
+  expect tab.texts(css(".reasons li")).has("Waited too long to tip 3")
+  expect tab.texts(css(".advice"))
+    == ["Your prices left the stall idle. Charge less when the line is short."]
+}
+
+const last_words = "That was the last day of the summer."
+
+test "the ninth evening has its advice, and the tenth says that it was the last" with test_tabs {
+  set_time_limit(120s)
+  tab = resume(season_after(8, tapered_plan([10; 5]), []))
+  set_plan(tab, [5, 2, 1, 1, 1])
+  play_a_day(tab)
+  expect tab.is_visible("You took ₺304")
+  expect tab.has_text(css(".advice"), "The line cost you sales and tips")
+  tab.click("Next morning")
+  play_a_day(tab)
+  expect tab.is_visible("You took ₺387") and tab.texts(css(".advice")) == [last_words]
+  tab.reload()
+  expect tab.is_visible("You took ₺387") and tab.texts(css(".advice")) == [last_words]
+  tab.click("End the season")
+  expect tab.has_text(css(".notice"), "You took ₺2,879,")
+}
+
+test "an evening gives advice just if there's a morning to follow it in" with test_tabs {
+  set_time_limit(240s)
+  tab = open_game()
+  set_plan(tab, [each(0, 6); 5])
+  for day in 1..=10 {
+    play_a_day(tab)
+    report = tab.texts(css("aside"))[0]
+    tab.click(css("aside .primary"))
+    has_a_morning = tab.is_visible("Open the stall")
+    expect has_a_morning == (day < 10)
+    expect Advice.all.count(advice => report.contains(advice.text)) == Int(has_a_morning)
+    expect report.contains(last_words) == not has_a_morning
+  }
 }

@@ -1,6 +1,6 @@
 // Steps that the page tests share.
 import json
-import test_tabs { BrowserTab, TestColor, css, open_blank_tab, open_tab, wait }
+import test_tabs { BrowserTab, TestColor, becomes_true, css, open_blank_tab, open_tab, wait }
 import ./rules/season { Season }
 
 // The game's first version wrote these. The ten days had no teasing.
@@ -60,6 +60,35 @@ pub fn prices_shown(tab: BrowserTab) -> List<Text> { tab.texts(css(".order stron
 pub fn play_a_day(tab: BrowserTab) {
   tab.click("Open the stall")
   tab.click("Skip to evening")
+}
+
+// Opens the stall, and pauses in the first minute that's at or after `time`.
+pub fn play_until(tab: BrowserTab, time: Str) {
+  set_plan(tab, [5, 2, 1, 1, 1])
+  tab.click("Open the stall")
+  tab.click("4×")
+  hour = time[..2].to_int() else panic("not a time")
+  expect becomes_true(60s, () => gauges(tab)[0] >= "{hour - 1}:50")
+  tab.click("1×")
+  expect becomes_true(20s, () => gauges(tab)[0] >= time)
+  tab.click("Pause")
+  expect gauges(tab)[0] == time
+}
+
+pub fn paused_at(time: Str) -> BrowserTab {
+  tab = open_game()
+  play_until(tab, time)
+  tab
+}
+
+// Steps through the people in the picture, from the right, where the line is.
+pub fn follow(tab: BrowserTab, name: Str) {
+  for _ in 0..80 {
+    if tab.texts(css(".portrait h2")) == [name] { break }
+    tab.press("b")
+  }
+
+  expect tab.texts(css(".portrait h2")) == [name]
 }
 
 // The text of each match for `selector` in the evening's list, on all of its pages.

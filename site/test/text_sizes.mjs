@@ -5,7 +5,7 @@ import { withTab } from "./lib/chromium.mjs";
 
 const textSizes = [16, 20, 24];
 
-// These are the owner's widths, those at which the page's layout changes, and a spread of others.
+// These are common screens' widths, those at which the layout changes, and a spread of others.
 const widths = [390, 768, 1024, 1366, 700, 701, 1000, 1001, 1920];
 for (let width = 430; width < 1700; width += 70) widths.push(width);
 

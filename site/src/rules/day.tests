@@ -74,22 +74,6 @@ test "the teasing follows the length of the line" {
   expect day.tricks_performed == 1 + 5
 }
 
-// Each steps up from a line that still has them in it, of one, three, two and one.
-test "someone who's stepping up to pay still counts toward the price" {
-  orders = Plan { prices: [5, 6, 7, 8, 9] }
-  day = played(Day(Kit {}, List.filled_by(4, i => regular(4 * i))), orders)
-  expect day.visitors.map(visitor => visitor.paid) == [6, 7, 6, 6]
-}
-
-// Each pays just after joining, in a line of one, one, two and three.
-test "what the cashier has collected is final, whichever way the board goes" {
-  var day = Day(Kit { helpers: [:cashier] }, List.filled_by(4, i => regular(4 * i)))
-  for _ in 0..30 { day.advance(Plan { prices: [5, 6, 7, 8, 9] }) }
-  day = played(day, Plan { prices: List.filled(5, Price(each(5, 30))) })
-  expect day.visitors.map(visitor => visitor.paid) == [6, 6, 6, 7]
-  expect day.visitors.all(visitor => visitor.cones == 1)
-}
-
 test "the vendor plays his tricks in turn, and each comes off once, halfway through" {
   var day = Day(Kit { tricks: [:snatch, :bell, :stretch] }, [regular(0), regular(4)])
   var shown = List<(Int, Trick)>()
@@ -130,52 +114,4 @@ test "the tally counts each visitor once" {
 
 test "a day with nobody in it ends at closing time" {
   expect played(Day(Kit {}, []), Plan {}).tick == closing_tick
-}
-
-// One customer is at the counter, and the others are in line in the order of their numbers.
-fn line_of_six(outfit: Kit) -> Day {
-  var day = Day(outfit, List.filled_by(7, i => regular(2 * i)) + [stroller(10, -1, 800)])
-  for _ in 0..28 { day.advance(flat_plan(6)) }
-  expect day.line() == [1, 2, 3, 4, 5, 6]
-  day
-}
-
-test "those behind someone who's sent away move up, in the same order" {
-  var day = line_of_six(Kit {})
-  day.advance(flat_plan(6), unwanted: [4, 1, 4])
-  expect day.line() == [2, 3, 5, 6]
-  for _ in 0..20 { day.advance(flat_plan(6)) }
-  for place, id in day.line() { expect day.visitors[id].at == walking.place_in_line(place) }
-  expect played(day, flat_plan(0)).visitors.map(visitor => visitor.cones)
-    == [1, 0, 1, 1, 0, 1, 1, 0]
-}
-
-test "someone who's sent away doesn't see the trick that comes off in that tick" {
-  var day = line_of_six(Kit {})
-  day.advance(flat_plan(6))
-  expect day.advance(flat_plan(6), unwanted: [1]) == :snatch
-  expect day.visitors[1].delight == 0 and day.visitors[2].delight == 48
-}
-
-test "nobody can be sent away who has paid the cashier, or isn't in line" {
-  var day = line_of_six(Kit { helpers: [:cashier] }), left_alone = copy day
-  day.advance(Plan {}, unwanted: [-1, 0, 1, 2, 3, 4, 7, 8])
-  left_alone.advance(Plan {})
-  expect day == left_alone
-  day.advance(Plan {}, unwanted: [4, 5])
-  expect day.line() == [1, 2, 3, 4, 6]
-}
-
-test "someone who's sent away just before they'd pay doesn't, but the row still counts them" {
-  people = List.filled_by(3, i => Person { ..regular(0), entrance: walking.place_in_line(i) })
-  var day = Day(each(Kit {}, Kit { helpers: [:cashier] }), people)
-  for _ in 0..2 { day.advance(Plan {}) }
-  day.advance(Plan { prices: [5, 6, 7, 8, 9] }, unwanted: [0, 2])
-  expect day.visitors.map(visitor => visitor.paid) == [0, 7, 0]
-}
-
-test "a tick isn't idle if it began with someone in line, though they're sent away" {
-  var day = Day(Kit {}, [regular(0)])
-  for _ in 0..4 { day.advance(Plan {}, unwanted: [0]) }
-  expect day.visitors[0].story.last()?.tick == 2 and day.idle_ticks == 3
 }

@@ -20,7 +20,7 @@ pub fn stroller(arrives: Int, x: Int, y: Int) -> Person {
 
 pub fn flat_plan(count: TrickCount) -> Plan { Plan { counts: List.filled(5, count) } }
 
-// These are the tricks of most of the owner's cases.
+// A long act for a lone customer, and less of one as the line grows. Most worked days use it.
 pub fn tapered_plan(prices: List<Price>) -> Plan { Plan { counts: [5, 2, 1, 1, 1], prices } }
 
 pub fn played(take day: Day, plan: Plan) -> Day {

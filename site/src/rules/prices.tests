@@ -1,11 +1,28 @@
-// The owner's worked days, all of them in the first season.
+// What buyers agree to and pay. The days with named people are from the first season.
 import ../wording { clock }
 import ./day { Day }
 import ./film { Film }
-import ./helpers { figures, morning_of, opening_day, played, tapered_plan }
+import ./helpers { figures, morning_of, opening_day, played, regular, tapered_plan }
+import ./kit { Kit }
 import ./outcome { Happening }
-import ./plan { Plan }
+import ./plan { Plan, Price }
 import ./tally { Tally, sales_to }
+
+// Each steps up from a line that still has them in it, of one, three, two and one.
+test "someone who's stepping up to pay still counts toward the price" {
+  orders = Plan { prices: [5, 6, 7, 8, 9] }
+  day = played(Day(Kit {}, List.filled_by(4, i => regular(4 * i))), orders)
+  expect day.visitors.map(visitor => visitor.paid) == [6, 7, 6, 6]
+}
+
+// Each pays just after joining, in a line of one, one, two and three.
+test "what the cashier has collected is final, whichever way the board goes" {
+  var day = Day(Kit { helpers: [:cashier] }, List.filled_by(4, i => regular(4 * i)))
+  for _ in 0..30 { day.advance(Plan { prices: [5, 6, 7, 8, 9] }) }
+  day = played(day, Plan { prices: List.filled(5, Price(each(5, 30))) })
+  expect day.visitors.map(visitor => visitor.paid) == [6, 6, 6, 7]
+  expect day.visitors.all(visitor => visitor.cones == 1)
+}
 
 // Each is a number of cones, and their price.
 fn sold(day: Day) -> List<(Int, Int)> {

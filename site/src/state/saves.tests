@@ -1,7 +1,7 @@
 // What a reload keeps.
 import json
 import test_tabs { BrowserTab, becomes_true, css, wait }
-import ../driver { gauges, listed, open_game, play_a_day, resume, set_plan, set_prices }
+import ../driver { gauges, listed, open_game, play_a_day, set_plan, set_prices }
 import ../rules/helpers { flat_plan, season_after }
 
 with test_tabs
@@ -82,14 +82,4 @@ test "all of an evening is as it was, though the plan changed during the day and
   tab.store(:local, "plan", json.encode(flat_plan(1)))
   tab.reload()
   expect evening_in(tab) == played
-}
-
-test "the evening's advice stays as it was, if it can still be followed under a later plan" {
-  tab = resume(season_after(2, flat_plan(0), []))
-  set_plan(tab, [6, 0, 0, 0, 0])
-  play_a_day(tab)
-  given = tab.texts(css(".advice"))
-  tab.store(:local, "plan", json.encode(Plan {}))
-  tab.reload()
-  expect given.size == 1 and tab.texts(css(".advice")) == given
 }

@@ -1,164 +1,23 @@
-import test_tabs { BoundingBox, BrowserTab, TestColor, becomes_true, css, wait }
-import ../driver { one_day_save, open_game, open_on, play_a_day, resume, set_plan, tab_to_ware }
+// Buying things. tryout.tests has trying them out.
+import test_tabs { BrowserTab, css, wait }
+import ../driver { open_game, play_a_day, resume, set_plan, tab_to_ware }
 import ../rules/helpers { season_after, tapered_plan }
+import ../rules/plan { Plan }
 
 with test_tabs
 
-const laptop = (1366, 768)
-const phone = (390, 800)
-
-fn is_inside(box: BoundingBox, screen: (Int, Int)) -> Bool {
-  box.x.round() >= 0.0
-    and box.y.round() >= 0.0
-    and (box.x + box.width).round() <= F64(screen.0)
-    and (box.y + box.height).round() <= F64(screen.1)
-}
-
-fn row(title: Str) -> Text { css(".market li", showing: title) }
-
-// The whole of a picture is on the screen, and so is the whole row, which has its button in it.
-fn expect_tryout_with(tab: BrowserTab, title: Str, screen: (Int, Int)) {
-  ware = tab.bounding_box(row(title))
-  pictures = tab.bounding_boxes(css("canvas"))
-  expect is_inside(ware, screen) and pictures.any(picture => is_inside(picture, screen))
-  expect not pictures.any(picture => picture.overlaps(ware))
-  expect tab.texts(css(".tried b")) == [title]
-}
-
-test "a trick far down the shop is tried out in view" {
-  (screen, title) = each((laptop, "The Sky Toss"), (phone, "Upside Down"))
+test "the shop sells what the takings cover, and remembers the sale" {
   tab = open_game()
-  tab.resize(screen.0, screen.1)
-  tab_to_ware(tab, title)
-  expect_tryout_with(tab, title, screen)
-}
-
-type Way = tabbing | pointing | tapping
-
-test "every row is in view with its tryout, however it's reached" {
-  set_time_limit(120s)
-  (screen, way) = (each(laptop, phone), Way.all[each(0..3)])
-  tab = open_on(screen, has_touch: way == :tapping)
-  titles = tab.texts(css(".market li b"))
-  expect titles.size == 15
-  for title in titles {
-    match way {
-      :tabbing => tab_to_ware(tab, title)
-      :pointing => tab.hover(row(title))
-      :tapping => tab.tap(row(title))
-    }
-
-    expect_tryout_with(tab, title, screen)
-  }
-}
-
-// `x` and `y` are in the picture, which is 1200 across.
-fn color_in_tryout(tab: BrowserTab, x: F64, y: F64) -> TestColor {
-  scale = tab.bounding_box(css(".tryout canvas")).width / 1200.0
-  tab.color_at(css(".tryout canvas"), x * scale, y * scale)
-}
-
-test "the picture has the top of The Sky Toss's throw, even from the longest paddle" {
-  set_time_limit(120s)
-  tab = open_on(each(laptop, phone))
-  tab.store(:local, "season", one_day_save.replace("short", "mast"))
-  tab_to_ware(tab, "The Sky Toss")
-
-  // A throw takes two seconds, and its scoop is all that's pink so high in the sky.
-  var is_seen = false
-  for _ in 0..10 {
-    wait(200ms)
-    top = color_in_tryout(tab, 654.0, 31.0)
-    if top.r > top.g + 30 { is_seen = true }
-  }
-
-  expect is_seen
-}
-
-test "the picture by a paddle's row lights the ground that it would reach" {
-  tab = open_on(phone)
-  tab_to_ware(tab, "Short paddle")
-  wait(400ms)
-  unlit = color_in_tryout(tab, 191.0, 350.0)
-  tab_to_ware(tab, "Long paddle")
-  wait(400ms)
-  expect color_in_tryout(tab, 191.0, 350.0).b > unlit.b + 20
-}
-
-test "a tap on the picture puts it away, and buys nothing that's behind it" {
-  tab = open_on(phone, has_touch: true)
-  tab.store(:local, "season", one_day_save)
-  tab.tap(row("The Windmill"))
-  (picture, button) = (css(".tryout canvas"), tab.bounding_box("Buy Upside Down for ₺120"))
-  corner = tab.bounding_box(picture)
-  expect corner.overlaps(button)
-  tab.finger_down(picture, button.x + 20.0 - corner.x, button.y + 10.0 - corner.y)
-  tab.finger_up()
-  expect tab.count(picture) == 0 and tab.is_visible("₺241 to spend")
-}
-
-test "the picture goes and comes back with a row that's scrolled away" {
-  tab = open_on(phone)
-  tab_to_ware(tab, "The Sky Toss")
-  tab.hover(css("h1"))
-  expect becomes_true(2s, () => tab.count(css(".tryout")) == 0)
-  tab.hover(css(".market h2", text: "Paddles"))
-  expect becomes_true(2s, () => tab.count(css(".tryout")) == 1)
-  expect_tryout_with(tab, "The Sky Toss", phone)
-}
-
-test "a row that's tapped twice is still tried out" {
-  tab = open_on(phone, has_touch: true)
-  for _ in 0..2 { tab.tap(row("The Windmill")) }
-  expect_tryout_with(tab, "The Windmill", phone)
-}
-
-test "a tap on a price that's too dear tries out its row" {
-  tab = open_on(phone, has_touch: true)
-  tab.tap(row("The Windmill"))
-  tab.finger_down(row("The Long Stretch"), 300.0, 26.0)
-  tab.finger_up()
-  expect_tryout_with(tab, "The Long Stretch", phone)
-}
-
-test "a mouse that's at rest, with the rows scrolling under it, doesn't take the keys' tryout" {
-  set_time_limit(120s)
-  tab = open_on(phone)
-  tab.click(row("The Snatch"))
-  for title in tab.texts(css(".market li b")) {
-    tab_to_ware(tab, title)
-    wait(200ms)
-    expect_tryout_with(tab, title, phone)
-  }
-}
-
-test "when the pointer leaves the shop, the tryout is of a row that was tabbed to, or of none" {
-  tab = open_on(laptop)
-  tab_to_ware(tab, "The Sky Toss")
-  tab.hover(row("The Snatch"))
-  tab.hover(css(".market h2", text: "Tricks"))
-  expect_tryout_with(tab, "The Sky Toss", laptop)
-  tab.click(row("The Snatch"))
-  tab.hover(css(".market h2", text: "Tricks"))
-  expect tab.count(css(".tryout")) == 0
-}
-
-test "a row that's bought is still tried out, however it's bought" {
-  way = Way.all[each(0..3)]
-  tab = open_on(phone, has_touch: way == :tapping)
-  tab.store(:local, "season", one_day_save)
-
-  // This scrolls past the whole row, where a click would stop as soon as its button showed.
-  tab.hover(css(".market h2", text: "Paddles"))
-  button = "Buy Upside Down for ₺120"
-  match way {
-    :tabbing => tab.press_in(button, "enter")
-    :pointing => tab.click(button)
-    :tapping => tab.tap(button)
-  }
-
-  expect tab.is_visible("₺121 to spend")
-  expect_tryout_with(tab, "Upside Down", phone)
+  expect tab.is_disabled("Buy Upside Down for ₺120")
+  play_a_day(tab)
+  tab.click("Next morning")
+  expect tab.texts(css(".ledger tbody tr")) == ["1 Opening day 19 37 164 220 ₺241"]
+  expect tab.is_enabled("Buy Long paddle for ₺150")
+  tab.double_click("Buy Upside Down for ₺120")
+  tab.reload()
+  expect tab.is_visible("₺121 to spend") and tab.is_disabled("Buy Long paddle for ₺150")
+  expect tab.texts(css(".market li:has(.owned) b"))
+    == ["The Snatch", "The Empty Cone", "Upside Down", "Short paddle"]
 }
 
 test "a row says what its trick or its paddle does, and what it costs" {
@@ -166,6 +25,13 @@ test "a row says what its trick or its paddle does, and what it costs" {
   expect rows.has("The Snatch 48 wow in 1.4 seconds Yours")
   expect rows.has("The Long Stretch 100 wow in 2.0 seconds ₺550")
   expect rows.has("The Flagpole Seen from 9.4 m away ₺1,000")
+}
+
+test "the keyboard reaches all of the shop, whether it's owned, affordable or too dear" {
+  tab = resume(season_after(1, Plan {}, []))
+  titles = tab.texts(css(".market li b"))
+  expect titles.size == 7 + 4 + 4
+  for title in titles { tab_to_ware(tab, title) }
 }
 
 // A morning of the first season, with nothing bought so far.

@@ -1,8 +1,7 @@
 // The evening's report. advice.tests has its advice.
 import test_tabs { BrowserTab, becomes_true, css, wait }
-import ../advice { Advice }
 import ../driver { gauges, open_game, play_a_day, resume, set_plan, set_prices }
-import ../rules/helpers { morning_of, season_after, tapered_plan }
+import ../rules/helpers { morning_of }
 
 with test_tabs
 
@@ -68,18 +67,6 @@ test "those who found it too dear are among the watchers, and the advice is to c
   expect tab.is_visible("Your prices left the stall idle. Charge less when the line is short.")
 }
 
-test "buyers who stepped straight up may wait too long to tip, but the line isn't blamed" {
-  set_time_limit(120s)
-  tab = resume(season_after(1, Plan { counts: [6, 1, 1, 1, 1], prices: [15; 5] }, []))
-  set_plan(tab, [6, 1, 1, 1, 1])
-  set_prices(tab, [15; 5])
-  play_a_day(tab)
-  expect tab.is_visible("You took ₺89")
-  expect tab.texts(css(".reasons li")).has("Waited too long to tip 3")
-  expect tab.texts(css(".advice"))
-    == ["Your prices left the stall idle. Charge less when the line is short."]
-}
-
 test "a dear heat wave is reported in full, with the cashier's sale and the cone that followed" {
   set_time_limit(120s)
   tab = resume(morning_of(:heat))
@@ -94,38 +81,5 @@ test "a dear heat wave is reported in full, with the cashier's sale and the cone
   for tick in [1160, 1161] {
     tab.type("Replay time", "{tick}")
     expect gauges(tab)[0] == "19:40" and gauges(tab)[5] == "₺28"
-  }
-}
-
-const last_words = "That was the last day of the summer."
-
-test "the ninth evening has its advice, and the tenth says that it was the last" {
-  set_time_limit(120s)
-  tab = resume(season_after(8, tapered_plan([10; 5]), []))
-  set_plan(tab, [5, 2, 1, 1, 1])
-  play_a_day(tab)
-  expect tab.is_visible("You took ₺304")
-  expect tab.has_text(css(".advice"), "The line cost you sales and tips")
-  tab.click("Next morning")
-  play_a_day(tab)
-  expect tab.is_visible("You took ₺387") and tab.texts(css(".advice")) == [last_words]
-  tab.reload()
-  expect tab.is_visible("You took ₺387") and tab.texts(css(".advice")) == [last_words]
-  tab.click("End the season")
-  expect tab.has_text(css(".notice"), "You took ₺2,879,")
-}
-
-test "an evening gives advice just if there's a morning to follow it in" {
-  set_time_limit(240s)
-  tab = open_game()
-  set_plan(tab, [each(0, 6); 5])
-  for day in 1..=10 {
-    play_a_day(tab)
-    report = tab.texts(css("aside"))[0]
-    tab.click(css("aside .primary"))
-    has_a_morning = tab.is_visible("Open the stall")
-    expect has_a_morning == (day < 10)
-    expect Advice.all.count(advice => report.contains(advice.text)) == Int(has_a_morning)
-    expect report.contains(last_words) == not has_a_morning
   }
 }

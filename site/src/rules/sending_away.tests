@@ -1,10 +1,62 @@
-// The owner's worked days on which people are sent away. Each is the first season's first day.
+// What becomes of someone who's sent away, and of the line that they leave.
 import ../wording { clock }
 import ./day { Day }
-import ./helpers { figures, opening_day, played, tapered_plan }
+import ./helpers { figures, flat_plan, opening_day, played, regular, stroller, tapered_plan }
+import ./kit { Kit }
 import ./person { Person }
+import ./plan { Plan }
 import ./season { Season }
+import ./walking
 
+// One customer is at the counter, and the others are in line in the order of their numbers.
+fn line_of_six(outfit: Kit) -> Day {
+  var day = Day(outfit, List.filled_by(7, i => regular(2 * i)) + [stroller(10, -1, 800)])
+  for _ in 0..28 { day.advance(flat_plan(6)) }
+  expect day.line() == [1, 2, 3, 4, 5, 6]
+  day
+}
+
+test "those behind someone who's sent away move up, in the same order" {
+  var day = line_of_six(Kit {})
+  day.advance(flat_plan(6), unwanted: [4, 1, 4])
+  expect day.line() == [2, 3, 5, 6]
+  for _ in 0..20 { day.advance(flat_plan(6)) }
+  for place, id in day.line() { expect day.visitors[id].at == walking.place_in_line(place) }
+  expect played(day, flat_plan(0)).visitors.map(visitor => visitor.cones)
+    == [1, 0, 1, 1, 0, 1, 1, 0]
+}
+
+test "someone who's sent away doesn't see the trick that comes off in that tick" {
+  var day = line_of_six(Kit {})
+  day.advance(flat_plan(6))
+  expect day.advance(flat_plan(6), unwanted: [1]) == :snatch
+  expect day.visitors[1].delight == 0 and day.visitors[2].delight == 48
+}
+
+test "nobody can be sent away who has paid the cashier, or isn't in line" {
+  var day = line_of_six(Kit { helpers: [:cashier] }), left_alone = copy day
+  day.advance(Plan {}, unwanted: [-1, 0, 1, 2, 3, 4, 7, 8])
+  left_alone.advance(Plan {})
+  expect day == left_alone
+  day.advance(Plan {}, unwanted: [4, 5])
+  expect day.line() == [1, 2, 3, 4, 6]
+}
+
+test "someone who's sent away just before they'd pay doesn't, but the row still counts them" {
+  people = List.filled_by(3, i => Person { ..regular(0), entrance: walking.place_in_line(i) })
+  var day = Day(each(Kit {}, Kit { helpers: [:cashier] }), people)
+  for _ in 0..2 { day.advance(Plan {}) }
+  day.advance(Plan { prices: [5, 6, 7, 8, 9] }, unwanted: [0, 2])
+  expect day.visitors.map(visitor => visitor.paid) == [0, 7, 0]
+}
+
+test "a tick isn't idle if it began with someone in line, though they're sent away" {
+  var day = Day(Kit {}, [regular(0)])
+  for _ in 0..4 { day.advance(Plan {}, unwanted: [0]) }
+  expect day.visitors[0].story.last()?.tick == 2 and day.idle_ticks == 3
+}
+
+// The rest of these are on the first season's first day.
 const orders = tapered_plan([10; 5])
 
 // The day as it stands just before this tick.
