@@ -28,8 +28,7 @@ test "the busiest day plays with a full kit" {
 
 test "the way to start shows without scrolling, and nothing spills sideways" {
   (across, down) = each((1366, 640), (820, 1100), (360, 740))
-  tab = open_game()
-  tab.resize(across, down)
+  tab = open_game(screen: (across, down))
   button = tab.bounding_box("Open the stall")
   expect button.y + button.height <= F64(down) and not tab.overflows_horizontally(css("html"))
 }

@@ -1,42 +1,37 @@
 // Steps that the page tests share.
 import json
-import test_tabs { BrowserTab, TestColor, becomes_true, css, open_blank_tab, open_tab, wait }
+import test_tabs { BrowserTab, becomes_true, css, open_blank_tab }
 import ./rules/season { Season }
+import ./screens { Screen }
 
 // The game's first version wrote these. The ten days had no teasing.
 pub const one_day_save: Str = embed "state/old_saves/one_day.json"
 pub const ten_day_save: Str = embed "state/old_saves/ten_days.json"
 
-// A low frame rate makes long waits cheap.
-pub fn open_game() -> BrowserTab {
-  tab = open_tab("/")
-  tab.set_frame_rate(5)
-  tab
-}
-
-pub fn open_on(screen: (Int, Int), has_touch: Bool = false) -> BrowserTab {
+// Opens the game in a new tab, after saving whichever of these texts are given.
+pub fn open_game(
+  screen: Screen? = none,
+  has_touch: Bool = false,
+  season: Str? = none,
+  plan: Str? = none,
+  evening: Str? = none,
+  best: Str? = none,
+) -> BrowserTab {
   tab = open_blank_tab()
   if has_touch { tab.add_touch_screen() }
+  for (key, save) in [("season", season), ("plan", plan), ("evening", evening), ("best", best)] {
+    if save is not none { tab.store(:local, key, save) }
+  }
+
   tab.visit("/")
+
+  // A low frame rate makes long waits cheap.
   tab.set_frame_rate(5)
-  tab.resize(screen.0, screen.1)
+  if screen is some((width, height)) { tab.resize(width, height) }
   tab
 }
 
-pub fn resume(saved: Season) -> BrowserTab {
-  tab = open_game()
-  tab.store(:local, "season", json.encode(saved))
-  tab
-}
-
-// Opens the game in a browser that has this save and nothing else.
-pub fn open_save(save: Str) -> BrowserTab {
-  tab = open_blank_tab()
-  tab.store(:local, "season", save)
-  tab.visit("/")
-  tab.set_frame_rate(5)
-  tab
-}
+pub fn resume(saved: Season) -> BrowserTab { open_game(season: json.encode(saved)) }
 
 // The clock, and then the spectators, the line, the cones, the takings and the price.
 pub fn gauges(tab: BrowserTab) -> List<Text> { tab.texts(css(".gauges dd")) }
@@ -109,25 +104,4 @@ pub fn tab_to_ware(tab: BrowserTab, title: Str) {
   }
 
   expect tab.texts(css(".market li:focus-within b")) == [title]
-}
-
-// Where on the canvas a spot of ground is, or a point that's `rise` above it in the picture.
-pub fn on_canvas(tab: BrowserTab, x: Int, y: Int, rise: F64 = 0.0) -> (F64, F64) {
-  box = tab.bounding_box(css(".stage canvas"))
-  scale = box.height / 700.0
-  cut_off = 0.85 * (1200.0 * scale - box.width)
-  ((600.0 + 0.66 * F64(x)) * scale - cut_off, (338.0 + 0.39 * F64(y) - rise) * scale)
-}
-
-pub fn color_on_ground(tab: BrowserTab, x: Int, y: Int, rise: F64 = 0.0) -> TestColor {
-  wait(400ms)
-  (across, down) = on_canvas(tab, x, y, rise: rise)
-  tab.color_at(css(".stage canvas"), across, down)
-}
-
-pub fn click_person_at(tab: BrowserTab, x: Int, y: Int) {
-  (across, down) = on_canvas(tab, x, y, rise: 40.0)
-  tab.point_at(css(".stage canvas"), across, down)
-  tab.pointer_down()
-  tab.pointer_up()
 }

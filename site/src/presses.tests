@@ -1,16 +1,11 @@
 // What a second press does, when it comes right after the first.
 import json
 import test_tabs { BrowserTab, becomes_true, css, role, wait }
-import ./driver {
-  gauges, one_day_save, open_on, play_a_day, price_labels, prices_shown, set_plan, set_prices,
-  ten_day_save,
-}
+import ./driver { follow, gauges, one_day_save, open_game, play_a_day, price_labels, prices_shown, set_plan, set_prices, ten_day_save }
 import ./rules/helpers { flat_plan, season_after }
+import ./screens { Screen, laptop, phone }
 
 with test_tabs
-
-const laptop = (1366, 768)
-const phone = (390, 844)
 
 // The spot in the window that's a share of the way across a target.
 fn spot_on(tab: BrowserTab, target: Str, across: F64 = 0.5) -> (F64, F64) {
@@ -27,7 +22,7 @@ fn locate(tab: BrowserTab, spot: (F64, F64)) -> (Text, F64, F64) {
 }
 
 // Presses whatever is at a spot in the window, with a finger on the phone and otherwise a mouse.
-fn press(tab: BrowserTab, screen: (Int, Int), spot: (F64, F64)) {
+fn press(tab: BrowserTab, screen: Screen, spot: (F64, F64)) {
   (cover, x, y) = locate(tab, spot)
   if screen == phone {
     tab.finger_down(cover, x, y)
@@ -43,7 +38,7 @@ test "a double press on Next morning is just the next morning" {
   set_time_limit(120s)
   (screen, counts, price, takings) =
     each((laptop, [5, 2, 1, 1, 1], 20, 102), (laptop, [0; 5], 10, 70), (phone, [0; 5], 10, 70))
-  tab = open_on(screen, has_touch: screen == phone)
+  tab = open_game(screen: screen, has_touch: screen == phone)
   set_plan(tab, counts)
   set_prices(tab, [price; 5])
   play_a_day(tab)
@@ -122,7 +117,7 @@ fn state_of(tab: BrowserTab) -> List<Text> {
 test "after any button that changes what's under the pointer, a second press does nothing" {
   set_time_limit(400s)
   (button, screen) = (Button.all[each(0..Button.all.size)], each(laptop, phone))
-  tab = open_on(screen, has_touch: screen == phone)
+  tab = open_game(screen: screen, has_touch: screen == phone)
   bring_up(tab, button)
   (before, spot) = (state_of(tab), spot_on(tab, button.label, across: 0.7))
   press(tab, screen, spot)
@@ -139,8 +134,7 @@ test "after any button that changes what's under the pointer, a second press doe
 }
 
 test "a double tap on a tryout puts it away, and buys nothing that was behind it" {
-  tab = open_on(phone, has_touch: true)
-  tab.store(:local, "season", one_day_save)
+  tab = open_game(screen: phone, has_touch: true, season: one_day_save)
   tab.tap(css(".market li", showing: "The Windmill"))
   wait(1s)
   button = tab.bounding_box("Buy Upside Down for ₺120")
@@ -158,7 +152,7 @@ test "a press counts once 0.3 seconds are up, or at once if it's on another spot
   set_time_limit(120s)
   screen = each(laptop, phone)
   (pause, leftward, counts) = each((290ms, 20.0, false), (310ms, 0.0, true), (0ms, 40.0, true))
-  tab = open_on(screen, has_touch: screen == phone)
+  tab = open_game(screen: screen, has_touch: screen == phone)
   set_plan(tab, [0; 5])
   play_a_day(tab)
   spot = spot_on(tab, "Next morning")
@@ -171,7 +165,7 @@ test "a press counts once 0.3 seconds are up, or at once if it's on another spot
 test "quick presses all count on a button that stays where it is" {
   set_time_limit(120s)
   screen = each(laptop, phone)
-  tab = open_on(screen, has_touch: screen == phone)
+  tab = open_game(screen: screen, has_touch: screen == phone)
   play_a_day(tab)
   spot = spot_on(tab, "Pause")
   for shown in ["Play", "Pause", "Play"] {

@@ -1,7 +1,7 @@
 // The record of the best season.
 import json
 import test_tabs { css }
-import ../driver { one_day_save, open_save, play_a_day, resume, set_plan, ten_day_save }
+import ../driver { one_day_save, open_game, play_a_day, resume, set_plan, ten_day_save }
 import ../rules/helpers { flat_plan, season_after, shopping_list }
 import ../rules/plan { Plan }
 
@@ -19,7 +19,7 @@ test "the best is kept as the tenth day ends, whatever becomes of the season's s
 
 test "the best season outlasts a worse one, and gives way to a better one" {
   set_time_limit(120s)
-  tab = open_save(ten_day_save)
+  tab = open_game(season: ten_day_save)
   tab.click("Play another season")
   tab.click("Start over")
   legend = season_after(9, Plan { counts: [5, 2, 1, 1, 1] }, shopping_list)
@@ -48,7 +48,7 @@ test "the best season outlasts a worse one, and gives way to a better one" {
 }
 
 test "an abandoned season leaves no best" {
-  tab = open_save(one_day_save)
+  tab = open_game(season: one_day_save)
   expect tab.count(css(".best")) == 0
   tab.click("New season")
   tab.click("Start over")
@@ -56,7 +56,7 @@ test "an abandoned season leaves no best" {
 }
 
 test "a finished season that the first version saved becomes the best" {
-  tab = open_save(ten_day_save)
+  tab = open_game(season: ten_day_save)
   tab.click("Play another season")
   tab.click("Start over")
   expect tab.is_visible("₺0 to spend") and tab.texts(css(".best")) == ["Best season: ₺740"]

@@ -1,6 +1,6 @@
 // Saves that can't be read or written, and the warning of a lost season.
 import test_tabs { css, wait }
-import ../driver { one_day_save, open_game, open_save, play_a_day, set_plan }
+import ../driver { one_day_save, open_game, play_a_day, set_plan }
 
 with test_tabs
 
@@ -37,16 +37,15 @@ test "a save that has spent more than it took is refused" {
 
 test "any save that can't be read is reported in every tab, until that's dismissed" {
   set_time_limit(120s)
-  first = open_save(
-    each(
-      "",
-      "not JSON",
-      "null",
-      Text(one_day_save[..500]),
-      one_day_save.replace(`"spent":0`, `"spent":242`),
-      one_day_save.replace("short", "golden"),
-    )
+  first = open_game(season: each(
+    "",
+    "not JSON",
+    "null",
+    Text(one_day_save[..500]),
+    one_day_save.replace(`"spent":0`, `"spent":242`),
+    one_day_save.replace("short", "golden"),
   )
+    )
   second = open_game()
   first.reload()
   expect first.is_visible(loss_warning) and second.is_visible(loss_warning)
@@ -78,7 +77,7 @@ test "a damaged evening or plan costs just that, and isn't reported as a lost se
 }
 
 test "starting over doesn't take down the warning of a lost season, and opening the stall does" {
-  tab = open_save("not JSON")
+  tab = open_game(season: "not JSON")
   if each(true, false) {
     tab.click("New season")
     tab.click("Start over")
@@ -92,7 +91,7 @@ test "starting over doesn't take down the warning of a lost season, and opening 
 }
 
 test "dismissing the warning in a tab that slept doesn't erase what another has played since" {
-  tab = open_save("not JSON")
+  tab = open_game(season: "not JSON")
   tab.store(:local, "season", one_day_save, is_heard: false)
   tab.click("Dismiss")
   tab.reload()
@@ -100,7 +99,7 @@ test "dismissing the warning in a tab that slept doesn't erase what another has 
 }
 
 test "a tab that still has its season when the save is damaged loses nothing, and doesn't say so" {
-  tab = open_save(one_day_save)
+  tab = open_game(season: one_day_save)
   tab.store(:local, "season", "not JSON")
   expect tab.is_visible("₺241 to spend") and not tab.is_visible(loss_warning)
   tab.click("Buy Upside Down for ₺120")
@@ -109,7 +108,7 @@ test "a tab that still has its season when the save is damaged loses nothing, an
 }
 
 test "the game goes on when it can't be saved" {
-  tab = if each(false, true) { open_save("not JSON") } else { open_game() }
+  tab = if each(false, true) { open_game(season: "not JSON") } else { open_game() }
   tab.set_storage_full(true)
   play_a_day(tab)
   tab.click("Next morning")

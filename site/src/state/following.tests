@@ -1,14 +1,14 @@
 // Picking someone to follow. keys.tests does it with the keyboard.
 import test_tabs { css }
-import ../driver { click_person_at, open_game, play_a_day }
+import ../driver { open_game, play_a_day }
+import ../screens { click_person_at }
 
 with test_tabs
 
 // The first customer has the stall to themselves, and so gets four tricks.
 test "a click on someone tells their story, on a wide screen or a phone" {
   set_time_limit(120s)
-  tab = open_game()
-  tab.resize(each(1280, 390), 800)
+  tab = open_game(screen: (each(1280, 390), 800))
   play_a_day(tab)
   tab.type("Replay time", "60")
   click_person_at(tab, 120, 20)

@@ -1,7 +1,7 @@
 // The saves of the game's earlier versions still load.
 import json
-import test_tabs { BrowserTab, css, open_blank_tab }
-import ../driver { gauges, one_day_save, open_save, play_a_day, prices_shown, ten_day_save }
+import test_tabs { BrowserTab, css }
+import ../driver { gauges, one_day_save, open_game, play_a_day, prices_shown, ten_day_save }
 import ../rules/helpers { season_after }
 import ../rules/plan { Plan }
 import ../rules/season { Season }
@@ -9,7 +9,7 @@ import ../rules/season { Season }
 with test_tabs
 
 test "a season that the first version saved opens on its next morning, and goes on whole" {
-  tab = open_save(one_day_save)
+  tab = open_game(season: one_day_save)
   expect tab.is_visible("Market day") and tab.is_visible("₺241 to spend")
   play_a_day(tab)
   saved = tab.stored(:local, "season") else panic("the day was saved")
@@ -17,24 +17,19 @@ test "a season that the first version saved opens on its next morning, and goes 
 }
 
 test "a finished season that the first version saved opens on its farewell" {
-  tab = open_save(ten_day_save)
+  tab = open_game(season: ten_day_save)
   expect tab.is_visible("Summer is over, Apprentice") and tab.is_visible("₺740 to spend")
   expect tab.count(css(".ledger tbody tr")) == 10
 }
 
-fn open_old_evening(banked: Str, evening: Str, plan: Str, ticks: Int) -> BrowserTab {
-  tab = open_blank_tab()
-  tab.store(:local, "season", banked)
-  tab.store(:local, "evening", evening.replace(plan, List.filled(ticks, plan).join(",")))
-  tab.store(:local, "plan", plan)
-  tab.store(:local, "best", "740")
-  tab.visit("/")
-  tab.set_frame_rate(5)
-  tab
+// Each file of an evening keeps its plan just once, where the save had it for every tick.
+fn open_old_evening(season: Str, evening: Str, plan: Str, ticks: Int) -> BrowserTab {
+  in_full = evening.replace(plan, List.filled(ticks, plan).join(","))
+  open_game(season: season, plan: plan, evening: in_full, best: "740")
 }
 
-// The last version without prices wrote these, after seven days of shopping and tricks 5, 2, 1, 1,
-// 1. The evening had that plan for each of its 1,622 ticks, and the file keeps just one of them.
+// The last version without prices wrote these, after seven days of shopping. The evening had one
+// plan for all of its 1,622 ticks.
 const heat_wave_season: Str = embed "old_saves/heat_wave_season.json"
 const heat_wave_evening: Str = embed "old_saves/heat_wave_evening.json"
 const priceless_plan = `{"counts":[5,2,1,1,1]}`

@@ -1,7 +1,7 @@
 // Two tabs that share one save.
 import json
 import test_tabs { becomes_true, css, wait }
-import ../driver { one_day_save, open_game, open_save, play_a_day }
+import ../driver { one_day_save, open_game, play_a_day }
 import ../rules/season { Season }
 
 with test_tabs
@@ -77,7 +77,7 @@ test "a tab that slept through the start of a new season can't bank its day ther
 
 // The save has changed, but not in its people or its kit, so the day still belongs to it.
 test "a tab that slept through a change to the save banks its day there, and goes on to the morning" {
-  tab = open_save(one_day_save)
+  tab = open_game(season: one_day_save)
   tab.click("Open the stall")
   tab.store(:local, "season", one_day_save.replace(`"spent":0`, `"spent":1`), is_heard: false)
   tab.click("Skip to evening")

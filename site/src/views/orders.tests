@@ -1,9 +1,8 @@
 // The plan's tricks and prices.
 import test_tabs { becomes_true, css }
-import ../driver {
-  gauges, open_game, play_a_day, price_labels, prices_shown, resume, set_plan, set_prices,
-}
+import ../driver { gauges, open_game, play_a_day, price_labels, prices_shown, resume, set_plan, set_prices }
 import ../rules/helpers { sultans_season }
+import ../screens { is_inside, laptop, whole }
 
 with test_tabs
 
@@ -97,11 +96,10 @@ test "a new season puts the prices back to ₺10, and keeps the tricks" {
 
 test "on a laptop, the stage and the whole plan are in view together" {
   set_time_limit(120s)
-  tab = open_game()
-  tab.resize(1366, 768)
+  tab = open_game(screen: laptop)
   if each(false, true) { tab.click("Open the stall") }
   boxes = tab.bounding_boxes(css(".stage, .order"))
-  expect boxes.size == 6 and boxes.all(box => box.y >= 0.0 and box.y + box.height <= 768.0)
+  expect boxes.size == 6 and boxes.all(box => is_inside(box, whole(laptop)))
   expect not tab.overflows_horizontally(css("html"))
   expect tab.has_text(
     css("aside"),

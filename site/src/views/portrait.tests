@@ -1,11 +1,8 @@
 // The card of whoever is followed: what it says, and where it lies.
-import test_tabs { BoundingBox, BrowserTab, css, wait }
-import ../driver {
-  follow, gauges, on_canvas, open_game, open_on, paused_at, play_a_day, play_until, resume,
-  set_plan,
-}
-import ../paint/stall { board_center, board_size }
+import test_tabs { BrowserTab, css, wait }
+import ../driver { follow, gauges, open_game, paused_at, play_a_day, play_until, resume, set_plan }
 import ../rules/helpers { morning_of }
+import ../screens { board_in, is_inside, laptop, on_canvas, short_phone, whole }
 
 with test_tabs
 
@@ -26,26 +23,6 @@ test "a card says who someone is and how hungry, and that they've seen nothing y
   }
 }
 
-// The picture is 1,200 by 700, and a narrow canvas cuts off mostly its left.
-fn board_in(tab: BrowserTab) -> BoundingBox {
-  picture = tab.bounding_box(css(".stage canvas"))
-  scale = picture.height / 700.0
-  corner = (board_center - board_size / 2.0) * scale
-  BoundingBox {
-    x: picture.x + corner.x - 0.85 * (1200.0 * scale - picture.width),
-    y: picture.y + corner.y,
-    width: board_size.x * scale,
-    height: board_size.y * scale,
-  }
-}
-
-fn is_inside(inner: BoundingBox, outer: BoundingBox) -> Bool {
-  outer.x <= inner.x
-    and outer.y <= inner.y
-    and inner.x + inner.width <= outer.x + outer.width
-    and inner.y + inner.height <= outer.y + outer.height
-}
-
 // The stage is at its smallest just past 700 and 1,000, where the layout changes.
 const widths = [320, 390, 700, 701, 768, 1000, 1001, 1024, 1140, 1366, 1920]
 
@@ -58,7 +35,7 @@ fn expect_clear_card(tab: BrowserTab) {
 
 test "at any width, the card is clear of the board and the gauges, and a finger can send away" {
   set_time_limit(180s)
-  tab = open_on((1366, 768), has_touch: true)
+  tab = open_game(screen: laptop, has_touch: true)
   play_until(tab, "12:20")
   follow(tab, "Oscar O.")
   for width in widths {
@@ -67,13 +44,13 @@ test "at any width, the card is clear of the board and the gauges, and a finger 
     expect is_inside(tab.bounding_box("Send away"), tab.bounding_box(css(".portrait")))
   }
 
-  tab.resize(390, 800)
+  tab.resize(short_phone.0, short_phone.1)
   tab.tap("Stop following")
   (across, down) = on_canvas(tab, 290, 0, rise: 40.0)
   tab.finger_down(css(".stage canvas"), across, down)
   tab.finger_up()
   button = tab.bounding_box("Send away")
-  expect tab.texts(css(".portrait h2")) == ["Oscar O."] and button.y + button.height <= 800.0
+  expect tab.texts(css(".portrait h2")) == ["Oscar O."] and is_inside(button, whole(short_phone))
   tab.tap("Send away")
   expect tab.is_visible("Leaving")
 }

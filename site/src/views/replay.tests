@@ -1,8 +1,9 @@
 // What the evening's replay shows of the day.
 import test_tabs { BrowserTab, TestColor, css }
-import ../driver { color_on_ground, gauges, open_game, play_a_day }
+import ../driver { gauges, open_game, play_a_day }
 import ../rules/helpers { season_after }
 import ../rules/plan { Plan }
+import ../screens { color_on_ground }
 
 with test_tabs
 

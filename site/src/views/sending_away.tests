@@ -1,7 +1,7 @@
 // The "Send away" button. Unless a test says otherwise, it's on the first season's first day.
 import json
 import test_tabs { BrowserTab, becomes_true, css, wait }
-import ../driver { follow, gauges, paused_at, play_a_day, play_until, resume }
+import ../driver { follow, gauges, open_game, paused_at, play_a_day, play_until, resume }
 import ../rules/evening { Evening }
 import ../rules/film { Film }
 import ../rules/helpers { morning_of, opening_day }
@@ -139,10 +139,8 @@ test "the evening of a day on which everyone was sent away comes back, with no s
   }
 
   expect banked.bank(:opening, shot.day)
-  tab = resume(banked)
   kept = Evening { morning: Season(3), plans: shot.plans, dismissals: shot.dismissals }
-  tab.store(:local, "evening", json.encode(kept))
-  tab.reload()
+  tab = open_game(season: json.encode(banked), evening: json.encode(kept))
   expect totals(tab) == ["You took ₺0", "0", "7", "213", "220"]
   expect tab.texts(css(".reasons li")) == ["You sent them away 7", "No trick within sight 213"]
   expect tab.count(css(".mark-walked_away")) == 7 and tab.count(css(".mark-bought")) == 0

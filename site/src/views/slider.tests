@@ -1,10 +1,10 @@
 // What a finger does to the page's sliders, on a phone.
 import test_tabs { BrowserTab, css, wait }
-import ../driver { gauges, open_on, play_a_day, price_labels, prices_shown }
+import ../driver { gauges, open_game, play_a_day, price_labels, prices_shown }
+import ../screens { phone }
 
 with test_tabs
 
-const phone = (390, 844)
 const page = css(".page")
 
 // All that the sliders have set: their thumbs, their figures, the gauges and the saved plan.
@@ -62,7 +62,7 @@ fn room_below(tab: BrowserTab) -> F64 {
 
 test "a swipe up from the first price's track scrolls the page, and leaves the price alone" {
   set_time_limit(120s)
-  tab = open_on((390, 844), has_touch: true)
+  tab = open_game(screen: phone, has_touch: true)
   track = tab.bounding_box(price_labels[0])
   (across, down) = (234.0 - track.x, track.height / 2.0)
   tab.finger_down(price_labels[0], across, down)
@@ -76,7 +76,7 @@ test "a swipe up from the first price's track scrolls the page, and leaves the p
 
 test "a swipe up from any slider's track or thumb scrolls the page, and sets nothing" {
   set_time_limit(240s)
-  tab = open_on(phone, has_touch: true)
+  tab = open_game(screen: phone, has_touch: true)
   is_open = each(false, true)
   if is_open {
     for label in ["Open the stall", "Pause"] { tab.click(label) }
@@ -98,7 +98,7 @@ test "a swipe up from any slider's track or thumb scrolls the page, and sets not
 
 test "nor does a swipe that slants, wavers or turns, on the plan or on the replay's chart" {
   set_time_limit(240s)
-  tab = open_on(phone, has_touch: true)
+  tab = open_game(screen: phone, has_touch: true)
   slider = each(price_labels[0], "Replay time")
   if slider == "Replay time" {
     play_a_day(tab)
@@ -127,7 +127,7 @@ test "nor does a swipe that slants, wavers or turns, on the plan or on the repla
 
 test "a finger that rests on a slider before it scrolls sets nothing for even a tick of the day" {
   set_time_limit(120s)
-  tab = open_on(phone, has_touch: true)
+  tab = open_game(screen: phone, has_touch: true)
   tab.click("Open the stall")
   tab.finger_down(each(price_labels[0], "Nobody waiting"), 10.0, 12.0)
   wait(8s)
@@ -139,7 +139,7 @@ test "a finger that rests on a slider before it scrolls sets nothing for even a 
 
 test "a tap sets a slider, and a sideways drag sets it all along the way" {
   set_time_limit(120s)
-  (tab, slider) = (open_on(phone, has_touch: true), price_labels[0])
+  (tab, slider) = (open_game(screen: phone, has_touch: true), price_labels[0])
   tab.finger_down(slider, tab.bounding_box(slider).width - 18.0, 12.0)
   tab.finger_up()
   expect prices_shown(tab)[0] == "₺29" and tab.value(slider) == "29"
@@ -158,7 +158,7 @@ test "a tap sets a slider, and a sideways drag sets it all along the way" {
 
 test "a tap that just misses a slider sets it too" {
   set_time_limit(120s)
-  tab = open_on(phone, has_touch: true)
+  tab = open_game(screen: phone, has_touch: true)
   (row, track) = (css(".order:first-child"), tab.bounding_box(price_labels[0]))
   corner = tab.bounding_box(row)
   tab.finger_down(row, 234.0 - corner.x, track.y + track.height + 3.0 - corner.y)
@@ -168,7 +168,7 @@ test "a tap that just misses a slider sets it too" {
 
 test "after a swipe, the keys and the mouse still set that slider" {
   set_time_limit(120s)
-  (tab, slider) = (open_on(phone, has_touch: true), price_labels[0])
+  (tab, slider) = (open_game(screen: phone, has_touch: true), price_labels[0])
   _ = swipe(tab, slider, 207.0, [(0.0, -300.0)])
   tab.press_in(slider, "right")
   expect prices_shown(tab)[0] == "₺11"
@@ -182,7 +182,7 @@ test "after a swipe, the keys and the mouse still set that slider" {
 
 test "after a swipe or a tap on the chart, its needle goes on with the replay" {
   set_time_limit(120s)
-  (tab, slider) = (open_on(phone, has_touch: true), "Replay time")
+  (tab, slider) = (open_game(screen: phone, has_touch: true), "Replay time")
   play_a_day(tab)
   if each(false, true) {
     _ = swipe(tab, slider, 207.0, [(0.0, -100.0)])

@@ -1,9 +1,8 @@
 // The picture, the morning's notice, and the price on the board.
 import test_tabs { BrowserTab, TestColor, becomes_true, css, open_tab, wait }
-import ../driver {
-  click_person_at, gauges, on_canvas, open_game, open_on, resume, set_plan, set_prices,
-}
+import ../driver { gauges, open_game, resume, set_plan, set_prices }
 import ../rules/helpers { morning_of }
+import ../screens { click_person_at, is_inside, laptop, on_canvas, short_phone, whole }
 
 with test_tabs
 
@@ -74,20 +73,20 @@ test "at a full festival, a laptop shows the whole plan and a phone shows the wh
   set_time_limit(180s)
   tab = resume(morning_of(:festival))
   set_plan(tab, [5, 2, 1, 1, 1])
-  tab.resize(1366, 768)
+  tab.resize(laptop.0, laptop.1)
   tab.click("Open the stall")
   tab.click("4×")
   expect becomes_true(30s, () => gauges(tab)[2] == "10")
   boxes = tab.bounding_boxes(css(".stage, .order"))
-  expect boxes.size == 6 and boxes.all(box => box.y >= 0.0 and box.y + box.height <= 768.0)
+  expect boxes.size == 6 and boxes.all(box => is_inside(box, whole(laptop)))
 
   // The replay can be stopped at a moment when everyone in line has reached their place.
   tab.click("Skip to evening")
   tab.type("Replay time", "130")
-  tab.resize(390, 800)
+  tab.resize(short_phone.0, short_phone.1)
   expect gauges(tab)[2] == "10"
   picture = tab.bounding_box(css(".stage canvas"))
-  expect picture.y >= 0.0 and picture.y + picture.height <= 800.0
+  expect is_inside(picture, whole(short_phone))
   expect chalk(tab).has(true) and not tab.overflows_horizontally(css("html"))
 
   // The board's figures are 46 of the picture's 700 pixels high.
@@ -106,7 +105,7 @@ test "at a full festival, a laptop shows the whole plan and a phone shows the wh
 
 test "on a phone, the clock's buttons share one row, paused or not" {
   set_time_limit(120s)
-  tab = open_on((each(360, 390), 800), has_touch: each(false, true))
+  tab = open_game(screen: (each(360, 390), 800), has_touch: each(false, true))
   tab.click("Open the stall")
   for label in ["Pause", "Play"] {
     (first, last) = (tab.bounding_box(label), tab.bounding_box("Skip to evening"))
