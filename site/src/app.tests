@@ -1,6 +1,6 @@
 // The page as a whole. Each subject's tests are beside its code.
 import test_tabs { css, wait }
-import ./driver { open_game, play_a_day, resume }
+import ./driver { open_game, play_a_day, resume, totals }
 import ./rules/helpers { season_after, shopping_list }
 import ./rules/plan { Plan }
 
@@ -19,8 +19,8 @@ test "the busiest day plays with a full kit" {
   expect tab.is_visible("1–25 of 600")
 
   // The season's books repeat the evening's report.
-  counts = tab.texts(css("aside h3 span")).join(" ")
-  took = tab.texts(css(".takings"))[0].replace("You took ", "")
+  report = totals(tab)
+  (took, counts) = (report[0].replace("You took ", ""), report[1..].join(" "))
   tab.click("End the season")
   tab.reload()
   expect tab.texts(css(".ledger tbody tr"))[9] == "10 Lantern festival {counts} {took}"

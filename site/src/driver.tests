@@ -1,6 +1,6 @@
 // Steps that the page tests share.
 import json
-import test_tabs { BrowserTab, becomes_true, css, open_blank_tab }
+import test_tabs { BrowserTab, becomes_true, css, open_blank_tab, wait }
 import ./rules/season { Season }
 import ./screens { Screen }
 
@@ -35,6 +35,9 @@ pub fn resume(saved: Season) -> BrowserTab { open_game(season: json.encode(saved
 
 // The clock, and then the spectators, the line, the cones, the takings and the price.
 pub fn gauges(tab: BrowserTab) -> List<Text> { tab.texts(css(".gauges dd")) }
+
+// The report's takings, and then its buyers, watchers, those who passed and all of its visitors.
+pub fn totals(tab: BrowserTab) -> List<Text> { tab.texts(css(".takings, aside h3 span")) }
 
 pub fn set_plan(tab: BrowserTab, counts: [Int]) {
   labels = ["Nobody waiting", "1–2 waiting", "3–4 waiting", "5–7 waiting", "8 or more waiting"]
@@ -94,6 +97,14 @@ pub fn listed(tab: BrowserTab, selector: Str) -> List<Text> {
     if tab.is_disabled("Next page") { return texts }
     tab.click("Next page")
   }
+}
+
+// Finds someone in the evening's list and follows them. Returns their row, and then their story.
+pub fn account_of(tab: BrowserTab, name: Str) -> List<Text> {
+  tab.type(css(".guests input[type=search]"), name)
+  wait(1s)
+  tab.click("Follow {name}")
+  tab.texts(css(".guests tbody tr")) + tab.texts(css(".portrait li"))
 }
 
 // Presses Tab until the focus is in this row of the shop.

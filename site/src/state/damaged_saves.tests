@@ -37,7 +37,7 @@ test "a save that has spent more than it took is refused" {
 
 test "any save that can't be read is reported in every tab, until that's dismissed" {
   set_time_limit(120s)
-  first = open_game(season: each(
+  damaged = each(
     "",
     "not JSON",
     "null",
@@ -45,8 +45,7 @@ test "any save that can't be read is reported in every tab, until that's dismiss
     one_day_save.replace(`"spent":0`, `"spent":242`),
     one_day_save.replace("short", "golden"),
   )
-    )
-  second = open_game()
+  (first, second) = (open_game(season: damaged), open_game())
   first.reload()
   expect first.is_visible(loss_warning) and second.is_visible(loss_warning)
   first.click("Dismiss")

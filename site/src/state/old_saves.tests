@@ -1,7 +1,7 @@
 // The saves of the game's earlier versions still load.
 import json
 import test_tabs { BrowserTab, css }
-import ../driver { gauges, one_day_save, open_game, play_a_day, prices_shown, ten_day_save }
+import ../driver { gauges, one_day_save, open_game, play_a_day, prices_shown, ten_day_save, totals }
 import ../rules/helpers { season_after }
 import ../rules/plan { Plan }
 import ../rules/season { Season }
@@ -37,10 +37,10 @@ const priceless_plan = `{"counts":[5,2,1,1,1]}`
 test "an evening, a plan and a best that were saved before there were prices all come back" {
   set_time_limit(120s)
   tab = open_old_evening(heat_wave_season, heat_wave_evening, priceless_plan, 1622)
-  expect tab.is_visible("You took ₺1,038") and tab.is_visible("49 cones, and ₺548 in tips")
+  expect totals(tab) == ["You took ₺1,038", "49", "182", "119", "350"]
+  expect tab.is_visible("49 cones, and ₺548 in tips")
   expect tab.texts(css(".sales li")) == ["49 at ₺10"] and gauges(tab)[5] == "₺10"
   expect tab.is_visible("Many found the line full. A crowd this keen would pay more.")
-  expect tab.texts(css("aside h3 span")) == ["49", "182", "119", "350"]
   expect tab.texts(css(".reasons span"))
     == ["27", "22", "9", "83", "17", "63", "10", "66", "9", "9", "35"]
   tab.click("Next morning")
@@ -58,8 +58,8 @@ const priced_plan = `{"counts":[5,2,1,1,1],"prices":[10,9,7,5,5]}`
 test "an evening, a plan and a best from before anyone could be sent away all come back" {
   set_time_limit(120s)
   tab = open_old_evening(priced_season, priced_evening, priced_plan, 1439)
-  expect tab.is_visible("You took ₺239") and tab.is_visible("26 cones, and ₺77 in tips")
-  expect tab.texts(css("aside h3 span")) == ["26", "29", "165", "220"]
+  expect totals(tab) == ["You took ₺239", "26", "29", "165", "220"]
+  expect tab.is_visible("26 cones, and ₺77 in tips")
   expect tab.texts(css(".reasons span")) == ["18", "8", "8", "10", "2", "3", "6", "118", "6", "41"]
   tab.click("Next morning")
   expect tab.is_visible("Day 2 of 10") and tab.texts(css(".best")) == ["Best season: ₺740"]

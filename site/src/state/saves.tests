@@ -1,7 +1,7 @@
 // What a reload keeps.
 import json
 import test_tabs { BrowserTab, becomes_true, css, wait }
-import ../driver { gauges, listed, open_game, play_a_day, set_plan, set_prices }
+import ../driver { gauges, listed, open_game, play_a_day, set_plan, set_prices, totals }
 import ../rules/helpers { flat_plan, season_after }
 
 with test_tabs
@@ -37,7 +37,7 @@ test "an evening comes back after each reload, and is counted once" {
   play_a_day(tab)
   for _ in 0..3 {
     tab.reload()
-    expect tab.texts(css("aside h3 span")) == ["19", "37", "164", "220"]
+    expect totals(tab) == ["You took ₺241", "19", "37", "164", "220"]
     expect tab.is_visible("Day 1 of 10") and tab.is_visible("₺241 to spend")
   }
 

@@ -1,6 +1,6 @@
 // Buying things. tryout.tests has trying them out.
 import test_tabs { BrowserTab, css, wait }
-import ../driver { open_game, play_a_day, resume, set_plan, tab_to_ware }
+import ../driver { open_game, play_a_day, resume, set_plan, tab_to_ware, totals }
 import ../rules/helpers { season_after, tapered_plan }
 import ../rules/plan { Plan }
 
@@ -51,7 +51,7 @@ test "a helper who's hired in the morning is at work that day" {
   tab = morning_of_day(2)
   if button != "" { tab.click(button) }
   play_a_day(tab)
-  expect tab.texts(css(".takings, aside h3 span")) == expected
+  expect totals(tab) == expected
 }
 
 test "a paddle can be bought without the shorter ones, and stands in for them" {
@@ -62,7 +62,7 @@ test "a paddle can be bought without the shorter ones, and stands in for them" {
   expect tab.texts(css("[aria-label=Paddles] li:has(.owned) b"))
     == ["Short paddle", "Long paddle", "Master's paddle"]
   play_a_day(tab)
-  expect tab.texts(css(".takings, aside h3 span")) == ["You took ₺377", "27", "119", "154", "300"]
+  expect totals(tab) == ["You took ₺377", "27", "119", "154", "300"]
 }
 
 test "tricks are played in the order that they were bought" {
@@ -80,5 +80,5 @@ test "tricks are played in the order that they were bought" {
   }
 
   play_a_day(tab)
-  expect tab.texts(css(".takings, aside h3 span")) == expected
+  expect totals(tab) == expected
 }

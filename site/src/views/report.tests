@@ -1,6 +1,6 @@
 // The evening's report. advice.tests has its advice.
-import test_tabs { BrowserTab, becomes_true, css, wait }
-import ../driver { gauges, open_game, play_a_day, resume, set_plan, set_prices }
+import test_tabs { BrowserTab, becomes_true, css }
+import ../driver { account_of, gauges, open_game, play_a_day, resume, set_plan, set_prices, totals }
 import ../rules/helpers { morning_of }
 
 with test_tabs
@@ -21,18 +21,15 @@ test "the report's reasons add up to its totals, whether the day is watched or s
   tab.click("Open the stall")
   tab.click(each("Skip to evening", "4×"))
   expect becomes_true(40s, () => tab.count(css(".takings")) == 1)
-  expect tab.is_visible("You took ₺241") and tab.is_visible("19 cones, and ₺51 in tips")
-  expect tab.texts(css("aside h3 span")) == ["19", "37", "164", "220"]
+  expect totals(tab) == ["You took ₺241", "19", "37", "164", "220"]
+  expect tab.is_visible("19 cones, and ₺51 in tips")
   expect tab.texts(css(".reasons span")) == ["10", "9", "1", "21", "3", "4", "8", "116", "3", "45"]
   expect tab.count(css(".dots i")) == 220
 }
 
 // The lines of someone's story that have a sum of money in them.
 fn money_in_story(tab: BrowserTab, name: Str) -> List<Text> {
-  tab.type(css(".guests input[type=search]"), name)
-  wait(1s)
-  tab.click("Follow {name}")
-  tab.texts(css(".portrait li")).filter(line => line.contains("₺"))
+  account_of(tab, name)[1..].filter(line => line.contains("₺"))
 }
 
 test "the report has the cones at each price, and a story has what was agreed and paid" {

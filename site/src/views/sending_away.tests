@@ -1,7 +1,9 @@
 // The "Send away" button. Unless a test says otherwise, it's on the first season's first day.
 import json
 import test_tabs { BrowserTab, becomes_true, css, wait }
-import ../driver { follow, gauges, open_game, paused_at, play_a_day, play_until, resume }
+import ../driver {
+  account_of, follow, gauges, open_game, paused_at, play_a_day, play_until, resume, totals,
+}
 import ../rules/evening { Evening }
 import ../rules/film { Film }
 import ../rules/helpers { morning_of, opening_day }
@@ -29,16 +31,6 @@ fn send(tab: BrowserTab, name: Str) {
   follow(tab, name)
   tab.click("Send away")
 }
-
-// Their row of the evening's list, and then their story.
-fn account_of(tab: BrowserTab, name: Str) -> List<Text> {
-  tab.type(css(".guests input[type=search]"), name)
-  wait(1s)
-  tab.click("Follow {name}")
-  tab.texts(css(".guests tbody tr")) + tab.texts(css(".portrait li"))
-}
-
-fn totals(tab: BrowserTab) -> List<Text> { tab.texts(css(".takings, aside h3 span")) }
 
 test "someone who's sent away leaves in the next tick, and is reported as having walked away" {
   set_time_limit(180s)

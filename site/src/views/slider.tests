@@ -1,6 +1,6 @@
 // What a finger does to the page's sliders, on a phone.
 import test_tabs { BrowserTab, css, wait }
-import ../driver { gauges, open_game, play_a_day, price_labels, prices_shown }
+import ../driver { gauges, open_game, play_a_day, price_labels, prices_shown, totals }
 import ../screens { phone }
 
 with test_tabs
@@ -93,7 +93,7 @@ test "a swipe up from any slider's track or thumb scrolls the page, and sets not
   expect tab.texts(css(".order b")) == ["4 tricks", "3 tricks", "3 tricks", "2 tricks", "2 tricks"]
   expect prices_shown(tab) == ["₺10"; 5]
   play_a_day(tab)
-  expect tab.texts(css(".takings, aside h3 span")) == ["You took ₺241", "19", "37", "164", "220"]
+  expect totals(tab) == ["You took ₺241", "19", "37", "164", "220"]
 }
 
 test "nor does a swipe that slants, wavers or turns, on the plan or on the replay's chart" {
@@ -134,7 +134,7 @@ test "a finger that rests on a slider before it scrolls sets nothing for even a 
   expect gauges(tab)[5] == "₺10" and gauges(tab)[0] >= "10:35"
   tab.cancel_touch()
   tab.click("Skip to evening")
-  expect tab.texts(css(".takings, aside h3 span")) == ["You took ₺241", "19", "37", "164", "220"]
+  expect totals(tab) == ["You took ₺241", "19", "37", "164", "220"]
 }
 
 test "a tap sets a slider, and a sideways drag sets it all along the way" {
