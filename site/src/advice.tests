@@ -2,8 +2,8 @@ import json
 import test_tabs { css }
 import ./driver { open_game, play_a_day, resume, set_plan, set_prices }
 import ./rules/helpers {
-  figures, flat_plan, morning_of, opening_day, played, regular, season_after, stroller,
-  tapered_plan,
+  figures, flat_plan, morning_of, opening_day, play_on, played, regular, season_after, stroller,
+  tapered_plan, tapered_tricks,
 }
 import ./rules/kit { Kit }
 import ./rules/person { Person }
@@ -53,7 +53,7 @@ test "on the opening day and in the heat wave, the advice follows the prices" {
   for (start, orders, advice) in [
     (first, tapered_plan([30; 5]), Advice.charge_less),
     (first, Plan { counts: [0; 5], prices: [30; 5] }, Advice.tease_more),
-    (heat, tapered_plan([10; 5]), Advice.charge_more),
+    (heat, tapered_plan(), Advice.charge_more),
     (heat, tapered_plan([20, 24, 28, 30, 30]), Advice.learn_tricks),
   ] {
     expect advice_for(played(start, orders), orders) == advice
@@ -62,14 +62,8 @@ test "on the opening day and in the heat wave, the advice follows the prices" {
 
 // The takings and the advice of the first season's first days, with nothing bought.
 fn evenings(days: Int, orders: Plan) -> List<(Int, Advice)> {
-  var season = Season(3), found = List<(Int, Advice)>()
-  while found.size < days and season.next_occasion() is some(occasion) {
-    today = played(season.begin(occasion), orders)
-    expect season.bank(occasion, today)
-    found.push((figures(today).3, advice_for(today, orders)))
-  }
-
-  found
+  var season = Season(3)
+  play_on(edit season, days, orders, []).map(today => (figures(today).3, advice_for(today, orders)))
 }
 
 test "a long act at ₺15 leaves the stall idle, though some buyers tire of it" {
@@ -80,7 +74,7 @@ test "a long act at ₺15 leaves the stall idle, though some buyers tire of it" 
 
 test "the line is blamed on the days when it held people up" {
   set_time_limit(120s)
-  given = evenings(9, tapered_plan([10; 5])).map(evening => evening.1)
+  given = evenings(9, tapered_plan()).map(evening => evening.1)
   expect given[2] == :hurry and given[6] == :hire and given[8] == :hurry
   expect evenings(1, Plan {}) == [(241, Advice.hurry)]
 }
@@ -204,8 +198,8 @@ const last_words = "That was the last day of the summer."
 
 test "the ninth evening has its advice, and the tenth says that it was the last" with test_tabs {
   set_time_limit(120s)
-  tab = resume(season_after(8, tapered_plan([10; 5]), []))
-  set_plan(tab, [5, 2, 1, 1, 1])
+  tab = resume(season_after(8, tapered_plan(), []))
+  set_plan(tab, tapered_tricks)
   play_a_day(tab)
   expect tab.is_visible("You took ₺304")
   expect tab.has_text(css(".advice"), "The line cost you sales and tips")

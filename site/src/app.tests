@@ -1,14 +1,13 @@
 // The page as a whole. Each subject's tests are beside its code.
 import test_tabs { css, wait }
 import ./driver { open_game, play_a_day, resume, totals }
-import ./rules/helpers { season_after, shopping_list }
-import ./rules/plan { Plan }
+import ./rules/helpers { season_after, shopping_list, tapered_plan }
 
 with test_tabs
 
 test "the busiest day plays with a full kit" {
   set_time_limit(120s)
-  tab = resume(season_after(9, Plan { counts: [5, 2, 1, 1, 1] }, shopping_list))
+  tab = resume(season_after(9, tapered_plan(), shopping_list))
   tab.click("Open the stall")
   tab.click("4×")
   wait(8s)

@@ -1,6 +1,7 @@
 // Steps that the page tests share.
 import json
 import test_tabs { BrowserTab, becomes_true, css, open_blank_tab, wait }
+import ./rules/helpers { tapered_tricks }
 import ./rules/season { Season }
 import ./screens { Screen }
 
@@ -62,7 +63,7 @@ pub fn play_a_day(tab: BrowserTab) {
 
 // Opens the stall, and pauses in the first minute that's at or after `time`.
 pub fn play_until(tab: BrowserTab, time: Str) {
-  set_plan(tab, [5, 2, 1, 1, 1])
+  set_plan(tab, tapered_tricks)
   tab.click("Open the stall")
   tab.click("4×")
   hour = time[..2].to_int() else panic("not a time")

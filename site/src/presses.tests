@@ -1,8 +1,11 @@
 // What a second press does, when it comes right after the first.
 import json
 import test_tabs { BrowserTab, becomes_true, css, role, wait }
-import ./driver { follow, gauges, one_day_save, open_game, play_a_day, price_labels, prices_shown, set_plan, set_prices, ten_day_save }
-import ./rules/helpers { flat_plan, season_after }
+import ./driver {
+  follow, gauges, one_day_save, open_game, play_a_day, price_labels, prices_shown, set_plan,
+  set_prices, ten_day_save,
+}
+import ./rules/helpers { flat_plan, season_after, tapered_tricks }
 import ./screens { Screen, laptop, phone }
 
 with test_tabs
@@ -36,8 +39,9 @@ fn press(tab: BrowserTab, screen: Screen, spot: (F64, F64)) {
 
 test "a double press on Next morning is just the next morning" {
   set_time_limit(120s)
+  no_tricks = flat_plan(0).counts
   (screen, counts, price, takings) =
-    each((laptop, [5, 2, 1, 1, 1], 20, 102), (laptop, [0; 5], 10, 70), (phone, [0; 5], 10, 70))
+    each((laptop, tapered_tricks, 20, 102), (laptop, no_tricks, 10, 70), (phone, no_tricks, 10, 70))
   tab = open_game(screen: screen, has_touch: screen == phone)
   set_plan(tab, counts)
   set_prices(tab, [price; 5])

@@ -16,7 +16,7 @@ test "a spectator is drawn sitting just when there's an usher" {
 // A name is the highest thing over anyone's head. It rises 55 pixels, and is at most 160 across.
 test "nobody at the festival gets in front of the board, and nor do their signs" {
   set_time_limit(120s)
-  orders = tapered_plan([10; 5])
+  orders = tapered_plan()
   var festival = Film(morning_of(:festival).begin(:festival), orders)
   festival.roll_to(5000, orders)
   for frame in festival.frames {

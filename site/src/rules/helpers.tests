@@ -21,7 +21,11 @@ pub fn stroller(arrives: Int, x: Int, y: Int) -> Person {
 pub fn flat_plan(count: TrickCount) -> Plan { Plan { counts: List.filled(5, count) } }
 
 // A long act for a lone customer, and less of one as the line grows. Most worked days use it.
-pub fn tapered_plan(prices: List<Price>) -> Plan { Plan { counts: [5, 2, 1, 1, 1], prices } }
+pub const tapered_tricks: List<TrickCount> = [5, 2, 1, 1, 1]
+
+pub fn tapered_plan(prices: List<Price> = [10; 5]) -> Plan {
+  Plan { counts: tapered_tricks, prices }
+}
 
 pub fn played(take day: Day, plan: Plan) -> Day {
   while not day.is_over() { day.advance(plan) }
@@ -40,17 +44,29 @@ pub const shopping_list: List<Item> = [
   :paddle(:mast), :helper(:usher),
 ]
 
-pub fn season_after(days: Int, orders: Plan, wishes: [Item]) -> Season {
-  played_on(Season(3), days, orders, wishes)
-}
-
-// Plays a season until it has had this many days, buying what it can each morning.
-pub fn played_on(take season: Season, days: Int, orders: Plan, wishes: [Item]) -> Season {
+// Plays a season until it has had this many days, buying what it can each morning. Returns the days
+// that it played.
+pub fn play_on(
+  edit season: Season,
+  days: Int,
+  orders: Plan,
+  wishes: [Item],
+) -> ignorable List<Day> {
+  var banked = List<Day>()
   while season.ledger.size < days and season.next_occasion() is some(occasion) {
     for item in wishes { season.buy(item) }
-    expect season.bank(occasion, played(season.begin(occasion), orders))
+    today = played(season.begin(occasion), orders)
+    expect season.bank(occasion, today)
+    banked.push(today)
   }
 
+  banked
+}
+
+// The first season, which is the same for every player, after this many days.
+pub fn season_after(days: Int, orders: Plan, wishes: [Item]) -> Season {
+  var season = Season(3)
+  play_on(edit season, days, orders, wishes)
   season
 }
 
@@ -58,7 +74,7 @@ pub fn opening_day() -> Day { Season(3).begin(:opening) }
 
 // A morning of the first season, after its shopping. Every price so far has been ₺10.
 pub fn morning_of(occasion: Occasion) -> Season {
-  var season = season_after(Int(occasion), tapered_plan([10; 5]), shopping_list)
+  var season = season_after(Int(occasion), tapered_plan(), shopping_list)
   for item in shopping_list { season.buy(item) }
   season
 }
@@ -67,5 +83,7 @@ pub fn morning_of(occasion: Occasion) -> Season {
 pub fn sultans_season() -> Season {
   early = Plan { counts: [6, 1, 1, 1, 1], prices: [10, 12, 14, 16, 18] }
   late = Plan { ..early, prices: [14, 20, 26, 28, 30] }
-  played_on(season_after(6, early, shopping_list), 10, late, shopping_list)
+  var season = season_after(6, early, shopping_list)
+  play_on(edit season, 10, late, shopping_list)
+  season
 }

@@ -67,7 +67,7 @@ test "a heat wave bears high prices, and the cashier keeps to what was agreed" {
 }
 
 test "when the board goes from ₺10 to ₺30 to ₺5, people pay ₺10 and then ₺5" {
-  var film = Film(opening_day(), tapered_plan([10; 5]))
+  var film = Film(opening_day(), tapered_plan())
   for (until, price) in [(239, 10), (599, 30), (5000, 5)] {
     film.roll_to(until, tapered_plan([price; 5]))
   }

@@ -1,5 +1,7 @@
 import crc
-import ./helpers { flat_plan, played, regular, season_after, shopping_list, sultans_season }
+import ./helpers {
+  flat_plan, play_on, played, regular, season_after, shopping_list, sultans_season, tapered_plan,
+}
 import ./plan { Plan }
 
 // Nobody is teased, so each customer pays just 10.
@@ -72,13 +74,11 @@ test "a day is refused by a season with other crowds, other memories or another 
 test "each day's row has everyone who was forecast, and all the money in their stories" {
   set_time_limit(120s)
   var season = Season(1)
-  for occasion in Occasion.all {
-    today = played(season.begin(occasion), Plan {})
-    expect season.bank(occasion, today)
+  for number, today in play_on(edit season, 10, Plan {}, []) {
     events = today.visitors.flat_map(guest => guest.story)
     paid = events.count(event => event.what == :paid(10))
     tips = events.sum(event => if event.what is :got_cone(tip) { tip } else { 0 })
-    row = season.ledger[Int(occasion)]
+    row = season.ledger[number]
     expect row.buyers == paid and row.takings == 10 * paid + tips
   }
 
@@ -107,10 +107,9 @@ test "a season comes back from its save just as it was" {
 
 test "the game rewards shopping, and teasing less as the line grows" {
   set_time_limit(120s)
-  tapered = Plan { counts: [5, 2, 1, 1, 1] }
-  best = season_after(10, tapered, shopping_list)
+  best = season_after(10, tapered_plan(), shopping_list)
   expect best.rank() == :legend
-  expect 2 * season_after(10, tapered, []).takings() < best.takings()
+  expect 2 * season_after(10, tapered_plan(), []).takings() < best.takings()
   expect 2 * season_after(10, flat_plan(0), shopping_list).takings() < best.takings()
   expect 2 * season_after(10, flat_plan(6), shopping_list).takings() < best.takings()
 }
@@ -127,16 +126,12 @@ test "the right prices make a Sultan of the Shore, which takes ₺14,000" {
 test "apart from names, everyone's every visit in the first season is as it has always been" {
   set_time_limit(120s)
   var season = Season(3), checksum: u32 = 0
-  for occasion in Occasion.all {
-    for item in shopping_list { season.buy(item) }
-    today = played(season.begin(occasion), Plan { counts: [5, 2, 1, 1, 1] })
+  for today in play_on(edit season, 10, tapered_plan(), shopping_list) {
     for guest in today.visitors {
       facts = [guest.person.looks, guest.person.arrives, guest.at.y, guest.delight, guest.tip]
       visit = "{json.encode(facts)} {guest.outcome.name} {json.encode(guest.story.map(event => event.tick))}"
       checksum = crc.crc32(checksum, visit)
     }
-
-    expect season.bank(occasion, today)
   }
 
   expect season.takings() == 10_033 and checksum == 198_985_109

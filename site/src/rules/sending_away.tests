@@ -57,7 +57,7 @@ test "a tick isn't idle if it began with someone in line, though they're sent aw
 }
 
 // The rest of these are on the first season's first day.
-const orders = tapered_plan([10; 5])
+const orders = tapered_plan()
 
 // The day as it stands just before this tick.
 fn day_before(tick: Int) -> Day {

@@ -2,8 +2,7 @@
 import json
 import test_tabs { css }
 import ../driver { one_day_save, open_game, play_a_day, resume, set_plan, ten_day_save }
-import ../rules/helpers { flat_plan, season_after, shopping_list }
-import ../rules/plan { Plan }
+import ../rules/helpers { flat_plan, season_after, shopping_list, tapered_plan, tapered_tricks }
 
 with test_tabs
 
@@ -22,10 +21,10 @@ test "the best season outlasts a worse one, and gives way to a better one" {
   tab = open_game(season: ten_day_save)
   tab.click("Play another season")
   tab.click("Start over")
-  legend = season_after(9, Plan { counts: [5, 2, 1, 1, 1] }, shopping_list)
+  legend = season_after(9, tapered_plan(), shopping_list)
   tab.store(:local, "season", json.encode(legend))
   expect tab.texts(css(".best")) == ["Best season: ₺740"]
-  set_plan(tab, [5, 2, 1, 1, 1])
+  set_plan(tab, tapered_tricks)
   play_a_day(tab)
   tab.reload()
   expect tab.texts(css("aside h3"))[0] == "Buyers 48" and tab.is_visible("You took ₺1,787")

@@ -1,7 +1,9 @@
 // The plan's tricks and prices.
 import test_tabs { becomes_true, css }
-import ../driver { gauges, open_game, play_a_day, price_labels, prices_shown, resume, set_plan, set_prices }
-import ../rules/helpers { sultans_season }
+import ../driver {
+  gauges, open_game, play_a_day, price_labels, prices_shown, resume, set_plan, set_prices,
+}
+import ../rules/helpers { sultans_season, tapered_tricks }
 import ../screens { is_inside, laptop, whole }
 
 with test_tabs
@@ -41,7 +43,7 @@ test "each row's price starts at ₺10, and is saved, shared between tabs and ch
   (tab, other) = (open_game(), open_game())
   expect prices_shown(tab) == ["₺10"; 5]
   set_prices(tab, [8, 9, 10, 12, 14])
-  set_plan(other, [5, 2, 1, 1, 1])
+  set_plan(other, tapered_tricks)
   tab.reload()
   for each_tab in [tab, other] {
     expect prices_shown(each_tab) == ["₺8", "₺9", "₺10", "₺12", "₺14"]

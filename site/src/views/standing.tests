@@ -1,16 +1,16 @@
 // The rank, the end of a season, and starting another.
 import test_tabs { css }
 import ../driver { play_a_day, resume, set_plan }
-import ../rules/helpers { flat_plan, season_after, tapered_plan }
+import ../rules/helpers { flat_plan, season_after, tapered_plan, tapered_tricks }
 
 with test_tabs
 
 test "a rank isn't reached until the takings are, and the farewell counts the last day" {
   set_time_limit(120s)
-  tab = resume(season_after(9, tapered_plan([10; 5]), []))
+  tab = resume(season_after(9, tapered_plan(), []))
   expect tab.texts(css(".standing h2, .standing p"))
     == ["Apprentice", "You've taken ₺2,492 this season. It takes ₺2,500 to be a Seafront Joker."]
-  set_plan(tab, [5, 2, 1, 1, 1])
+  set_plan(tab, tapered_tricks)
   play_a_day(tab)
   tab.click("End the season")
   expect tab.is_visible("Summer is over, Seafront Joker")
