@@ -8,6 +8,8 @@ import ./sight { Body, sight_of, stage }
 import ./tricks { Trick }
 import ./visitor { Surroundings, Visitor }
 
+part day_rules, day_proof
+
 // At normal speed, an hour on the promenade takes twelve seconds on the screen.
 pub const ticks_per_second = 10.0
 pub const opening_hour = 10
@@ -113,13 +115,6 @@ pub fn Day.crowd(self) -> List<Body> {
   bodies
 }
 
-spec fn is_headed_by_longest_wait(line: [Int], visitors: [Visitor]) -> Bool {
-  head = line.first() else return true
-  0 <= head < visitors.size and every visitor in visitors {
-    if visitor.doing is :queuing { visitor.waited <= visitors[head].waited }
-  }
-}
-
 // The numbers of the visitors who are waiting, in the order that they joined the line.
 pub fn Day.line(self) -> List<Int> {
   claim every id in result { 0 <= id < @visitors.size and @visitors[id].doing is :queuing }
@@ -149,69 +144,6 @@ pub fn Day.row(self) -> LineLength {
   claim Int(result) == [1, 3, 5, 8].count(least => waiting >= least)
 
   line_length(@visitors.count(visitor => visitor.doing == :queuing))
-}
-
-spec fn work_for(visitors: [Visitor]) -> Int {
-  claim result >= 0
-
-  visitors.sum(visitor => visitor.work_left())
-}
-
-proof fn less_for_one_is_less_in_all(now: [Visitor], earlier: [Visitor]) {
-  require follows(now, earlier)
-
-  claim every id in 0..now.size {
-    if now[id].work_left() < earlier[id].work_left() { work_for(now) < work_for(earlier) }
-  }
-}
-
-// The trick that this visitor sees, if `shown` comes off in front of this crowd.
-spec fn seen_by(visitor: Visitor, shown: Trick?, kit: Kit, crowd: [Body]) -> Trick? {
-  has_clear_view = sight_of(body_of(visitor, kit), kit.paddle, crowd) == :clear
-  if visitor.is_looking() and has_clear_view { shown } else { none }
-}
-
-spec fn is_worth_a_stop(seen: Trick?, visitor: Visitor) -> Bool {
-  seen is some(trick) and visitor.memory.impression(trick) >= visitor.person.fussiness
-}
-
-// Those who are dismissed have lost their place.
-spec fn nobody_jumps_the_line(now: [Visitor], earlier: [Visitor], unwanted: [Int]) -> Bool {
-  every id, visitor in earlier {
-    if visitor.doing is not :at_counter(_) and now[id].doing is :at_counter(_) {
-      visitor.doing == :queuing and every other_id, other in earlier {
-        if other.doing == :queuing and not is_dismissed(other_id, other, unwanted) {
-          other.waited <= visitor.waited
-        }
-      }
-    }
-  }
-}
-
-spec fn nobody_paid(now: [Visitor], earlier: [Visitor]) -> Bool {
-  every id, visitor in earlier { now[id].payments == visitor.payments }
-}
-
-spec fn everyone_dealt_at(board: Price, now: [Visitor], earlier: [Visitor]) -> Bool {
-  every id, visitor in earlier { now[id].has_dealt_at(board, visitor) }
-}
-
-// Someone in line stays if they've paid, or still have time and patience. Otherwise they leave.
-spec fn stays_or_gives_up(now: Visitor, earlier: Visitor, tick: Int, kit: Kit) -> Bool {
-  has_time = tick < closing_tick and earlier.waited < earlier.person.patience(kit)
-  earlier.doing != :queuing
-    or now.doing == if now.payments == 1 or has_time { :queuing } else { :leaving }
-}
-
-// The player wants them gone, and they're waiting in line and haven't paid.
-spec fn is_dismissed(id: Int, visitor: Visitor, unwanted: [Int]) -> Bool {
-  unwanted.has(id) and visitor.doing == :queuing and visitor.payments == 0
-}
-
-spec fn nobody_was_sent_away(now: [Visitor], earlier: [Visitor]) -> Bool {
-  every id, visitor in earlier {
-    (now[id].outcome == :sent_away) == (visitor.outcome == :sent_away)
-  }
 }
 
 // Runs one tick, and returns the trick that came off in it, if one did. `unwanted` has the numbers
@@ -325,42 +257,6 @@ pub fn Day.advance(edit self, plan: Plan, unwanted: [Int] = []) -> ignorable Tri
   proof less_for_one_is_less_in_all(@visitors, served.visitors)
   @tick += 1
   trick
-}
-
-// The same people are there, no payment has been forgotten, and no work has been undone.
-spec fn follows(now: [Visitor], earlier: [Visitor]) -> Bool {
-  now.size == earlier.size and work_for(now) <= work_for(earlier) and every id in 0..now.size {
-    now[id].payments >= earlier[id].payments
-      and now[id].work_left() <= earlier[id].work_left()
-      and identical(now[id].person, earlier[id].person)
-  }
-}
-
-spec fn leaves_passersby_alone(now: [Visitor], earlier: [Visitor]) -> Bool {
-  every id, visitor in earlier {
-    if visitor.is_passing_by() or visitor.doing == :strolling { identical(now[id], visitor) }
-  }
-}
-
-spec fn nobody_saw_anything(now: [Visitor], earlier: [Visitor]) -> Bool {
-  every id, visitor in earlier { now[id].has_seen_only(none, visitor) }
-}
-
-spec fn leaves_views_alone(now: [Visitor], earlier: [Visitor], kit: Kit) -> Bool {
-  every id, visitor in earlier {
-    now[id].is_looking() == visitor.is_looking() and body_of(now[id], kit) == body_of(visitor, kit)
-  }
-}
-
-spec fn leaves_counter_alone(now: [Visitor], earlier: [Visitor]) -> Bool {
-  every id, visitor in earlier {
-    (now[id].doing is :at_counter(_)) == (visitor.doing is :at_counter(_))
-  }
-}
-
-spec fn Day.has_someone_to_send_home(self) -> Bool {
-  not @is_open()
-    and any visitor in @visitors { visitor.doing == :queuing and visitor.payments == 0 }
 }
 
 fn Day.send_away(edit self, unwanted: [Int]) {
