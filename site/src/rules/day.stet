@@ -1,5 +1,9 @@
 // A day on the promenade, a tick at a time. It's all decided by the people, the kit, the plan
 // and whom the player sends away.
+//
+// `Day.advance` runs a tick, and its five steps follow it in order. The claims here are rules of
+// the game, which day_rules.stet spells out, except for those under "For the proof". Those only say
+// what `advance` needs to know of a step, in the words of day_proof.stet.
 import ./kit { Kit }
 import ./outcome { Outcome }
 import ./person { Person }
@@ -50,7 +54,200 @@ pub fn Day.new(kit: Kit, people: [Person]) -> Day {
   Day { kit, visitors: people.map(person => Visitor(person)) }
 }
 
+// Runs one tick, and returns the trick that came off in it, if one did. `unwanted` has the numbers
+// of those whom the player has sent away since the last.
+pub fn Day.advance(edit self, plan: Plan, unwanted: [Int] = []) -> ignorable Trick? {
+  // A tick has the same people and the same kit as the last.
+  claim @visitors.size == old @visitors.size and @kit == old @kit and @tick == old @tick + 1
+  claim nobody_is_swapped(@visitors, old @visitors)
+
+  // Tricks are played on customers.
+  claim is_played_on_a_paid_customer(result, old @visitors)
+  claim comes_off_halfway(result, old @visitors)
+
+  // A passerby stops only for a trick within sight.
+  claim just_those_in_view_see(result, @visitors, old @visitors, @kit, old @crowd(), unwanted)
+  claim passersby_stop_only_for(result, @visitors, old @visitors, @kit, old @crowd())
+  claim impressed_strollers_stop_for(result, @visitors, old @visitors, @kit, old @crowd())
+  claim other_strollers_walk_on(@visitors, old @visitors)
+
+  // The line is served in the order that it formed.
+  claim nobody_jumps_the_line(@visitors, old @visitors, unwanted)
+  claim the_line_keeps_its_order(@visitors, old @visitors)
+  claim people_wait_as_long_as_they_can(@visitors, old @visitors, old @tick, @kit, unwanted)
+
+  // Only those whom the player picks are sent away.
+  claim just_those_picked_are_sent_away(@visitors, old @visitors, unwanted)
+  claim nobody_who_paid_is_put_out(@visitors, old @visitors)
+
+  // Money is taken only while the stall is open, and by the row that's in force as the tick begins.
+  claim if old @tick >= closing_tick { nobody_paid(@visitors, old @visitors) }
+  claim everyone_dealt_at(plan.prices[Int(old @row())], @visitors, old @visitors)
+
+  // Everyone who pays is served in the end. No payment is forgotten, and while a cone is owed, each
+  // tick uses up some of a store of work that never grows and can't go below zero.
+  claim every id, earlier in old @visitors { @visitors[id].payments >= earlier.payments }
+  claim work_for(@visitors) <= work_for(old @visitors)
+  claim if (any visitor in old @visitors { visitor.is_owed_a_cone() }) {
+    work_for(@visitors) < work_for(old @visitors)
+  }
+
+  // These are read before anything happens, so that the whole tick has one crowd and one price,
+  // whoever stops or leaves the line in it.
+  crowd = @crowd()
+  row = @row()
+  board = plan.price_for(row)
+  is_idle = not @visitors.any(visitor => visitor.doing is :queuing | :at_counter(_))
+  if @is_open() and is_idle { @idle_ticks += 1 }
+
+  // People are sent away first, since once they had paid, they'd have to stay for their cone.
+  @send_away(unwanted)
+  line = @line()
+
+  // The cashier goes ahead of the vendor, so that whoever steps up has no change to wait for.
+  if @is_open() and @kit.employs(:cashier) {
+    @collect_from(line[..min(line.size, cashier_range)], board)
+  }
+
+  // A trick comes off before anyone moves, so they see it from where `crowd` has them standing.
+  trick = @serve(line, plan.tricks_for(row), board)
+  if trick is some(shown) { @perform(shown, crowd) }
+  spec served = self
+
+  // People move last, so nobody walks past a trick that stops them, or gives up as their turn
+  // comes.
+  @move_everyone(crowd, board)
+
+  // If the vendor was idle because the head of the line is too late, sending them home is progress.
+  proof less_for_one_is_less_in_all(@visitors, served.visitors)
+  @tick += 1
+  trick
+}
+
+fn Day.send_away(edit self, unwanted: [Int]) {
+  // For the proof
+  claim follows(@visitors, old @visitors) and nobody_paid(@visitors, old @visitors)
+  claim nobody_saw_anything(@visitors, old @visitors)
+  claim only_the_picked_change(@visitors, old @visitors, unwanted)
+
+  // Most ticks have nobody to look for.
+  if unwanted.is_empty() { return }
+  for id, edit visitor in @visitors {
+    if unwanted.has(id) { visitor.send_away(@tick) }
+  }
+}
+
+fn Day.collect_from(edit self, ids: [Int], board: Price) {
+  // For the proof
+  claim nobody_was_sent_away(@visitors, old @visitors)
+  claim everyone_dealt_at(board, @visitors, old @visitors)
+  claim nobody_saw_anything(@visitors, old @visitors)
+  claim leaves_views_alone(@visitors, old @visitors, @kit)
+  claim follows(@visitors, old @visitors) and leaves_passersby_alone(@visitors, old @visitors)
+  claim leaves_places_alone(@visitors, old @visitors)
+
+  for id in ids { @visitors[id].pay(board, @tick) }
+}
+
+// The vendor works on whoever is at the counter, or else on the head of the line. Returns the trick
+// that comes off, if one does.
+fn Day.serve(edit self, line: [Int], wanted: TrickCount, board: Price) -> Trick? {
+  // For the proof
+  proved require every id in line { 0 <= id < @visitors.size and @visitors[id].doing == :queuing }
+  proved require if line.is_empty() {
+    every visitor in @visitors { visitor.doing != :queuing }
+  }
+
+  proved require is_headed_by_longest_wait(line, @visitors)
+
+  claim follows(@visitors, old @visitors) and leaves_passersby_alone(@visitors, old @visitors)
+  claim nobody_saw_anything(@visitors, old @visitors)
+  claim is_played_on_a_paid_customer(result, old @visitors)
+  claim comes_off_halfway(result, old @visitors)
+  claim nobody_jumps_the_line(@visitors, old @visitors, [])
+  claim nobody_was_sent_away(@visitors, old @visitors)
+  claim if result is not none { leaves_views_alone(@visitors, old @visitors, @kit) }
+  claim if not @is_open() { nobody_paid(@visitors, old @visitors) }
+  claim everyone_dealt_at(board, @visitors, old @visitors)
+  claim leaves_the_rest_of_the_line_alone(@visitors, old @visitors)
+  claim if (any visitor in old @visitors { visitor.doing is :queuing | :at_counter(_) }) {
+    work_for(@visitors) < work_for(old @visitors)
+      or (result is none and @has_someone_to_send_home())
+  }
+
+  id = @visitors.find_where(visitor => visitor.doing is :at_counter(_)) else try line.first()
+  if not @is_open() and not @visitors[id].is_owed_a_cone() { return none }
+  beat = @visitors[id].be_served(@kit, wanted, @kit.trick_after(@tricks_performed), board, @tick)
+  :snatched(trick) = beat else return none
+  @tricks_performed += 1
+  trick
+}
+
+// Everyone on the promenade reacts to a trick, by what they can see of it.
+fn Day.perform(edit self, trick: Trick, crowd: [Body]) {
+  // For the proof
+  claim nobody_was_sent_away(@visitors, old @visitors)
+  claim follows(@visitors, old @visitors) and leaves_counter_alone(@visitors, old @visitors)
+  claim just_those_in_view_see(trick, @visitors, old @visitors, @kit, crowd, [])
+  claim passersby_stop_only_for(trick, @visitors, old @visitors, @kit, crowd)
+  claim impressed_strollers_stop_for(trick, @visitors, old @visitors, @kit, crowd)
+  claim strollers_go_on_or_stop_at(@tick, @visitors, old @visitors)
+  claim every id, earlier in old @visitors { @visitors[id].at == earlier.at }
+  claim nobody_paid(@visitors, old @visitors)
+  claim leaves_prices_alone(@visitors, old @visitors)
+  claim leaves_the_line_alone(@visitors, old @visitors)
+
+  for edit visitor in @visitors {
+    if not visitor.is_present() { continue }
+    visitor.react(trick, sight_of(body_of(visitor, @kit), @kit.paddle, crowd), @tick)
+  }
+}
+
+// Everyone takes a step, and may decide on a cone, join the line or leave.
+fn Day.move_everyone(edit self, crowd: [Body], board: Price) {
+  // For the proof
+  claim nobody_was_sent_away(@visitors, old @visitors)
+  claim the_line_waits_a_tick(@visitors, old @visitors)
+  claim follows(@visitors, old @visitors) and leaves_counter_alone(@visitors, old @visitors)
+  claim the_same_people_are_passing_by(@visitors, old @visitors)
+  claim nobody_saw_anything(@visitors, old @visitors)
+  claim every_stroller_walks_on(@visitors, old @visitors)
+  claim those_who_just_stopped_stay(@tick, @visitors, old @visitors)
+  claim nobody_paid(@visitors, old @visitors) and everyone_dealt_at(board, @visitors, old @visitors)
+  claim every id, earlier in old @visitors {
+    stays_or_gives_up(@visitors[id], earlier, @tick, @kit)
+  }
+
+  var line = @line()
+  is_open = @is_open()
+  is_counter_taken = @visitors.any(visitor => visitor.doing is :at_counter(_))
+  for id in 0..@visitors.size {
+    // Walking takes nobody to the counter or away from it.
+    invariant leaves_counter_alone(@visitors, old @visitors)
+
+    // Those who have had their step have made up their minds about the line.
+    invariant every done in 0..id {
+      stays_or_gives_up(@visitors[done], (old @visitors)[done], @tick, @kit)
+    }
+
+    place = line.find(id) else line.size
+    @visitors[id].live(Surroundings {
+      tick: @tick,
+      is_open,
+      kit: @kit,
+      crowd,
+      place,
+      board,
+      is_counter_taken,
+    })
+
+    // Two people can reach the line in one tick, and the second has to see the first.
+    if place == line.size and @visitors[id].doing == :queuing { line.push(id) }
+  }
+}
+
 pub fn Day.people(self) -> List<Person> {
+  // For the proof
   claim result.size == @visitors.size
   claim every id, visitor in @visitors { identical(result[id], visitor.person) }
 
@@ -117,6 +314,7 @@ pub fn Day.crowd(self) -> List<Body> {
 
 // The numbers of the visitors who are waiting, in the order that they joined the line.
 pub fn Day.line(self) -> List<Int> {
+  // For the proof
   claim every id in result { 0 <= id < @visitors.size and @visitors[id].doing is :queuing }
   claim if result.is_empty() {
     every visitor in @visitors { visitor.doing is not :queuing }
@@ -144,291 +342,4 @@ pub fn Day.row(self) -> LineLength {
   claim Int(result) == [1, 3, 5, 8].count(least => waiting >= least)
 
   line_length(@visitors.count(visitor => visitor.doing == :queuing))
-}
-
-// Runs one tick, and returns the trick that came off in it, if one did. `unwanted` has the numbers
-// of those whom the player has sent away since the last.
-pub fn Day.advance(edit self, plan: Plan, unwanted: [Int] = []) -> ignorable Trick? {
-  claim @visitors.size == old @visitors.size and @kit == old @kit and @tick == old @tick + 1
-  claim every id, earlier in old @visitors { identical(@visitors[id].person, earlier.person) }
-
-  // A trick comes off only if it's being played on a customer who has paid and is at the counter,
-  // and it does come off when it's halfway through.
-  claim if result is some(trick) {
-    any visitor in old @visitors { visitor.is_teased_with(trick) and visitor.is_owed_a_cone() }
-  }
-
-  claim every visitor in old @visitors {
-    if visitor.doing is :at_counter(service) { result == service.trick_due() }
-  }
-
-  // A passerby stops only for a trick within sight.
-  claim every id, earlier in old @visitors {
-    if earlier.is_passing_by() and not @visitors[id].is_passing_by() {
-      result is not none and sight_of(body_of(earlier, @kit), @kit.paddle, old @crowd()) == :clear
-    }
-  }
-
-  // Everyone with a clear view sees the trick, and sees it once. Nobody else sees anything, and
-  // nobody forgets anything. Someone who's sent away has turned to leave by then.
-  claim every id, earlier in old @visitors {
-    if is_dismissed(id, earlier, unwanted) {
-      @visitors[id].has_seen_only(none, earlier)
-    } else {
-      @visitors[id].has_seen_only(seen_by(earlier, result, @kit, old @crowd()), earlier)
-    }
-  }
-
-  // A stroller stops just when what they see is new enough, and good enough, for them.
-  claim every id, earlier in old @visitors {
-    if earlier.doing == :strolling {
-      (@visitors[id].doing is :watching(_))
-        == is_worth_a_stop(seen_by(earlier, result, @kit, old @crowd()), earlier)
-    }
-  }
-
-  // A stroller who isn't stopped by a trick really does walk on.
-  claim every id, earlier in old @visitors {
-    if earlier.doing == :strolling {
-      @visitors[id].doing is :watching(_) or @visitors[id].has_walked_on(earlier)
-    }
-  }
-
-  // Everyone who pays is served in the end. No payment is forgotten, and while a cone is owed, each
-  // tick uses up some of a store of work that never grows and can't go below zero.
-  claim every id, earlier in old @visitors { @visitors[id].payments >= earlier.payments }
-  claim work_for(@visitors) <= work_for(old @visitors)
-  claim if (any visitor in old @visitors { visitor.is_owed_a_cone() }) {
-    work_for(@visitors) < work_for(old @visitors)
-  }
-
-  // Nobody steps up ahead of someone who has waited longer, and all who stay in line have waited a
-  // tick more, so they keep their order.
-  claim nobody_jumps_the_line(@visitors, old @visitors, unwanted)
-  claim every id, earlier in old @visitors {
-    if earlier.doing == :queuing and @visitors[id].doing == :queuing {
-      @visitors[id].waited == earlier.waited + 1
-    }
-  }
-
-  // Just those who are dismissed are sent away, and they go before they can pay or be served.
-  claim every id, earlier in old @visitors {
-    (@visitors[id].outcome == :sent_away)
-      == (earlier.outcome == :sent_away or is_dismissed(id, earlier, unwanted))
-  }
-
-  // Whoever is sent away, nobody who has paid is put out of the line.
-  claim every id, earlier in old @visitors {
-    if earlier.doing == :queuing and earlier.paid > 0 {
-      @visitors[id].doing is :queuing | :at_counter(_)
-    }
-  }
-
-  // Money is taken only while the stall is open.
-  claim if old @tick >= closing_tick { nobody_paid(@visitors, old @visitors) }
-
-  // All through the tick, the price is that of the row that was in force as it began.
-  claim everyone_dealt_at(plan.prices[Int(old @row())], @visitors, old @visitors)
-
-  // Nobody else leaves the line too soon, or stays in it too long.
-  claim every id, earlier in old @visitors {
-    is_dismissed(id, earlier, unwanted)
-      or @visitors[id].doing is :at_counter(_)
-      or stays_or_gives_up(@visitors[id], earlier, old @tick, @kit)
-  }
-
-  crowd = @crowd()
-  row = @row()
-  board = plan.price_for(row)
-  is_idle = not @visitors.any(visitor => visitor.doing is :queuing | :at_counter(_))
-  if @is_open() and is_idle { @idle_ticks += 1 }
-  @send_away(unwanted)
-  line = @line()
-  if @is_open() and @kit.employs(:cashier) {
-    @collect_from(line[..min(line.size, cashier_range)], board)
-  }
-
-  trick = @serve(line, plan.tricks_for(row), board)
-  if trick is some(shown) { @perform(shown, crowd) }
-  spec served = self
-  @move_everyone(crowd, board)
-
-  // If the vendor was idle because the head of the line is too late, sending them home is progress.
-  proof less_for_one_is_less_in_all(@visitors, served.visitors)
-  @tick += 1
-  trick
-}
-
-fn Day.send_away(edit self, unwanted: [Int]) {
-  claim follows(@visitors, old @visitors) and nobody_paid(@visitors, old @visitors)
-  claim nobody_saw_anything(@visitors, old @visitors)
-  claim every id, earlier in old @visitors {
-    if is_dismissed(id, earlier, unwanted) {
-      @visitors[id].doing == :leaving
-        and @visitors[id].outcome == :sent_away
-        and @visitors[id].agreed == earlier.agreed
-    } else {
-      identical(@visitors[id], earlier)
-    }
-  }
-
-  // Most ticks have nobody to look for.
-  if unwanted.is_empty() { return }
-  for id, edit visitor in @visitors {
-    if unwanted.has(id) { visitor.send_away(@tick) }
-  }
-}
-
-fn Day.collect_from(edit self, ids: [Int], board: Price) {
-  claim nobody_was_sent_away(@visitors, old @visitors)
-  claim everyone_dealt_at(board, @visitors, old @visitors)
-  claim nobody_saw_anything(@visitors, old @visitors)
-  claim leaves_views_alone(@visitors, old @visitors, @kit)
-  claim follows(@visitors, old @visitors) and leaves_passersby_alone(@visitors, old @visitors)
-  claim every id, earlier in old @visitors {
-    @visitors[id].doing == earlier.doing and @visitors[id].waited == earlier.waited
-  }
-
-  for id in ids { @visitors[id].pay(board, @tick) }
-}
-
-fn Day.serve(edit self, line: [Int], wanted: TrickCount, board: Price) -> Trick? {
-  proved require every id in line { 0 <= id < @visitors.size and @visitors[id].doing == :queuing }
-  proved require if line.is_empty() {
-    every visitor in @visitors { visitor.doing != :queuing }
-  }
-
-  proved require is_headed_by_longest_wait(line, @visitors)
-
-  claim follows(@visitors, old @visitors) and leaves_passersby_alone(@visitors, old @visitors)
-  claim nobody_saw_anything(@visitors, old @visitors)
-  claim if result is some(trick) {
-    any visitor in old @visitors { visitor.is_teased_with(trick) }
-  }
-
-  claim every visitor in old @visitors {
-    if visitor.doing is :at_counter(service) { result == service.trick_due() }
-  }
-
-  claim nobody_jumps_the_line(@visitors, old @visitors, [])
-  claim nobody_was_sent_away(@visitors, old @visitors)
-  claim if result is not none { leaves_views_alone(@visitors, old @visitors, @kit) }
-  claim if not @is_open() { nobody_paid(@visitors, old @visitors) }
-  claim everyone_dealt_at(board, @visitors, old @visitors)
-  claim every id, earlier in old @visitors {
-    if earlier.doing == :queuing {
-      @visitors[id].doing is :at_counter(_) or identical(@visitors[id], earlier)
-    }
-  }
-
-  claim if (any visitor in old @visitors { visitor.doing is :queuing | :at_counter(_) }) {
-    work_for(@visitors) < work_for(old @visitors)
-      or (result is none and @has_someone_to_send_home())
-  }
-
-  id = @visitors.find_where(visitor => visitor.doing is :at_counter(_)) else try line.first()
-  if not @is_open() and not @visitors[id].is_owed_a_cone() { return none }
-  beat = @visitors[id].be_served(@kit, wanted, @kit.trick_after(@tricks_performed), board, @tick)
-  :snatched(trick) = beat else return none
-  @tricks_performed += 1
-  trick
-}
-
-fn Day.perform(edit self, trick: Trick, crowd: [Body]) {
-  claim nobody_was_sent_away(@visitors, old @visitors)
-  claim follows(@visitors, old @visitors) and leaves_counter_alone(@visitors, old @visitors)
-  claim every id, earlier in old @visitors {
-    if earlier.is_passing_by() and not @visitors[id].is_passing_by() {
-      sight_of(body_of(earlier, @kit), @kit.paddle, crowd) == :clear
-    }
-  }
-
-  claim every id, earlier in old @visitors {
-    @visitors[id].has_seen_only(seen_by(earlier, trick, @kit, crowd), earlier)
-  }
-
-  claim every id, earlier in old @visitors {
-    if earlier.doing == :strolling {
-      (@visitors[id].doing is :watching(_))
-        == is_worth_a_stop(seen_by(earlier, trick, @kit, crowd), earlier)
-    }
-  }
-
-  claim every id, earlier in old @visitors {
-    if earlier.doing == :strolling {
-      @visitors[id].doing == :strolling or @visitors[id].has_just_stopped(@tick)
-    }
-  }
-
-  claim every id, earlier in old @visitors { @visitors[id].at == earlier.at }
-  claim nobody_paid(@visitors, old @visitors)
-  claim every id, earlier in old @visitors {
-    @visitors[id].agreed == earlier.agreed and @visitors[id].paid == earlier.paid
-  }
-
-  claim every id, earlier in old @visitors {
-    if earlier.doing == :queuing {
-      @visitors[id].doing == :queuing and @visitors[id].waited == earlier.waited
-    }
-  }
-
-  for edit visitor in @visitors {
-    if not visitor.is_present() { continue }
-    visitor.react(trick, sight_of(body_of(visitor, @kit), @kit.paddle, crowd), @tick)
-  }
-}
-
-fn Day.move_everyone(edit self, crowd: [Body], board: Price) {
-  claim nobody_was_sent_away(@visitors, old @visitors)
-  claim every id, earlier in old @visitors {
-    if earlier.doing == :queuing { @visitors[id].waited == earlier.waited + 1 }
-  }
-
-  claim follows(@visitors, old @visitors) and leaves_counter_alone(@visitors, old @visitors)
-  claim every id, earlier in old @visitors {
-    @visitors[id].is_passing_by() == earlier.is_passing_by()
-  }
-
-  claim nobody_saw_anything(@visitors, old @visitors)
-  claim every id, earlier in old @visitors {
-    if earlier.doing == :strolling {
-      @visitors[id].doing is :strolling | :gone and @visitors[id].has_walked_on(earlier)
-    }
-  }
-
-  claim every id, earlier in old @visitors {
-    if earlier.has_just_stopped(@tick) { @visitors[id].doing is :watching(_) }
-  }
-
-  claim nobody_paid(@visitors, old @visitors) and everyone_dealt_at(board, @visitors, old @visitors)
-  claim every id, earlier in old @visitors {
-    stays_or_gives_up(@visitors[id], earlier, @tick, @kit)
-  }
-
-  var line = @line()
-  is_open = @is_open()
-  is_counter_taken = @visitors.any(visitor => visitor.doing is :at_counter(_))
-  for id in 0..@visitors.size {
-    // Walking takes nobody to the counter or away from it.
-    invariant leaves_counter_alone(@visitors, old @visitors)
-
-    // Those who have had their step have made up their minds about the line.
-    invariant every done in 0..id {
-      stays_or_gives_up(@visitors[done], (old @visitors)[done], @tick, @kit)
-    }
-
-    place = line.find(id) else line.size
-    @visitors[id].live(Surroundings {
-      tick: @tick,
-      is_open,
-      kit: @kit,
-      crowd,
-      place,
-      board,
-      is_counter_taken,
-    })
-
-    // Two people can reach the line in one tick, and the second has to see the first.
-    if place == line.size and @visitors[id].doing == :queuing { line.push(id) }
-  }
 }

@@ -41,6 +41,18 @@ spec fn nobody_was_sent_away(now: [Visitor], earlier: [Visitor]) -> Bool {
   }
 }
 
+spec fn only_the_picked_change(now: [Visitor], earlier: [Visitor], unwanted: [Int]) -> Bool {
+  every id, visitor in earlier {
+    if is_dismissed(id, visitor, unwanted) {
+      now[id].doing == :leaving
+        and now[id].outcome == :sent_away
+        and now[id].agreed == visitor.agreed
+    } else {
+      identical(now[id], visitor)
+    }
+  }
+}
+
 spec fn leaves_passersby_alone(now: [Visitor], earlier: [Visitor]) -> Bool {
   every id, visitor in earlier {
     if visitor.is_passing_by() or visitor.doing == :strolling { identical(now[id], visitor) }
@@ -56,5 +68,66 @@ spec fn leaves_views_alone(now: [Visitor], earlier: [Visitor], kit: Kit) -> Bool
 spec fn leaves_counter_alone(now: [Visitor], earlier: [Visitor]) -> Bool {
   every id, visitor in earlier {
     (now[id].doing is :at_counter(_)) == (visitor.doing is :at_counter(_))
+  }
+}
+
+spec fn leaves_places_alone(now: [Visitor], earlier: [Visitor]) -> Bool {
+  every id, visitor in earlier {
+    now[id].doing == visitor.doing and now[id].waited == visitor.waited
+  }
+}
+
+spec fn leaves_prices_alone(now: [Visitor], earlier: [Visitor]) -> Bool {
+  every id, visitor in earlier {
+    now[id].agreed == visitor.agreed and now[id].paid == visitor.paid
+  }
+}
+
+spec fn leaves_the_line_alone(now: [Visitor], earlier: [Visitor]) -> Bool {
+  every id, visitor in earlier {
+    if visitor.doing == :queuing {
+      now[id].doing == :queuing and now[id].waited == visitor.waited
+    }
+  }
+}
+
+// Only someone who steps up to the counter is changed.
+spec fn leaves_the_rest_of_the_line_alone(now: [Visitor], earlier: [Visitor]) -> Bool {
+  every id, visitor in earlier {
+    if visitor.doing == :queuing {
+      now[id].doing is :at_counter(_) or identical(now[id], visitor)
+    }
+  }
+}
+
+spec fn the_line_waits_a_tick(now: [Visitor], earlier: [Visitor]) -> Bool {
+  every id, visitor in earlier {
+    if visitor.doing == :queuing { now[id].waited == visitor.waited + 1 }
+  }
+}
+
+spec fn the_same_people_are_passing_by(now: [Visitor], earlier: [Visitor]) -> Bool {
+  every id, visitor in earlier { now[id].is_passing_by() == visitor.is_passing_by() }
+}
+
+spec fn strollers_go_on_or_stop_at(tick: Int, now: [Visitor], earlier: [Visitor]) -> Bool {
+  every id, visitor in earlier {
+    if visitor.doing == :strolling {
+      now[id].doing == :strolling or now[id].has_just_stopped(tick)
+    }
+  }
+}
+
+spec fn those_who_just_stopped_stay(tick: Int, now: [Visitor], earlier: [Visitor]) -> Bool {
+  every id, visitor in earlier {
+    if visitor.has_just_stopped(tick) { now[id].doing is :watching(_) }
+  }
+}
+
+spec fn every_stroller_walks_on(now: [Visitor], earlier: [Visitor]) -> Bool {
+  every id, visitor in earlier {
+    if visitor.doing == :strolling {
+      now[id].doing is :strolling | :gone and now[id].has_walked_on(visitor)
+    }
   }
 }
