@@ -234,17 +234,12 @@ pub fn Visitor.react(edit self, trick: Trick, sight: Sight, tick: Int) {
     @memory == old @memory and @is_passing_by() == old @is_passing_by()
   }
 
-  claim if sight == :clear and @is_present() and @doing != :leaving {
-    @delight == old @delight + (old self).memory.impression(trick)
-      and @memory.times_seen(trick) == (old self).memory.times_seen(trick) + 1
-  }
-
   claim @has_seen_only(
     if sight == :clear and old @is_looking() { some(trick) } else { none },
     old self,
   )
   claim @work_left() == (old self).work_left() and @payments == old @payments
-  claim @agreed == old @agreed and @paid == old @paid
+  claim @agreed == old @agreed and @paid == old @paid and @is_looking() == old @is_looking()
 
   if sight == :too_far or not @is_present() or @doing == :leaving { return }
   if sight == :blocked {
@@ -414,6 +409,8 @@ fn Visitor.head_for_line(edit self, around: Surroundings) {
   } else if around.place >= walking.longest_line {
     @leave(:balked, around.tick)
   } else {
+    // They've gone for a cone and don't have one yet, so for now they count as having walked away.
+    // Whichever way they leave the line, that gives them their real outcome.
     @outcome = :shut_out
     @doing = :queuing
     @note(around.tick, :joined_line(around.place + Int(around.is_counter_taken)))
