@@ -153,7 +153,7 @@ test "the advice is what it would have been without those who were sent away" {
   )
   var today = Day(Kit {}, people + List.filled_by(12, i => regular(500 + 10 * i)))
   while not today.is_over() {
-    today.advance(flat_plan(tricks), unwanted: today.line().filter(id => id >= people.size))
+    today.advance(flat_plan(tricks), to_send_away: today.line().filter(id => id >= people.size))
   }
 
   expect today.count_of(:sent_away) == 12 and advice_for(today, flat_plan(tricks)) == advice

@@ -54,9 +54,9 @@ pub fn Day.new(kit: Kit, people: [Person]) -> Day {
   Day { kit, visitors: people.map(person => Visitor(person)) }
 }
 
-// Runs one tick, and returns the trick that came off in it, if one did. `unwanted` has the numbers
-// of those whom the player has sent away since the last.
-pub fn Day.advance(edit self, plan: Plan, unwanted: [Int] = []) -> ignorable Trick? {
+// Runs one tick, and returns the trick that came off in it, if one did. `to_send_away` has the
+// numbers of those whom the player has sent away since the last.
+pub fn Day.advance(edit self, plan: Plan, to_send_away: [Int] = []) -> ignorable Trick? {
   // A tick has the same people and the same kit as the last.
   claim @visitors.size == old @visitors.size and @kit == old @kit and @tick == old @tick + 1
   claim nobody_is_swapped(@visitors, old @visitors)
@@ -66,18 +66,18 @@ pub fn Day.advance(edit self, plan: Plan, unwanted: [Int] = []) -> ignorable Tri
   claim comes_off_halfway(result, old @visitors)
 
   // A passerby stops only for a trick within sight.
-  claim just_those_in_view_see(result, @visitors, old @visitors, @kit, old @crowd(), unwanted)
+  claim just_those_in_view_see(result, @visitors, old @visitors, @kit, old @crowd(), to_send_away)
   claim passersby_stop_only_for(result, @visitors, old @visitors, @kit, old @crowd())
   claim impressed_strollers_stop_for(result, @visitors, old @visitors, @kit, old @crowd())
   claim other_strollers_walk_on(@visitors, old @visitors)
 
   // The line is served in the order that it formed.
-  claim nobody_jumps_the_line(@visitors, old @visitors, unwanted)
+  claim nobody_jumps_the_line(@visitors, old @visitors, to_send_away)
   claim the_line_keeps_its_order(@visitors, old @visitors)
-  claim people_wait_as_long_as_they_can(@visitors, old @visitors, old @tick, @kit, unwanted)
+  claim people_wait_as_long_as_they_can(@visitors, old @visitors, old @tick, @kit, to_send_away)
 
   // Only those whom the player picks are sent away.
-  claim just_those_picked_are_sent_away(@visitors, old @visitors, unwanted)
+  claim just_those_picked_are_sent_away(@visitors, old @visitors, to_send_away)
   claim nobody_who_paid_is_put_out(@visitors, old @visitors)
 
   // Money is taken only while the stall is open, and by the row that's in force as the tick begins.
@@ -101,7 +101,7 @@ pub fn Day.advance(edit self, plan: Plan, unwanted: [Int] = []) -> ignorable Tri
   if @is_open() and is_idle { @idle_ticks += 1 }
 
   // People are sent away first, since once they had paid, they'd have to stay for their cone.
-  @send_away(unwanted)
+  @send_away(to_send_away)
   line = @line()
 
   // The cashier goes ahead of the vendor, so that whoever steps up has no change to wait for.
@@ -124,16 +124,16 @@ pub fn Day.advance(edit self, plan: Plan, unwanted: [Int] = []) -> ignorable Tri
   trick
 }
 
-fn Day.send_away(edit self, unwanted: [Int]) {
+fn Day.send_away(edit self, to_send_away: [Int]) {
   // For the proof
   claim follows(@visitors, old @visitors) and nobody_paid(@visitors, old @visitors)
   claim nobody_saw_anything(@visitors, old @visitors)
-  claim only_the_picked_change(@visitors, old @visitors, unwanted)
+  claim only_the_picked_change(@visitors, old @visitors, to_send_away)
 
   // Most ticks have nobody to look for.
-  if unwanted.is_empty() { return }
+  if to_send_away.is_empty() { return }
   for id, edit visitor in @visitors {
-    if unwanted.has(id) { visitor.send_away(@tick) }
+    if to_send_away.has(id) { visitor.send_away(@tick) }
   }
 }
 

@@ -41,9 +41,9 @@ spec fn nobody_was_sent_away(now: [Visitor], earlier: [Visitor]) -> Bool {
   }
 }
 
-spec fn only_the_picked_change(now: [Visitor], earlier: [Visitor], unwanted: [Int]) -> Bool {
+spec fn only_the_picked_change(now: [Visitor], earlier: [Visitor], to_send_away: [Int]) -> Bool {
   every id, visitor in earlier {
-    if is_dismissed(id, visitor, unwanted) {
+    if is_being_sent_away(id, visitor, to_send_away) {
       now[id].doing == :leaving
         and now[id].outcome == :sent_away
         and now[id].agreed == visitor.agreed

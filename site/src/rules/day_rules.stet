@@ -33,10 +33,10 @@ spec fn just_those_in_view_see(
   earlier: [Visitor],
   kit: Kit,
   crowd: [Body],
-  unwanted: [Int],
+  to_send_away: [Int],
 ) -> Bool {
   every id, visitor in earlier {
-    if is_dismissed(id, visitor, unwanted) {
+    if is_being_sent_away(id, visitor, to_send_away) {
       now[id].has_seen_only(none, visitor)
     } else {
       now[id].has_seen_only(seen_by(visitor, shown, kit, crowd), visitor)
@@ -88,11 +88,11 @@ spec fn other_strollers_walk_on(now: [Visitor], earlier: [Visitor]) -> Bool {
 }
 
 // Nobody steps up ahead of someone who has waited longer, unless that person is being sent away.
-spec fn nobody_jumps_the_line(now: [Visitor], earlier: [Visitor], unwanted: [Int]) -> Bool {
+spec fn nobody_jumps_the_line(now: [Visitor], earlier: [Visitor], to_send_away: [Int]) -> Bool {
   every id, visitor in earlier {
     if visitor.doing is not :at_counter(_) and now[id].doing is :at_counter(_) {
       visitor.doing == :queuing and every other_id, other in earlier {
-        if other.doing == :queuing and not is_dismissed(other_id, other, unwanted) {
+        if other.doing == :queuing and not is_being_sent_away(other_id, other, to_send_away) {
           other.waited <= visitor.waited
         }
       }
@@ -115,10 +115,10 @@ spec fn people_wait_as_long_as_they_can(
   earlier: [Visitor],
   tick: Int,
   kit: Kit,
-  unwanted: [Int],
+  to_send_away: [Int],
 ) -> Bool {
   every id, visitor in earlier {
-    is_dismissed(id, visitor, unwanted)
+    is_being_sent_away(id, visitor, to_send_away)
       or now[id].doing is :at_counter(_)
       or stays_or_gives_up(now[id], visitor, tick, kit)
   }
@@ -132,19 +132,19 @@ spec fn stays_or_gives_up(now: Visitor, earlier: Visitor, tick: Int, kit: Kit) -
 }
 
 // The player wants them gone, and they're waiting in line and haven't paid.
-spec fn is_dismissed(id: Int, visitor: Visitor, unwanted: [Int]) -> Bool {
-  unwanted.has(id) and visitor.doing == :queuing and visitor.payments == 0
+spec fn is_being_sent_away(id: Int, visitor: Visitor, to_send_away: [Int]) -> Bool {
+  to_send_away.has(id) and visitor.doing == :queuing and visitor.payments == 0
 }
 
 // They go before they can pay or be served.
 spec fn just_those_picked_are_sent_away(
   now: [Visitor],
   earlier: [Visitor],
-  unwanted: [Int],
+  to_send_away: [Int],
 ) -> Bool {
   every id, visitor in earlier {
     (now[id].outcome == :sent_away)
-      == (visitor.outcome == :sent_away or is_dismissed(id, visitor, unwanted))
+      == (visitor.outcome == :sent_away or is_being_sent_away(id, visitor, to_send_away))
   }
 }
 

@@ -22,7 +22,7 @@ test "a saved evening gives back its film, but only to the season that it led to
   expect saved.film_for(banked) is none
 }
 
-test "a saved evening has its dismissals, and is refused without them or with a stranger's" {
+test "a saved evening has those who were sent away, and is refused without them or with strangers" {
   var shot = Film(opening_day(), Plan {}), banked = Season(3)
   while shot.day.line().size < 2 { shot.roll_to(shot.last_tick() + 1, Plan {}) }
   tick = shot.day.tick
@@ -30,12 +30,13 @@ test "a saved evening has its dismissals, and is refused without them or with a 
   shot.roll_to(5000, Plan {})
   expect banked.bank(:opening, shot.day) and shot.day.count_of(:sent_away) == 2
 
-  kept = Evening { morning: Season(3), plans: shot.plans, dismissals: shot.dismissals }
+  kept = Evening { morning: Season(3), plans: shot.plans, sent_away: shot.sent_away }
+  expect json.encode(kept).contains(`"dismissals":[[`)
   again = json.decode<Evening>(json.encode(kept)).film_for(banked) else panic("it was refused")
   expect again.day == shot.day and again.frames == shot.frames
 
   var damaged = Evening { morning: Season(3), plans: shot.plans }
   expect damaged.film_for(banked) is none
-  damaged.dismissals[tick] = [-1, 220]
+  damaged.sent_away[tick] = [-1, 220]
   expect damaged.film_for(banked) is none
 }

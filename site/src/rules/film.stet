@@ -37,19 +37,19 @@ pub data Frame {
 }
 
 // The numbers of those whom the player sent away, by the frame in which they turn to leave.
-pub type Dismissals = Map<Int, List<Int>>
+pub type SentAwayByFrame = Map<Int, List<Int>>
 
 pub type Film {
   pub readonly day: Day,
   pub readonly frames: List<Frame>,
   // The plan that was in force for each frame.
   pub readonly plans: List<Plan>,
-  pub readonly dismissals: Dismissals,
+  pub readonly sent_away: SentAwayByFrame,
   pub readonly start: ProofOnly<Day>,
 }
   claim @frames.size > 0 and @plans.size == @frames.size
-  // Nothing but how the day started, those plans and those dismissals decides how it stands.
-  claim identical(after_ticks(@start, @plans, @dismissals), some(@day))
+  // Nothing but how the day started, those plans and who was sent away decides how it stands.
+  claim identical(after_ticks(@start, @plans, @sent_away), some(@day))
   // No tick is skipped or filmed twice, and the film ends on the day as it now stands.
   claim every at, frame in @frames { frame.tick == @day.tick - @frames.size + at }
   claim shows(@frames[@frames.size - 1], @day)
@@ -62,61 +62,61 @@ spec fn shows(frame: Frame, day: Day) -> Bool {
     and frame.figures.size == day.visitors.count(visitor => visitor.doing is not :expected | :gone)
 }
 
-fn unwanted_in(frame: Int, dismissals: Dismissals) -> [Int] {
-  if dismissals.get(frame) is some(ids) { ids } else { [] }
+fn sent_away_in(frame: Int, sent_away: SentAwayByFrame) -> [Int] {
+  if sent_away.get(frame) is some(ids) { ids } else { [] }
 }
 
 // To a proof, these two are none if a tick panics.
-fn after_tick(take day: Day, plan: Plan, unwanted: [Int]) -> Day? {
-  day.advance(plan, unwanted: unwanted)
+fn after_tick(take day: Day, plan: Plan, to_send_away: [Int]) -> Day? {
+  day.advance(plan, to_send_away: to_send_away)
   day
 }
 
-spec fn after_ticks(start: Day, plans: [Plan], dismissals: Dismissals) -> Day? {
+spec fn after_ticks(start: Day, plans: [Plan], sent_away: SentAwayByFrame) -> Day? {
   last = plans.last() else return start
-  earlier = try after_ticks(start, plans[..plans.size - 1], dismissals)
-  after_tick(earlier, last, unwanted_in(plans.size - 1, dismissals))
+  earlier = try after_ticks(start, plans[..plans.size - 1], sent_away)
+  after_tick(earlier, last, sent_away_in(plans.size - 1, sent_away))
 }
 
 // This is why a press can be noted ahead of its frame, and leave the film true to its past.
-proof fn later_dismissals_dont_matter(
+proof fn sending_away_later_doesnt_matter(
   start: Day,
   plans: [Plan],
-  now: Dismissals,
-  earlier: Dismissals,
+  now: SentAwayByFrame,
+  earlier: SentAwayByFrame,
 ) {
   require every at in 0..plans.size { identical(now.get(at), earlier.get(at)) }
 
   claim identical(after_ticks(start, plans, now), after_ticks(start, plans, earlier))
 
   if plans.size > 0 {
-    later_dismissals_dont_matter(start, plans[..plans.size - 1], now, earlier)
+    sending_away_later_doesnt_matter(start, plans[..plans.size - 1], now, earlier)
   }
 }
 
-pub fn Film.new(take day: Day, plan: Plan, take dismissals: Dismissals = Map()) -> Film {
+pub fn Film.new(take day: Day, plan: Plan, take sent_away: SentAwayByFrame = Map()) -> Film {
   spec start = day
-  first = shoot(edit day, plan, unwanted_in(0, dismissals))
-  Film { day, frames: [first], plans: [plan], dismissals, start: proof_only(start) }
+  first = shoot(edit day, plan, sent_away_in(0, sent_away))
+  Film { day, frames: [first], plans: [plan], sent_away, start: proof_only(start) }
 }
 
-// Films a day again, from the plans and the dismissals of its first film.
-pub fn Film.reshoot(day: Day, plans: [Plan], dismissals: Dismissals) -> Film {
+// Films a day again, with the plans of its first film and the same people sent away.
+pub fn Film.reshoot(day: Day, plans: [Plan], sent_away: SentAwayByFrame) -> Film {
   require plans.size > 0
 
   claim identical(result.start, day) and result.plans == plans
-  claim identical(result.dismissals, dismissals)
+  claim identical(result.sent_away, sent_away)
 
   // It comes to the very day that was played.
   claim every original: Film {
     if identical(original.start, day)
         and original.plans == plans
-        and identical(original.dismissals, dismissals) {
+        and identical(original.sent_away, sent_away) {
       identical(result.day, original.day)
     }
   }
 
-  var film = Film(day, plans[0], dismissals: dismissals)
+  var film = Film(day, plans[0], sent_away: sent_away)
   for at in 1..plans.size {
     invariant identical(film.start, day) and film.plans == plans[..at]
 
@@ -127,7 +127,7 @@ pub fn Film.reshoot(day: Day, plans: [Plan], dismissals: Dismissals) -> Film {
 }
 
 fn Film.roll(edit self, plan: Plan) {
-  @frames.push(shoot(edit @day, plan, unwanted_in(@plans.size, @dismissals)))
+  @frames.push(shoot(edit @day, plan, sent_away_in(@plans.size, @sent_away)))
   @plans.push(plan)
 }
 
@@ -140,21 +140,24 @@ pub fn Film.roll_to(edit self, tick: Int, plan: Plan) {
 }
 
 // Whether they'll turn to leave in the next frame.
-pub fn Film.is_sending_away(self, id: Int) -> Bool { unwanted_in(@plans.size, @dismissals).has(id) }
+pub fn Film.is_being_sent_away(self, id: Int) -> Bool {
+  sent_away_in(@plans.size, @sent_away).has(id)
+}
 
 pub fn Film.send_away(edit self, id: Int) {
   // It adds just this person, if they're in line and haven't paid, and changes nothing that's past.
   spec is_waiting = old @day.visitors[id].doing == :queuing and old @day.visitors[id].payments == 0
   claim every other: Int {
-    @is_sending_away(other) == ((old self).is_sending_away(other) or (other == id and is_waiting))
+    @is_being_sent_away(other)
+      == ((old self).is_being_sent_away(other) or (other == id and is_waiting))
   }
 
-  claim identical(self, Film { ..old self, dismissals: @dismissals })
+  claim identical(self, Film { ..old self, sent_away: @sent_away })
 
-  if not @day.visitors[id].can_be_sent_away() or @is_sending_away(id) { return }
-  spec earlier = @dismissals
-  @dismissals.get_or_insert(@plans.size, []).push(id)
-  proof later_dismissals_dont_matter(@start, @plans, @dismissals, earlier)
+  if not @day.visitors[id].can_be_sent_away() or @is_being_sent_away(id) { return }
+  spec earlier = @sent_away
+  @sent_away.get_or_insert(@plans.size, []).push(id)
+  proof sending_away_later_doesnt_matter(@start, @plans, @sent_away, earlier)
 }
 
 pub fn Film.last_tick(self) -> Int { @frames.size - 1 }
@@ -163,9 +166,9 @@ pub fn Film.frame_at(self, time: F64) -> read Frame {
   @frames[time.floor().to_int_clamped(0, @last_tick())]
 }
 
-fn shoot(edit day: Day, plan: Plan, unwanted: [Int]) -> Frame {
+fn shoot(edit day: Day, plan: Plan, to_send_away: [Int]) -> Frame {
   claim result.tick == old day.tick and day.tick == result.tick + 1 and shows(result, day)
-  claim identical(after_tick(old day, plan, unwanted), some(day))
+  claim identical(after_tick(old day, plan, to_send_away), some(day))
 
   // Nobody pays more than the frame's board shows, and nothing that was paid before changes.
   claim result.price == plan.prices[Int(old day.row())]
@@ -180,7 +183,7 @@ fn shoot(edit day: Day, plan: Plan, unwanted: [Int]) -> Frame {
   row = day.row()
   var frame = Frame { tick: day.tick, row, price: plan.price_for(row) }
   starts = day.visitors.map(visitor => visitor.at)
-  day.advance(plan, unwanted: unwanted)
+  day.advance(plan, to_send_away: to_send_away)
   frame.crowd = day.crowd()
   for id, visitor in day.visitors {
     frame.sold += visitor.cones

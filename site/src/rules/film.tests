@@ -42,7 +42,7 @@ test "a day that's shot again has the same frames and stories, whenever the plan
     film.roll_to(film.last_tick() + rng.between(0, longest_stride), orders)
   }
 
-  again = Film.reshoot(start, film.plans, film.dismissals)
+  again = Film.reshoot(start, film.plans, film.sent_away)
   expect again.day == film.day and again.frames == film.frames
 }
 
@@ -93,7 +93,7 @@ test "a day that's shot again has the same people sent away at the same moments"
     film.roll_to(film.last_tick() + rng.between(0, longest_stride), Plan {})
   }
 
-  again = Film.reshoot(start, film.plans, film.dismissals)
+  again = Film.reshoot(start, film.plans, film.sent_away)
   expect again.day == film.day and again.frames == film.frames
   expect sent.size > 3 and again.day.count_of(:sent_away) == sent.size
   for id, tick in sent {
@@ -101,12 +101,12 @@ test "a day that's shot again has the same people sent away at the same moments"
   }
 }
 
-test "a dismissal waits for the next frame, and is kept once, for someone who can be sent away" {
+test "sending someone away waits for the next frame, and is kept once, if they can be sent away" {
   var film = Film(small_day(), Plan {})
   film.roll_to(30, Plan {})
   for id in [0, 1, 1, 2] { film.send_away(id) }
-  expect [0, 1, 2].map(id => film.is_sending_away(id)) == [false, true, false]
-  expect film.dismissals.values() == [[1]] and film.day.line() == [1]
+  expect [0, 1, 2].map(id => film.is_being_sent_away(id)) == [false, true, false]
+  expect film.sent_away.values() == [[1]] and film.day.line() == [1]
   film.roll_to(31, Plan {})
-  expect film.frames[30..].map(frame => frame.waiting) == [1, 0] and not film.is_sending_away(1)
+  expect film.frames[30..].map(frame => frame.waiting) == [1, 0] and not film.is_being_sent_away(1)
 }

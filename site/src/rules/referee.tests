@@ -219,15 +219,15 @@ fn judge(take today: Day, seed: Int, presses: Int) -> List<Outcome> {
 
     // The row still counts those who are sent away, and the rest of the tick finds them leaving.
     row = row_for(stances)
-    unwanted = List.filled_by(presses, _ => rng.below(stances.size))
-    for id in unwanted {
+    to_send_away = List.filled_by(presses, _ => rng.below(stances.size))
+    for id in to_send_away {
       if stances[id].doing != :queuing or today.visitors[id].paid > 0 { continue }
       stances[id].doing = :leaving
       turns[id].sent_away = today.tick
     }
 
     boards.push(orders.prices[row])
-    if today.advance(orders, unwanted: unwanted) is some(trick) {
+    if today.advance(orders, to_send_away: to_send_away) is some(trick) {
       expect trick == today.kit.tricks[tricks_shown % today.kit.tricks.size]
       tricks_shown += 1
       judge_sightings(stances, today, trick)

@@ -18,7 +18,7 @@ fn line_of_six(outfit: Kit) -> Day {
 
 test "those behind someone who's sent away move up, in the same order" {
   var day = line_of_six(Kit {})
-  day.advance(flat_plan(6), unwanted: [4, 1, 4])
+  day.advance(flat_plan(6), to_send_away: [4, 1, 4])
   expect day.line() == [2, 3, 5, 6]
   for _ in 0..20 { day.advance(flat_plan(6)) }
   for place, id in day.line() { expect day.visitors[id].at == walking.place_in_line(place) }
@@ -29,16 +29,16 @@ test "those behind someone who's sent away move up, in the same order" {
 test "someone who's sent away doesn't see the trick that comes off in that tick" {
   var day = line_of_six(Kit {})
   day.advance(flat_plan(6))
-  expect day.advance(flat_plan(6), unwanted: [1]) == :snatch
+  expect day.advance(flat_plan(6), to_send_away: [1]) == :snatch
   expect day.visitors[1].delight == 0 and day.visitors[2].delight == 48
 }
 
 test "nobody can be sent away who has paid the cashier, or isn't in line" {
   var day = line_of_six(Kit { helpers: [:cashier] }), left_alone = copy day
-  day.advance(Plan {}, unwanted: [-1, 0, 1, 2, 3, 4, 7, 8])
+  day.advance(Plan {}, to_send_away: [-1, 0, 1, 2, 3, 4, 7, 8])
   left_alone.advance(Plan {})
   expect day == left_alone
-  day.advance(Plan {}, unwanted: [4, 5])
+  day.advance(Plan {}, to_send_away: [4, 5])
   expect day.line() == [1, 2, 3, 4, 6]
 }
 
@@ -46,13 +46,13 @@ test "someone who's sent away just before they'd pay doesn't, but the row still 
   people = List.filled_by(3, i => Person { ..regular(0), entrance: walking.place_in_line(i) })
   var day = Day(each(Kit {}, Kit { helpers: [:cashier] }), people)
   for _ in 0..2 { day.advance(Plan {}) }
-  day.advance(Plan { prices: [5, 6, 7, 8, 9] }, unwanted: [0, 2])
+  day.advance(Plan { prices: [5, 6, 7, 8, 9] }, to_send_away: [0, 2])
   expect day.visitors.map(visitor => visitor.paid) == [0, 7, 0]
 }
 
 test "a tick isn't idle if it began with someone in line, though they're sent away" {
   var day = Day(Kit {}, [regular(0)])
-  for _ in 0..4 { day.advance(Plan {}, unwanted: [0]) }
+  for _ in 0..4 { day.advance(Plan {}, to_send_away: [0]) }
   expect day.visitors[0].story.last()?.tick == 2 and day.idle_ticks == 3
 }
 
@@ -71,7 +71,7 @@ fn names_in_line(day: Day) -> List<Text> { day.line().map(id => day.visitors[id]
 // Sends away those at these places in line, and plays the rest of the day.
 fn without(take day: Day, places: [Int]) -> Day {
   line = day.line()
-  day.advance(orders, unwanted: places.map(place => line[place]))
+  day.advance(orders, to_send_away: places.map(place => line[place]))
   played(day, orders)
 }
 
@@ -126,7 +126,7 @@ test "sending away someone who'd have been too late changes only their reason" {
 
 test "a day on which everyone is sent away has no tricks, and is banked like any other" {
   var day = opening_day(), season = Season(3)
-  while not day.is_over() { day.advance(orders, unwanted: day.line()) }
+  while not day.is_over() { day.advance(orders, to_send_away: day.line()) }
   expect day.tricks_performed == 0 and figures(day) == (0, 7, 213, 0, 0)
   expect day.count_of(:sent_away) == 7
   expect season.bank(:opening, day) and season.next_occasion() == :market
@@ -136,7 +136,10 @@ test "a day on which everyone is sent away has no tricks, and is banked like any
 test "a local who was sent away comes back as they would have, with what they saw" {
   var day = opening_day(), season = Season(3)
   while not day.is_over() {
-    day.advance(orders, unwanted: day.line().filter(id => not day.visitors[id].person.is_regular))
+    day.advance(
+      orders,
+      to_send_away: day.line().filter(id => not day.visitors[id].person.is_regular),
+    )
   }
 
   locals =

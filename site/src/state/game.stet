@@ -54,7 +54,7 @@ pub fn play_until(tick: Int) {
   orders = saves.plan
   if edit @phase is :daytime(film) { film.roll_to(tick, orders) }
   if @phase is :daytime(film) and film.day.is_over() {
-    evening = Evening { morning: saves.season, plans: film.plans, dismissals: film.dismissals }
+    evening = Evening { morning: saves.season, plans: film.plans, sent_away: film.sent_away }
     close_stall(copy film.day, evening)
   }
 }

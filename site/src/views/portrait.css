@@ -8,7 +8,7 @@
 }
 header { display: flex; justify-content: space-between }
 h2 { margin: 0; font-size: 1rem }
-.dismissal > * { display: block; margin-top: 0.3rem }
+.sending-away > * { display: block; margin-top: 0.3rem }
 strong { color: var(--primary-text) }
 
 /* Only the story scrolls, so the name and the button stay in view. */

@@ -8,9 +8,10 @@ import ../state/game
 import ../state/playback
 import ../wording { clock }
 
-// `is_unwanted` is true from the press of "Send away" until the tick in which they turn to leave.
-pub view Portrait(visitor: Visitor, is_unwanted: Bool, on.send_away) {
-  live is_leaving = is_unwanted or (visitor.outcome == :sent_away and visitor.is_present())
+// `is_being_sent_away` is true from the press of "Send away" until the tick in which they turn to
+// leave.
+pub view Portrait(visitor: Visitor, is_being_sent_away: Bool, on.send_away) {
+  live is_leaving = is_being_sent_away or (visitor.outcome == :sent_away and visitor.is_present())
 
   // When the button goes, the card takes the focus from it.
   <section class="portrait" aria-label="Following" tabindex="-1">
@@ -29,7 +30,7 @@ pub view Portrait(visitor: Visitor, is_unwanted: Bool, on.send_away) {
     </header>
     // This comes before the story, so that it stays put as that grows.
     if game.is_daytime {
-      <div class="dismissal" aria-live="polite">
+      <div class="sending-away" aria-live="polite">
         if @is_leaving {
           <strong>"Leaving"</strong>
         } else if visitor.can_be_sent_away() {

@@ -37,7 +37,7 @@ test "someone who's sent away leaves in the next tick, and is reported as having
   tab = paused_at("12:20")
   expect tab.has_text(css("[aria-label='What the signs mean']"), "Send away")
   send(tab, "Oscar O.")
-  expect tab.texts(css(".dismissal")) == ["Leaving"] and gauges(tab)[2] == "3"
+  expect tab.texts(css(".sending-away")) == ["Leaving"] and gauges(tab)[2] == "3"
   tab.click("Play")
   wait(400ms)
   expect gauges(tab)[2] == "2" and tab.is_visible("Leaving")
@@ -85,7 +85,7 @@ test "only those in line have the button, and the keyboard alone can press it" {
   tab = paused_at("12:20")
   expect gauges(tab)[1] != "0" and cards_with(tab, "Send away") == the_three
   follow(tab, "Tara V.")
-  expect tab.texts(css(".dismissal")).join("") == ""
+  expect tab.texts(css(".sending-away")).join("") == ""
   follow(tab, "Oscar O.")
   for _ in 0..2 {
     if not tab.is_focused("Send away") { tab.press("shift+tab") }
@@ -131,7 +131,7 @@ test "the evening of a day on which everyone was sent away comes back, with no s
   }
 
   expect banked.bank(:opening, shot.day)
-  kept = Evening { morning: Season(3), plans: shot.plans, dismissals: shot.dismissals }
+  kept = Evening { morning: Season(3), plans: shot.plans, sent_away: shot.sent_away }
   tab = open_game(season: json.encode(banked), evening: json.encode(kept))
   expect totals(tab) == ["You took ₺0", "0", "7", "213", "220"]
   expect tab.texts(css(".reasons li")) == ["You sent them away 7", "No trick within sight 213"]

@@ -56,7 +56,7 @@ pub view Stage() {
     if game.phase.film() is some(film) and following.followed is some(id) {
       <Portrait
         visitor={film.day.visitors[id]}
-        is_unwanted={film.is_sending_away(id)}
+        is_being_sent_away={film.is_being_sent_away(id)}
         on.send_away={game.send_away(id)}
       />
     }
