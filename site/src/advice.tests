@@ -1,9 +1,9 @@
 import json
 import test_tabs { css }
-import ./driver { open_game, play_a_day, resume, set_plan, set_prices }
+import ./driver { open_game, play_a_day, resume, set_prices, set_tricks }
 import ./rules/helpers {
-  figures, flat_plan, morning_of, opening_day, play_on, played, regular, season_after, stroller,
-  tapered_plan, tapered_tricks,
+  flat_plan, morning_of, opening_day, play_on, played, regular, season_after, stroller,
+  tapered_plan, tapered_tricks, totals_of,
 }
 import ./rules/kit { Kit }
 import ./rules/person { Person }
@@ -63,7 +63,8 @@ test "on the opening day and in the heat wave, the advice follows the prices" {
 // The takings and the advice of the first season's first days, with nothing bought.
 fn evenings(days: Int, orders: Plan) -> List<(Int, Advice)> {
   var season = Season(3)
-  play_on(edit season, days, orders, []).map(today => (figures(today).3, advice_for(today, orders)))
+  play_on(edit season, days, orders, [])
+    .map(today => (totals_of(today).takings, advice_for(today, orders)))
 }
 
 test "a long act at ₺15 leaves the stall idle, though some buyers tire of it" {
@@ -163,7 +164,7 @@ test "the advice is what it would have been without those who were sent away" {
 // The rest of these read the advice from the evening's report.
 test "the advice goes by the player's own plan" with test_tabs {
   tab = open_game()
-  set_plan(tab, [0, 0, 0, 0, 0])
+  set_tricks(tab, [0, 0, 0, 0, 0])
   play_a_day(tab)
   expect tab.has_text(css(".advice"), "Tease for longer")
   tab.store(:local, "plan", json.encode(flat_plan(6)))
@@ -173,7 +174,7 @@ test "the advice goes by the player's own plan" with test_tabs {
 test "the evening's advice stays as it was, if it can still be followed under a later plan"
     with test_tabs {
   tab = resume(season_after(2, flat_plan(0), []))
-  set_plan(tab, [6, 0, 0, 0, 0])
+  set_tricks(tab, [6, 0, 0, 0, 0])
   play_a_day(tab)
   given = tab.texts(css(".advice"))
   tab.store(:local, "plan", json.encode(Plan {}))
@@ -185,7 +186,7 @@ test "buyers who stepped straight up may wait too long to tip, but the line isn'
     with test_tabs {
   set_time_limit(120s)
   tab = resume(season_after(1, Plan { counts: [6, 1, 1, 1, 1], prices: [15; 5] }, []))
-  set_plan(tab, [6, 1, 1, 1, 1])
+  set_tricks(tab, [6, 1, 1, 1, 1])
   set_prices(tab, [15; 5])
   play_a_day(tab)
   expect tab.is_visible("You took ₺89")
@@ -199,7 +200,7 @@ const last_words = "That was the last day of the summer."
 test "the ninth evening has its advice, and the tenth says that it was the last" with test_tabs {
   set_time_limit(120s)
   tab = resume(season_after(8, tapered_plan(), []))
-  set_plan(tab, tapered_tricks)
+  set_tricks(tab, tapered_tricks)
   play_a_day(tab)
   expect tab.is_visible("You took ₺304")
   expect tab.has_text(css(".advice"), "The line cost you sales and tips")
@@ -215,7 +216,7 @@ test "the ninth evening has its advice, and the tenth says that it was the last"
 test "an evening gives advice just if there's a morning to follow it in" with test_tabs {
   set_time_limit(240s)
   tab = open_game()
-  set_plan(tab, [each(0, 6); 5])
+  set_tricks(tab, [each(0, 6); 5])
   for day in 1..=10 {
     play_a_day(tab)
     report = tab.texts(css("aside"))[0]

@@ -40,7 +40,7 @@ pub fn gauges(tab: BrowserTab) -> List<Text> { tab.texts(css(".gauges dd")) }
 // The report's takings, and then its buyers, watchers, those who passed and all of its visitors.
 pub fn totals(tab: BrowserTab) -> List<Text> { tab.texts(css(".takings, aside h3 span")) }
 
-pub fn set_plan(tab: BrowserTab, counts: [Int]) {
+pub fn set_tricks(tab: BrowserTab, counts: [Int]) {
   labels = ["Nobody waiting", "1–2 waiting", "3–4 waiting", "5–7 waiting", "8 or more waiting"]
   for i, label in labels { tab.type(label, "{counts[i]}") }
 }
@@ -63,7 +63,7 @@ pub fn play_a_day(tab: BrowserTab) {
 
 // Opens the stall, and pauses in the first minute that's at or after `time`.
 pub fn play_until(tab: BrowserTab, time: Str) {
-  set_plan(tab, tapered_tricks)
+  set_tricks(tab, tapered_tricks)
   tab.click("Open the stall")
   tab.click("4×")
   hour = time[..2].to_int() else panic("not a time")

@@ -2,8 +2,8 @@
 import json
 import test_tabs { BrowserTab, becomes_true, css, role, wait }
 import ./driver {
-  follow, gauges, one_day_save, open_game, play_a_day, price_labels, prices_shown, set_plan,
-  set_prices, ten_day_save,
+  follow, gauges, one_day_save, open_game, play_a_day, price_labels, prices_shown, set_prices,
+  set_tricks, ten_day_save,
 }
 import ./rules/helpers { flat_plan, season_after, tapered_tricks }
 import ./screens { Screen, laptop, phone }
@@ -43,7 +43,7 @@ test "a double press on Next morning is just the next morning" {
   (screen, counts, price, takings) =
     each((laptop, tapered_tricks, 20, 102), (laptop, no_tricks, 10, 70), (phone, no_tricks, 10, 70))
   tab = open_game(screen: screen, has_touch: screen == phone)
-  set_plan(tab, counts)
+  set_tricks(tab, counts)
   set_prices(tab, [price; 5])
   play_a_day(tab)
   (saved, spot) = (tab.stored(:local, "plan"), spot_on(tab, "Next morning"))
@@ -157,7 +157,7 @@ test "a press counts once 0.3 seconds are up, or at once if it's on another spot
   screen = each(laptop, phone)
   (pause, leftward, counts) = each((290ms, 20.0, false), (310ms, 0.0, true), (0ms, 40.0, true))
   tab = open_game(screen: screen, has_touch: screen == phone)
-  set_plan(tab, [0; 5])
+  set_tricks(tab, [0; 5])
   play_a_day(tab)
   spot = spot_on(tab, "Next morning")
   press(tab, screen, spot)

@@ -32,10 +32,18 @@ pub fn played(take day: Day, plan: Plan) -> Day {
   day
 }
 
-// The buyers, the watchers, those who passed, the takings and the tips.
-pub fn figures(day: Day) -> (Int, Int, Int, Int, Int) {
+// The takings include the tips.
+pub data Totals { buyers: Int, watchers: Int, passed: Int, takings: Int, tips: Int }
+
+pub fn totals_of(day: Day) -> Totals {
   books = Tally.of(day.visitors)
-  (books.buyers, books.watchers, books.passed, books.takings, tips_from(day.visitors))
+  Totals {
+    buyers: books.buyers,
+    watchers: books.watchers,
+    passed: books.passed,
+    takings: books.takings,
+    tips: tips_from(day.visitors),
+  }
 }
 
 pub const shopping_list: List<Item> = [

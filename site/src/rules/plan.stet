@@ -34,7 +34,9 @@ pub Plan is Json
 
 pub fn Plan.tricks_for(self, length: LineLength) -> TrickCount { @counts[Int(length)] }
 
-pub fn Plan.set(edit self, length: LineLength, count: TrickCount) { @counts[Int(length)] = count }
+pub fn Plan.set_tricks(edit self, length: LineLength, count: TrickCount) {
+  @counts[Int(length)] = count
+}
 
 pub fn Plan.price_for(self, length: LineLength) -> Price { @prices[Int(length)] }
 

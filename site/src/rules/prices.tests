@@ -2,7 +2,7 @@
 import ../wording { clock }
 import ./day { Day }
 import ./film { Film }
-import ./helpers { figures, morning_of, opening_day, played, regular, tapered_plan }
+import ./helpers { Totals, morning_of, opening_day, played, regular, tapered_plan, totals_of }
 import ./kit { Kit }
 import ./outcome { Happening }
 import ./plan { Plan, Price }
@@ -37,31 +37,38 @@ fn dealings(day: Day, name: Str) -> List<(Text, Happening)> {
 
 test "under prices that rise with the line, buyers pay what they agreed to" {
   day = played(opening_day(), tapered_plan([8, 9, 10, 12, 14]))
-  expect figures(day) == (24, 32, 164, 298, 86) and sold(day) == [(8, 8), (12, 9), (4, 10)]
+  expect totals_of(day) == Totals { buyers: 24, watchers: 32, passed: 164, takings: 298, tips: 86 }
+  expect sold(day) == [(8, 8), (12, 9), (4, 10)]
   expect dealings(day, "Lena A.") == [("11:38", :was_tempted(8)), ("12:47", :paid(8))]
   expect dealings(day, "Dalia A.") == [("10:07", :paid(9))]
 }
 
 test "under prices that fall with the line, buyers pay what the board says" {
   day = played(opening_day(), tapered_plan([10, 9, 7, 5, 5]))
-  expect figures(day) == (26, 29, 165, 239, 77) and sold(day) == [(17, 5), (2, 7), (7, 9)]
+  expect totals_of(day) == Totals { buyers: 26, watchers: 29, passed: 165, takings: 239, tips: 77 }
+  expect sold(day) == [(17, 5), (2, 7), (7, 9)]
   expect dealings(day, "Greta T.") == [("11:39", :was_tempted(9)), ("12:06", :paid(5))]
 }
 
 test "at the highest price, or with no teasing, only the regulars buy" {
   teased = played(opening_day(), tapered_plan([30; 5]))
-  expect figures(teased) == (7, 35, 178, 102, 32) and teased.count_of(:too_dear) == 14
+  expect totals_of(teased)
+    == Totals { buyers: 7, watchers: 35, passed: 178, takings: 102, tips: 32 }
+  expect teased.count_of(:too_dear) == 14
   expect Tally.of(teased.visitors).walked_away == 0 and sold(teased) == [(7, 10)]
 
   (price, takings) = each((30, 70), (5, 35))
   quiet = played(opening_day(), Plan { counts: [0; 5], prices: [price; 5] })
-  expect figures(quiet) == (7, 0, 213, takings, 0) and quiet.count_of(:too_dear) == 0
+  expect totals_of(quiet) == Totals { buyers: 7, watchers: 0, passed: 213, takings, tips: 0 }
+  expect quiet.count_of(:too_dear) == 0
 }
 
 test "a heat wave bears high prices, and the cashier keeps to what was agreed" {
   set_time_limit(120s)
   day = played(morning_of(:heat).begin(:heat), tapered_plan([20, 24, 28, 30, 30]))
-  expect figures(day) == (43, 183, 124, 1785, 965) and day.count_of(:too_dear) == 77
+  expect totals_of(day)
+    == Totals { buyers: 43, watchers: 183, passed: 124, takings: 1785, tips: 965 }
+  expect day.count_of(:too_dear) == 77
   expect sold(day) == [(12, 10), (11, 20), (20, 24)]
   expect dealings(day, "Sara L.") == [("18:44", :was_tempted(24)), ("19:40", :paid(24))]
 }

@@ -1,7 +1,9 @@
 // What becomes of someone who's sent away, and of the line that they leave.
 import ../wording { clock }
 import ./day { Day }
-import ./helpers { figures, flat_plan, opening_day, played, regular, stroller, tapered_plan }
+import ./helpers {
+  Totals, flat_plan, opening_day, played, regular, stroller, tapered_plan, totals_of,
+}
 import ./kit { Kit }
 import ./person { Person }
 import ./plan { Plan }
@@ -92,7 +94,8 @@ test "with the second of three sent away, the first and the third are served in 
   expect names_in_line(paused) == ["Greta T.", "Oscar O.", "Tara T."]
   day = without(paused, [1])
   expect payments_from(paused.tick, day)[..2] == ["12:42 Greta T.", "13:10 Tara T."]
-  expect figures(day) == (22, 34, 164, 309, 89) and day.count_of(:sent_away) == 1
+  expect totals_of(day) == Totals { buyers: 22, watchers: 34, passed: 164, takings: 309, tips: 89 }
+  expect day.count_of(:sent_away) == 1
 }
 
 test "a whole line can be sent away at once" {
@@ -100,8 +103,7 @@ test "a whole line can be sent away at once" {
   paused = day_before(each(277..=298))
   day = without(paused, [0, 1, 2])
   expect payments_from(paused.tick, day)[0] == "12:57 Lena B."
-  (buyers, watchers, passed, takings, _) = figures(day)
-  expect (buyers, watchers, passed, takings) == (22, 33, 165, 312)
+  expect totals_of(day) is Totals { buyers: 22, watchers: 33, passed: 165, takings: 312, .. }
   expect day.count_of(:sent_away) == 3
 }
 
@@ -111,23 +113,23 @@ test "if the one who's about to step up is sent away, the next does so in that v
   day = without(paused, [0])
   expect payments_from(308, day)[0] == "12:34 Oscar O."
   expect payments_from(309, day)[0] != "12:34 Oscar O."
-  expect figures(day) == (22, 33, 165, 314, 94)
+  expect totals_of(day) == Totals { buyers: 22, watchers: 33, passed: 165, takings: 314, tips: 94 }
 }
 
 test "sending away someone who'd have been too late changes only their reason" {
   paused = day_before(each(1151, 1152))
   expect paused.line().size == 5 and names_in_line(paused)[2] == "Yara S."
   (left_alone, day) = (played(paused, orders), without(paused, [2]))
-  (buyers, watchers, passed, takings, _) = figures(left_alone)
-  expect (buyers, watchers, passed, takings) == (23, 32, 165, 314)
-  expect figures(day) == figures(left_alone) and left_alone.count_of(:shut_out) == 4
+  expect totals_of(left_alone) is Totals { buyers: 23, watchers: 32, passed: 165, takings: 314, .. }
+  expect totals_of(day) == totals_of(left_alone) and left_alone.count_of(:shut_out) == 4
   expect day.count_of(:shut_out) == 3 and day.count_of(:sent_away) == 1
 }
 
 test "a day on which everyone is sent away has no tricks, and is banked like any other" {
   var day = opening_day(), season = Season(3)
   while not day.is_over() { day.advance(orders, to_send_away: day.line()) }
-  expect day.tricks_performed == 0 and figures(day) == (0, 7, 213, 0, 0)
+  expect day.tricks_performed == 0
+  expect totals_of(day) == Totals { buyers: 0, watchers: 7, passed: 213, takings: 0, tips: 0 }
   expect day.count_of(:sent_away) == 7
   expect season.bank(:opening, day) and season.next_occasion() == :market
   expect season.ledger[0].walked_away == 7 and season.takings() == 0

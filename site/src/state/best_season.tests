@@ -1,7 +1,7 @@
 // The record of the best season.
 import json
 import test_tabs { css }
-import ../driver { one_day_save, open_game, play_a_day, resume, set_plan, ten_day_save }
+import ../driver { one_day_save, open_game, play_a_day, resume, set_tricks, ten_day_save }
 import ../rules/helpers { flat_plan, season_after, shopping_list, tapered_plan, tapered_tricks }
 
 with test_tabs
@@ -9,7 +9,7 @@ with test_tabs
 test "the best is kept as the tenth day ends, whatever becomes of the season's save" {
   set_time_limit(120s)
   tab = resume(season_after(9, flat_plan(0), []))
-  set_plan(tab, [0, 0, 0, 0, 0])
+  set_tricks(tab, [0, 0, 0, 0, 0])
   play_a_day(tab)
   tab.store(:local, "season", "damaged", is_heard: false)
   tab.reload()
@@ -24,7 +24,7 @@ test "the best season outlasts a worse one, and gives way to a better one" {
   legend = season_after(9, tapered_plan(), shopping_list)
   tab.store(:local, "season", json.encode(legend))
   expect tab.texts(css(".best")) == ["Best season: ₺740"]
-  set_plan(tab, tapered_tricks)
+  set_tricks(tab, tapered_tricks)
   play_a_day(tab)
   tab.reload()
   expect tab.texts(css("aside h3"))[0] == "Buyers 48" and tab.is_visible("You took ₺1,787")
@@ -34,7 +34,7 @@ test "the best season outlasts a worse one, and gives way to a better one" {
   tab.reload()
   expect tab.is_visible("Day 1 of 10") and tab.is_visible("₺0 to spend")
 
-  set_plan(tab, [0, 0, 0, 0, 0])
+  set_tricks(tab, [0, 0, 0, 0, 0])
   for day in 1..=10 {
     expect tab.texts(css(".best")) == ["Best season: ₺10,033"]
     play_a_day(tab)

@@ -1,6 +1,6 @@
 // Saves that can't be read or written, and the warning of a lost season.
 import test_tabs { css, wait }
-import ../driver { one_day_save, open_game, play_a_day, set_plan }
+import ../driver { one_day_save, open_game, play_a_day, set_tricks }
 import ../rules/helpers { tapered_tricks }
 
 with test_tabs
@@ -62,7 +62,7 @@ test "a damaged evening or plan costs just that, and isn't reported as a lost se
     ("plan", ["4 tricks", "3 tricks", "3 tricks", "2 tricks", "2 tricks"]),
   )
   tab = open_game()
-  set_plan(tab, tapered_tricks)
+  set_tricks(tab, tapered_tricks)
   play_a_day(tab)
   tab.store(:local, key, "not JSON", is_heard: false)
   tab.reload()

@@ -36,7 +36,7 @@ live is_season_lost = @saved_season.is_unreadable and @saved_season.found is non
 pub live warns_of_loss = @is_season_lost or @saved_warning.value
 
 pub fn set_tricks(length: LineLength, count: TrickCount) {
-  @saved_plan.change(it => it.set(length, count))
+  @saved_plan.change(it => it.set_tricks(length, count))
 }
 
 pub fn set_price(length: LineLength, price: Price) {

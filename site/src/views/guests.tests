@@ -1,6 +1,6 @@
 // The evening's list of everyone who came.
 import test_tabs { BrowserTab, css, wait }
-import ../driver { gauges, listed, open_game, play_a_day, set_plan }
+import ../driver { gauges, listed, open_game, play_a_day, set_tricks }
 import ../rules/helpers { tapered_tricks }
 
 with test_tabs
@@ -35,7 +35,7 @@ fn sort_highest_first(tab: BrowserTab, heading: Str) {
 test "the list sorts by what people spent, or by their wow, as numbers" {
   set_time_limit(120s)
   tab = open_game()
-  set_plan(tab, tapered_tricks)
+  set_tricks(tab, tapered_tricks)
   play_a_day(tab)
   names = css(".guests tbody .link")
   sort_highest_first(tab, "Spent")

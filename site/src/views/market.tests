@@ -1,6 +1,6 @@
 // Buying things. tryout.tests has trying them out.
 import test_tabs { BrowserTab, css, wait }
-import ../driver { open_game, play_a_day, resume, set_plan, tab_to_ware, totals }
+import ../driver { open_game, play_a_day, resume, set_tricks, tab_to_ware, totals }
 import ../rules/helpers { season_after, tapered_plan, tapered_tricks }
 import ../rules/plan { Plan }
 
@@ -37,7 +37,7 @@ test "the keyboard reaches all of the shop, whether it's owned, affordable or to
 // A morning of the first season, with nothing bought so far.
 fn morning_of_day(day: Int) -> BrowserTab {
   tab = resume(season_after(day - 1, tapered_plan(), []))
-  set_plan(tab, tapered_tricks)
+  set_tricks(tab, tapered_tricks)
   tab
 }
 

@@ -1,7 +1,7 @@
 // The plan's tricks and prices.
 import test_tabs { becomes_true, css }
 import ../driver {
-  gauges, open_game, play_a_day, price_labels, prices_shown, resume, set_plan, set_prices,
+  gauges, open_game, play_a_day, price_labels, prices_shown, resume, set_prices, set_tricks,
 }
 import ../rules/helpers { sultans_season, tapered_tricks }
 import ../screens { is_inside, laptop, whole }
@@ -10,7 +10,7 @@ with test_tabs
 
 test "the plan is kept, and the row that's in force lights up" {
   tab = open_game()
-  set_plan(tab, [6, 1, 0, 2, 3])
+  set_tricks(tab, [6, 1, 0, 2, 3])
   tab.reload()
   expect tab.texts(css(".order b")) == ["6 tricks", "1 trick", "Just serve", "2 tricks", "3 tricks"]
   expect tab.count(css(".in-force")) == 0
@@ -33,7 +33,7 @@ test "a plan that's changed after opening is followed" {
   tab = open_game()
   tab.click("Open the stall")
   tab.click("Pause")
-  set_plan(tab, [0, 0, 0, 0, 0])
+  set_tricks(tab, [0, 0, 0, 0, 0])
   tab.click("Skip to evening")
   expect tab.is_visible("You took ₺70")
 }
@@ -43,7 +43,7 @@ test "each row's price starts at ₺10, and is saved, shared between tabs and ch
   (tab, other) = (open_game(), open_game())
   expect prices_shown(tab) == ["₺10"; 5]
   set_prices(tab, [8, 9, 10, 12, 14])
-  set_plan(other, tapered_tricks)
+  set_tricks(other, tapered_tricks)
   tab.reload()
   for each_tab in [tab, other] {
     expect prices_shown(each_tab) == ["₺8", "₺9", "₺10", "₺12", "₺14"]
@@ -74,7 +74,7 @@ test "the keyboard alone sets each price, which stops at ₺5 and at ₺30" {
 test "a new season puts the prices back to ₺10, and keeps the tricks" {
   set_time_limit(120s)
   tab = open_game()
-  set_plan(tab, [6, 1, 1, 1, 1])
+  set_tricks(tab, [6, 1, 1, 1, 1])
   set_prices(tab, [14, 20, 26, 28, 30])
   tab.click("New season")
   tab.click("Cancel")

@@ -1,6 +1,8 @@
 // The card of whoever is followed: what it says, and where it lies.
 import test_tabs { BrowserTab, css, wait }
-import ../driver { follow, gauges, open_game, paused_at, play_a_day, play_until, resume, set_plan }
+import ../driver {
+  follow, gauges, open_game, paused_at, play_a_day, play_until, resume, set_tricks,
+}
 import ../rules/helpers { morning_of, tapered_tricks }
 import ../screens { board_in, is_inside, laptop, on_canvas, short_phone, whole }
 
@@ -72,7 +74,7 @@ test "a story that's too long for the card scrolls, and leaves the button where 
 test "the replay's card is clear too, with the festival's larger figures in the gauges" {
   set_time_limit(240s)
   tab = resume(morning_of(:festival))
-  set_plan(tab, tapered_tricks)
+  set_tricks(tab, tapered_tricks)
   play_a_day(tab)
   tab.type("Replay time", "1150")
   tab.press_in("Play", "b")

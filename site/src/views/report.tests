@@ -1,13 +1,15 @@
 // The evening's report. advice.tests has its advice.
 import test_tabs { BrowserTab, becomes_true, css }
-import ../driver { account_of, gauges, open_game, play_a_day, resume, set_plan, set_prices, totals }
+import ../driver {
+  account_of, gauges, open_game, play_a_day, resume, set_prices, set_tricks, totals,
+}
 import ../rules/helpers { morning_of, tapered_tricks }
 
 with test_tabs
 
 test "with no teasing, only the seven regulars buy" {
   tab = open_game()
-  set_plan(tab, [0, 0, 0, 0, 0])
+  set_tricks(tab, [0, 0, 0, 0, 0])
   play_a_day(tab)
   expect tab.is_visible("You took ₺70") and tab.is_visible("7 cones, and ₺0 in tips")
   expect tab.texts(css("aside h3")) == ["Buyers 7", "Watchers 0", "Passed by 213", "Visitors 220"]
@@ -35,7 +37,7 @@ fn money_in_story(tab: BrowserTab, name: Str) -> List<Text> {
 test "the report has the cones at each price, and a story has what was agreed and paid" {
   set_time_limit(120s)
   tab = open_game()
-  set_plan(tab, tapered_tricks)
+  set_tricks(tab, tapered_tricks)
   set_prices(tab, [10, 9, 7, 5, 5])
   play_a_day(tab)
   expect tab.is_visible("You took ₺239") and tab.is_visible("26 cones, and ₺77 in tips")
@@ -54,7 +56,7 @@ test "the report has the cones at each price, and a story has what was agreed an
 test "those who found it too dear are among the watchers, and the advice is to charge less" {
   set_time_limit(120s)
   tab = open_game()
-  set_plan(tab, tapered_tricks)
+  set_tricks(tab, tapered_tricks)
   set_prices(tab, [30; 5])
   play_a_day(tab)
   expect tab.is_visible("You took ₺102") and tab.texts(css(".sales li")) == ["7 at ₺10"]
@@ -67,7 +69,7 @@ test "those who found it too dear are among the watchers, and the advice is to c
 test "a dear heat wave is reported in full, with the cashier's sale and the cone that followed" {
   set_time_limit(120s)
   tab = resume(morning_of(:heat))
-  set_plan(tab, tapered_tricks)
+  set_tricks(tab, tapered_tricks)
   set_prices(tab, [20, 24, 28, 30, 30])
   play_a_day(tab)
   expect tab.is_visible("You took ₺1,785") and tab.is_visible("43 cones, and ₺965 in tips")

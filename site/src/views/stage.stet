@@ -1,4 +1,5 @@
-// The canvas, and the cards that lie over it.
+// The canvas, with the morning's notice, the gauges and the story card. Each of those lies over the
+// picture if there's room, and otherwise sits below it.
 import browser
 import ../paint/backdrop { Ambience }
 import ../paint/scene

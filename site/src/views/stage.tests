@@ -1,6 +1,6 @@
 // The picture, the morning's notice, and the price on the board.
 import test_tabs { BrowserTab, TestColor, becomes_true, css, open_tab, wait }
-import ../driver { gauges, open_game, resume, set_plan, set_prices }
+import ../driver { gauges, open_game, resume, set_prices, set_tricks }
 import ../rules/helpers { morning_of, tapered_tricks }
 import ../screens { click_person_at, is_inside, laptop, on_canvas, short_phone, whole }
 
@@ -46,7 +46,7 @@ test "the board and the gauge show the price of the row that's lit, even in a pa
 test "the replay's board has that moment's price, after a reload and whatever the plan is now" {
   set_time_limit(180s)
   tab = open_game()
-  set_plan(tab, tapered_tricks)
+  set_tricks(tab, tapered_tricks)
   tab.click("Open the stall")
   tab.click("4×")
   var boards: List<List<Bool>> = [chalk(tab)]
@@ -72,7 +72,7 @@ test "the replay's board has that moment's price, after a reload and whatever th
 test "at a full festival, a laptop shows the whole plan and a phone shows the whole line" {
   set_time_limit(180s)
   tab = resume(morning_of(:festival))
-  set_plan(tab, tapered_tricks)
+  set_tricks(tab, tapered_tricks)
   tab.resize(laptop.0, laptop.1)
   tab.click("Open the stall")
   tab.click("4×")

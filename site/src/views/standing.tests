@@ -1,6 +1,6 @@
 // The rank, the end of a season, and starting another.
 import test_tabs { css }
-import ../driver { play_a_day, resume, set_plan }
+import ../driver { play_a_day, resume, set_tricks }
 import ../rules/helpers { flat_plan, season_after, tapered_plan, tapered_tricks }
 
 with test_tabs
@@ -10,7 +10,7 @@ test "a rank isn't reached until the takings are, and the farewell counts the la
   tab = resume(season_after(9, tapered_plan(), []))
   expect tab.texts(css(".standing h2, .standing p"))
     == ["Apprentice", "You've taken ₺2,492 this season. It takes ₺2,500 to be a Seafront Joker."]
-  set_plan(tab, tapered_tricks)
+  set_tricks(tab, tapered_tricks)
   play_a_day(tab)
   tab.click("End the season")
   expect tab.is_visible("Summer is over, Seafront Joker")
@@ -21,7 +21,7 @@ test "a rank isn't reached until the takings are, and the farewell counts the la
 test "the season ends after ten days, and another can begin" {
   set_time_limit(120s)
   tab = resume(season_after(9, flat_plan(0), []))
-  set_plan(tab, [0, 0, 0, 0, 0])
+  set_tricks(tab, [0, 0, 0, 0, 0])
   play_a_day(tab)
   tab.click("End the season")
   expect tab.is_visible("Summer is over, Apprentice") and tab.count(css(".market")) == 0

@@ -1,8 +1,10 @@
 // What a reload keeps.
 import json
 import test_tabs { BrowserTab, becomes_true, css, wait }
-import ../driver { gauges, listed, open_game, play_a_day, set_plan, set_prices, totals }
+import ../driver { gauges, listed, open_game, play_a_day, set_prices, set_tricks, totals }
 import ../rules/helpers { flat_plan, season_after }
+import ../rules/plan { Plan }
+import ../rules/season { Season }
 
 with test_tabs
 
@@ -73,7 +75,7 @@ test "all of an evening is as it was, though the plan changed during the day and
   tab.click("4×")
   for (hour, count, price) in [("12:", 0, 30), ("15:", 6, 5)] {
     expect becomes_true(20s, () => gauges(tab)[0].starts_with(hour))
-    set_plan(tab, [count; 5])
+    set_tricks(tab, [count; 5])
     set_prices(tab, [price; 5])
   }
 
