@@ -5,7 +5,6 @@ import ./rules/helpers {
   flat_plan, morning_of, opening_day, play_on, played, regular, season_after, stroller,
   tapered_plan, tapered_tricks, totals_of,
 }
-import ./rules/kit { Kit }
 import ./rules/person { Person }
 import ./rules/season { Season }
 import ./rules/walking
