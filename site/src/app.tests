@@ -1,9 +1,21 @@
 // The page as a whole. Each subject's tests are beside its code.
 import test_tabs { css, wait }
-import ./driver { open_game, play_a_day, resume, totals }
-import ./rules/helpers { season_after, shopping_list, tapered_plan }
+import ./driver { open_game, play_a_day, resume, set_tricks, totals }
+import ./rules/helpers { season_after, shopping_list, tapered_plan, tapered_tricks }
 
 with test_tabs
+
+test "the first day goes as README.md shows it" {
+  set_time_limit(120s)
+  tab = open_game()
+  expect tab.is_visible("Day 1 of 10") and tab.is_visible("₺0 to spend")
+  set_tricks(tab, tapered_tricks)
+  play_a_day(tab)
+  expect totals(tab) == ["You took ₺314", "23", "32", "165", "220"]
+  tab.click("Next morning")
+  tab.click("Buy Upside Down for ₺120")
+  expect tab.is_visible("₺194 to spend")
+}
 
 test "the busiest day plays with a full kit" {
   set_time_limit(120s)

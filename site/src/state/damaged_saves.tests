@@ -1,7 +1,8 @@
 // Saves that can't be read or written, and the warning of a lost season.
+import json
 import test_tabs { css, wait }
-import ../driver { one_day_save, open_game, play_a_day, set_tricks }
-import ../rules/helpers { tapered_tricks }
+import ../driver { one_day_save, open_game, play_a_day, prices_shown, set_tricks }
+import ../rules/helpers { tapered_plan, tapered_tricks }
 
 with test_tabs
 
@@ -53,6 +54,12 @@ test "any save that can't be read is reported in every tab, until that's dismiss
   expect not first.is_visible(loss_warning) and not second.is_visible(loss_warning)
   first.reload()
   expect first.is_visible("₺0 to spend") and not first.is_visible(loss_warning)
+}
+
+test "the new season that a lost one forces keeps the plan's prices" {
+  tab = open_game(season: "not JSON", plan: json.encode(tapered_plan([8, 9, 10, 12, 14])))
+  tab.click("Dismiss")
+  expect prices_shown(tab) == ["₺8", "₺9", "₺10", "₺12", "₺14"]
 }
 
 test "a damaged evening or plan costs just that, and isn't reported as a lost season" {

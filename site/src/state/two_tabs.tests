@@ -109,6 +109,15 @@ test "an evening lasts until the player moves on, in any way and in any tab" {
   expect first.is_visible("Open the stall") and not first.is_visible("You took ₺241")
 }
 
+test "a tab that's showing the evening keeps it when another goes on to the morning" {
+  set_time_limit(120s)
+  first = open_game()
+  play_a_day(first)
+  second = open_game()
+  second.click("Next morning")
+  expect first.is_visible("You took ₺241") and second.is_visible("Market day")
+}
+
 test "leaving the evening in one tab doesn't call off the next day in another" {
   set_time_limit(120s)
   (first, second) = (open_game(), open_game())
